@@ -1,0 +1,196 @@
+// Who is doing what, and where everything is. Other modules can only change a Household through
+// these methods, so its claims hold whatever they do.
+import ./ringing { Place }
+import ./servant { Job, Servant, Stage }
+import ./spot { Spot }
+import ./tolerance { Tolerance }
+import ./trades { Good, trade_count }
+
+pub type Household {
+  pub readonly spots: List<Spot> = [],
+  pub readonly servants: List<Servant> = [],
+  stores: [Size; 4],
+}
+  // Every plate, sheet and lump is in its store, on a spot or in a mouse's paws.
+  claim every good: Good {
+    @stores[Int(good)]
+        + @spots.count(spot => spot.holds(good))
+        + @servants.count(servant => servant.carries(good))
+      == good.supply
+  }
+  // A mouse that has claimed a chore is the one that the chore names, and the chore still needs
+  // doing.
+  claim every mouse in 0..@servants.size { is_claim_sound(@servants[mouse], mouse, @spots) }
+  // No chore is left waiting for a mouse that isn't coming.
+  claim every at in 0..@spots.size {
+    if @spots[at].claimant is some(mouse) {
+      mouse < @servants.size and @servants[mouse].has_claimed(at)
+    }
+  }
+
+spec fn is_claim_sound(servant: Servant, mouse: Int, spots: [Spot]) -> Bool {
+  job = servant.job else return true
+  if not job.stage.has_claim { return true }
+  if job.spot >= spots.size { return false }
+  spot = spots[job.spot]
+  spot.claimant == mouse
+    and spot.good == job.good
+    and spot.state == (if job.stage.is_clearing { :used } else { :wanting })
+}
+
+pub proof fn no_chore_is_shared(house: Household, chore: Int, one: Size, other: Size) {
+  require one < house.servants.size and other < house.servants.size and one != other
+  claim not (house.servants[one].has_claimed(chore) and house.servants[other].has_claimed(chore))
+}
+
+pub fn Household.new() -> Household {
+  Household { stores: [Good.plate.supply, Good.sheet.supply, Good.coal.supply, Good.soot.supply] }
+}
+
+pub fn Household.in_store(self, good: Good) -> Size { @stores[Int(good)] }
+
+pub fn Household.add_spot(edit self, good: Good, bell: Place) {
+  claim @servants == old @servants
+
+  @spots.push(Spot { good, bell })
+}
+
+pub fn Household.hire(edit self, tolerances: [Tolerance; trade_count]) {
+  claim @servants == old @servants + [Servant { tolerances }]
+
+  @servants.push(Servant { tolerances })
+}
+
+// ## Making work
+
+pub fn Household.ask_for(edit self, at: Size) {
+  require at < @spots.size
+  claim @servants == old @servants
+
+  if @spots[at].state == :bare { @spots[at].state = :wanting }
+}
+
+pub fn Household.use_up(edit self, at: Size) {
+  require at < @spots.size
+  claim @servants == old @servants
+
+  if @spots[at].state == :fresh { @spots[at].state = :used }
+}
+
+// Soot comes out of the chimney's own store, so a patch stays clean if that has run out.
+pub fn Household.spill_soot(edit self, at: Size) {
+  require at < @spots.size
+  claim @servants == old @servants
+
+  if @spots[at].good != :soot or @spots[at].state != :bare or @in_store(:soot) == 0 { return }
+  @stores[Int(Good.soot)] -= 1
+  @spots[at].state = :used
+}
+
+// A mouse that's sent away finishes the job that it has, but takes no more.
+pub fn Household.set_vacation(edit self, mouse: Size, is_on_vacation: Bool) {
+  require mouse < @servants.size
+  claim @servants.size == old @servants.size
+  claim @servants[mouse].is_on_vacation == is_on_vacation
+  claim every k in 0..@servants.size { @servants[k].job == (old @servants)[k].job }
+
+  @servants[mouse].is_on_vacation = is_on_vacation
+}
+
+// ## Time passing
+
+pub fn Household.ring(edit self) {
+  claim @servants == old @servants and @spots.size == old @spots.size
+  claim every at in 0..@spots.size { @spots[at] == after_ringing((old @spots)[at]) }
+
+  for at in 0..@spots.size {
+    if @spots[at].is_neglected() { @spots[at].loudness = ringing.louder(@spots[at].loudness) }
+  }
+}
+
+spec fn after_ringing(spot: Spot) -> Spot {
+  if spot.is_neglected() { Spot { ..spot, loudness: ringing.louder(spot.loudness) } } else { spot }
+}
+
+pub fn Household.learn(edit self) {
+  claim @servants.size == old @servants.size
+  claim every k in 0..@servants.size { @servants[k].has_learned_since((old @servants)[k]) }
+
+  for mouse in 0..@servants.size { @servants[mouse].learn() }
+}
+
+// ## Doing work
+
+// Offers a chore to a mouse that's standing at `place`, and returns whether it took it. Nothing
+// else gives a mouse a job.
+pub fn Household.offer(edit self, mouse: Size, at: Size, place: Place) -> Bool {
+  require mouse < @servants.size and at < @spots.size
+  spec chore = old @spots[at]
+  spec before = old @servants[mouse]
+  spec is_unbearable =
+    ringing.heard(chore.loudness, chore.bell, place) > before.tolerance(chore.trade())
+
+  claim result == (before.is_free() and chore.is_neglected() and is_unbearable)
+  claim if result {
+    @servants[mouse].has_claimed(at) and @servants[mouse].works_at(chore.trade())
+  }
+
+  claim if result { @spots[at].loudness == 0 } else { identical(self, old self) }
+  claim @servants.size == old @servants.size
+  claim every k in 0..@servants.size { k == mouse or @servants[k] == (old @servants)[k] }
+
+  spot = @spots[at]
+  if not spot.is_neglected() or not @servants[mouse].is_free() { return false }
+  heard = ringing.heard(spot.loudness, spot.bell, place)
+  tolerated = @servants[mouse].tolerance(spot.trade())
+  if heard <= tolerated { return false }
+
+  stage = if spot.state == :used { Stage.collecting } else { Stage.fetching }
+  @servants[mouse].job = Job { spot: at, good: spot.good, stage, heard, tolerated }
+  @spots[at] = Spot { ..spot, loudness: 0, claimant: mouse }
+  true
+}
+
+// Has a mouse pick up or put down what its job calls for. It returns false, and the mouse has to
+// wait, if the store is empty.
+pub fn Household.advance(edit self, mouse: Size) -> Bool {
+  require mouse < @servants.size
+  spec before = old @servants[mouse].job
+
+  claim result == (before is some(had) and (had.stage != :fetching or old @in_store(had.good) > 0))
+  claim if result { @servants[mouse].job == next_stage(before) } else { identical(self, old self) }
+  claim @servants.size == old @servants.size
+  claim every k in 0..@servants.size { k == mouse or @servants[k] == (old @servants)[k] }
+
+  job = @servants[mouse].job else return false
+  match job.stage {
+    :fetching => {
+      if @in_store(job.good) == 0 { return false }
+      @stores[Int(job.good)] -= 1
+      @servants[mouse].job = Job { ..job, stage: :delivering }
+    }
+    :delivering => {
+      @spots[job.spot] = Spot { ..@spots[job.spot], state: :fresh, claimant: none }
+      @servants[mouse].job = none
+    }
+    :collecting => {
+      @spots[job.spot] = Spot { ..@spots[job.spot], state: :bare, claimant: none }
+      @servants[mouse].job = Job { ..job, stage: :returning }
+    }
+    :returning => {
+      @stores[Int(job.good)] += 1
+      @servants[mouse].job = none
+    }
+  }
+
+  true
+}
+
+spec fn next_stage(current: Job?) -> Job? {
+  job = try current
+  match job.stage {
+    :fetching => Job { ..job, stage: :delivering }
+    :collecting => Job { ..job, stage: :returning }
+    :delivering | :returning => none
+  }
+}

@@ -1,0 +1,88 @@
+import ./spot { State }
+
+const hall = Place { storey: 3, x: 600 }
+
+// A house with a spot for each good, and mice that can all bear a ringing of 900.
+fn small_house(mouse_count: Size) -> Household {
+  var house = Household()
+  for good in Good.all { house.add_spot(good, hall) }
+  for _ in 0..mouse_count { house.hire([Tolerance(900); trade_count]) }
+  house
+}
+
+fn ring_for(edit house: Household, ticks: Size) {
+  for _ in 0..ticks { house.ring() }
+}
+
+test "a mouse bears ringing up to its tolerance, and takes the chore just past it" {
+  var house = small_house(1)
+  house.ask_for(0)
+  ring_for(edit house, 20)
+  expect house.spots[0].loudness == 900
+  expect not house.offer(0, 0, hall)
+
+  house.ring()
+  expect not house.offer(0, 0, Place { storey: 3, x: 645 })
+  expect house.offer(0, 0, Place { storey: 3, x: 644 })
+}
+
+test "of several mice that hear a bell at once, one gets the chore, and the bell stops" {
+  var house = small_house(3)
+  house.ask_for(1)
+  ring_for(edit house, 30)
+  expect List.filled_by(3, mouse => house.offer(mouse, 1, hall)) == [true, false, false]
+
+  ring_for(edit house, 30)
+  expect house.spots[1].loudness == 0
+}
+
+test "a plate goes from the store to the table and back" {
+  var house = small_house(2)
+  house.ask_for(0)
+  ring_for(edit house, 30)
+  expect house.offer(0, 0, hall) and house.servants[0].works_at(:cooking)
+  expect house.advance(0) and house.servants[0].carries(:plate) and house.in_store(:plate) == 899
+  expect house.advance(0) and house.spots[0].state == :fresh and house.servants[0].is_free()
+
+  house.use_up(0)
+  ring_for(edit house, 30)
+  expect house.offer(1, 0, hall) and house.servants[1].works_at(:dishes)
+  expect house.advance(1) and house.spots[0].state == :bare and house.in_store(:plate) == 899
+  expect house.advance(1) and house.in_store(:plate) == 900
+}
+
+test "a mouse on vacation finishes its job, and takes no other" {
+  var house = small_house(1)
+  house.ask_for(2)
+  house.spill_soot(3)
+  ring_for(edit house, 30)
+  expect house.offer(0, 2, hall)
+
+  house.set_vacation(0, true)
+  expect house.advance(0) and house.advance(0)
+  expect not house.offer(0, 3, hall)
+
+  house.set_vacation(0, false)
+  expect house.offer(0, 3, hall) and house.servants[0].works_at(:sweeping)
+}
+
+test "soot lands only on floors, and only while the chimney has some" {
+  var house = small_house(0)
+  for _ in 0..Good.soot.supply { house.add_spot(:soot, hall) }
+  for at in 0..house.spots.size { house.spill_soot(at) }
+  expect house.spots[..4].map(spot => spot.state) == [State.bare, :bare, :bare, :used]
+  expect house.spots.count(spot => spot.state == :used) == Good.soot.supply
+}
+
+test "a mouse waits at an empty store" {
+  count = Good.sheet.supply + 1
+  var house = small_house(count)
+  for _ in 0..count {
+    house.add_spot(:sheet, hall)
+    house.ask_for(house.spots.size - 1)
+  }
+
+  ring_for(edit house, 30)
+  for mouse in 0..count { expect house.offer(mouse, mouse + 4, hall) }
+  for mouse in 0..count { expect house.advance(mouse) == (mouse < count - 1) }
+}

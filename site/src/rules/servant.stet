@@ -1,0 +1,55 @@
+// What the rules know about one mouse. Where it's standing is no concern of theirs.
+import ./ringing { Loudness }
+import ./tolerance { Level, Tolerance }
+import ./trades { Good, Trade, trade_count }
+
+// A job is either fetching and then delivering, or collecting and then returning. Once a used thing
+// has been picked up, its spot is free for the next chore.
+pub table Stage | has_claim: Bool | is_carrying: Bool | is_clearing: Bool {
+  fetching      | true            | false             | false
+  delivering    | true            | true              | false
+  collecting    | true            | false             | true
+  returning     | false           | true              | true
+}
+
+// A job remembers why it was taken, and there can't be one whose ringing was bearable.
+pub data Job { spot: Size, good: Good, stage: Stage, heard: Loudness, tolerated: Level }
+  where heard > tolerated
+
+pub fn Job.trade(self) -> Trade {
+  if @stage.is_clearing { @good.cleared_by } else { @good.brought_by }
+}
+
+pub data Servant {
+  tolerances: [Tolerance; trade_count],
+  job: Job? = none,
+  is_on_vacation: Bool = false,
+}
+
+pub fn Servant.tolerance(self, trade: Trade) -> Level { @tolerances[Int(trade)].level }
+
+pub fn Servant.is_free(self) -> Bool { @job is none and not @is_on_vacation }
+
+pub fn Servant.carries(self, good: Good) -> Bool {
+  @job is some(job) and job.good == good and job.stage.is_carrying
+}
+
+pub fn Servant.has_claimed(self, spot: Int) -> Bool {
+  @job is some(job) and job.spot == spot and job.stage.has_claim
+}
+
+pub fn Servant.works_at(self, trade: Trade) -> Bool { @job is some(job) and job.trade() == trade }
+
+// One tick of practice at the job in hand, and of disuse for every other trade.
+pub fn Servant.learn(edit self) {
+  claim @has_learned_since(old self)
+
+  practiced = if @job is some(job) { Int(job.trade()) } else { -1 }
+  for k in 0..trade_count { @tolerances[k] = @tolerances[k].after_tick(k == practiced) }
+}
+
+pub spec fn Servant.has_learned_since(self, before: Servant) -> Bool {
+  @job == before.job and @is_on_vacation == before.is_on_vacation and every trade: Trade {
+    @tolerances[Int(trade)] == before.tolerances[Int(trade)].after_tick(before.works_at(trade))
+  }
+}

@@ -1,0 +1,29 @@
+// A spot is somewhere that holds one thing: a place at a table, a layer of a bed, a gap in a grate
+// or a patch of floor. It's a chore whenever it wants something brought or cleared away.
+import ./ringing { Loudness, Place }
+import ./trades { Good, Trade }
+
+// A spot goes round these in order, except that soot lands on a bare one already `used`.
+pub table State | is_filled: Bool | is_chore: Bool {
+  bare          | false           | false
+  wanting       | false           | true
+  fresh         | true            | false
+  used          | true            | true
+}
+
+// `bell` is where its room's bells hang, and `claimant` is the mouse who's seeing to it.
+pub data Spot {
+  good: Good,
+  bell: Place,
+  state: State = :bare,
+  loudness: Loudness = 0,
+  claimant: Size? = none,
+}
+
+pub fn Spot.holds(self, good: Good) -> Bool { @good == good and @state.is_filled }
+
+pub fn Spot.is_neglected(self) -> Bool { @state.is_chore and @claimant is none }
+
+pub fn Spot.trade(self) -> Trade {
+  if @state == :used { @good.cleared_by } else { @good.brought_by }
+}
