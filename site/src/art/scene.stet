@@ -1,0 +1,41 @@
+// Draws the world, from back to front.
+import browser
+import gpu
+import graphics { Frame }
+import shading { Camera2d, black }
+import ./exterior
+import ./rooms { Interior }
+import ./sketch { Shape }
+import ./sky { Look }
+
+// The parts of the picture that never change, which stay on the GPU.
+pub type Scene {
+  shell: gpu.Buffer<Shape>,
+  interiors: gpu.Buffer<Interior>,
+  cut_edges: gpu.Buffer<Shape>,
+}
+
+pub fn Scene.new() -> Scene {
+  Scene {
+    shell: gpu.Buffer.of(exterior.shell()),
+    interiors: gpu.Buffer.of(rooms.interiors()),
+    cut_edges: gpu.Buffer.of(exterior.cut_edges()),
+  }
+}
+
+pub fn Scene.draw(self, canvas: HTMLCanvasElement, camera: Camera2d) {
+  frame = Frame.new(canvas)
+  look = Look(0, 0.4, camera.size.y / F32(frame.height))
+  frame.render_to_screen(black, (edit pass) => {
+    pass.camera = camera
+    pass.fill(pixel => look.backdrop(pixel.position_2d()))
+    sketch.draw(edit pass, @shell, look, light: look.outdoor_light())
+    pass.draw_quads(
+      @interiors,
+      :replace,
+      room => room.quad(),
+      (pixel, room) => room.color_at(pixel.position_2d(), look.pixel_size).opaque(),
+    )
+    sketch.draw(edit pass, @cut_edges, look)
+  })
+}
