@@ -4,6 +4,7 @@ import gpu
 import graphics
 import ./art/scene { Scene }
 import ./lens { Lens }
+import ./life/layout { Layout }
 
 var screen: HTMLCanvasElement? = none
 var has_gpu: Bool? = none
@@ -25,7 +26,7 @@ task find_gpu {
 task play {
   run while @has_gpu == true and @screen is some(canvas)
 
-  scenery = Scene()
+  scenery = Scene(Layout())
   loop {
     _ = await Window.next_frame()
     graphics.resize_to_display(canvas)

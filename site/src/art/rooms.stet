@@ -13,8 +13,8 @@ pub type Wall = stripes | sprigs | lattice | boards | tiles | bricks | stairwell
 
 pub data Interior { top_left: Vec2, width: F32, wall: Wall, wall_paint: Paint, carpet: Paint }
 
-// The carpets are dark, so that the aprons show up against them.
-table decor(room: Room) -> (Wall, Paint, Paint) {
+// A room's walls, their color, and its carpet's. The carpets are dark, so that aprons show up.
+pub table decor(room: Room) -> (Wall, Paint, Paint) {
   :west_garret or :long_garret or :east_garret => (:boards, 0x7a5a44, 0x4c4258)
   :rose_bedroom                                => (:sprigs, 0xe8b8b4, 0x6a2c44)
   :nursery                                     => (:stripes, 0xf2dc9c, 0x2c5470)

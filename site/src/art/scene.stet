@@ -3,22 +3,31 @@ import browser
 import gpu
 import graphics { Frame }
 import shading { Camera2d, black }
+import ../life/layout { Layout }
 import ./exterior
+import ./furniture
 import ./rooms { Interior }
-import ./sketch { Shape }
+import ./sketch { Shape, Sketch }
 import ./sky { Look }
 
 // The parts of the picture that never change, which stay on the GPU.
 pub type Scene {
   shell: gpu.Buffer<Shape>,
   interiors: gpu.Buffer<Interior>,
+  backs: gpu.Buffer<Shape>,
+  tables: gpu.Buffer<Shape>,
   cut_edges: gpu.Buffer<Shape>,
 }
 
-pub fn Scene.new() -> Scene {
+pub fn Scene.new(layout: Layout) -> Scene {
+  var backs = Sketch {}, tables = Sketch {}
+  furniture.add_backs(edit backs, layout)
+  furniture.add_tables(edit tables, layout)
   Scene {
     shell: gpu.Buffer.of(exterior.shell()),
     interiors: gpu.Buffer.of(rooms.interiors()),
+    backs: gpu.Buffer.of(backs.shapes),
+    tables: gpu.Buffer.of(tables.shapes),
     cut_edges: gpu.Buffer.of(exterior.cut_edges()),
   }
 }
@@ -36,6 +45,8 @@ pub fn Scene.draw(self, canvas: HTMLCanvasElement, camera: Camera2d) {
       room => room.quad(),
       (pixel, room) => room.color_at(pixel.position_2d(), look.pixel_size).opaque(),
     )
+    sketch.draw(edit pass, @backs, look)
+    sketch.draw(edit pass, @tables, look)
     sketch.draw(edit pass, @cut_edges, look)
   })
 }

@@ -19,6 +19,10 @@ pub const garden_width: F32 = 210
 pub const stairs: [F32; 2] = [330, 950]
 pub const stairwell_width: F32 = 80
 
+// The stairs make one turn for each storey, around an ellipse whose front is at `landing_depth`.
+pub const stair_radius = vec2(26, 5)
+pub const landing_depth: F32 = 0.66
+
 pub type Quarters = attic | upstairs | downstairs
 
 pub table Room   | title: Str       | storey: Storey | left: F32 | right: F32 | quarters: Quarters {

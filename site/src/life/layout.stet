@@ -1,0 +1,103 @@
+// Where the hearths, beds and tables stand, and so where each of the rules' spots is in the
+// picture.
+import shading { Vec2, random, vec2 }
+import ../rules/trades { Good }
+import ./plan { Room }
+
+pub const table_height: F32 = 9
+pub const table_row_height: F32 = 3.8
+pub const bedstead_height: F32 = 7
+pub const sheet_thickness: F32 = 1.25
+
+const sheets_per_bed = 20
+const plate_spacing: F32 = 6.2
+const lump_spacing: F32 = 4.1
+const patch_spacing: F32 = 10
+
+// `depth` is how far forward it stands, and a table has `rows` of plates.
+pub table Kind  | good: Good | depth: F32 | rows: Size {
+  hearth        | :coal      | 0.08       | 5
+  bed           | :sheet     | 0.22       | 1
+  dining_table  | :plate     | 0.24       | 3
+  banquet_table | :plate     | 0.24       | 4
+  floor         | :soot      | 0.3        | 4
+}
+
+// `foot` is the middle of its front edge, and its spots are those from `first` up to `end`.
+pub data Fixture { kind: Kind, room: Room, foot: Vec2, width: F32, first: Size, end: Size }
+
+pub data Site { at: Vec2, room: Room }
+
+// There's a site for each spot, in the same order.
+pub type Layout { pub readonly fixtures: List<Fixture> = [], pub readonly sites: List<Site> = [] }
+
+pub fn Layout.new() -> Layout {
+  var layout = Layout {}
+  for room in Room.all {
+    layout.furnish(room)
+    layout.add(:floor, room, room.width() / 2, room.width() - 20)
+  }
+
+  layout
+}
+
+fn Layout.furnish(edit self, room: Room) {
+  // The hearths are against the outside walls, or back to back in the middle of the house.
+  is_hearth_west = room.left == 0 or room.left == plan.house_width / 2
+  hearth_x = if is_hearth_west { 46 } else { room.width() - 46 }
+  middle_of_rest = room.width() / 2 + (if is_hearth_west { 32 } else { -32 })
+  match room {
+    :rose_bedroom | :nursery | :blue_bedroom | :fern_bedroom | :guest_room | :best_bedroom => {
+      @add(:hearth, room, hearth_x, 56)
+      for k in -1..=1 {
+        @add(:bed, room, middle_of_rest + F32(k) * (room.width() - 100) / 2.9, 38)
+      }
+    }
+    :library | :breakfast_room | :tea_room | :dining_room | :front_parlor => {
+      @add(:hearth, room, hearth_x, 56)
+      @add(:dining_table, room, middle_of_rest, room.width() - 118)
+    }
+    :banquet_hall => {
+      @add(:hearth, room, 46, 56)
+      @add(:hearth, room, room.width() - 46, 56)
+      @add(:banquet_table, room, room.width() / 2, 376)
+    }
+    else => {}
+  }
+}
+
+fn Layout.add(edit self, kind: Kind, room: Room, x: F32, width: F32) {
+  (foot, first) = (room.on_floor(x, kind.depth), @sites.size)
+  for row in 0..kind.rows {
+    count = row_size(kind, row, width)
+    for k in 0..count {
+      @sites.push(Site { at: foot + offset(kind, row, k, count, @sites.size), room })
+    }
+  }
+
+  @fixtures.push(Fixture { kind, room, foot, width, first, end: @sites.size })
+}
+
+fn row_size(kind: Kind, row: Size, width: F32) -> Int {
+  match kind {
+    :hearth => 10 - row
+    :bed => sheets_per_bed
+    :dining_table | :banquet_table => (width / plate_spacing).to_int_clamped() - 1
+    :floor => (width / patch_spacing).to_int_clamped()
+  }
+}
+
+// Where the `k`th of a row's `count` spots is, from the foot of its fixture.
+fn offset(kind: Kind, row: Size, k: Int, count: Int, seed: Size) -> Vec2 {
+  across = F32(k) - F32(count - 1) / 2
+  stagger = F32(row % 2) * 0.5 - 0.25
+  match kind {
+    :hearth => vec2(across * lump_spacing, -4 - F32(row) * 3.3)
+    :bed => vec2(random(seed) * 30 - 15, -bedstead_height - F32(k) * sheet_thickness)
+    :dining_table | :banquet_table => vec2(
+      (across + stagger) * plate_spacing,
+      -table_height - (F32(kind.rows - row) - 0.4) * table_row_height,
+    )
+    :floor => vec2((across + stagger) * patch_spacing, F32(row) * 7.2 + random(seed) * 2)
+  }
+}
