@@ -9,8 +9,7 @@ import ./sketch { Shape, Sketch }
 pub const chimneys: [Vec2; 4] = [vec2(70, -74), vec2(450, -88), vec2(830, -88), vec2(1210, -74)]
 pub const clock_at = vec2(house_width / 2, -40)
 
-pub fn shell() -> List<Shape> {
-  var sketch = Sketch {}
+pub fn add_shell(edit sketch: Sketch) {
   for pot in chimneys { add_chimney(edit sketch, pot) }
   add_roof(edit sketch, 145, 320, 44, 2)
   add_roof(edit sketch, 1135, 320, 44, 2)
@@ -22,7 +21,6 @@ pub fn shell() -> List<Shape> {
   sketch.box(0, -10, house_width + 44, 16, stone, finish: :bricks)
   sketch.box(0, 0, house_width + 22, house_height, brick, finish: :bricks)
   sketch.box(0, house_height - 1, house_width + 38, 6, ivory)
-  sketch.shapes
 }
 
 fn add_chimney(edit sketch: Sketch, pot: Vec2) {

@@ -15,7 +15,7 @@ pub data Interior { top_left: Vec2, width: F32, wall: Wall, wall_paint: Paint, c
 
 // A room's walls, their color, and its carpet's. The carpets are dark, so that aprons show up.
 pub table decor(room: Room) -> (Wall, Paint, Paint) {
-  :west_garret or :long_garret or :east_garret => (:boards, 0x7a5a44, 0x4c4258)
+  :west_garret or :long_garret or :east_garret => (:boards, 0x4c3830, 0x3c3448)
   :rose_bedroom                                => (:sprigs, 0xe8b8b4, 0x6a2c44)
   :nursery                                     => (:stripes, 0xf2dc9c, 0x2c5470)
   :blue_bedroom                                => (:lattice, 0xa4c0dc, 0x2a3868)

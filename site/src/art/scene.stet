@@ -6,13 +6,15 @@ import shading { Camera2d, black }
 import ../life/layout { Layout }
 import ./exterior
 import ./furniture
+import ./garden
 import ./rooms { Interior }
 import ./sketch { Shape, Sketch }
 import ./sky { Look }
+import ./workrooms
 
 // The parts of the picture that never change, which stay on the GPU.
 pub type Scene {
-  shell: gpu.Buffer<Shape>,
+  outdoors: gpu.Buffer<Shape>,
   interiors: gpu.Buffer<Interior>,
   backs: gpu.Buffer<Shape>,
   tables: gpu.Buffer<Shape>,
@@ -20,11 +22,14 @@ pub type Scene {
 }
 
 pub fn Scene.new(layout: Layout) -> Scene {
-  var backs = Sketch {}, tables = Sketch {}
+  var outdoors = Sketch {}, backs = Sketch {}, tables = Sketch {}
+  exterior.add_shell(edit outdoors)
+  garden.add_all(edit outdoors)
+  workrooms.add_all(edit backs)
   furniture.add_backs(edit backs, layout)
   furniture.add_tables(edit tables, layout)
   Scene {
-    shell: gpu.Buffer.of(exterior.shell()),
+    outdoors: gpu.Buffer.of(outdoors.shapes),
     interiors: gpu.Buffer.of(rooms.interiors()),
     backs: gpu.Buffer.of(backs.shapes),
     tables: gpu.Buffer.of(tables.shapes),
@@ -38,7 +43,7 @@ pub fn Scene.draw(self, canvas: HTMLCanvasElement, camera: Camera2d) {
   frame.render_to_screen(black, (edit pass) => {
     pass.camera = camera
     pass.fill(pixel => look.backdrop(pixel.position_2d()))
-    sketch.draw(edit pass, @shell, look, light: look.outdoor_light())
+    sketch.draw(edit pass, @outdoors, look, light: look.outdoor_light())
     pass.draw_quads(
       @interiors,
       :replace,
