@@ -1,6 +1,7 @@
 // Where the hearths, beds and tables stand, and so where each of the rules' spots is in the
 // picture.
 import shading { Vec2, random, vec2 }
+import ../rules/household { Household }
 import ../rules/trades { Good }
 import ./plan { Room }
 
@@ -39,6 +40,16 @@ pub fn Layout.new() -> Layout {
   }
 
   layout
+}
+
+// A household with a bare spot for each site, and no servants yet.
+pub fn Layout.empty_house(self) -> Household {
+  var house = Household()
+  for fixture in @fixtures {
+    for _ in fixture.first..fixture.end { house.add_spot(fixture.kind.good, fixture.room.bell()) }
+  }
+
+  house
 }
 
 fn Layout.furnish(edit self, room: Room) {
