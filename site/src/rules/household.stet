@@ -77,14 +77,16 @@ pub fn Household.use_up(edit self, at: Size) {
   if @spots[at].state == :fresh { @spots[at].state = :used }
 }
 
-// Soot comes out of the chimney's own store, so a patch stays clean if that has run out.
-pub fn Household.spill_soot(edit self, at: Size) {
+// Fills a bare spot straight from the store, if that has anything left. It's how the house is laid
+// out on the first morning, and how soot falls from the chimney.
+pub fn Household.fill(edit self, at: Size) {
   require at < @spots.size
   claim @servants == old @servants
 
-  if @spots[at].good != :soot or @spots[at].state != :bare or @in_store(:soot) == 0 { return }
-  @stores[Int(Good.soot)] -= 1
-  @spots[at].state = :used
+  good = @spots[at].good
+  if @spots[at].state != :bare or @in_store(good) == 0 { return }
+  @stores[Int(good)] -= 1
+  @spots[at].state = if good == :soot { :used } else { :fresh }
 }
 
 // A mouse that's sent away finishes the job that it has, but takes no more.

@@ -54,7 +54,7 @@ test "a plate goes from the store to the table and back" {
 test "a mouse on vacation finishes its job, and takes no other" {
   var house = small_house(1)
   house.ask_for(2)
-  house.spill_soot(3)
+  house.fill(3)
   ring_for(edit house, 30)
   expect house.offer(0, 2, hall)
 
@@ -66,11 +66,11 @@ test "a mouse on vacation finishes its job, and takes no other" {
   expect house.offer(0, 3, hall) and house.servants[0].works_at(:sweeping)
 }
 
-test "soot lands only on floors, and only while the chimney has some" {
+test "spots are filled only while the store lasts, and soot is a chore at once" {
   var house = small_house(0)
   for _ in 0..Good.soot.supply { house.add_spot(:soot, hall) }
-  for at in 0..house.spots.size { house.spill_soot(at) }
-  expect house.spots[..4].map(spot => spot.state) == [State.bare, :bare, :bare, :used]
+  for at in 0..house.spots.size { house.fill(at) }
+  expect house.spots[..4].map(spot => spot.state) == [State.fresh, :fresh, :fresh, :used]
   expect house.spots.count(spot => spot.state == :used) == Good.soot.supply
 }
 

@@ -1,0 +1,77 @@
+// A mouse's body: where it walks for its job, and where it rests between jobs.
+import shading { Vec2, mix, smoothstep }
+import ../rules/servant { Job, Servant }
+import ../rules/trades { Trade }
+import ./haunts
+import ./layout { Layout }
+import ./luck { Luck }
+import ./walker { Walker }
+
+// A mouse whose tolerance for some trade has fallen this low counts as one of that trade.
+pub const specialist_level = 3200
+
+pub type Purpose = working | waiting(Trade) | sleeping | vacationing
+
+// `trade` is the one that it minds most, and `skill` runs from 0 for a novice to 1 for a master.
+pub type Mouse {
+  pub walker: Walker,
+  pub readonly purpose: Purpose = :sleeping,
+  pub readonly trade: Trade = :cooking,
+  pub readonly skill: F32 = 0,
+  pub readonly is_specialist: Bool = false,
+  bunk: Vec2,
+  briskness: F32,
+}
+
+pub fn Mouse.new(bunk: Vec2, edit luck: Luck) -> Mouse {
+  Mouse { walker: Walker(bunk, luck.between(-1, 1)), bunk, briskness: luck.between(0.88, 1.12) }
+}
+
+pub fn Mouse.speed(self) -> F32 {
+  @briskness * (if @purpose == :working { mix(62, 78, @skill) } else { 48 })
+}
+
+pub fn Mouse.take_stock(edit self, servant: Servant) {
+  for trade in Trade.all {
+    if servant.tolerance(trade) < servant.tolerance(@trade) { @trade = trade }
+  }
+
+  level = servant.tolerance(@trade)
+  (@skill, @is_specialist) = (smoothstep(5400, 1500, F32(level)), level <= specialist_level)
+}
+
+// Plans the walk for this stage of a job. A load stops at its trade's bench on the way.
+pub fn Mouse.set_off(edit self, job: Job, layout: Layout, edit luck: Luck) {
+  @purpose = :working
+  @walker.start_afresh()
+  if job.stage.is_carrying and haunts.bench_count(job.trade()) > 0 {
+    @walker.then_go_to(haunts.at_bench(job.trade(), luck.next()), pause: mix(4, 2.2, @skill))
+  }
+
+  goal = match job.stage {
+    :fetching | :returning => haunts.at_store(job.good, luck.next())
+    :delivering | :collecting => layout.sites[job.spot].at
+  }
+
+  @walker.then_go_to(goal, pause: if job.good == :soot { 2 } else { 0.6 })
+}
+
+// Specialists wait in their workroom, and the others go up to bed.
+pub fn Mouse.rest(edit self, is_on_vacation: Bool, edit luck: Luck) {
+  wanted: Purpose = if is_on_vacation {
+    :vacationing
+  } else if @is_specialist {
+    :waiting(@trade)
+  } else {
+    :sleeping
+  }
+
+  if wanted == @purpose { return }
+  @purpose = wanted
+  @walker.start_afresh()
+  @walker.then_go_to(match wanted {
+    :vacationing => haunts.at_seaside(luck.next(), luck.next())
+    :waiting(trade) => haunts.in_workroom(trade, luck.next(), luck.next())
+    else => @bunk
+  })
+}

@@ -1,0 +1,102 @@
+// The whole house in motion. The mice walk on every frame, and the rules run ten times a second.
+import shading
+import ../rules/household { Household }
+import ../rules/tolerance { Tolerance, dullest }
+import ../rules/trades { trade_count }
+import ./bells { Bells }
+import ./family { Family }
+import ./haunts
+import ./layout { Layout }
+import ./luck { Luck }
+import ./mouse { Mouse }
+import ./plan
+
+pub const mouse_count = 2400
+pub const tick_seconds: F32 = 0.1
+
+// Each mouse listens on one tick in this many.
+const listening_interval = 5
+const keenest_inborn = 4500
+
+// `mice` are in the same order as the household's servants.
+pub type World {
+  pub readonly layout: Layout,
+  pub readonly house: Household,
+  pub readonly mice: List<Mouse>,
+  pub readonly bells: Bells = Bells(),
+  pub readonly ticks: Int = 0,
+  family: Family,
+  luck: Luck,
+  since_tick: F32 = 0,
+}
+
+// Every mouse starts asleep, and with no trade.
+pub fn World.new(seed: u32) -> World {
+  rooms = Layout()
+  var chance = Luck(seed), house = rooms.empty_house(), mice = List<Mouse>()
+  for k in 0..mouse_count {
+    house.hire(inborn_tolerances(edit chance))
+    mice.push(Mouse(haunts.bunk(k, mouse_count), edit chance))
+  }
+
+  dolls = Family.move_in(edit house, rooms, edit chance)
+  World { layout: rooms, house, mice, family: dolls, luck: chance }
+}
+
+// Few mice are born keen, so a small backlog wakes a handful and it takes an uproar to wake them
+// all.
+fn inborn_tolerances(edit chance: Luck) -> [Tolerance; trade_count] {
+  var tolerances = [Tolerance(dullest); trade_count]
+  for edit each_trade in tolerances {
+    level = shading.mix(F32(keenest_inborn), F32(dullest), chance.next().sqrt())
+    each_trade = Tolerance(level.to_int_clamped(keenest_inborn, dullest))
+  }
+
+  tolerances
+}
+
+pub fn World.run_for(edit self, seconds: F32) {
+  var left = seconds
+  while left > 0 {
+    step = min(left, tick_seconds)
+    left -= step
+    @move_mice(step)
+    @since_tick += step
+    if @since_tick >= tick_seconds {
+      @since_tick -= tick_seconds
+      @tick()
+    }
+  }
+}
+
+fn World.move_mice(edit self, seconds: F32) {
+  for k in 0..@mice.size {
+    edit body = @mice[k]
+    body.walker.walk(seconds, body.speed())
+    if body.purpose == :working and body.walker.has_finished() and @house.advance(k) { @direct(k) }
+  }
+}
+
+fn World.tick(edit self) {
+  @ticks += 1
+  @family.live_for(tick_seconds, edit @house, @layout, edit @luck)
+  @house.ring()
+  @house.learn()
+  @bells.gather(@house, @layout)
+  for k in @ticks % listening_interval..@mice.size by listening_interval {
+    @mice[k].take_stock(@house.servants[k])
+    if @house.servants[k].job is not none { continue }
+    _ = @bells.call(edit @house, k, plan.place_of(@mice[k].walker.at))
+    @direct(k)
+  }
+}
+
+// Sends a mouse's body wherever the rules now need it.
+fn World.direct(edit self, k: Size) {
+  servant = @house.servants[k]
+  if servant.job is some(job) {
+    @mice[k].set_off(job, @layout, edit @luck)
+  } else {
+    @mice[k].rest(servant.is_on_vacation, edit @luck)
+  }
+}

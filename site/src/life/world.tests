@@ -1,0 +1,68 @@
+import ../rules/ringing
+import ../rules/trades { Trade }
+
+fn specialists(world: World, trade: Trade) -> Int {
+  world.mice.count(body => body.is_specialist and body.trade == trade)
+}
+
+test "trades emerge from mice that had none, and a reserve stays in bed" {
+  var world = World(each(1, 2))
+  world.run_for(5)
+  expect Trade.all.all(trade => specialists(world, trade) == 0)
+
+  world.run_for(175)
+  expect Trade.all.all(trade => 70 < specialists(world, trade) < 300)
+  expect world.mice.count(body => body.purpose == :sleeping) > 1000
+
+  // They do nearly all of the work, and hardly any has two trades.
+  working = world.mice.filter(body => body.purpose == :working)
+  expect working.count(body => body.is_specialist) * 10 > working.size * 8
+  expect world.house.servants.count(
+    servant => Trade.all.count(trade => servant.tolerance(trade) <= mouse.specialist_level) > 1
+  ) < 30
+}
+
+test "a job is taken for just the ringing that reaches the mouse where it stands" {
+  var world = World(3), taken = 0
+  world.run_for(30)
+  for _ in 0..100 {
+    before = copy world.house
+    world.tick()
+    for k, servant in world.house.servants {
+      job = servant.job else continue
+      if before.servants[k].job is not none { continue }
+      bell = world.layout.sites[job.spot].room.bell()
+      loudness = ringing.louder(before.spots[job.spot].loudness)
+      reaching = ringing.heard(loudness, bell, plan.place_of(world.mice[k].walker.at))
+      expect job.heard == reaching and reaching > servant.tolerance(job.trade())
+      taken += 1
+    }
+
+    world.move_mice(tick_seconds)
+  }
+
+  expect taken > 100
+}
+
+test "things change hands only where the mouse is standing" {
+  var world = World(4), handed = 0
+  world.run_for(60)
+  for _ in 0..100 {
+    world.tick()
+    before = copy world.house.servants
+    world.move_mice(tick_seconds)
+    for k, servant in before {
+      job = servant.job else continue
+      if world.house.servants[k].job == job { continue }
+      at = world.mice[k].walker.at
+      match job.stage {
+        :fetching | :returning => expect plan.room_at(at) == haunts.store_of(job.good)
+        :delivering | :collecting => expect at == world.layout.sites[job.spot].at
+      }
+
+      handed += 1
+    }
+  }
+
+  expect handed > 200
+}
