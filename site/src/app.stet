@@ -4,7 +4,10 @@ import gpu
 import graphics
 import ./art/scene { Scene }
 import ./lens { Lens }
-import ./life/layout { Layout }
+import ./life/world { World }
+
+// The first picture is of a house that has just begun to stir.
+const head_start: F32 = 34
 
 var screen: HTMLCanvasElement? = none
 var has_gpu: Bool? = none
@@ -26,12 +29,19 @@ task find_gpu {
 task play {
   run while @has_gpu == true and @screen is some(canvas)
 
-  scenery = Scene(Layout())
+  var house = World(1)
+  house.run_for(head_start)
+  scenery = Scene(house.layout)
+  var last_frame = await Window.next_frame()
   loop {
-    _ = await Window.next_frame()
+    now = await Window.next_frame()
+
+    // A hidden tab gets no frames, so the gap is limited.
+    house.run_for(F32(min(now - last_frame, 100.0) / 1000.0))
+    last_frame = now
     graphics.resize_to_display(canvas)
     @lens.resize(F32(canvas.client_width), F32(canvas.client_height))
-    scenery.draw(canvas, @lens.camera())
+    scenery.draw(canvas, @lens.camera(), house)
   }
 }
 

@@ -37,6 +37,22 @@ fn color_at(tab: BrowserTab, through: Lens, at: Vec2) -> TestColor {
   tab.color_at(canvas, F64(pixel.x), F64(pixel.y))
 }
 
+// A grid of colors from a rectangle of the house.
+fn colors_in(tab: BrowserTab, through: Lens, from: Vec2, to: Vec2) -> List<TestColor> {
+  List.filled_by(
+    240,
+    k => color_at(tab, through, from + (to - from) * vec2(F32(k) / 240, F32(k * 5 % 12) / 11)),
+  )
+}
+
+fn colors_on_floor(tab: BrowserTab, through: Lens, room: Room) -> List<TestColor> {
+  colors_in(tab, through, room.on_floor(14, 0.25), room.on_floor(room.width() - 14, 0.85))
+}
+
+fn is_green(color: TestColor) -> Bool { color.g > 140 and color.g > max(color.r, color.b) + 45 }
+
+fn is_red(color: TestColor) -> Bool { color.r > 170 and color.r > max(color.g, color.b) + 80 }
+
 test "the house stands between the sky and the earth, and each room has its own wallpaper" {
   set_time_limit(3m)
   tab = open_house()
@@ -50,6 +66,22 @@ test "the house stands between the sky and the earth, and each room has its own 
   rose = color_at(tab, whole, Room.rose_bedroom.on_floor(200, -1.25))
   blue = color_at(tab, whole, Room.blue_bedroom.on_floor(200, -1.25))
   expect rose.r > rose.b + 20 and blue.b > blue.r + 10
+}
+
+test "aprons take the colors of the trades that work in each room, and the reserve sleeps" {
+  set_time_limit(3m)
+  tab = open_house()
+  wait(50s)
+  draw(tab)
+  whole = whole_house(tab)
+  (kitchen, cinders) =
+    (colors_on_floor(tab, whole, :kitchen), colors_on_floor(tab, whole, :cinder_room))
+  expect kitchen.count(is_red) > kitchen.count(is_green) + 2
+  expect cinders.count(is_green) > cinders.count(is_red) + 5
+
+  garret = colors_on_floor(tab, whole, :long_garret)
+  expect garret.count(color => color.r > 120 and color.b > 100) > 30
+  expect garret.count(is_red) + garret.count(is_green) < 3
 }
 
 test "a browser with no GPU is told so" {

@@ -4,9 +4,11 @@ import gpu
 import graphics { Frame }
 import shading { Camera2d, black }
 import ../life/layout { Layout }
+import ../life/world { World }
 import ./exterior
 import ./furniture
 import ./garden
+import ./mice
 import ./rooms { Interior }
 import ./sketch { Shape, Sketch }
 import ./sky { Look }
@@ -37,9 +39,9 @@ pub fn Scene.new(layout: Layout) -> Scene {
   }
 }
 
-pub fn Scene.draw(self, canvas: HTMLCanvasElement, camera: Camera2d) {
+pub fn Scene.draw(self, canvas: HTMLCanvasElement, camera: Camera2d, world: World) {
   frame = Frame.new(canvas)
-  look = Look(0, 0.4, camera.size.y / F32(frame.height))
+  look = Look(F32(world.ticks) * 0.1, 0.4, camera.size.y / F32(frame.height))
   frame.render_to_screen(black, (edit pass) => {
     pass.camera = camera
     pass.fill(pixel => look.backdrop(pixel.position_2d()))
@@ -52,6 +54,12 @@ pub fn Scene.draw(self, canvas: HTMLCanvasElement, camera: Camera2d) {
     )
     sketch.draw(edit pass, @backs, look)
     sketch.draw(edit pass, @tables, look)
+    pass.draw_quads(
+      gpu.Buffer.of(mice.sprites(world, look.time)),
+      :premultiplied,
+      sprite => sprite.quad(),
+      (pixel, sprite) => sprite.color_at(pixel.position_2d(), look),
+    )
     sketch.draw(edit pass, @cut_edges, look)
   })
 }
