@@ -1,6 +1,8 @@
 import shading { Vec2, vec2 }
 import test_tabs { BrowserTab, TestColor, css, open_blank_tab, open_tab, wait }
+import extra/gestures { Motion }
 import ./life/plan { Room }
+import ./page/lens { Lens }
 
 with test_tabs
 
@@ -82,6 +84,37 @@ test "aprons take the colors of the trades that work in each room, and the reser
   garret = colors_on_floor(tab, whole, :long_garret)
   expect garret.count(color => color.r > 120 and color.b > 100) > 30
   expect garret.count(is_red) + garret.count(is_green) < 3
+}
+
+test "the picture and the rooms' names zoom and pan together" {
+  set_time_limit(3m)
+  tab = open_house()
+  tab.click("Zoom in")
+  tab.point_at(canvas, 500, 300)
+  tab.pointer_down()
+  tab.point_at(canvas, 800, 300)
+  tab.pointer_up()
+  draw(tab)
+
+  var through = whole_house(tab)
+  through.zoom_by(2)
+  through.follow(Motion { x: 800, y: 300, dx: 300 })
+  name = tab.bounding_box(css("text", text: "Nursery"))
+  joist = Room.nursery.on_floor(Room.nursery.width() / 2, 1.12)
+  expect (through.to_window(joist).x - F32(name.x + name.width / 2)).abs() < 3
+  expect (through.to_window(joist).y - F32(name.y + name.height / 2)).abs() < 3
+  expect color_at(tab, through, joist).b > 180
+}
+
+test "the house is drawn again after the GPU is lost" {
+  set_time_limit(3m)
+  tab = open_house()
+  tab.lose_gpu(missing_for: 3s)
+  wait(2500ms)
+  expect tab.is_visible("This page needs WebGPU.")
+  wait(2s)
+  draw(tab)
+  expect color_at(tab, whole_house(tab), vec2(1400, -60)).b > 180
 }
 
 test "a browser with no GPU is told so" {

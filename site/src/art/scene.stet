@@ -23,13 +23,14 @@ pub type Scene {
   cut_edges: gpu.Buffer<Shape>,
 }
 
-pub fn Scene.new(layout: Layout) -> Scene {
+pub fn Scene.new() -> Scene {
+  house = Layout()
   var outdoors = Sketch {}, backs = Sketch {}, tables = Sketch {}
   exterior.add_shell(edit outdoors)
   garden.add_all(edit outdoors)
   workrooms.add_all(edit backs)
-  furniture.add_backs(edit backs, layout)
-  furniture.add_tables(edit tables, layout)
+  furniture.add_backs(edit backs, house)
+  furniture.add_tables(edit tables, house)
   Scene {
     outdoors: gpu.Buffer.of(outdoors.shapes),
     interiors: gpu.Buffer.of(rooms.interiors()),

@@ -1,0 +1,57 @@
+// Which part of the house the window shows.
+import shading { Camera2d, Vec2, vec2 }
+import extra/gestures { Motion }
+import ../life/plan
+
+pub const closest_zoom: F32 = 10
+
+// The house, its roofs and its garden.
+const scene_top_left = vec2(-36, -140)
+const scene_size = vec2(plan.house_width + plan.garden_width + 56, plan.house_height + 160)
+const scene_center = scene_top_left + scene_size / 2
+
+// `window` is in the page's pixels. At a `zoom` of 1, the whole scene just fits.
+pub type Lens {
+  window: Vec2 = vec2(1280, 640),
+  center: Vec2 = scene_center,
+  pub readonly zoom: F32 = 1,
+}
+
+pub fn Lens.new() -> Lens { Lens {} }
+
+pub fn Lens.resize(edit self, width: F32, height: F32) {
+  @window = vec2(max(width, 1), max(height, 1))
+  @move_to(@center)
+}
+
+// How many of the page's pixels one of the house's units takes up.
+pub fn Lens.scale(self) -> F32 {
+  min(@window.x / scene_size.x, @window.y / scene_size.y) * @zoom
+}
+
+pub fn Lens.camera(self) -> Camera2d {
+  size = @window / @scale()
+  Camera2d { top_left: @center - size / 2, size }
+}
+
+pub fn Lens.to_window(self, at: Vec2) -> Vec2 { (at - @center) * @scale() + @window / 2 }
+
+pub fn Lens.to_house(self, pixel: Vec2) -> Vec2 { (pixel - @window / 2) / @scale() + @center }
+
+// What was under a drag or a pinch stays under it, until the edge of the scene is reached.
+pub fn Lens.follow(edit self, motion: Motion) {
+  pixel = vec2(F32(motion.x), F32(motion.y))
+  held = @to_house(pixel - vec2(F32(motion.dx), F32(motion.dy)))
+  @zoom = (@zoom * F32(motion.scale)).clamp(1, closest_zoom)
+  @move_to(held - (pixel - @window / 2) / @scale())
+}
+
+pub fn Lens.zoom_by(edit self, factor: F32) {
+  @zoom = (@zoom * factor).clamp(1, closest_zoom)
+  @move_to(@center)
+}
+
+fn Lens.move_to(edit self, center: Vec2) {
+  slack = ((scene_size - @window / @scale()) / 2).max(Vec2.zero())
+  @center = center.max(scene_center - slack).min(scene_center + slack)
+}

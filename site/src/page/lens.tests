@@ -1,0 +1,17 @@
+test "what's under the pointer stays there through a zoom and a drag" {
+  var view_of = Lens()
+  held = view_of.to_house(vec2(500, 300))
+  view_of.follow(Motion { x: 500, y: 300, scale: 4 })
+  view_of.follow(Motion { x: 560, y: 280, dx: 60, dy: -20 })
+  expect view_of.zoom == 4 and (view_of.to_window(held) - vec2(560, 280)).length() < 0.01
+}
+
+test "the house can't be dragged or zoomed out of sight" (moves: List<(i16, i16, u8)>) {
+  var view_of = Lens()
+  for (dx, dy, scale) in moves {
+    view_of.follow(Motion { x: 100, y: 100, dx: F64(dx), dy: F64(dy), scale: F64(scale) / 64 })
+    off_center = (view_of.center - scene_center).abs()
+    expect 1 <= view_of.zoom <= closest_zoom
+    expect off_center.x < scene_size.x / 2 and off_center.y < scene_size.y / 2
+  }
+}
