@@ -1,6 +1,7 @@
 import shading { Vec2, vec2 }
 import test_tabs { BrowserTab, TestColor, css, open_blank_tab, open_tab, wait }
 import extra/gestures { Motion }
+import ./life/layout { Kind, Layout }
 import ./life/plan { Room }
 import ./page/lens { Lens }
 
@@ -84,6 +85,39 @@ test "aprons take the colors of the trades that work in each room, and the reser
   garret = colors_on_floor(tab, whole, :long_garret)
   expect garret.count(color => color.r > 120 and color.b > 100) > 30
   expect garret.count(is_red) + garret.count(is_green) < 3
+}
+
+fn is_pale(color: TestColor) -> Bool { min(color.r, min(color.g, color.b)) > 150 }
+
+fn is_flame(color: TestColor) -> Bool { color.r > 230 and color.b < 150 }
+
+fn colors_above(tab: BrowserTab, room: Room, kind: Kind, low: F32, high: F32) -> List<TestColor> {
+  fixture = Layout().fixtures.first_where(f => f.room == room and f.kind == kind) else panic("none")
+  half = fixture.width * 0.3
+  colors_in(tab, whole_house(tab), fixture.foot - vec2(half, high), fixture.foot + vec2(half, -low))
+}
+
+test "fires burn, tables are laid, beds are made and the stores are stocked" {
+  set_time_limit(3m)
+  tab = open_house()
+  draw(tab)
+  expect colors_above(tab, :library, :hearth, 12, 22).count(is_flame) > 40
+  expect colors_above(tab, :tea_room, :dining_table, 11, 20).count(is_pale) > 15
+  expect colors_above(tab, :banquet_hall, :banquet_table, 13, 23).count(is_pale) < 3
+  expect colors_above(tab, :nursery, :bed, 8, 12).count(color => color.b > 150) > 100
+
+  // The dolls' heads are seen against the library's dark bookcases.
+  expect colors_above(tab, :library, :dining_table, 31, 34).count(color => color.r > 150) > 70
+
+  whole = whole_house(tab)
+  shelf = colors_in(tab, whole, Room.pantry.on_floor(30, -0.55), Room.pantry.on_floor(200, -0.35))
+  heap = colors_in(
+    tab,
+    whole,
+    Room.coal_cellar.on_floor(150, -0.4),
+    Room.coal_cellar.on_floor(190, -0.25),
+  )
+  expect shelf.count(color => color.b > 140) > 120 and heap.count(color => color.r < 90) > 200
 }
 
 test "the picture and the rooms' names zoom and pan together" {

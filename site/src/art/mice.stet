@@ -151,10 +151,10 @@ fn Sprite.paint_awake(self, edit brush: Brush, apron: Rgb) {
   brush.oval(-0.2, 3.5, 2.4, 3, color_of(@fur))
   brush.part(to_apron(brush.at), apron * (0.8 + brush.at.y * 0.06))
   brush.part(max((brush.at.y - 4).abs() - 0.3, (brush.at.x + 0.3).abs() - 2.6), apron * 0.5 + 0.5)
-  @paint_head(edit brush, eye_height: 0.32)
 
-  paw = if @load == :nothing { vec2(2.4 + stride * 0.6, 4) } else { vec2(-0.9, 10.2) }
-  brush.part(to_line(brush.at, vec2(0, 5.2), paw) - 0.48, color_of(@fur))
+  paw = if @load == :nothing { vec2(2.4 + stride * 0.6, 4) } else { vec2(1.9, 10.4) }
+  brush.part(to_line(brush.at, vec2(0.3, 5.2), paw) - 0.48, color_of(@fur))
+  @paint_head(edit brush, eye_height: 0.32)
   paint_load(edit brush, @load)
 }
 

@@ -5,9 +5,12 @@ import graphics { Frame }
 import shading { Camera2d, black }
 import ../life/layout { Layout }
 import ../life/world { World }
+import ./dolls
 import ./exterior
+import ./fires
 import ./furniture
 import ./garden
+import ./goods
 import ./mice
 import ./rooms { Interior }
 import ./sketch { Shape, Sketch }
@@ -43,6 +46,9 @@ pub fn Scene.new() -> Scene {
 pub fn Scene.draw(self, canvas: HTMLCanvasElement, camera: Camera2d, world: World) {
   frame = Frame.new(canvas)
   look = Look(F32(world.ticks) * 0.1, 0.4, camera.size.y / F32(frame.height))
+  var family = Sketch {}, things = Sketch {}
+  dolls.add_all(edit family, world, look.time)
+  goods.add_all(edit things, world)
   frame.render_to_screen(black, (edit pass) => {
     pass.camera = camera
     pass.fill(pixel => look.backdrop(pixel.position_2d()))
@@ -54,7 +60,15 @@ pub fn Scene.draw(self, canvas: HTMLCanvasElement, camera: Camera2d, world: Worl
       (pixel, room) => room.color_at(pixel.position_2d(), look.pixel_size).opaque(),
     )
     sketch.draw(edit pass, @backs, look)
+    sketch.draw(edit pass, gpu.Buffer.of(family.shapes), look)
     sketch.draw(edit pass, @tables, look)
+    sketch.draw(edit pass, gpu.Buffer.of(things.shapes), look)
+    pass.draw_quads(
+      gpu.Buffer.of(fires.all(world)),
+      :alpha,
+      fire => fire.quad(),
+      (pixel, fire) => fire.color_at(pixel.position_2d(), look.time),
+    )
     pass.draw_quads(
       gpu.Buffer.of(mice.sprites(world, look.time)),
       :premultiplied,

@@ -73,6 +73,9 @@ pub fn Sketch.line(
   })
 }
 
+// Turns the last shape clockwise about its center.
+pub fn Sketch.tilt(edit self, angle: F32) { @shapes[@shapes.size - 1].angle = angle }
+
 pub fn draw(edit pass: RenderPass, shapes: gpu.Buffer<Shape>, look: Look, light: Rgb = white) {
   pass.draw_quads(
     shapes,

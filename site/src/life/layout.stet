@@ -15,19 +15,21 @@ const plate_spacing: F32 = 6.2
 const lump_spacing: F32 = 4.1
 const patch_spacing: F32 = 10
 
-// `depth` is how far forward it stands, and a table has `rows` of plates.
-pub table Kind  | good: Good | depth: F32 | rows: Size {
-  hearth        | :coal      | 0.08       | 5
-  bed           | :sheet     | 0.22       | 1
-  dining_table  | :plate     | 0.24       | 3
-  banquet_table | :plate     | 0.24       | 4
-  floor         | :soot      | 0.3        | 4
+// `depth` is how far forward it stands, and its spots are in `rows`. A mouse climbs the share
+// `climb` of the way up to one, since it can't stand in a fire or on a sheet that isn't there.
+pub table Kind  | good: Good | depth: F32 | rows: Size | climb: F32 {
+  hearth        | :coal      | 0.08       | 5          | -0.1
+  bed           | :sheet     | 0.22       | 1          | 0.4
+  dining_table  | :plate     | 0.24       | 3          | 1
+  banquet_table | :plate     | 0.24       | 4          | 1
+  floor         | :soot      | 0.3        | 4          | 1
 }
 
 // `foot` is the middle of its front edge, and its spots are those from `first` up to `end`.
 pub data Fixture { kind: Kind, room: Room, foot: Vec2, width: F32, first: Size, end: Size }
 
-pub data Site { at: Vec2, room: Room }
+// A spot's thing lies `at` one point, and a mouse handles it from `foothold`.
+pub data Site { at: Vec2, foothold: Vec2, room: Room }
 
 // There's a site for each spot, in the same order.
 pub type Layout { pub readonly fixtures: List<Fixture> = [], pub readonly sites: List<Site> = [] }
@@ -82,7 +84,12 @@ fn Layout.add(edit self, kind: Kind, room: Room, x: F32, width: F32) {
   for row in 0..kind.rows {
     count = row_size(kind, row, width)
     for k in 0..count {
-      @sites.push(Site { at: foot + offset(kind, row, k, count, @sites.size), room })
+      from_foot = offset(kind, row, k, count, @sites.size)
+      @sites.push(Site {
+        at: foot + from_foot,
+        foothold: foot + from_foot * vec2(1, kind.climb),
+        room,
+      })
     }
   }
 

@@ -1,5 +1,6 @@
 test "every spot is inside its own room" {
   expect Layout().sites.all(site => plan.room_at(site.at) == site.room)
+  expect Layout().sites.all(site => plan.room_at(site.foothold) == site.room)
 }
 
 // If the store is empty, then, some mouse is on its way back there with one.

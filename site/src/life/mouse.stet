@@ -50,7 +50,7 @@ pub fn Mouse.set_off(edit self, job: Job, layout: Layout, edit luck: Luck) {
 
   goal = match job.stage {
     :fetching | :returning => haunts.at_store(job.good, luck.next())
-    :delivering | :collecting => layout.sites[job.spot].at
+    :delivering | :collecting => layout.sites[job.spot].foothold
   }
 
   @walker.then_go_to(goal, pause: if job.good == :soot { 2 } else { 0.6 })

@@ -1,12 +1,13 @@
 // The whole house in motion. The mice walk on every frame, and the rules run ten times a second.
 import shading
 import ../rules/household { Household }
+import ../rules/spot { State }
 import ../rules/tolerance { Tolerance, dullest }
 import ../rules/trades { trade_count }
 import ./bells { Bells }
 import ./family { Family }
 import ./haunts
-import ./layout { Layout }
+import ./layout { Fixture, Layout }
 import ./luck { Luck }
 import ./mouse { Mouse }
 import ./plan
@@ -53,6 +54,10 @@ fn inborn_tolerances(edit chance: Luck) -> [Tolerance; trade_count] {
   }
 
   tolerances
+}
+
+pub fn World.count_in(self, fixture: Fixture, state: State) -> Size {
+  @house.spots[fixture.first..fixture.end].count(place => place.state == state)
 }
 
 pub fn World.run_for(edit self, seconds: F32) {

@@ -57,7 +57,7 @@ test "things change hands only where the mouse is standing" {
       at = world.mice[k].walker.at
       match job.stage {
         :fetching | :returning => expect plan.room_at(at) == haunts.store_of(job.good)
-        :delivering | :collecting => expect at == world.layout.sites[job.spot].at
+        :delivering | :collecting => expect at == world.layout.sites[job.spot].foothold
       }
 
       handed += 1
