@@ -120,6 +120,25 @@ test "fires burn, tables are laid, beds are made and the stores are stocked" {
   expect shelf.count(color => color.b > 140) > 120 and heap.count(color => color.r < 90) > 200
 }
 
+test "a quiet bell hangs still, and a neglected one swings" {
+  set_time_limit(3m)
+  tab = open_house()
+  whole = whole_house(tab)
+  (quiet, ringing) = (Room.kitchen.on_floor(155, -1.26), Room.rose_bedroom.on_floor(170.5, -1.26))
+  var quiet_looks = Set<List<Bool>>(), ringing_looks = Set<List<Bool>>()
+  for _ in 0..3 {
+    draw(tab)
+    quiet_looks.add(
+      List.filled_by(9, k => is_green(color_at(tab, whole, quiet + vec2(F32(k) - 4, 0))))
+    )
+    ringing_looks.add(
+      List.filled_by(9, k => is_green(color_at(tab, whole, ringing + vec2(F32(k) - 4, 0))))
+    )
+  }
+
+  expect quiet_looks.size == 1 and quiet_looks.all(look => look[4]) and ringing_looks.size > 1
+}
+
 test "the picture and the rooms' names zoom and pan together" {
   set_time_limit(3m)
   tab = open_house()

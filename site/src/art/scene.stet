@@ -1,10 +1,11 @@
 // Draws the world, from back to front.
 import browser
 import gpu
-import graphics { Frame }
+import graphics { Frame, RenderPass }
 import shading { Camera2d, black }
 import ../life/layout { Layout }
 import ../life/world { World }
+import ./bells
 import ./dolls
 import ./exterior
 import ./fires
@@ -76,5 +77,22 @@ pub fn Scene.draw(self, canvas: HTMLCanvasElement, camera: Camera2d, world: Worl
       (pixel, sprite) => sprite.color_at(pixel.position_2d(), look),
     )
     sketch.draw(edit pass, @cut_edges, look)
+    draw_bells(edit pass, world, look)
   })
+}
+
+fn draw_bells(edit pass: RenderPass, world: World, look: Look) {
+  sprites = gpu.Buffer.of(bells.sprites(world))
+  pass.draw_quads(
+    sprites,
+    :alpha,
+    bell => bell.ripple_quad(),
+    (pixel, bell) => bell.ripple_at(pixel.position_2d(), look),
+  )
+  pass.draw_quads(
+    sprites,
+    :premultiplied,
+    bell => bell.quad(),
+    (pixel, bell) => bell.color_at(pixel.position_2d(), look),
+  )
 }

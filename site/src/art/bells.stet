@@ -1,0 +1,79 @@
+// Draws the bells along each ceiling, and the ringing that spreads from them.
+import shading { Quad, Rgba, Vec2, direction, fract, smoothstep, transparent, vec2, white }
+import ../life/layout { Layout }
+import ../life/plan { Room }
+import ../life/world { World }
+import ../rules/trades { Trade }
+import ./mice
+import ./paint { Paint, color_of, cover, to_box, to_line, to_oval }
+import ./sky { Look }
+
+const spacing: F32 = 17
+
+// A bell this loud wakes a good part of the reserve.
+const uproar: F32 = 7500
+
+// `clamor` is 0 for a silent bell and 1 for an uproar, and goes a little beyond that.
+pub data Sprite { hook: Vec2, dye: Paint, clamor: F32 }
+
+pub fn sprites(world: World) -> List<Sprite> {
+  var all = List<Sprite>()
+  for room in Room.all {
+    hung = trades_in(world.layout, room)
+    for k, trade in hung {
+      x = room.middle() + (F32(k) - F32(hung.size - 1) / 2) * spacing
+      all.push(Sprite {
+        hook: vec2(x, plan.ceiling_y(room.storey)),
+        dye: mice.dye_of(trade),
+        clamor: min(F32(world.bells.loudness(room, trade)) / uproar, 1.25),
+      })
+    }
+  }
+
+  all
+}
+
+// A room is only drawn with the bells that it could ever ring.
+fn trades_in(house: Layout, room: Room) -> List<Trade> {
+  goods = house.fixtures.filter(fixture => fixture.room == room).map(fixture => fixture.kind.good)
+  Trade.all.filter(trade => goods.any(good => good.brought_by == trade or good.cleared_by == trade))
+}
+
+pub fn Sprite.quad(self) -> Quad { Quad.rectangle(@hook + vec2(0, 13), vec2(44, 26), 0) }
+
+pub fn Sprite.color_at(self, at: Vec2, look: Look) -> Rgba {
+  swing = (look.time * 13 + @hook.x).sin() * @clamor * 0.7
+  size = 0.85 + @clamor * 0.45
+  local = (at - @hook - vec2(0, 3)).rotate(direction(swing)) / size
+  pixel_size = look.pixel_size / size
+
+  flare = 2.5 + smoothstep(5, 11, local.y).powi(2) * 2.2
+  body = min(
+    to_oval(local - vec2(0, 5), vec2(2.5, 2.6)),
+    to_box(local - vec2(0, 7.7), vec2(flare, 2.7), 0.4),
+  )
+  clapper = (local - vec2(swing * -3, 11)).length() - 1.1
+  cord = min(to_line(local, Vec2.zero(), vec2(0, 3)), to_line(at, @hook, @hook + vec2(0, 3))) - 0.45
+  gleam = smoothstep(1, 0, (local.x + flare * 0.4).abs()) * 0.45
+  metal =
+    color_of(@dye).mix(white, gleam).mix(color_of(paint.brass), cover(9.2 - local.y, pixel_size))
+
+  transparent
+    .mix(color_of(paint.walnut).opaque(), cover(min(min(cord, clapper), body - 0.5), pixel_size))
+    .mix(metal.opaque(), cover(body, pixel_size))
+}
+
+fn Sprite.reach(self) -> F32 { 10 + @clamor * 12 + @clamor.powi(5) * 50 }
+
+pub fn Sprite.ripple_quad(self) -> Quad {
+  Quad.square(@hook + vec2(0, 11), if @clamor > 0 { @reach() } else { 0 })
+}
+
+pub fn Sprite.ripple_at(self, at: Vec2, look: Look) -> Rgba {
+  offset = at - @hook - vec2(0, 11)
+  radius = offset.length()
+  wave = (fract(radius / 7 - look.time * 2.6) - 0.5).abs() * 7 - 0.35 - @clamor * 0.35
+  sideways = smoothstep(0.9, 0.45, offset.y.abs() / max(radius, 1) - smoothstep(0.8, 1.1, @clamor))
+  fade = smoothstep(@reach(), @reach() * 0.4, radius) * smoothstep(6, 9, radius) * sideways
+  color_of(@dye).with_alpha(cover(wave, look.pixel_size) * fade * min(@clamor * 1.6, 0.9))
+}
