@@ -87,6 +87,8 @@ test "aprons take the colors of the trades that work in each room, and the reser
   expect garret.count(is_red) + garret.count(is_green) < 3
 }
 
+fn is_threadbare(color: TestColor) -> Bool { 70 < color.r < 160 and color.b < color.g < color.r }
+
 fn is_pale(color: TestColor) -> Bool { min(color.r, min(color.g, color.b)) > 150 }
 
 fn is_flame(color: TestColor) -> Bool { color.r > 230 and color.b < 150 }
@@ -137,6 +139,21 @@ test "a quiet bell hangs still, and a neglected one swings" {
   }
 
   expect quiet_looks.size == 1 and quiet_looks.all(look => look[4]) and ringing_looks.size > 1
+}
+
+test "the carpets wear along the busy lanes, and not where nobody goes" {
+  set_time_limit(3m)
+  tab = open_house()
+  whole = whole_house(tab)
+  draw(tab)
+  before = colors_on_floor(tab, whole, :laundry).count(is_threadbare)
+
+  wait(100s)
+  draw(tab)
+  expect colors_on_floor(tab, whole, :laundry).count(is_threadbare) > before + 30
+  corner =
+    colors_in(tab, whole, Room.guest_room.on_floor(12, 0.4), Room.guest_room.on_floor(22, 0.8))
+  expect corner.count(is_threadbare) == 0
 }
 
 test "the picture and the rooms' names zoom and pan together" {

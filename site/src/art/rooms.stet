@@ -28,12 +28,12 @@ pub table decor(room: Room) -> (Wall, Paint, Paint) {
   :banquet_hall                                => (:lattice, 0xa84048, 0x283060)
   :dining_room                                 => (:stripes, 0x7c9cb8, 0x642c2c)
   :front_parlor                                => (:sprigs, 0xdcc890, 0x2c4c38)
-  :scullery                                    => (:tiles, 0xb0d0d4, 0x344454)
-  :pantry                                      => (:boards, 0xd8c8a0, 0x4c3c34)
-  :kitchen                                     => (:tiles, 0xece0c4, 0x3c4038)
-  :cinder_room or :coal_cellar                 => (:bricks, 0x94786c, 0x40383c)
-  :laundry                                     => (:bricks, 0xc4c0c8, 0x34404c)
-  :linen_room                                  => (:boards, 0xb8c4d0, 0x443c50)
+  :scullery                                    => (:tiles, 0xb0d0d4, 0x283454)
+  :pantry                                      => (:boards, 0xd8c8a0, 0x204444)
+  :kitchen                                     => (:tiles, 0xece0c4, 0x204444)
+  :cinder_room or :coal_cellar                 => (:bricks, 0x94786c, 0x482434)
+  :laundry                                     => (:bricks, 0xc4c0c8, 0x243c50)
+  :linen_room                                  => (:boards, 0xb8c4d0, 0x243c50)
 }
 
 pub fn interiors() -> List<Interior> {
@@ -63,10 +63,11 @@ pub fn Interior.quad(self) -> Quad {
   Quad.rectangle(@top_left + size / 2, size, 0)
 }
 
-pub fn Interior.color_at(self, at: Vec2, pixel_size: F32) -> Rgb {
+// `steps` is how much this point of the floor has been trodden.
+pub fn Interior.color_at(self, at: Vec2, steps: F32, pixel_size: F32) -> Rgb {
   local = at - @top_left
   depth = (local.y - wall_height) / floor_depth
-  floor = @floor_color(local, depth, pixel_size)
+  floor = @floor_color(local, depth, steps, pixel_size)
   if @wall == :stairwell { return @stairwell_color(at, depth, floor, pixel_size) }
 
   // A side wall is seen at a slant, so how far in a pixel is says how far forward it is too.
@@ -126,7 +127,7 @@ fn Interior.wall_color(self, at: Vec2, pixel_size: F32) -> Rgb {
 
 fn to_sprig(at: Vec2) -> F32 { (at.abs() - 0.8).length() - 0.75 }
 
-fn Interior.floor_color(self, local: Vec2, depth: F32, pixel_size: F32) -> Rgb {
+fn Interior.floor_color(self, local: Vec2, depth: F32, steps: F32, pixel_size: F32) -> Rgb {
   boards = if @wall is :tiles | :bricks {
     color_of(paint.stone) * (0.55 * masonry(local, vec2(16, 6), pixel_size))
   } else {
@@ -135,7 +136,17 @@ fn Interior.floor_color(self, local: Vec2, depth: F32, pixel_size: F32) -> Rgb {
 
   // The carpet runs right through the doorways.
   from_edge = (0.37 - (depth - 0.58).abs()) * floor_depth
-  boards.mix(@carpet_color(local, from_edge, pixel_size), cover(-from_edge, pixel_size))
+  carpet = worn(@carpet_color(local, from_edge, pixel_size), local, steps, pixel_size)
+  boards.mix(carpet, cover(-from_edge, pixel_size))
+}
+
+// First the pile fades, and then it rubs away in patches, down to the woven backing.
+fn worn(pile: Rgb, local: Vec2, steps: F32, pixel_size: F32) -> Rgb {
+  wear = steps / (steps + 55)
+  threads = cover(min(to_stripe(local.x, 1.6), to_stripe(local.y, 1.1)) - 0.18, pixel_size)
+  backing = color_of(0x9c8464) * (1 - threads * 0.45)
+  patchiness = noise(local * vec2(0.3, 1.1)) * 0.3 - 0.15
+  pile.mix(backing, wear * 0.3).mix(backing, smoothstep(0.4, 0.85, wear + patchiness) * 0.85)
 }
 
 fn Interior.carpet_color(self, local: Vec2, from_edge: F32, pixel_size: F32) -> Rgb {

@@ -3,6 +3,7 @@ import browser
 import gpu
 import graphics { Frame, RenderPass }
 import shading { Camera2d, black }
+import ../life/carpets
 import ../life/layout { Layout }
 import ../life/world { World }
 import ./bells
@@ -54,12 +55,7 @@ pub fn Scene.draw(self, canvas: HTMLCanvasElement, camera: Camera2d, world: Worl
     pass.camera = camera
     pass.fill(pixel => look.backdrop(pixel.position_2d()))
     sketch.draw(edit pass, @outdoors, look, light: look.outdoor_light())
-    pass.draw_quads(
-      @interiors,
-      :replace,
-      room => room.quad(),
-      (pixel, room) => room.color_at(pixel.position_2d(), look.pixel_size).opaque(),
-    )
+    @draw_rooms(edit pass, world, look)
     sketch.draw(edit pass, @backs, look)
     sketch.draw(edit pass, gpu.Buffer.of(family.shapes), look)
     sketch.draw(edit pass, @tables, look)
@@ -79,6 +75,19 @@ pub fn Scene.draw(self, canvas: HTMLCanvasElement, camera: Camera2d, world: Worl
     sketch.draw(edit pass, @cut_edges, look)
     draw_bells(edit pass, world, look)
   })
+}
+
+fn Scene.draw_rooms(self, edit pass: RenderPass, world: World, look: Look) {
+  steps = gpu.Buffer.of(world.carpets.steps)
+  pass.draw_quads(
+    @interiors,
+    :replace,
+    room => room.quad(),
+    (pixel, room) => {
+      at = pixel.position_2d()
+      room.color_at(at, carpets.steps_at(steps.items(), at), look.pixel_size).opaque()
+    },
+  )
 }
 
 fn draw_bells(edit pass: RenderPass, world: World, look: Look) {

@@ -28,6 +28,8 @@ pub fn Walker.new(at: Vec2, lane: F32) -> Walker { Walker { at, lane } }
 
 pub fn Walker.is_walking(self) -> Bool { @pause == 0 and @next < @route.size }
 
+pub fn Walker.is_on_stairs(self) -> Bool { @route.get(@next)?.is_on_stairs == true }
+
 pub fn Walker.has_finished(self) -> Bool { @pause == 0 and @next == @route.size }
 
 pub fn Walker.walk(edit self, seconds: F32, speed: F32) {
@@ -92,7 +94,9 @@ fn Walker.add_crossing(edit self, goal: Vec2) {
   for k in 1..((goal.x - start).abs() / lane_stride).to_int_clamped() {
     x = start + east * F32(k) * lane_stride
     bend = (x * 0.034 + F32(storey) * 2.1 + east).sin() * 0.06
-    @route.push(Waypoint { at: vec2(x, floor_y(storey, 0.62 + east * 0.17 + bend + @lane * 0.07)) })
+    @route.push(Waypoint {
+      at: vec2(x, floor_y(storey, 0.62 + east * 0.17 + bend + @lane * 0.055)),
+    })
   }
 
   @route.push(Waypoint { at: goal })

@@ -5,6 +5,7 @@ import ../rules/spot { State }
 import ../rules/tolerance { Tolerance, dullest }
 import ../rules/trades { trade_count }
 import ./bells { Bells }
+import ./carpets { Carpets }
 import ./family { Family }
 import ./haunts
 import ./layout { Fixture, Layout }
@@ -25,6 +26,7 @@ pub type World {
   pub readonly house: Household,
   pub readonly mice: List<Mouse>,
   pub readonly bells: Bells = Bells(),
+  pub readonly carpets: Carpets = Carpets(),
   pub readonly ticks: Int = 0,
   family: Family,
   luck: Luck,
@@ -87,12 +89,22 @@ fn World.tick(edit self) {
   @family.live_for(tick_seconds, edit @house, @layout, edit @luck)
   @house.ring()
   @house.learn()
+  @wear_carpets()
   @bells.gather(@house, @layout)
   for k in @ticks % listening_interval..@mice.size by listening_interval {
     @mice[k].take_stock(@house.servants[k])
     if @house.servants[k].job is not none { continue }
     _ = @bells.call(edit @house, k, plan.place_of(@mice[k].walker.at))
     @direct(k)
+  }
+}
+
+fn World.wear_carpets(edit self) {
+  if @ticks % 10 == 0 { @carpets.mend() }
+  for body in @mice {
+    if body.walker.is_walking() and not body.walker.is_on_stairs() {
+      @carpets.tread(body.walker.at)
+    }
   }
 }
 
