@@ -14,16 +14,16 @@ fn open_house() -> BrowserTab {
   tab = open_blank_tab()
   tab.add_gpu()
   tab.resize(1100, 660)
-  tab.set_frame_rate(10)
+  tab.set_frame_rate(4)
   tab.set_gpu_drawing(false)
   tab.visit("/")
-  wait(300ms)
+  wait(600ms)
   tab
 }
 
 fn draw(tab: BrowserTab) {
   tab.set_gpu_drawing(true)
-  wait(200ms)
+  wait(300ms)
   tab.set_gpu_drawing(false)
 }
 
@@ -106,7 +106,12 @@ test "fires burn, tables are laid, beds are made and the stores are stocked" {
   expect colors_above(tab, :library, :hearth, 12, 22).count(is_flame) > 40
   expect colors_above(tab, :tea_room, :dining_table, 11, 20).count(is_pale) > 15
   expect colors_above(tab, :banquet_hall, :banquet_table, 13, 23).count(is_pale) < 3
-  expect colors_above(tab, :nursery, :bed, 8, 12).count(color => color.b > 150) > 100
+
+  // Every fourth sheet is blue, and nothing else is at that height.
+  sheets = [Room.rose_bedroom, :nursery, :fern_bedroom].flat_map(
+    room => colors_above(tab, room, :bed, 8, 20)
+  )
+  expect sheets.count(color => color.b > 170 and color.b > color.r + 20) > 10
 
   // The dolls' heads are seen against the library's dark bookcases.
   expect colors_above(tab, :library, :dining_table, 31, 34).count(color => color.r > 150) > 70
@@ -141,19 +146,26 @@ test "a quiet bell hangs still, and a neglected one swings" {
   expect quiet_looks.size == 1 and quiet_looks.all(look => look[4]) and ringing_looks.size > 1
 }
 
-test "the carpets wear along the busy lanes, and not where nobody goes" {
-  set_time_limit(3m)
+test "by nightfall the carpets have worn along the busy lanes, and the fires light the rooms" {
+  set_time_limit(4m)
   tab = open_house()
   whole = whole_house(tab)
   draw(tab)
   before = colors_on_floor(tab, whole, :laundry).count(is_threadbare)
 
-  wait(100s)
+  wait(90s)
   draw(tab)
   expect colors_on_floor(tab, whole, :laundry).count(is_threadbare) > before + 30
   corner =
     colors_in(tab, whole, Room.guest_room.on_floor(12, 0.4), Room.guest_room.on_floor(22, 0.8))
   expect corner.count(is_threadbare) == 0
+
+  wait(40s)
+  draw(tab)
+  expect color_at(tab, whole, vec2(1400, 100)).g < 50
+  by_fire = color_at(tab, whole, Room.rose_bedroom.on_floor(78, -0.2))
+  far_end = color_at(tab, whole, Room.rose_bedroom.on_floor(272, -0.2))
+  expect by_fire.r > far_end.r + 30 and by_fire.r > by_fire.b + 20
 }
 
 test "the picture and the rooms' names zoom and pan together" {

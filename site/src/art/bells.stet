@@ -6,6 +6,7 @@ import ../life/world { World }
 import ../rules/trades { Trade }
 import ./mice
 import ./paint { Paint, color_of, cover, to_box, to_line, to_oval }
+import ./sketch { Sketch }
 import ./sky { Look }
 
 const spacing: F32 = 17
@@ -33,17 +34,27 @@ pub fn sprites(world: World) -> List<Sprite> {
   all
 }
 
+// The dark boards that they hang in front of.
+pub fn add_boards(edit sketch: Sketch, house: Layout) {
+  for room in Room.all {
+    sketch.origin = vec2(room.middle(), plan.ceiling_y(room.storey))
+    width = F32(trades_in(house, room).size) * spacing + 2
+    sketch.box(0, -19, width + 2, 22, paint.brass, rounding: 4)
+    sketch.box(0, -18, width, 21, 0x2c1c18, rounding: 3)
+  }
+}
+
 // A room is only drawn with the bells that it could ever ring.
 fn trades_in(house: Layout, room: Room) -> List<Trade> {
   goods = house.fixtures.filter(fixture => fixture.room == room).map(fixture => fixture.kind.good)
   Trade.all.filter(trade => goods.any(good => good.brought_by == trade or good.cleared_by == trade))
 }
 
-pub fn Sprite.quad(self) -> Quad { Quad.rectangle(@hook + vec2(0, 13), vec2(44, 26), 0) }
+pub fn Sprite.quad(self) -> Quad { Quad.rectangle(@hook + vec2(0, 14), vec2(44, 28), 0) }
 
 pub fn Sprite.color_at(self, at: Vec2, look: Look) -> Rgba {
   swing = (look.time * 13 + @hook.x).sin() * @clamor * 0.7
-  size = 0.85 + @clamor * 0.45
+  size = 1 + @clamor * 0.45
   local = (at - @hook - vec2(0, 3)).rotate(direction(swing)) / size
   pixel_size = look.pixel_size / size
 

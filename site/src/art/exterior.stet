@@ -3,7 +3,7 @@ import shading { Vec2, vec2 }
 import ../life/plan { Room, house_height, house_width, joist_height, stairs }
 import ../rules/ringing { storey_count }
 import ./paint { brass, brick, iron, ivory, pine, pitch, slate, stone, velvet, walnut }
-import ./sketch { Shape, Sketch }
+import ./sketch { Sketch }
 
 // The tops of the chimney pots.
 pub const chimneys: [Vec2; 4] = [vec2(70, -74), vec2(450, -88), vec2(830, -88), vec2(1210, -74)]
@@ -76,8 +76,7 @@ fn add_clock_tower(edit sketch: Sketch) {
 }
 
 // These are drawn over the mice, which pass behind them on their way through the doors.
-pub fn cut_edges() -> List<Shape> {
-  var sketch = Sketch {}
+pub fn add_cut_edges(edit sketch: Sketch) {
   for room in Room.all {
     sketch.origin = room.on_floor(0, 1)
     for side in 0..2 {
@@ -86,6 +85,4 @@ pub fn cut_edges() -> List<Shape> {
 
     sketch.box(room.width() / 2, -joist_height, room.width() + 4, joist_height, ivory)
   }
-
-  sketch.shapes
 }

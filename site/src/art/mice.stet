@@ -1,5 +1,5 @@
 // Draws the mice. Each is one quad, painted a part at a time from the tail to the load.
-import shading { Quad, Rgb, Rgba, Vec2, direction, random, transparent, vec2 }
+import shading { Quad, Rgb, Rgba, Vec2, black, direction, random, rgb, transparent, vec2, white }
 import ../life/mouse { Mouse }
 import ../life/world { World }
 import ../rules/servant { Job }
@@ -126,7 +126,11 @@ pub fn Sprite.color_at(self, at: Vec2, look: Look) -> Rgba {
   shadow = cover(to_oval(brush.at, vec2(3.4, 1)), 1) * 0.4
   apron = color_of(undyed).mix(color_of(@dye), @skill.sqrt())
   if @pose == :asleep { @paint_asleep(edit brush, apron) } else { @paint_awake(edit brush, apron) }
-  brush.color + shading.black.with_alpha(shadow * (1 - brush.color.a))
+
+  // The mice are lit more kindly than their rooms, so that the aprons can be told apart at night.
+  night_light = if @pose == :asleep { rgb(0.3, 0.3, 0.42) } else { rgb(0.88, 0.78, 0.7) }
+  lit = brush.color * night_light.mix(white, 1 - look.darkness).opaque()
+  lit + black.with_alpha(shadow * (1 - lit.a))
 }
 
 fn Sprite.paint_asleep(self, edit brush: Brush, apron: Rgb) {
@@ -171,7 +175,7 @@ fn Sprite.paint_head(self, edit brush: Brush, eye_height: F32) {
   brush.oval(-0.6, 8.8, 1.45, 1.5, fur)
   brush.oval(-0.5, 8.7, 0.9, 0.95, color_of(pink))
   brush.oval(3.5, 6.8, 0.42, 0.42, color_of(0xd06878))
-  brush.oval(1.7, 7.5, 0.32, eye_height, shading.black)
+  brush.oval(1.7, 7.5, 0.32, eye_height, black)
 }
 
 fn paint_load(edit brush: Brush, load: Load) {

@@ -13,10 +13,12 @@ import ./fires
 import ./furniture
 import ./garden
 import ./goods
+import ./lighting
 import ./mice
 import ./rooms { Interior }
-import ./sketch { Shape, Sketch }
+import ./sketch { Shape, sketched }
 import ./sky { Look }
+import ./trimmings
 import ./workrooms
 
 // The parts of the picture that never change, which stay on the GPU.
@@ -30,51 +32,64 @@ pub type Scene {
 
 pub fn Scene.new() -> Scene {
   house = Layout()
-  var outdoors = Sketch {}, backs = Sketch {}, tables = Sketch {}
-  exterior.add_shell(edit outdoors)
-  garden.add_all(edit outdoors)
-  workrooms.add_all(edit backs)
-  furniture.add_backs(edit backs, house)
-  furniture.add_tables(edit tables, house)
   Scene {
-    outdoors: gpu.Buffer.of(outdoors.shapes),
+    outdoors: sketched((edit picture) => {
+      exterior.add_shell(edit picture)
+      garden.add_all(edit picture)
+    }),
     interiors: gpu.Buffer.of(rooms.interiors()),
-    backs: gpu.Buffer.of(backs.shapes),
-    tables: gpu.Buffer.of(tables.shapes),
-    cut_edges: gpu.Buffer.of(exterior.cut_edges()),
+    backs: sketched((edit picture) => {
+      workrooms.add_all(edit picture)
+      furniture.add_backs(edit picture, house)
+      bells.add_boards(edit picture, house)
+    }),
+    tables: sketched((edit picture) => furniture.add_tables(edit picture, house)),
+    cut_edges: sketched((edit picture) => exterior.add_cut_edges(edit picture)),
   }
 }
 
 pub fn Scene.draw(self, canvas: HTMLCanvasElement, camera: Camera2d, world: World) {
   frame = Frame.new(canvas)
-  look = Look(F32(world.ticks) * 0.1, 0.4, camera.size.y / F32(frame.height))
-  var family = Sketch {}, things = Sketch {}
-  dolls.add_all(edit family, world, look.time)
-  goods.add_all(edit things, world)
+  look = Look(world.seconds(), camera.size.y / F32(frame.height))
   frame.render_to_screen(black, (edit pass) => {
     pass.camera = camera
-    pass.fill(pixel => look.backdrop(pixel.position_2d()))
-    sketch.draw(edit pass, @outdoors, look, light: look.outdoor_light())
+    @draw_outdoors(edit pass, look)
     @draw_rooms(edit pass, world, look)
-    sketch.draw(edit pass, @backs, look)
-    sketch.draw(edit pass, gpu.Buffer.of(family.shapes), look)
-    sketch.draw(edit pass, @tables, look)
-    sketch.draw(edit pass, gpu.Buffer.of(things.shapes), look)
-    pass.draw_quads(
-      gpu.Buffer.of(fires.all(world)),
-      :alpha,
-      fire => fire.quad(),
-      (pixel, fire) => fire.color_at(pixel.position_2d(), look.time),
+    @draw_furnishings(edit pass, world, look)
+    draw_lighting(edit pass, world, look)
+    draw_mice(edit pass, world, look)
+    sketch.draw(
+      edit pass,
+      @cut_edges,
+      look,
+      light: look.outdoor_light().mix(shading.rgb(1, 0.85, 0.65), 0.3),
     )
-    pass.draw_quads(
-      gpu.Buffer.of(mice.sprites(world, look.time)),
-      :premultiplied,
-      sprite => sprite.quad(),
-      (pixel, sprite) => sprite.color_at(pixel.position_2d(), look),
-    )
-    sketch.draw(edit pass, @cut_edges, look)
     draw_bells(edit pass, world, look)
   })
+}
+
+fn Scene.draw_outdoors(self, edit pass: RenderPass, look: Look) {
+  light = look.outdoor_light()
+  pass.fill(pixel => look.heavens(pixel.position_2d()))
+  sketch.draw(
+    edit pass,
+    sketched((edit picture) => trimmings.add_sun_and_moon(edit picture, look)),
+    look,
+  )
+  sketch.draw(
+    edit pass,
+    sketched((edit picture) => trimmings.add_clouds(edit picture, look)),
+    look,
+    light,
+  )
+  pass.fill_with_alpha(:premultiplied, pixel => look.landscape(pixel.position_2d()))
+  sketch.draw(edit pass, @outdoors, look, light)
+  sketch.draw(
+    edit pass,
+    sketched((edit picture) => trimmings.add_rooftop(edit picture, look)),
+    look,
+    light,
+  )
 }
 
 fn Scene.draw_rooms(self, edit pass: RenderPass, world: World, look: Look) {
@@ -87,6 +102,43 @@ fn Scene.draw_rooms(self, edit pass: RenderPass, world: World, look: Look) {
       at = pixel.position_2d()
       room.color_at(at, carpets.steps_at(steps.items(), at), look.pixel_size).opaque()
     },
+  )
+}
+
+fn Scene.draw_furnishings(self, edit pass: RenderPass, world: World, look: Look) {
+  family = sketched((edit picture) => dolls.add_all(edit picture, world, look.time))
+  things = sketched((edit picture) => {
+    goods.add_all(edit picture, world)
+    trimmings.add_steam(edit picture, look)
+  })
+
+  sketch.draw(edit pass, @backs, look)
+  sketch.draw(edit pass, family, look)
+  sketch.draw(edit pass, @tables, look)
+  sketch.draw(edit pass, things, look)
+  pass.draw_quads(
+    gpu.Buffer.of(fires.all(world)),
+    :alpha,
+    fire => fire.quad(),
+    (pixel, fire) => fire.color_at(pixel.position_2d(), look.time),
+  )
+}
+
+fn draw_mice(edit pass: RenderPass, world: World, look: Look) {
+  pass.draw_quads(
+    gpu.Buffer.of(mice.sprites(world, look.time)),
+    :premultiplied,
+    sprite => sprite.quad(),
+    (pixel, sprite) => sprite.color_at(pixel.position_2d(), look),
+  )
+}
+
+fn draw_lighting(edit pass: RenderPass, world: World, look: Look) {
+  pass.draw_quads(
+    gpu.Buffer.of(lighting.all(world)),
+    :multiply,
+    room => room.quad(),
+    (pixel, room) => room.color_at(pixel.position_2d(), look).opaque(),
   )
 }
 

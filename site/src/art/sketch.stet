@@ -76,6 +76,13 @@ pub fn Sketch.line(
 // Turns the last shape clockwise about its center.
 pub fn Sketch.tilt(edit self, angle: F32) { @shapes[@shapes.size - 1].angle = angle }
 
+// The shapes that `add` adds to an empty sketch, ready to draw.
+pub fn sketched(add: fn(edit Sketch)) -> gpu.Buffer<Shape> {
+  var picture = Sketch {}
+  add(edit picture)
+  gpu.Buffer.of(picture.shapes)
+}
+
 pub fn draw(edit pass: RenderPass, shapes: gpu.Buffer<Shape>, look: Look, light: Rgb = white) {
   pass.draw_quads(
     shapes,

@@ -1,6 +1,7 @@
 // The hour of the day, and the painted backdrop that the house stands in front of.
 import math { tau }
-import shading { Rgb, Vec2, mix, noise, rgb, saturate, smoothstep, srgb, vec2 }
+import shading { Rgb, Rgba, Vec2, mix, noise, rgb, saturate, smoothstep, srgb, transparent, vec2 }
+import ../life/day
 import ../life/plan
 import ./paint { cover, in_staggered, masonry }
 
@@ -20,10 +21,12 @@ const earth = srgb(0x4a3328)
 // and `daylight` and `darkness` are both 0 at dawn and at dusk.
 pub data Look { time: F32, hour: F32, daylight: F32, darkness: F32, pixel_size: F32 }
 
-pub fn Look.new(time: F32, hour: F32, pixel_size: F32) -> Look {
+// An F32 can't count the seconds of a long visit finely enough, so `time` starts over each hour.
+pub fn Look.new(seconds: F64, pixel_size: F32) -> Look {
+  hour = day.hour_at(seconds)
   sun_height = -(hour * tau).cos() + 0.2
   Look {
-    time,
+    time: F32(seconds.floor_mod(3600.0)),
     hour,
     daylight: smoothstep(0, 0.55, sun_height),
     darkness: smoothstep(0, -0.45, sun_height),
@@ -31,8 +34,8 @@ pub fn Look.new(time: F32, hour: F32, pixel_size: F32) -> Look {
   }
 }
 
-fn Look.by_hour(self, day: Rgb, dusk: Rgb, night: Rgb) -> Rgb {
-  dusk.mix(day, @daylight).mix(night, @darkness)
+fn Look.by_hour(self, noon: Rgb, dusk: Rgb, night: Rgb) -> Rgb {
+  dusk.mix(noon, @daylight).mix(night, @darkness)
 }
 
 // `lowness` is 0 overhead and 1 at the horizon.
@@ -45,16 +48,21 @@ pub fn Look.outdoor_light(self) -> Rgb {
   @by_hour(rgb(1, 1, 1), rgb(0.85, 0.6, 0.55), rgb(0.16, 0.2, 0.38))
 }
 
-pub fn Look.backdrop(self, at: Vec2) -> Rgb {
-  if at.y > horizon_y { return @ground(at) * @outdoor_light() }
+pub fn Look.heavens(self, at: Vec2) -> Rgb {
+  @sky_color(saturate((at.y + 220) / (horizon_y + 120))) + @stars(at)
+}
 
-  var color = @sky_color(saturate((at.y + 220) / (horizon_y + 120))) + @stars(at)
+// The ground and three ridges of hills, premultiplied.
+pub fn Look.landscape(self, at: Vec2) -> Rgba {
+  if at.y > horizon_y { return (@ground(at) * @outdoor_light()).opaque() }
+
+  var color = transparent
   for ridge in 0..3 {
     nearness = F32(ridge) / 2
-    height =
-      mix(110, 25, nearness) + (at.x * (0.007 + nearness * 0.004) + nearness * 4.4).sin() * 22
+    swell = (at.x * (0.007 + nearness * 0.004) + nearness * 4.4).sin() * 22
     hill = @sky_color(0.7).mix(grass * @outdoor_light() * 0.7, 0.4 + nearness * 0.5)
-    color = color.mix(hill, cover(horizon_y - height - at.y, @pixel_size))
+    top = horizon_y - mix(110, 25, nearness) - swell
+    color = color.mix(hill.opaque(), cover(top - at.y, @pixel_size))
   }
 
   color

@@ -1,6 +1,7 @@
 // The dolls, who make all the work: they eat their dinners, rumple their beds and burn their coal.
 import ../rules/household { Household }
 import ../rules/trades { Good }
+import ./day
 import ./layout { Fixture, Layout }
 import ./luck { Luck }
 
@@ -34,12 +35,14 @@ fn is_in_daily_use(fixture: Fixture) -> Bool { fixture.kind is :hearth | :bed | 
 pub fn Family.live_for(
   edit self,
   seconds: F32,
+  hour: F32,
   edit house: Household,
   layout: Layout,
   edit luck: Luck,
 ) {
   for fixture in layout.fixtures {
-    if is_in_daily_use(fixture) { @use(fixture, seconds, edit house, edit luck) }
+    if not is_in_daily_use(fixture) { continue }
+    @use(fixture, seconds * day.appetite(fixture.kind.good, hour), edit house, edit luck)
   }
 }
 

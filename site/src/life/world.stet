@@ -6,6 +6,7 @@ import ../rules/tolerance { Tolerance, dullest }
 import ../rules/trades { trade_count }
 import ./bells { Bells }
 import ./carpets { Carpets }
+import ./day
 import ./family { Family }
 import ./haunts
 import ./layout { Fixture, Layout }
@@ -58,6 +59,8 @@ fn inborn_tolerances(edit chance: Luck) -> [Tolerance; trade_count] {
   tolerances
 }
 
+pub fn World.seconds(self) -> F64 { F64(@ticks) * F64(tick_seconds) + F64(@since_tick) }
+
 pub fn World.count_in(self, fixture: Fixture, state: State) -> Size {
   @house.spots[fixture.first..fixture.end].count(place => place.state == state)
 }
@@ -86,7 +89,7 @@ fn World.move_mice(edit self, seconds: F32) {
 
 fn World.tick(edit self) {
   @ticks += 1
-  @family.live_for(tick_seconds, edit @house, @layout, edit @luck)
+  @family.live_for(tick_seconds, day.hour_at(@seconds()), edit @house, @layout, edit @luck)
   @house.ring()
   @house.learn()
   @wear_carpets()

@@ -11,7 +11,7 @@ test "trades emerge from mice that had none, and a reserve stays in bed" {
   expect Trade.all.all(trade => specialists(world, trade) == 0)
 
   world.run_for(175)
-  expect Trade.all.all(trade => 70 < specialists(world, trade) < 300)
+  expect Trade.all.all(trade => 50 < specialists(world, trade) < 300)
   expect world.mice.count(body => body.purpose == :sleeping) > 1000
 
   // They do nearly all of the work, and hardly any has two trades.

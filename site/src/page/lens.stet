@@ -12,7 +12,7 @@ const scene_center = scene_top_left + scene_size / 2
 
 // `window` is in the page's pixels. At a `zoom` of 1, the whole scene just fits.
 pub type Lens {
-  window: Vec2 = vec2(1280, 640),
+  pub readonly window: Vec2 = vec2(1280, 640),
   center: Vec2 = scene_center,
   pub readonly zoom: F32 = 1,
 }

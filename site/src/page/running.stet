@@ -6,7 +6,7 @@ import ../life/world { World }
 import ./stage
 
 // The first picture is of a house that has just begun to stir.
-const head_start: F32 = 34
+const head_start: F32 = 42
 
 pub var has_gpu: Bool? = none
 
@@ -37,7 +37,7 @@ task play {
     now = await Window.next_frame()
 
     // A hidden tab gets no frames, so the gap is limited.
-    seconds = F32(min(now - last_frame, 100.0) / 1000.0)
+    seconds = F32(min(now - last_frame, 250.0) / 1000.0)
     last_frame = now
     if @scenery is some(ready) {
       house.run_for(seconds)

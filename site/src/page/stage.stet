@@ -1,6 +1,7 @@
 // The canvas, and what the pointer and the keys do on it.
 import browser
 import graphics
+import shading { vec2 }
 import extra/gestures { Motion }
 import extra/zoomable/buttons
 import ../life/plan { Room }
@@ -12,7 +13,8 @@ var pointers = gestures.Pointers.new()
 
 pub fn fit_to(canvas: HTMLCanvasElement) {
   graphics.resize_to_display(canvas)
-  @lens.resize(F32(canvas.client_width), F32(canvas.client_height))
+  size = vec2(F32(canvas.client_width), F32(canvas.client_height))
+  if size != @lens.window { @lens.resize(size.x, size.y) }
 }
 
 fn press_key(event: KeyEvent) {
