@@ -19,3 +19,27 @@ html, body { margin: 0; height: 100%; overflow: hidden; background: #241812; }
   font-size: 7px; font-weight: 700; letter-spacing: 1px; text-anchor: middle; text-transform: uppercase;
   fill: #5e3a24; text-rendering: geometricPrecision;
 }
+
+.board {
+  display: flex; align-items: stretch; gap: 0.5rem 0.9rem; padding: 0.6rem 1rem;
+  color: #f6eedc; background: linear-gradient(#3c2618, #281810); border-top: 3px solid #b88c34;
+}
+.board h1 { align-self: center; margin: 0; font-size: 1.3rem; line-height: 1.1; color: #f0cc70; white-space: nowrap; }
+.board h1 span { display: block; }
+
+.plaques { display: grid; grid-template-columns: repeat(7, minmax(0, 6.6rem)); gap: 0.3rem; }
+.plaque {
+  display: grid; justify-items: center; align-content: center; gap: 0; padding: 0.3rem 0.1rem;
+  line-height: 1.2; white-space: nowrap; background: #1c110c; border: 1px solid #6c5024; border-radius: 6px;
+}
+button.plaque:hover { border-color: currentColor; }
+.plaque[aria-pressed=true] { border-color: currentColor; box-shadow: 0 0 10px -2px; }
+.plaque .name { display: flex; align-items: center; gap: 0.25em; font-size: 0.8rem; font-weight: 600; }
+.plaque strong { font-size: 1.45rem; font-variant-numeric: lining-nums tabular-nums; color: #fffaf0; }
+.plaque small { font-size: 0.75rem; color: #c0b098; }
+.plaque svg { width: 0.95rem; height: 0.95rem; fill: currentColor; transform-origin: 50% 10%; }
+button.plaque svg { animation: swing 0.24s ease-in-out infinite alternate; }
+@keyframes swing { from { rotate: calc(-1 * var(--swing)); } to { rotate: var(--swing); } }
+@media (prefers-reduced-motion) { button.plaque svg { animation: none; } }
+
+.history { flex: 1; width: 0; height: 4.6rem; background: #1c110c; border: 1px solid #6c5024; border-radius: 6px; }

@@ -1,10 +1,18 @@
 // The House of Bells.
+import widgets/tooltips
+import ./page/board
 import ./page/running
 import ./page/stage { Stage }
 
 view Page() {
   <main class="house dark">
     <Stage/>
+    <footer class="board">
+      <h1>"The House " <span>"of Bells"</span></h1>
+      <board.Plaques/>
+      <board.History/>
+    </footer>
+    <tooltips.Tooltips/>
     if running.has_gpu == false { <p class="no-gpu">"This page needs WebGPU."</p> }
   </main>
 }

@@ -1,8 +1,10 @@
 import shading { Vec2, vec2 }
 import test_tabs { BrowserTab, TestColor, css, open_blank_tab, open_tab, wait }
 import extra/gestures { Motion }
+import ./life/census { take_census }
 import ./life/layout { Kind, Layout }
 import ./life/plan { Room }
+import ./life/world { World }
 import ./page/lens { Lens }
 
 with test_tabs
@@ -85,6 +87,11 @@ test "aprons take the colors of the trades that work in each room, and the reser
   garret = colors_on_floor(tab, whole, :long_garret)
   expect garret.count(color => color.r > 120 and color.b > 100) > 30
   expect garret.count(is_red) + garret.count(is_green) < 3
+
+  tab.click("Cooks")
+  draw(tab)
+  expect colors_on_floor(tab, whole, :kitchen).count(is_red) > 2
+  expect colors_on_floor(tab, whole, :cinder_room).count(is_green) == 0
 }
 
 fn is_threadbare(color: TestColor) -> Bool { 70 < color.r < 160 and color.b < color.g < color.r }
@@ -166,6 +173,19 @@ test "by nightfall the carpets have worn along the busy lanes, and the fires lig
   by_fire = color_at(tab, whole, Room.rose_bedroom.on_floor(78, -0.2))
   far_end = color_at(tab, whole, Room.rose_bedroom.on_floor(272, -0.2))
   expect by_fire.r > far_end.r + 30 and by_fire.r > by_fire.b + 20
+}
+
+// With no GPU, the house stands still after its head start, so the figures can be compared exactly.
+test "the board shows the census of the same house" {
+  set_time_limit(3m)
+  var twin = World(1)
+  while twin.ticks < 420 { twin.run_for(0.1) }
+  counts = take_census(twin)
+  expected = counts.trades.map(
+    count => "{count.trade.workers} {count.specialists} {count.waiting} to do"
+  ) + ["Reserve {counts.reserve.with_commas()} {counts.learners} learning"]
+  expect counts.trades.all(count => count.specialists > 20 and count.waiting > 20)
+  expect open_tab("/").texts(css(".plaque")) == expected
 }
 
 test "the picture and the rooms' names zoom and pan together" {

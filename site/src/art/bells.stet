@@ -12,7 +12,7 @@ import ./sky { Look }
 const spacing: F32 = 17
 
 // A bell this loud wakes a good part of the reserve.
-const uproar: F32 = 7500
+pub const uproar: F32 = 7500
 
 // `clamor` is 0 for a silent bell and 1 for an uproar, and goes a little beyond that.
 pub data Sprite { hook: Vec2, dye: Paint, clamor: F32 }

@@ -44,16 +44,17 @@ pub data Sprite {
   fur: Paint,
   dye: Paint,
   skill: F32,
+  opacity: F32,
 }
 
 // They're sorted so that the nearer mice are drawn last.
-pub fn sprites(world: World, time: F32) -> List<Sprite> {
-  var all = List.filled_by(world.mice.size, k => sprite_of(world, k, time))
+pub fn sprites(world: World, time: F32, spotlight: Trade?) -> List<Sprite> {
+  var all = List.filled_by(world.mice.size, k => sprite_of(world, k, time, spotlight))
   all.sort_by(sprite => sprite.at.y)
   all
 }
 
-fn sprite_of(world: World, k: Size, time: F32) -> Sprite {
+fn sprite_of(world: World, k: Size, time: F32, spotlight: Trade?) -> Sprite {
   body = world.mice[k]
   pose = pose_of(body)
   phase = match pose {
@@ -71,6 +72,11 @@ fn sprite_of(world: World, k: Size, time: F32) -> Sprite {
     fur: furs[k % 7 % furs.size],
     dye: dye_of(body.trade),
     skill: body.skill,
+    opacity: if spotlight is some(trade) and not (body.is_specialist and body.trade == trade) {
+      0.1
+    } else {
+      1
+    },
   }
 }
 
@@ -130,7 +136,7 @@ pub fn Sprite.color_at(self, at: Vec2, look: Look) -> Rgba {
   // The mice are lit more kindly than their rooms, so that the aprons can be told apart at night.
   night_light = if @pose == :asleep { rgb(0.3, 0.3, 0.42) } else { rgb(0.88, 0.78, 0.7) }
   lit = brush.color * night_light.mix(white, 1 - look.darkness).opaque()
-  lit + black.with_alpha(shadow * (1 - lit.a))
+  (lit + black.with_alpha(shadow * (1 - lit.a))) * @opacity
 }
 
 fn Sprite.paint_asleep(self, edit brush: Brush, apron: Rgb) {

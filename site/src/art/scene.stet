@@ -6,6 +6,7 @@ import shading { Camera2d, black }
 import ../life/carpets
 import ../life/layout { Layout }
 import ../life/world { World }
+import ../rules/trades { Trade }
 import ./bells
 import ./dolls
 import ./exterior
@@ -48,7 +49,13 @@ pub fn Scene.new() -> Scene {
   }
 }
 
-pub fn Scene.draw(self, canvas: HTMLCanvasElement, camera: Camera2d, world: World) {
+pub fn Scene.draw(
+  self,
+  canvas: HTMLCanvasElement,
+  camera: Camera2d,
+  world: World,
+  spotlight: Trade?,
+) {
   frame = Frame.new(canvas)
   look = Look(world.seconds(), camera.size.y / F32(frame.height))
   frame.render_to_screen(black, (edit pass) => {
@@ -57,7 +64,7 @@ pub fn Scene.draw(self, canvas: HTMLCanvasElement, camera: Camera2d, world: Worl
     @draw_rooms(edit pass, world, look)
     @draw_furnishings(edit pass, world, look)
     draw_lighting(edit pass, world, look)
-    draw_mice(edit pass, world, look)
+    draw_mice(edit pass, world, look, spotlight)
     sketch.draw(
       edit pass,
       @cut_edges,
@@ -124,9 +131,9 @@ fn Scene.draw_furnishings(self, edit pass: RenderPass, world: World, look: Look)
   )
 }
 
-fn draw_mice(edit pass: RenderPass, world: World, look: Look) {
+fn draw_mice(edit pass: RenderPass, world: World, look: Look, spotlight: Trade?) {
   pass.draw_quads(
-    gpu.Buffer.of(mice.sprites(world, look.time)),
+    gpu.Buffer.of(mice.sprites(world, look.time, spotlight)),
     :premultiplied,
     sprite => sprite.quad(),
     (pixel, sprite) => sprite.color_at(pixel.position_2d(), look),

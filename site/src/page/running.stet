@@ -2,13 +2,26 @@
 import browser
 import gpu
 import ../art/scene { Scene }
+import ../life/census { Census, take_census }
 import ../life/world { World }
+import ../rules/trades { Trade }
 import ./stage
 
 // The first picture is of a house that has just begun to stir.
 const head_start: F32 = 42
 
+const census_ticks = 5
+const history_ticks = 20
+pub const history_length = 180
+
 pub var has_gpu: Bool? = none
+pub var latest = Census {}
+
+// The size of each trade, every two seconds, with the oldest first.
+pub var history: List<List<Size>> = []
+
+// The trade that the viewer has picked out, which the other mice fade behind.
+pub var spotlight: Trade? = none
 
 // What's on the GPU. The world itself is on the CPU, and so outlasts it.
 var scenery: Scene? = none
@@ -31,7 +44,7 @@ task play {
   run while stage.screen is some(canvas) and @has_gpu is not none
 
   var house = World(1)
-  house.run_for(head_start)
+  advance(edit house, head_start)
   var last_frame = await Window.next_frame()
   loop {
     now = await Window.next_frame()
@@ -40,9 +53,32 @@ task play {
     seconds = F32(min(now - last_frame, 250.0) / 1000.0)
     last_frame = now
     if @scenery is some(ready) {
-      house.run_for(seconds)
+      advance(edit house, seconds)
       stage.fit_to(canvas)
-      ready.draw(canvas, stage.lens.camera(), house)
+      ready.draw(canvas, stage.lens.camera(), house, @spotlight)
     }
   }
+}
+
+// It stops at each tick to see whether a census is due.
+fn advance(edit house: World, seconds: F32) {
+  var left = seconds
+  while left > 0 {
+    ticks_before = house.ticks
+    house.run_for(min(left, world.tick_seconds))
+    left -= world.tick_seconds
+    if house.ticks > ticks_before { publish(house) }
+  }
+}
+
+fn publish(house: World) {
+  if house.ticks % census_ticks == 0 { @latest = take_census(house) }
+  if house.ticks % history_ticks == 0 {
+    @history.push(@latest.trades.map(count => count.specialists))
+    if @history.size > history_length { _ = @history.remove(0) }
+  }
+}
+
+pub fn toggle_spotlight(trade: Trade) {
+  @spotlight = if @spotlight == trade { none } else { trade }
 }

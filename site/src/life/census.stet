@@ -1,0 +1,51 @@
+// The figures that the page shows.
+import ../rules/ringing { Loudness }
+import ../rules/trades { Good, Trade }
+import ./world { World }
+
+// `waiting` counts the chores that nobody has claimed, and `loudness` is the loudest one's.
+pub data TradeCount { key trade: Trade, specialists: Size, waiting: Int, loudness: Loudness }
+
+pub data GoodCount { key good: Good, stored: Size, in_rooms: Size, carried: Size }
+
+// Each mouse is counted once: as away, or else as a specialist, a learner or one of the reserve.
+pub data Census {
+  trades: List<TradeCount> = [],
+  learners: Size = 0,
+  reserve: Size = 0,
+  away: Size = 0,
+  goods: List<GoodCount> = [],
+}
+
+pub fn take_census(world: World) -> Census {
+  Census {
+    trades: Trade.all.map(trade => count_trade(world, trade)),
+    learners: world.mice.count(body => body.purpose == :working and not body.is_specialist),
+    reserve: world.mice.count(
+      body => body.purpose is :sleeping | :waiting(_) and not body.is_specialist
+    ),
+    away: world.mice.count(body => body.purpose == :vacationing),
+    goods: [Good.plate, :sheet, :coal].map(good => count_good(world, good)),
+  }
+}
+
+fn count_trade(world: World, trade: Trade) -> TradeCount {
+  bells = world.bells.all.filter(bell => bell.trade == trade)
+  TradeCount {
+    trade,
+    specialists: world.mice.count(
+      body => body.is_specialist and body.trade == trade and body.purpose != :vacationing
+    ),
+    waiting: bells.sum(bell => bell.chores.size),
+    loudness: bells.map(bell => bell.loudness).max() else 0,
+  }
+}
+
+fn count_good(world: World, good: Good) -> GoodCount {
+  GoodCount {
+    good,
+    stored: world.house.in_store(good),
+    in_rooms: world.house.spots.count(spot => spot.holds(good)),
+    carried: world.house.servants.count(servant => servant.carries(good)),
+  }
+}

@@ -1,0 +1,72 @@
+// The bell board along the bottom: how many mice follow each trade, and how that has changed.
+import icons { Icon }
+import ../art/bells { uproar }
+import ../art/mice { dye_of }
+import ../life/census { TradeCount }
+import ../life/world { mouse_count }
+import ../rules/trades { Trade }
+import ./running { history_length }
+
+// A trade's color, as its red, green and blue from 0 to 255.
+pub fn channels(trade: Trade) -> (u32, u32, u32) {
+  dye = dye_of(trade)
+  (dye >> 16, (dye >> 8) & 255, dye & 255)
+}
+
+pub view Plaques() {
+  <div class="plaques" role="group" aria-label="Trades">
+    for count in running.latest.trades { <Plaque count={count}/> }
+    <div
+      class="plaque reserve"
+      data-tip="Mice with no trade. They sleep until a bell gets too loud."
+    >
+      <span class="name"><Icon name={icons.moon}/>"Reserve"</span>
+      <strong>{running.latest.reserve.with_commas()}</strong>
+      <small>"{running.latest.learners} learning"</small>
+    </div>
+  </div>
+}
+
+view Plaque(count: TradeCount) {
+  (red, green, blue) = channels(count.trade)
+
+  <button
+    class="plaque plain {count.trade.name}"
+    style.color="rgb({red} {green} {blue})"
+    aria-label={count.trade.workers}
+    aria-pressed={running.spotlight == count.trade}
+    data-tip="Pick them out in the house"
+    on.click={running.toggle_spotlight(count.trade)}
+  >
+    <span class="name" style.--swing="{min(F32(count.loudness) / uproar, 1.3) * 30}deg">
+      <Icon name={icons.bell}/>{count.trade.workers}
+    </span>
+    <strong>"{count.specialists}"</strong>
+    <small>"{count.waiting} to do"</small>
+  </button>
+}
+
+// The trades are stacked from the bottom up, so the space above them is everyone else.
+pub view History() {
+  live tallest = max(running.history.map(counts => counts.sum()).max() else 0, mouse_count / 2)
+
+  <svg
+    class="history"
+    role="img"
+    aria-label="The size of each trade over the last six minutes"
+    viewBox="0 {-@tallest} {max(running.history.size - 1, history_length / 6)} {@tallest}"
+    preserveAspectRatio="none"
+  >
+    for trade in Trade.all.reversed() {
+      (red, green, blue) = channels(trade)
+      <polygon points={outline(running.history, trade)} fill="rgb({red} {green} {blue})"/>
+    }
+  </svg>
+}
+
+fn outline(history: [List<Size>], trade: Trade) -> Text {
+  tops = List.filled_by(history.size, k => "{k},{-history[k][..Int(trade) + 1].sum()}")
+  "0,0 {tops.join(" ")} {max(history.size - 1, 0)},0"
+}
+
+expect outline([[1, 2, 3], [10, 20, 30]], :dishes) == "0,0 0,-3 1,-30 1,0"
