@@ -43,3 +43,6 @@ button.plaque svg { animation: swing 0.24s ease-in-out infinite alternate; }
 @media (prefers-reduced-motion) { button.plaque svg { animation: none; } }
 
 .history { flex: 1; width: 0; height: 4.6rem; background: #1c110c; border: 1px solid #6c5024; border-radius: 6px; }
+
+.mischief { display: grid; gap: 0.3rem; align-content: center; }
+.mischief button { white-space: nowrap; font-variant-numeric: lining-nums tabular-nums; }

@@ -1,6 +1,7 @@
 // The House of Bells.
 import widgets/tooltips
 import ./page/board
+import ./page/controls
 import ./page/running
 import ./page/stage { Stage }
 
@@ -11,6 +12,7 @@ view Page() {
       <h1>"The House " <span>"of Bells"</span></h1>
       <board.Plaques/>
       <board.History/>
+      <controls.Mischief/>
     </footer>
     <tooltips.Tooltips/>
     if running.has_gpu == false { <p class="no-gpu">"This page needs WebGPU."</p> }

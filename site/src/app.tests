@@ -54,6 +54,11 @@ fn colors_on_floor(tab: BrowserTab, through: Lens, room: Room) -> List<TestColor
   colors_in(tab, through, room.on_floor(14, 0.25), room.on_floor(room.width() - 14, 0.85))
 }
 
+// The first word of an element's text, as a number.
+fn number_in(tab: BrowserTab, target: Str) -> Int {
+  tab.texts(target)[0].cut(' ').0.replace(",", "").to_int() else panic("it isn't a number")
+}
+
 fn is_green(color: TestColor) -> Bool { color.g > 140 and color.g > max(color.r, color.b) + 45 }
 
 fn is_red(color: TestColor) -> Bool { color.r > 170 and color.r > max(color.g, color.b) + 80 }
@@ -101,7 +106,7 @@ fn is_pale(color: TestColor) -> Bool { min(color.r, min(color.g, color.b)) > 150
 fn is_flame(color: TestColor) -> Bool { color.r > 230 and color.b < 150 }
 
 fn colors_above(tab: BrowserTab, room: Room, kind: Kind, low: F32, high: F32) -> List<TestColor> {
-  fixture = Layout().fixtures.first_where(f => f.room == room and f.kind == kind) else panic("none")
+  fixture = Layout().find(room, kind)
   half = fixture.width * 0.3
   colors_in(tab, whole_house(tab), fixture.foot - vec2(half, high), fixture.foot + vec2(half, -low))
 }
@@ -173,6 +178,19 @@ test "by nightfall the carpets have worn along the busy lanes, and the fires lig
   by_fire = color_at(tab, whole, Room.rose_bedroom.on_floor(78, -0.2))
   far_end = color_at(tab, whole, Room.rose_bedroom.on_floor(272, -0.2))
   expect by_fire.r > far_end.r + 30 and by_fire.r > by_fire.b + 20
+}
+
+test "a banquet brings guests, and then dinners for them" {
+  set_time_limit(3m)
+  tab = open_house()
+  tab.click("Throw a banquet")
+  wait(300ms)
+  expect tab.is_disabled("0 of 708 dishes served")
+
+  wait(35s)
+  draw(tab)
+  expect colors_above(tab, :banquet_hall, :banquet_table, 13, 23).count(is_pale) > 15
+  expect number_in(tab, css(".mischief button", showing: "dishes served")) > 80
 }
 
 // With no GPU, the house stands still after its head start, so the figures can be compared exactly.

@@ -14,6 +14,7 @@ pub fn add_all(edit sketch: Sketch, world: World, time: F32) {
   for fixture in world.layout.fixtures {
     match fixture.kind {
       :dining_table => add_diners(edit sketch, world, fixture, time)
+      :banquet_table if world.feast.gaiety > 0 => add_diners(edit sketch, world, fixture, time)
       :bed => add_sleeper(edit sketch, world, fixture, time)
       else => {}
     }
@@ -24,7 +25,8 @@ fn add_diners(edit sketch: Sketch, world: World, board: Fixture, time: F32) {
   seats = (board.width / seat_spacing).to_int_clamped(1, 99)
   is_fed = world.count_in(board, :fresh) >= seats * 2
   top = table_height + F32(board.kind.rows) * table_row_height
-  for seat in 0..seats {
+  present = if board.kind == :banquet_table { world.feast.gaiety * F32(seats) } else { F32(seats) }
+  for seat in 0..present.to_int_clamped() {
     who = board.first + seat
 
     // A fed doll nods over its dinner, and a hungry one bounces in its seat.

@@ -10,6 +10,7 @@ import ../rules/trades { Trade }
 import ./bells
 import ./dolls
 import ./exterior
+import ./festivities
 import ./fires
 import ./furniture
 import ./garden
@@ -116,6 +117,7 @@ fn Scene.draw_furnishings(self, edit pass: RenderPass, world: World, look: Look)
   family = sketched((edit picture) => dolls.add_all(edit picture, world, look.time))
   things = sketched((edit picture) => {
     goods.add_all(edit picture, world)
+    festivities.add_all(edit picture, world.feast, look.time)
     trimmings.add_steam(edit picture, look)
   })
 

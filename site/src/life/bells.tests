@@ -8,10 +8,6 @@ fn house_with_stoker(layout: Layout) -> Household {
   house
 }
 
-fn first_spot(rooms: Layout, room: Room, kind: layout.Kind) -> Size {
-  rooms.fixtures.first_where(f => f.room == room and f.kind == kind)?.first else panic("no such")
-}
-
 fn ring_for(edit house: Household, ticks: Size) {
   for _ in 0..ticks { house.ring() }
 }
@@ -19,7 +15,7 @@ fn ring_for(edit house: Household, ticks: Size) {
 test "a bell rings as hard as its oldest chore, and then as hard as the next" {
   rooms = Layout()
   var house = house_with_stoker(rooms), bells = Bells()
-  grate = first_spot(rooms, :library, :hearth)
+  grate = rooms.find(:library, :hearth).first
   house.ask_for(grate)
   ring_for(edit house, 20)
   house.ask_for(grate + 1)
@@ -35,10 +31,10 @@ test "a bell rings as hard as its oldest chore, and then as hard as the next" {
 test "a mouse answers the bell that bothers it most, which needn't be the loudest" {
   rooms = Layout()
   var house = house_with_stoker(rooms), bells = Bells()
-  near_grate = first_spot(rooms, :nursery, :hearth)
-  house.ask_for(first_spot(rooms, :nursery, :bed))
+  near_grate = rooms.find(:nursery, :hearth).first
+  house.ask_for(rooms.find(:nursery, :bed).first)
   ring_for(edit house, 70)
-  house.ask_for(first_spot(rooms, :front_parlor, :hearth))
+  house.ask_for(rooms.find(:front_parlor, :hearth).first)
   house.ask_for(near_grate)
   ring_for(edit house, 60)
   bells.gather(house, rooms)

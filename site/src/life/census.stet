@@ -8,6 +8,8 @@ pub data TradeCount { key trade: Trade, specialists: Size, waiting: Int, loudnes
 
 pub data GoodCount { key good: Good, stored: Size, in_rooms: Size, carried: Size }
 
+pub data Serving { served: Int, total: Int }
+
 // Each mouse is counted once: as away, or else as a specialist, a learner or one of the reserve.
 pub data Census {
   trades: List<TradeCount> = [],
@@ -15,6 +17,7 @@ pub data Census {
   reserve: Size = 0,
   away: Size = 0,
   goods: List<GoodCount> = [],
+  feast: Serving? = none,
 }
 
 pub fn take_census(world: World) -> Census {
@@ -26,6 +29,7 @@ pub fn take_census(world: World) -> Census {
     ),
     away: world.mice.count(body => body.purpose == :vacationing),
     goods: [Good.plate, :sheet, :coal].map(good => count_good(world, good)),
+    feast: count_dishes(world),
   }
 }
 
@@ -48,4 +52,11 @@ fn count_good(world: World, good: Good) -> GoodCount {
     in_rooms: world.house.spots.count(spot => spot.holds(good)),
     carried: world.house.servants.count(servant => servant.carries(good)),
   }
+}
+
+fn count_dishes(world: World) -> Serving? {
+  feast = world.feast
+  if feast.dishes_left == 0 { return none }
+  eaten = feast.dish_count() - feast.dishes_left
+  Serving { served: eaten + world.count_in(feast.board, :fresh), total: feast.dish_count() }
 }

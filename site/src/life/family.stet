@@ -30,7 +30,7 @@ pub fn Family.move_in(edit house: Household, layout: Layout, edit luck: Luck) ->
   Family { timers }
 }
 
-fn is_in_daily_use(fixture: Fixture) -> Bool { fixture.kind is :hearth | :bed | :dining_table }
+fn is_in_daily_use(fixture: Fixture) -> Bool { not fixture.kind.is_emergency() }
 
 pub fn Family.live_for(
   edit self,

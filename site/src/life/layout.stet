@@ -25,6 +25,9 @@ pub table Kind  | good: Good | depth: F32 | rows: Size | climb: F32 {
   floor         | :soot      | 0.3        | 4          | 1
 }
 
+// These make no work from day to day, and ring harder when they do.
+pub fn Kind.is_emergency(self) -> Bool { self is :banquet_table | :floor }
+
 // `foot` is the middle of its front edge, and its spots are those from `first` up to `end`.
 pub data Fixture { kind: Kind, room: Room, foot: Vec2, width: F32, first: Size, end: Size }
 
@@ -44,11 +47,19 @@ pub fn Layout.new() -> Layout {
   layout
 }
 
+pub fn Layout.find(self, room: Room, kind: Kind) -> Fixture {
+  @fixtures.first_where(fixture => fixture.room == room and fixture.kind == kind)
+    else panic("the {room.title} has no {kind.name}")
+}
+
 // A household with a bare spot for each site, and no servants yet.
 pub fn Layout.empty_house(self) -> Household {
   var house = Household()
   for fixture in @fixtures {
-    for _ in fixture.first..fixture.end { house.add_spot(fixture.kind.good, fixture.room.bell()) }
+    (good, bell) = (fixture.kind.good, fixture.room.bell())
+    for _ in fixture.first..fixture.end {
+      house.add_spot(good, bell, is_urgent: fixture.kind.is_emergency())
+    }
   }
 
   house

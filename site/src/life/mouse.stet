@@ -3,7 +3,6 @@ import shading { Vec2, mix, smoothstep }
 import ../rules/servant { Job, Servant }
 import ../rules/trades { Trade }
 import ./haunts
-import ./layout { Layout }
 import ./luck { Luck }
 import ./walker { Walker }
 
@@ -21,6 +20,7 @@ pub type Mouse {
   pub readonly is_specialist: Bool = false,
   bunk: Vec2,
   briskness: F32,
+  is_hurrying: Bool = false,
 }
 
 pub fn Mouse.new(bunk: Vec2, edit luck: Luck) -> Mouse {
@@ -28,7 +28,8 @@ pub fn Mouse.new(bunk: Vec2, edit luck: Luck) -> Mouse {
 }
 
 pub fn Mouse.speed(self) -> F32 {
-  @briskness * (if @purpose == :working { mix(62, 78, @skill) } else { 48 })
+  if @purpose != :working { return @briskness * 48 }
+  @briskness * (if @is_hurrying { 100 } else { mix(62, 78, @skill) })
 }
 
 pub fn Mouse.take_stock(edit self, servant: Servant) {
@@ -41,8 +42,8 @@ pub fn Mouse.take_stock(edit self, servant: Servant) {
 }
 
 // Plans the walk for this stage of a job. A load stops at its trade's bench on the way.
-pub fn Mouse.set_off(edit self, job: Job, layout: Layout, edit luck: Luck) {
-  @purpose = :working
+pub fn Mouse.set_off(edit self, job: Job, foothold: Vec2, is_urgent: Bool, edit luck: Luck) {
+  (@purpose, @is_hurrying) = (:working, is_urgent)
   @walker.start_afresh()
   if job.stage.is_carrying and haunts.bench_count(job.trade()) > 0 {
     @walker.then_go_to(haunts.at_bench(job.trade(), luck.next()), pause: mix(4, 2.2, @skill))
@@ -50,7 +51,7 @@ pub fn Mouse.set_off(edit self, job: Job, layout: Layout, edit luck: Luck) {
 
   goal = match job.stage {
     :fetching | :returning => haunts.at_store(job.good, luck.next())
-    :delivering | :collecting => layout.sites[job.spot].foothold
+    :delivering | :collecting => foothold
   }
 
   @walker.then_go_to(goal, pause: if job.good == :soot { 2 } else { 0.6 })

@@ -4,6 +4,7 @@ import ../rules/household { Household }
 import ../rules/spot { State }
 import ../rules/tolerance { Tolerance, dullest }
 import ../rules/trades { trade_count }
+import ./banquet { Banquet }
 import ./bells { Bells }
 import ./carpets { Carpets }
 import ./day
@@ -21,11 +22,15 @@ pub const tick_seconds: F32 = 0.1
 const listening_interval = 5
 const keenest_inborn = 4500
 
+// What the viewer can ask for.
+pub type Order = banquet
+
 // `mice` are in the same order as the household's servants.
 pub type World {
   pub readonly layout: Layout,
   pub readonly house: Household,
   pub readonly mice: List<Mouse>,
+  pub readonly feast: Banquet,
   pub readonly bells: Bells = Bells(),
   pub readonly carpets: Carpets = Carpets(),
   pub readonly ticks: Int = 0,
@@ -44,7 +49,8 @@ pub fn World.new(seed: u32) -> World {
   }
 
   dolls = Family.move_in(edit house, rooms, edit chance)
-  World { layout: rooms, house, mice, family: dolls, luck: chance }
+  feast = Banquet(rooms.find(:banquet_hall, :banquet_table))
+  World { layout: rooms, house, mice, feast, family: dolls, luck: chance }
 }
 
 // Few mice are born keen, so a small backlog wakes a handful and it takes an uproar to wake them
@@ -63,6 +69,12 @@ pub fn World.seconds(self) -> F64 { F64(@ticks) * F64(tick_seconds) + F64(@since
 
 pub fn World.count_in(self, fixture: Fixture, state: State) -> Size {
   @house.spots[fixture.first..fixture.end].count(place => place.state == state)
+}
+
+pub fn World.obey(edit self, order: Order) {
+  match order {
+    :banquet => @feast.throw(edit @luck)
+  }
 }
 
 pub fn World.run_for(edit self, seconds: F32) {
@@ -90,6 +102,7 @@ fn World.move_mice(edit self, seconds: F32) {
 fn World.tick(edit self) {
   @ticks += 1
   @family.live_for(tick_seconds, day.hour_at(@seconds()), edit @house, @layout, edit @luck)
+  @feast.go_on_for(tick_seconds, edit @house, edit @luck)
   @house.ring()
   @house.learn()
   @wear_carpets()
@@ -115,7 +128,8 @@ fn World.wear_carpets(edit self) {
 fn World.direct(edit self, k: Size) {
   servant = @house.servants[k]
   if servant.job is some(job) {
-    @mice[k].set_off(job, @layout, edit @luck)
+    (site, chore) = (@layout.sites[job.spot], @house.spots[job.spot])
+    @mice[k].set_off(job, site.foothold, chore.is_urgent, edit @luck)
   } else {
     @mice[k].rest(servant.is_on_vacation, edit @luck)
   }

@@ -5,6 +5,8 @@ fn specialists(world: World, trade: Trade) -> Int {
   world.mice.count(body => body.is_specialist and body.trade == trade)
 }
 
+fn sleepers(world: World) -> Int { world.mice.count(body => body.purpose == :sleeping) }
+
 test "trades emerge from mice that had none, and a reserve stays in bed" {
   var world = World(each(1, 2))
   world.run_for(5)
@@ -12,7 +14,7 @@ test "trades emerge from mice that had none, and a reserve stays in bed" {
 
   world.run_for(175)
   expect Trade.all.all(trade => 50 < specialists(world, trade) < 300)
-  expect world.mice.count(body => body.purpose == :sleeping) > 1000
+  expect sleepers(world) > 1000
 
   // They do nearly all of the work, and hardly any has two trades.
   working = world.mice.filter(body => body.purpose == :working)
@@ -32,7 +34,7 @@ test "a job is taken for just the ringing that reaches the mouse where it stands
       job = servant.job else continue
       if before.servants[k].job is not none { continue }
       bell = world.layout.sites[job.spot].room.bell()
-      loudness = ringing.louder(before.spots[job.spot].loudness)
+      loudness = before.spots[job.spot].next_loudness()
       reaching = ringing.heard(loudness, bell, plan.place_of(world.mice[k].walker.at))
       expect job.heard == reaching and reaching > servant.tolerance(job.trade())
       taken += 1
@@ -65,4 +67,28 @@ test "things change hands only where the mouse is standing" {
   }
 
   expect handed > 200
+}
+
+test "a banquet wakes the reserve, is all eaten and cleared, and then the reserve goes back to bed" {
+  var world = World(5)
+  world.run_for(150)
+  (cooks, asleep) = (specialists(world, :cooking), sleepers(world))
+  world.obey(:banquet)
+  expect world.feast.dishes_left == 708
+
+  world.run_for(30)
+  expect sleepers(world) < asleep - 150
+
+  // By the second course, the recruits have become cooks.
+  world.run_for(70)
+  expect specialists(world, :cooking) > cooks + 40
+
+  // Another banquet can't be thrown on top of this one.
+  left = world.feast.dishes_left
+  world.obey(:banquet)
+  expect world.feast.dishes_left == left and 0 < left < 708
+
+  world.run_for(140)
+  expect world.feast.dishes_left == 0 and world.count_in(world.feast.board, :bare) == 236
+  expect sleepers(world) > asleep - 150
 }

@@ -3,7 +3,7 @@ import browser
 import gpu
 import ../art/scene { Scene }
 import ../life/census { Census, take_census }
-import ../life/world { World }
+import ../life/world { Order, World }
 import ../rules/trades { Trade }
 import ./stage
 
@@ -22,6 +22,9 @@ pub var history: List<List<Size>> = []
 
 // The trade that the viewer has picked out, which the other mice fade behind.
 pub var spotlight: Trade? = none
+
+// What the viewer has asked for since the last frame.
+var orders: List<Order> = []
 
 // What's on the GPU. The world itself is on the CPU, and so outlasts it.
 var scenery: Scene? = none
@@ -53,11 +56,20 @@ task play {
     seconds = F32(min(now - last_frame, 250.0) / 1000.0)
     last_frame = now
     if @scenery is some(ready) {
+      carry_out_orders(edit house)
       advance(edit house, seconds)
       stage.fit_to(canvas)
       ready.draw(canvas, stage.lens.camera(), house, @spotlight)
     }
   }
+}
+
+pub fn give(order: Order) { @orders.push(order) }
+
+fn carry_out_orders(edit house: World) {
+  if @orders.is_empty() { return }
+  for order in replace(edit @orders, []) { house.obey(order) }
+  @latest = take_census(house)
 }
 
 // It stops at each tick to see whether a census is due.

@@ -49,10 +49,10 @@ pub fn Household.new() -> Household {
 
 pub fn Household.in_store(self, good: Good) -> Size { @stores[Int(good)] }
 
-pub fn Household.add_spot(edit self, good: Good, bell: Place) {
+pub fn Household.add_spot(edit self, good: Good, bell: Place, is_urgent: Bool = false) {
   claim @servants == old @servants
 
-  @spots.push(Spot { good, bell })
+  @spots.push(Spot { good, bell, is_urgent })
 }
 
 pub fn Household.hire(edit self, tolerances: [Tolerance; trade_count]) {
@@ -106,12 +106,12 @@ pub fn Household.ring(edit self) {
   claim every at in 0..@spots.size { @spots[at] == after_ringing((old @spots)[at]) }
 
   for at in 0..@spots.size {
-    if @spots[at].is_neglected() { @spots[at].loudness = ringing.louder(@spots[at].loudness) }
+    if @spots[at].is_neglected() { @spots[at].loudness = @spots[at].next_loudness() }
   }
 }
 
 spec fn after_ringing(spot: Spot) -> Spot {
-  if spot.is_neglected() { Spot { ..spot, loudness: ringing.louder(spot.loudness) } } else { spot }
+  if spot.is_neglected() { Spot { ..spot, loudness: spot.next_loudness() } } else { spot }
 }
 
 pub fn Household.learn(edit self) {

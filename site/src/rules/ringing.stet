@@ -7,6 +7,8 @@ pub const farthest_east = 1600
 
 // What a neglected chore adds to its ringing in one tick.
 const impatience = 45
+const urgent_impatience = 120
+
 const muffling_per_storey = 260
 
 pub type Loudness = Int where 0 <= it <= loudest
@@ -16,10 +18,10 @@ pub type Storey = Int where 0 <= it < storey_count
 pub type Easting = Int where 0 <= it <= farthest_east
 pub data Place { storey: Storey, x: Easting }
 
-pub fn louder(loudness: Loudness) -> Loudness {
+pub fn louder(loudness: Loudness, is_urgent: Bool) -> Loudness {
   claim result > loudness or result == loudest
 
-  min(loudness + impatience, loudest)
+  min(loudness + (if is_urgent { urgent_impatience } else { impatience }), loudest)
 }
 
 // The ringing that reaches `listener` from a bell.

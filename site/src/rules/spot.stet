@@ -15,6 +15,7 @@ pub table State | is_filled: Bool | is_chore: Bool {
 pub data Spot {
   good: Good,
   bell: Place,
+  is_urgent: Bool,
   state: State = :bare,
   loudness: Loudness = 0,
   claimant: Size? = none,
@@ -23,6 +24,8 @@ pub data Spot {
 pub fn Spot.holds(self, good: Good) -> Bool { @good == good and @state.is_filled }
 
 pub fn Spot.is_neglected(self) -> Bool { @state.is_chore and @claimant is none }
+
+pub fn Spot.next_loudness(self) -> Loudness { ringing.louder(@loudness, @is_urgent) }
 
 pub fn Spot.trade(self) -> Trade {
   if @state == :used { @good.cleared_by } else { @good.brought_by }
