@@ -46,3 +46,11 @@ button.plaque svg { animation: swing 0.24s ease-in-out infinite alternate; }
 
 .mischief { display: grid; gap: 0.3rem; align-content: center; }
 .mischief button { white-space: nowrap; font-variant-numeric: lining-nums tabular-nums; }
+.mischief button[aria-pressed=true] { color: #241812; background: #f0cc70; }
+
+.spilling canvas { cursor: crosshair; }
+.hint {
+  position: absolute; bottom: 0.5rem; left: 50%; translate: -50%; width: max-content; max-width: 60%; margin: 0;
+  padding: 0.15rem 0.9rem; font-size: 0.9rem; text-align: center; pointer-events: none;
+  color: #f6eedc; background: #1c110cdd; border-radius: 1rem;
+}

@@ -42,6 +42,11 @@ fn color_at(tab: BrowserTab, through: Lens, at: Vec2) -> TestColor {
   tab.color_at(canvas, F64(pixel.x), F64(pixel.y))
 }
 
+fn point_at(tab: BrowserTab, through: Lens, at: Vec2) {
+  pixel = through.to_window(at)
+  tab.point_at(canvas, F64(pixel.x), F64(pixel.y))
+}
+
 // A grid of colors from a rectangle of the house.
 fn colors_in(tab: BrowserTab, through: Lens, from: Vec2, to: Vec2) -> List<TestColor> {
   List.filled_by(
@@ -191,6 +196,34 @@ test "a banquet brings guests, and then dinners for them" {
   draw(tab)
   expect colors_above(tab, :banquet_hall, :banquet_table, 13, 23).count(is_pale) > 15
   expect number_in(tab, css(".mischief button", showing: "dishes served")) > 80
+}
+
+fn is_sooty(color: TestColor) -> Bool { max(color.r, max(color.g, color.b)) < 34 }
+
+test "soot lands where it's dragged, and the sweeps clear it" {
+  set_time_limit(3m)
+  tab = open_house()
+  whole = whole_house(tab)
+  tab.click("Spill soot")
+  expect tab.is_visible("Press or drag in any room to spill soot.")
+  point_at(tab, whole, Room.blue_bedroom.on_floor(60, 0))
+  tab.pointer_down()
+  for step in 1..=3 {
+    point_at(tab, whole, Room.blue_bedroom.on_floor(60 + F32(step) * 50, 0))
+  }
+
+  tab.pointer_up()
+
+  // Once the button is up, a move spills nothing.
+  point_at(tab, whole, Room.nursery.on_floor(100, 0))
+  wait(2500ms)
+  draw(tab)
+  expect colors_on_floor(tab, whole, :blue_bedroom).count(is_sooty) > 140
+  expect colors_on_floor(tab, whole, :nursery).count(is_sooty) < 15
+
+  wait(30s)
+  draw(tab)
+  expect colors_on_floor(tab, whole, :blue_bedroom).count(is_sooty) < 15
 }
 
 // With no GPU, the house stands still after its head start, so the figures can be compared exactly.

@@ -10,11 +10,12 @@ const firelight = rgb(1, 0.5, 0.18)
 const moonlight = rgb(0.15, 0.17, 0.32)
 const chill = rgb(0.5, 0.64, 1)
 
-// `lamps` and `warmth` run from 0 to 1. A room with one hearth has it in both places.
+// `lamps`, `grime` and `warmth` run from 0 to 1. A room with one hearth has it in both places.
 pub data Lighting {
   top_left: Vec2,
   size: Vec2,
   lamps: F32,
+  grime: F32 = 0,
   warmth: F32 = 1,
   hearths: [Vec2; 2] = [vec2(-9999, 0); 2],
 }
@@ -37,8 +38,10 @@ fn of_room(world: World, room: Room) -> Lighting {
     :downstairs => 0.95
   }
 
+  floor = world.layout.find(room, :floor)
+  grime = F32(world.count_in(floor, :used)) / F32(floor.end - floor.first)
   top_left = vec2(room.left, plan.ceiling_y(room.storey))
-  unheated = Lighting { top_left, size: vec2(room.width(), storey_height), lamps }
+  unheated = Lighting { top_left, size: vec2(room.width(), storey_height), lamps, grime }
   hearths =
     world.layout.fixtures.filter(fixture => fixture.room == room and fixture.kind == :hearth)
   (some(first), some(last)) = (hearths.first(), hearths.last()) else return unheated
@@ -60,5 +63,5 @@ pub fn Lighting.color_at(self, at: Vec2, look: Look) -> Rgb {
   day = rgb(1, 0.98, 0.95) * mix(0.78, 1.04, lamp_pool) + firelight * (fire_pool * 0.1)
   night = moonlight + lamplight * (lamp_pool * lamp_pool * @lamps) + firelight * fire_pool
   lit = night.mix(day, (look.daylight + 1 - look.darkness) / 2).min(shading.white)
-  lit * chill.mix(shading.white, smoothstep(0, 0.45, @warmth))
+  lit * chill.mix(shading.white, smoothstep(0, 0.45, @warmth)) * (1 - @grime.sqrt() * 0.7)
 }

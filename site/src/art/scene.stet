@@ -20,6 +20,7 @@ import ./mice
 import ./rooms { Interior }
 import ./sketch { Shape, sketched }
 import ./sky { Look }
+import ./soot
 import ./trimmings
 import ./workrooms
 
@@ -73,6 +74,7 @@ pub fn Scene.draw(
       light: look.outdoor_light().mix(shading.rgb(1, 0.85, 0.65), 0.3),
     )
     draw_bells(edit pass, world, look)
+    draw_soot_clouds(edit pass, world, look)
   })
 }
 
@@ -117,6 +119,7 @@ fn Scene.draw_furnishings(self, edit pass: RenderPass, world: World, look: Look)
   family = sketched((edit picture) => dolls.add_all(edit picture, world, look.time))
   things = sketched((edit picture) => {
     goods.add_all(edit picture, world)
+    soot.add_heaps(edit picture, world)
     festivities.add_all(edit picture, world.feast, look.time)
     trimmings.add_steam(edit picture, look)
   })
@@ -165,4 +168,12 @@ fn draw_bells(edit pass: RenderPass, world: World, look: Look) {
     bell => bell.quad(),
     (pixel, bell) => bell.color_at(pixel.position_2d(), look),
   )
+}
+
+fn draw_soot_clouds(edit pass: RenderPass, world: World, look: Look) {
+  clouds = sketched((edit picture) => {
+    for cloud in world.soot.clouds { soot.add_cloud(edit picture, cloud) }
+  })
+
+  sketch.draw(edit pass, clouds, look)
 }

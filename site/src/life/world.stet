@@ -1,5 +1,5 @@
 // The whole house in motion. The mice walk on every frame, and the rules run ten times a second.
-import shading
+import shading { Vec2 }
 import ../rules/household { Household }
 import ../rules/spot { State }
 import ../rules/tolerance { Tolerance, dullest }
@@ -14,6 +14,7 @@ import ./layout { Fixture, Layout }
 import ./luck { Luck }
 import ./mouse { Mouse }
 import ./plan
+import ./spills { Spills }
 
 pub const mouse_count = 2400
 pub const tick_seconds: F32 = 0.1
@@ -23,7 +24,7 @@ const listening_interval = 5
 const keenest_inborn = 4500
 
 // What the viewer can ask for.
-pub type Order = banquet
+pub type Order = banquet | soot(Vec2)
 
 // `mice` are in the same order as the household's servants.
 pub type World {
@@ -33,6 +34,7 @@ pub type World {
   pub readonly feast: Banquet,
   pub readonly bells: Bells = Bells(),
   pub readonly carpets: Carpets = Carpets(),
+  pub readonly soot: Spills = Spills(),
   pub readonly ticks: Int = 0,
   family: Family,
   luck: Luck,
@@ -74,6 +76,7 @@ pub fn World.count_in(self, fixture: Fixture, state: State) -> Size {
 pub fn World.obey(edit self, order: Order) {
   match order {
     :banquet => @feast.throw(edit @luck)
+    :soot(at) => @soot.spill(at, edit @house, @layout, edit @luck)
   }
 }
 
@@ -83,6 +86,7 @@ pub fn World.run_for(edit self, seconds: F32) {
     step = min(left, tick_seconds)
     left -= step
     @move_mice(step)
+    @soot.settle_for(step)
     @since_tick += step
     if @since_tick >= tick_seconds {
       @since_tick -= tick_seconds

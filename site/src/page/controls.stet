@@ -1,6 +1,7 @@
 // What the viewer can do to the house.
 import icons { Icon }
 import ./running
+import ./stage
 
 pub view Mischief() {
   <div class="mischief" role="group" aria-label="Make work">
@@ -11,6 +12,9 @@ pub view Mischief() {
       } else {
         "Throw a banquet"
       }
+    </button>
+    <button aria-pressed={stage.has_scuttle} on.click={stage.toggle_scuttle()}>
+      <Icon name={icons.cloud_fog}/>"Spill soot"
     </button>
   </div>
 }

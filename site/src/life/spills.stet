@@ -1,0 +1,34 @@
+// Soot that falls on the floors.
+import shading { Vec2 }
+import ../rules/household { Household }
+import ./layout { Layout }
+import ./luck { Luck }
+import ./plan
+
+pub const cloud_seconds: F32 = 2.2
+const spill_radius: F32 = 58
+
+// The cloud that a spill raises, which is only for show.
+pub data Cloud { at: Vec2, age: F32 = 0 }
+
+pub type Spills { pub readonly clouds: List<Cloud> = [] }
+
+pub fn Spills.new() -> Spills { Spills {} }
+
+// It lands on the floor below `at`, thickest in the middle, and doesn't go through walls.
+pub fn Spills.spill(edit self, at: Vec2, edit house: Household, layout: Layout, edit luck: Luck) {
+  room = plan.room_at(at) else return
+  floor = layout.find(room, :floor)
+  left_before = house.in_store(:soot)
+  for patch in floor.first..floor.end {
+    reach = spill_radius * luck.between(0.55, 1)
+    if (layout.sites[patch].at.x - at.x).abs() < reach { house.fill(patch) }
+  }
+
+  if house.in_store(:soot) < left_before { @clouds.push(Cloud { at }) }
+}
+
+pub fn Spills.settle_for(edit self, seconds: F32) {
+  for edit cloud in @clouds { cloud.age += seconds }
+  @clouds.retain(cloud => cloud.age < cloud_seconds)
+}
