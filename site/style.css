@@ -44,9 +44,12 @@ button.plaque svg { animation: swing 0.24s ease-in-out infinite alternate; }
 
 .history { flex: 1; width: 0; height: 4.6rem; background: #1c110c; border: 1px solid #6c5024; border-radius: 6px; }
 
-.mischief { display: grid; gap: 0.3rem; align-content: center; }
-.mischief button { white-space: nowrap; font-variant-numeric: lining-nums tabular-nums; }
-.mischief button[aria-pressed=true] { color: #241812; background: #f0cc70; }
+.mischief { display: grid; grid-template-columns: 3fr 2fr; gap: 0.3rem; align-content: center; flex: 0 0 21.5rem; }
+.mischief .vacation { grid-column: span 2; }
+.mischief button { padding-inline: 0.4rem; font-size: 0.9rem; background: #5c3c1c; border-color: #a07c34; white-space: nowrap; font-variant-numeric: lining-nums tabular-nums; }
+.mischief button:enabled:hover { background: #785024; }
+.mischief button:disabled { opacity: 1; color: #d8c49c; background: #281810; }
+.mischief button:enabled[aria-pressed=true] { color: #241812; background: #f0cc70; }
 
 .spilling canvas { cursor: crosshair; }
 .hint {

@@ -2,6 +2,7 @@ import shading { Vec2, vec2 }
 import test_tabs { BrowserTab, TestColor, css, open_blank_tab, open_tab, wait }
 import extra/gestures { Motion }
 import ./life/census { take_census }
+import ./life/haunts
 import ./life/layout { Kind, Layout }
 import ./life/plan { Room }
 import ./life/world { World }
@@ -224,6 +225,26 @@ test "soot lands where it's dragged, and the sweeps clear it" {
   wait(30s)
   draw(tab)
   expect colors_on_floor(tab, whole, :blue_bedroom).count(is_sooty) < 15
+}
+
+test "mice on vacation are seen at the seaside, in the color of the trade that was sent" {
+  set_time_limit(3m)
+  tab = open_house()
+  expect tab.is_enabled("Send the best cooks on vacation")
+  wait(15s)
+  tab.click("Sweeps")
+  sweeps = number_in(tab, css(".plaque.sweeping strong"))
+  tab.click("Send the best sweeps on vacation")
+  wait(300ms)
+  expect (number_in(tab, css(".vacation")) - min(sweeps, 110)).abs() < 6
+  expect tab.has_text(css(".vacation"), "sweeps are off for 90 s")
+
+  tab.click("Sweeps")
+  wait(42s)
+  draw(tab)
+  sand = colors_in(tab, whole_house(tab), haunts.at_seaside(0, 0.1), haunts.at_seaside(1, 0.9))
+  expect sand.count(color => color.g > color.r + 20 and color.g > color.b + 20) > 8
+  expect sand.count(is_red) == 0
 }
 
 // With no GPU, the house stands still after its head start, so the figures can be compared exactly.

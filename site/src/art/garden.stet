@@ -2,7 +2,7 @@
 import shading { vec2 }
 import ../life/haunts
 import ../life/plan
-import ./paint { Paint, ivory, leaf, linen, oak, pine, pitch, velvet, walnut, water }
+import ./paint { Paint, ivory, leaf, linen, oak, pine, velvet, walnut, water }
 import ./sketch { Sketch }
 
 const parasol_paints: [Paint; 3] = [0xe85860, 0x48a8c8, 0xf0c040]
@@ -22,7 +22,7 @@ pub fn add_all(edit sketch: Sketch) {
 
   // The porch over the garden door.
   sketch.origin = vec2(plan.house_width + 11, plan.floor_y(plan.ground_storey, 0.8))
-  sketch.box(-4, 0, 15, 32, pitch, rounding: 3)
+  sketch.box(-4, 0, 15, 32, walnut, rounding: 3)
   sketch.box(0, 33, 30, 10, velvet, taper: 0.3, finish: :shingles)
 }
 

@@ -9,6 +9,7 @@ import ./sky { Look }
 
 const undyed: Paint = 0xd8d0c0
 const pink: Paint = 0xe8a0a0
+const straw: Paint = 0xf8e080
 const furs: [Paint; 5] = [0xa8988c, 0x94887c, 0xb89c7c, 0x8c7460, 0xc4b8ac]
 
 pub table dye_of(trade: Trade) -> Paint {
@@ -32,6 +33,7 @@ pub type Load =
   | coal
   | cinder
   | soot
+  | sun_hat
 
 // `facing` is 1 for east and -1 for west, and `phase` is the angle that its stride or its breathing
 // has reached. `dye` shows in the apron in proportion to `skill`.
@@ -68,7 +70,13 @@ fn sprite_of(world: World, k: Size, time: F32, spotlight: Trade?) -> Sprite {
     facing: facing_of(body, k),
     phase: phase + F32(k % 61),
     pose,
-    load: if world.house.servants[k].job is some(job) { load_of(job, body) } else { :nothing },
+    load: if world.house.servants[k].job is some(job) {
+      load_of(job, body)
+    } else if body.purpose == :vacationing {
+      :sun_hat
+    } else {
+      :nothing
+    },
     fur: furs[k % 7 % furs.size],
     dye: dye_of(body.trade),
     skill: body.skill,
@@ -162,7 +170,7 @@ fn Sprite.paint_awake(self, edit brush: Brush, apron: Rgb) {
   brush.part(to_apron(brush.at), apron * (0.8 + brush.at.y * 0.06))
   brush.part(max((brush.at.y - 4).abs() - 0.3, (brush.at.x + 0.3).abs() - 2.6), apron * 0.5 + 0.5)
 
-  paw = if @load == :nothing { vec2(2.4 + stride * 0.6, 4) } else { vec2(1.9, 10.4) }
+  paw = if @load is :nothing | :sun_hat { vec2(2.4 + stride * 0.6, 4) } else { vec2(1.9, 10.4) }
   brush.part(to_line(brush.at, vec2(0.3, 5.2), paw) - 0.48, color_of(@fur))
   @paint_head(edit brush, eye_height: 0.32)
   paint_load(edit brush, @load)
@@ -187,6 +195,10 @@ fn Sprite.paint_head(self, edit brush: Brush, eye_height: F32) {
 fn paint_load(edit brush: Brush, load: Load) {
   match load {
     :nothing => {}
+    :sun_hat => {
+      brush.oval(0.6, 9.9, 1.8, 1.4, color_of(straw))
+      brush.oval(0.6, 9.3, 3.7, 0.6, color_of(straw))
+    }
     :clean_plate | :dinner | :dirty_plate => {
       brush.oval(
         0,

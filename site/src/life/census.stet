@@ -10,6 +10,8 @@ pub data GoodCount { key good: Good, stored: Size, in_rooms: Size, carried: Size
 
 pub data Serving { served: Int, total: Int }
 
+pub data Absence { trade: Trade, party_size: Size, seconds_left: Int }
+
 // Each mouse is counted once: as away, or else as a specialist, a learner or one of the reserve.
 pub data Census {
   trades: List<TradeCount> = [],
@@ -18,6 +20,7 @@ pub data Census {
   away: Size = 0,
   goods: List<GoodCount> = [],
   feast: Serving? = none,
+  absences: List<Absence> = [],
 }
 
 pub fn take_census(world: World) -> Census {
@@ -30,6 +33,11 @@ pub fn take_census(world: World) -> Census {
     away: world.mice.count(body => body.purpose == :vacationing),
     goods: [Good.plate, :sheet, :coal].map(good => count_good(world, good)),
     feast: count_dishes(world),
+    absences: world.leave.trips.map(trip => Absence {
+      trade: trip.trade,
+      party_size: trip.party.size,
+      seconds_left: trip.seconds_left.ceil().to_int_clamped(),
+    }),
   }
 }
 

@@ -3,6 +3,8 @@ import ./world { mouse_count }
 test "the census counts every mouse, every waiting chore and every plate once" {
   var house = World(1)
   house.run_for(F32(each(0, 30, 100)))
+  house.obey(:vacation(:dishes))
+  house.run_for(10)
   census = take_census(house)
   specialists = census.trades.sum(count => count.specialists)
   expect specialists + census.learners + census.reserve + census.away == mouse_count

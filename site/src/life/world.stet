@@ -3,7 +3,7 @@ import shading { Vec2 }
 import ../rules/household { Household }
 import ../rules/spot { State }
 import ../rules/tolerance { Tolerance, dullest }
-import ../rules/trades { trade_count }
+import ../rules/trades { Trade, trade_count }
 import ./banquet { Banquet }
 import ./bells { Bells }
 import ./carpets { Carpets }
@@ -15,6 +15,7 @@ import ./luck { Luck }
 import ./mouse { Mouse }
 import ./plan
 import ./spills { Spills }
+import ./vacations { Vacations }
 
 pub const mouse_count = 2400
 pub const tick_seconds: F32 = 0.1
@@ -24,7 +25,7 @@ const listening_interval = 5
 const keenest_inborn = 4500
 
 // What the viewer can ask for.
-pub type Order = banquet | soot(Vec2)
+pub type Order = banquet | soot(Vec2) | vacation(Trade)
 
 // `mice` are in the same order as the household's servants.
 pub type World {
@@ -35,6 +36,7 @@ pub type World {
   pub readonly bells: Bells = Bells(),
   pub readonly carpets: Carpets = Carpets(),
   pub readonly soot: Spills = Spills(),
+  pub readonly leave: Vacations = Vacations(),
   pub readonly ticks: Int = 0,
   family: Family,
   luck: Luck,
@@ -77,6 +79,7 @@ pub fn World.obey(edit self, order: Order) {
   match order {
     :banquet => @feast.throw(edit @luck)
     :soot(at) => @soot.spill(at, edit @house, @layout, edit @luck)
+    :vacation(trade) => @leave.send_best(trade, edit @house)
   }
 }
 
@@ -107,6 +110,7 @@ fn World.tick(edit self) {
   @ticks += 1
   @family.live_for(tick_seconds, day.hour_at(@seconds()), edit @house, @layout, edit @luck)
   @feast.go_on_for(tick_seconds, edit @house, edit @luck)
+  @leave.go_on_for(tick_seconds, edit @house)
   @house.ring()
   @house.learn()
   @wear_carpets()

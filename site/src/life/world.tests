@@ -92,3 +92,47 @@ test "a banquet wakes the reserve, is all eaten and cleared, and then the reserv
   expect world.feast.dishes_left == 0 and world.count_in(world.feast.board, :bare) == 236
   expect sleepers(world) > asleep - 150
 }
+
+test "the best cooks go to the seaside, others take their place, and they come back rusty" {
+  var world = World(6)
+  world.run_for(120)
+  world.obey(:vacation(:cooking))
+  party = copy world.leave.trips[0].party
+  expect party.size == 110
+  dullest_sent = party.map(k => world.house.servants[k].tolerance(:cooking)).max() else 0
+  expect world.house.servants.all(s => s.is_on_vacation or s.tolerance(:cooking) >= dullest_sent)
+
+  // A second party can't go while the first is away.
+  world.run_for(60)
+  world.obey(:vacation(:cooking))
+  expect world.house.servants.count(servant => servant.is_on_vacation) == 110
+  expect party.all(k => world.mice[k].walker.at.x > plan.house_width)
+
+  world.run_for(31)
+  expect world.leave.trips.is_empty() and world.house.servants.all(s => not s.is_on_vacation)
+  expect party.count(k => world.mice[k].is_specialist) < 10 and specialists(world, :cooking) > 70
+}
+
+test "nobody goes on vacation from a trade that has no specialists" {
+  var world = World(7)
+  world.obey(:vacation(:beds))
+  expect world.leave.trips.is_empty()
+}
+
+// The viewer may do anything at any time, and the house has to catch up afterward.
+test "no chore is left undone after any run of emergencies" {
+  var world = World(8), chance = Luck(each(1, 2))
+  for round in 0..40 {
+    world.obey(:banquet)
+    world.obey(:vacation(Trade.all[round % trade_count]))
+    for _ in 0..6 {
+      world.obey(:soot(shading.vec2(chance.between(0, 1280), chance.between(0, 630))))
+    }
+
+    world.run_for(3)
+  }
+
+  world.run_for(240)
+  expect world.feast.dishes_left == 0 and world.house.in_store(:soot) == 1200
+  expect world.bells.all.all(bell => bell.loudness < 9000) and sleepers(world) > 1000
+}

@@ -1,0 +1,37 @@
+// Trips to the seaside. Those who go get out of practice, and others learn their work.
+import ../rules/household { Household }
+import ../rules/trades { Trade }
+import ./mouse { specialist_level }
+
+pub const vacation_seconds: F32 = 90
+const largest_party = 110
+
+pub data Trip { trade: Trade, party: List<Size>, seconds_left: F32 = vacation_seconds }
+
+pub type Vacations { pub readonly trips: List<Trip> = [] }
+
+pub fn Vacations.new() -> Vacations { Vacations {} }
+
+// Sends the specialists who are keenest on this trade, unless it has a party away already.
+pub fn Vacations.send_best(edit self, trade: Trade, edit house: Household) {
+  if @trips.any(trip => trip.trade == trade) { return }
+  var party = List<Size>()
+  for k, servant in house.servants {
+    if not servant.is_on_vacation and servant.tolerance(trade) <= specialist_level { party.push(k) }
+  }
+
+  party.sort_by(k => house.servants[k].tolerance(trade))
+  party.truncate(largest_party)
+  for k in party { house.set_vacation(k, true) }
+  if not party.is_empty() { @trips.push(Trip { trade, party }) }
+}
+
+pub fn Vacations.go_on_for(edit self, seconds: F32, edit house: Household) {
+  for edit trip in @trips {
+    trip.seconds_left -= seconds
+    if trip.seconds_left > 0 { continue }
+    for k in trip.party { house.set_vacation(k, false) }
+  }
+
+  @trips.retain(trip => trip.seconds_left > 0)
+}
