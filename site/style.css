@@ -57,3 +57,20 @@ button.plaque svg { animation: swing 0.24s ease-in-out infinite alternate; }
   padding: 0.15rem 0.9rem; font-size: 0.9rem; text-align: center; pointer-events: none;
   color: #f6eedc; background: #1c110cdd; border-radius: 1rem;
 }
+
+.mouse-card {
+  position: absolute; top: 0.7rem; left: 0.7rem; width: 17.5rem; padding: 0.6rem 0.8rem; font-size: 0.9rem;
+  color: #f6eedc; background: #241812ee; border: 2px solid #b88c34; border-radius: 8px;
+}
+.mouse-card header { display: flex; justify-content: space-between; align-items: start; }
+.mouse-card h2 { margin: 0; font-size: 1.15rem; color: #f0cc70; }
+.mouse-card p { margin: 0; line-height: 1.3; }
+.mouse-card .doing { margin-top: 0.4rem; }
+.mouse-card .why, .mouse-card hgroup p, .mouse-card small { color: #c0b098; }
+.mouse-card p + .gauge { margin-top: 0.5rem; }
+.mouse-card small { display: block; margin-top: 0.4rem; line-height: 1.25; }
+.gauge { display: grid; grid-template-columns: 4.4rem 1fr; align-items: center; line-height: 1.4; }
+.track { position: relative; height: 0.55rem; background: #0006; border-radius: 3px; }
+.track span { position: absolute; transition: width 0.5s linear, left 0.5s linear; }
+.heard { inset-block: 0; background: currentColor; border-radius: 3px; }
+.notch { inset-block: -3px; width: 3px; background: #fffaf0; box-shadow: 0 0 0 1px #241812; }

@@ -5,6 +5,7 @@ import ./life/census { take_census }
 import ./life/haunts
 import ./life/layout { Kind, Layout }
 import ./life/plan { Room }
+import ./life/portrait { portrait_of }
 import ./life/world { World }
 import ./page/lens { Lens }
 
@@ -247,6 +248,36 @@ test "mice on vacation are seen at the seaside, in the color of the trade that w
   expect sand.count(is_red) == 0
 }
 
+test "a click on a mouse follows it, with a marker and a card" {
+  set_time_limit(3m)
+  tab = open_house()
+  var twin = World(1)
+  twin.run_for(43)
+
+  // This one sleeps on the floor at the front, and will for some time.
+  sleeper = List.filled_by(20, k => Size(1109 + k * 10)).first_where(k => {
+    twin.house.servants[k].tolerances.all(tolerance => tolerance.level > 7800)
+  }) else panic("no heavy sleeper")
+
+  bunk = twin.mice[sleeper].walker.at
+  point_at(tab, whole_house(tab), bunk - vec2(0, 4))
+  tab.pointer_down()
+  tab.pointer_up()
+  wait(4s)
+  expect tab.texts(css(".mouse-card h2")) == [portrait_of(twin, sleeper).name]
+  expect tab.texts(css(".mouse-card p")) == ["No trade yet", "Asleep in the attic"]
+  coal = twin.house.servants[sleeper].tolerance(:stoking)
+  expect tab.name_of(css(".gauge", text: "Coal")).ends_with("can bear {coal}")
+
+  draw(tab)
+  var close = whole_house(tab)
+  close.glide_to(bunk, 3, 100)
+  marker = color_at(tab, close, bunk - vec2(0, 22))
+  expect marker.r > 225 and marker.b > 215
+  tab.click("Stop following")
+  expect tab.count(css(".mouse-card")) == 0
+}
+
 // With no GPU, the house stands still after its head start, so the figures can be compared exactly.
 test "the board shows the census of the same house" {
   set_time_limit(3m)
@@ -271,7 +302,7 @@ test "the picture and the rooms' names zoom and pan together" {
   draw(tab)
 
   var through = whole_house(tab)
-  through.zoom_by(2)
+  through.follow(Motion { x: F64(through.window.x / 2), y: F64(through.window.y / 2), scale: 2 })
   through.follow(Motion { x: 800, y: 300, dx: 300 })
   name = tab.bounding_box(css("text", text: "Nursery"))
   joist = Room.nursery.on_floor(Room.nursery.width() / 2, 1.12)

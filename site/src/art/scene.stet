@@ -16,6 +16,7 @@ import ./furniture
 import ./garden
 import ./goods
 import ./lighting
+import ./marker
 import ./mice
 import ./rooms { Interior }
 import ./sketch { Shape, sketched }
@@ -57,6 +58,7 @@ pub fn Scene.draw(
   camera: Camera2d,
   world: World,
   spotlight: Trade?,
+  followed: Size?,
 ) {
   frame = Frame.new(canvas)
   look = Look(world.seconds(), camera.size.y / F32(frame.height))
@@ -74,7 +76,7 @@ pub fn Scene.draw(
       light: look.outdoor_light().mix(shading.rgb(1, 0.85, 0.65), 0.3),
     )
     draw_bells(edit pass, world, look)
-    draw_soot_clouds(edit pass, world, look)
+    draw_overlays(edit pass, world, look, followed)
   })
 }
 
@@ -170,10 +172,11 @@ fn draw_bells(edit pass: RenderPass, world: World, look: Look) {
   )
 }
 
-fn draw_soot_clouds(edit pass: RenderPass, world: World, look: Look) {
-  clouds = sketched((edit picture) => {
+fn draw_overlays(edit pass: RenderPass, world: World, look: Look, followed: Size?) {
+  overlays = sketched((edit picture) => {
     for cloud in world.soot.clouds { soot.add_cloud(edit picture, cloud) }
+    if followed is some(k) { marker.add(edit picture, world.mice[k], look.time) }
   })
 
-  sketch.draw(edit pass, clouds, look)
+  sketch.draw(edit pass, overlays, look)
 }

@@ -32,6 +32,8 @@ pub fn Walker.is_on_stairs(self) -> Bool { @route.get(@next)?.is_on_stairs == tr
 
 pub fn Walker.has_finished(self) -> Bool { @pause == 0 and @next == @route.size }
 
+pub fn Walker.stops_ahead(self) -> List<Vec2> { @route[@next..].map(waypoint => waypoint.at) }
+
 pub fn Walker.walk(edit self, seconds: F32, speed: F32) {
   if @pause > 0 {
     @pause = max(@pause - seconds, 0)

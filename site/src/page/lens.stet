@@ -46,9 +46,11 @@ pub fn Lens.follow(edit self, motion: Motion) {
   @move_to(held - (pixel - @window / 2) / @scale())
 }
 
-pub fn Lens.zoom_by(edit self, factor: F32) {
-  @zoom = (@zoom * factor).clamp(1, closest_zoom)
-  @move_to(@center)
+// Eases toward a point, and in to `least_zoom` if it's farther out than that.
+pub fn Lens.glide_to(edit self, at: Vec2, least_zoom: F32, seconds: F32) {
+  share = 1 - (seconds * -3).exp()
+  @zoom += max(least_zoom - @zoom, 0) * share
+  @move_to(@center.mix(at, share))
 }
 
 fn Lens.move_to(edit self, center: Vec2) {

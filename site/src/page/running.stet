@@ -1,8 +1,10 @@
 // Keeps the world going, and draws it on each frame.
 import browser
 import gpu
+import shading { Vec2 }
 import ../art/scene { Scene }
 import ../life/census { Census, take_census }
+import ../life/portrait { Portrait, mouse_near, portrait_of }
 import ../life/world { Order, World }
 import ../rules/trades { Trade }
 import ./stage
@@ -23,8 +25,13 @@ pub var history: List<List<Size>> = []
 // The trade that the viewer has picked out, which the other mice fade behind.
 pub var spotlight: Trade? = none
 
-// What the viewer has asked for since the last frame.
+// The mouse that the viewer is following, and how it was at the last census.
+var followed: Size? = none
+pub var likeness: Portrait? = none
+
+// What the viewer has asked for since the last frame, and where they've clicked for a mouse.
 var orders: List<Order> = []
+var click: Vec2? = none
 
 // What's on the GPU. The world itself is on the CPU, and so outlasts it.
 var scenery: Scene? = none
@@ -59,17 +66,28 @@ task play {
       carry_out_orders(edit house)
       advance(edit house, seconds)
       stage.fit_to(canvas)
-      ready.draw(canvas, stage.lens.camera(), house, @spotlight)
+      if @followed is some(k) { stage.track(house.mice[k].walker.at, seconds) }
+      ready.draw(canvas, stage.lens.camera(), house, @spotlight, @followed)
     }
   }
 }
 
 pub fn give(order: Order) { @orders.push(order) }
 
+pub fn follow_mouse_at(at: Vec2) { @click = at }
+
+pub fn stop_following() { (@followed, @likeness) = (none, none) }
+
 fn carry_out_orders(edit house: World) {
-  if @orders.is_empty() { return }
+  if @orders.is_empty() and @click is none { return }
+  if @click.take() is some(at) { @followed = mouse_near(house, at) }
   for order in replace(edit @orders, []) { house.obey(order) }
+  describe(house)
+}
+
+fn describe(house: World) {
   @latest = take_census(house)
+  @likeness = @followed.map(k => portrait_of(house, k))
 }
 
 // It stops at each tick to see whether a census is due.
@@ -84,7 +102,7 @@ fn advance(edit house: World, seconds: F32) {
 }
 
 fn publish(house: World) {
-  if house.ticks % census_ticks == 0 { @latest = take_census(house) }
+  if house.ticks % census_ticks == 0 { describe(house) }
   if house.ticks % history_ticks == 0 {
     @history.push(@latest.trades.map(count => count.specialists))
     if @history.size > history_length { _ = @history.remove(0) }

@@ -5,15 +5,22 @@ import shading { Vec2, vec2 }
 import extra/gestures { Motion }
 import extra/zoomable/buttons
 import ../life/plan { Room }
+import ./card { Card }
 import ./lens { Lens, closest_zoom }
 import ./running
 
 // A drag spills again each time that it has gone this far through the house.
 const spill_spacing: F32 = 30
 
+const following_zoom: F32 = 3
+
+// The lens closes in on a mouse that's picked, until the viewer zooms or drags it for themselves.
+type Tracking = closing_in | keeping_up | off
+
 pub var screen: HTMLCanvasElement? = none
 pub var lens = Lens()
 var pointers = gestures.Pointers.new()
+var tracking = Tracking.off
 
 // While the viewer holds the soot scuttle, a press spills and doesn't pan.
 pub var has_scuttle = false
@@ -27,6 +34,26 @@ pub fn fit_to(canvas: HTMLCanvasElement) {
   if size != @lens.window { @lens.resize(size.x, size.y) }
 }
 
+pub fn track(at: Vec2, seconds: F32) {
+  if @tracking == :off { return }
+  @lens.glide_to(at, if @tracking == :closing_in { following_zoom } else { 1 }, seconds)
+}
+
+fn steer(motion: Motion) {
+  @lens.follow(motion)
+  @tracking = if motion.scale == 1.0 or @tracking == :off { :off } else { :keeping_up }
+}
+
+fn zoom_by(factor: F64) {
+  middle = @lens.window.to_f64() / 2
+  steer(Motion { x: middle.x, y: middle.y, scale: factor })
+}
+
+fn follow_mouse_at(at: Vec2) {
+  running.follow_mouse_at(at)
+  @tracking = :closing_in
+}
+
 fn under(event: PointerEvent) -> Vec2 { @lens.to_house(vec2(F32(event.x), F32(event.y))) }
 
 fn press(event: PointerEvent) {
@@ -38,12 +65,12 @@ fn move(event: PointerEvent) {
     spill(under(event))
   }
 
-  if @pointers.move(event) is some(motion) { @lens.follow(motion) }
+  if @pointers.move(event) is some(motion) { steer(motion) }
 }
 
 fn lift(event: PointerEvent) {
   @last_spill = none
-  @pointers.lift(event)
+  if @pointers.lift(event) { follow_mouse_at(under(event)) }
 }
 
 fn cancel(event: PointerEvent) {
@@ -56,13 +83,17 @@ fn spill(at: Vec2) {
   @last_spill = at
 }
 
-// With the scuttle, Enter spills in the middle of the window.
+// Enter is a click in the middle of the window.
 fn press_key(event: KeyEvent) {
-  if event.key == "Enter" and @has_scuttle { running.give(:soot(@lens.to_house(@lens.window / 2))) }
+  if event.key == "Enter" {
+    middle = @lens.to_house(@lens.window / 2)
+    if @has_scuttle { running.give(:soot(middle)) } else { follow_mouse_at(middle) }
+  }
+
   canvas = @screen else return
   motion = gestures.key(event, F64(canvas.client_width), F64(canvas.client_height)) else return
   event.prevent_default()
-  @lens.follow(motion)
+  steer(motion)
 }
 
 pub view Stage() {
@@ -77,16 +108,19 @@ pub view Stage() {
       on.pointermove={move(event)}
       on.pointerup={lift(event)}
       on.pointercancel={cancel(event)}
-      on.wheel.prevent={@lens.follow(gestures.wheel(event, always_zooms: true))}
+      on.wheel.prevent={steer(gestures.wheel(event, always_zooms: true))}
     ></canvas>
     <RoomNames/>
+    if running.likeness is some(mouse) {
+      <Card mouse={mouse} on.close={running.stop_following()}/>
+    }
     if @has_scuttle {
       <p class="hint">"Press or drag in any room to spill soot."</p>
     }
     <buttons.Buttons
       can_zoom_in={@lens.zoom < closest_zoom}
       can_zoom_out={@lens.zoom > 1}
-      on.zoom={@lens.zoom_by(F32(value))}
+      on.zoom={zoom_by(value)}
     />
   </div>
 }

@@ -1,0 +1,28 @@
+import ./world { mouse_count }
+
+expect Set.of(List.filled_by(mouse_count, k => name_of(k))).size == mouse_count
+
+test "a click picks the mouse under it, and none in the empty sky" {
+  house = World(1)
+  expect mouse_near(house, house.mice[700].walker.at - vec2(0, 4)) == 700
+  expect mouse_near(house, vec2(1400, 0)) is none
+  expect portrait_of(house, 700).doing == "Asleep in the attic"
+}
+
+test "a portrait has the mouse's own tolerances, and the ringing where it stands" {
+  var house = World(1)
+  house.run_for(40)
+  place = plan.place_of(house.mice[5].walker.at)
+  for ear in portrait_of(house, 5).ears {
+    chores = house.house.spots.filter(spot => spot.is_neglected() and spot.trade() == ear.trade)
+    expect chores.map(spot => ringing.heard(spot.loudness, spot.bell, place)).max() == ear.heard
+    expect ear.tolerance == house.house.servants[5].tolerance(ear.trade)
+  }
+}
+
+test "an errand says what's being carried, and where" {
+  job = Job { spot: 0, good: :plate, stage: :delivering, heard: 900, tolerated: 500 }
+  expect errand(job, :tea_room) == "Taking a dinner to the tea room"
+  expect errand(Job { ..job, stage: :returning }, :tea_room)
+    == "Taking a dirty plate back by way of the scullery"
+}
