@@ -74,3 +74,11 @@ button.plaque svg { animation: swing 0.24s ease-in-out infinite alternate; }
 .track span { position: absolute; transition: width 0.5s linear, left 0.5s linear; }
 .heard { inset-block: 0; background: currentColor; border-radius: 3px; }
 .notch { inset-block: -3px; width: 3px; background: #fffaf0; box-shadow: 0 0 0 1px #241812; }
+
+.toolbar { position: absolute; top: 0.5rem; right: 0.5rem; display: flex; gap: 0.25rem; }
+.toolbar button { color: #f6eedc; background: #241812dd; }
+.toolbar button[aria-pressed=true] { color: #241812; background: #f0cc70; }
+
+.help { width: 38rem; color: #f6eedc; background: #281810; border: 2px solid #b88c34; }
+.help h2, .ledger strong { color: #f0cc70; }
+.ledger { font-variant-numeric: lining-nums tabular-nums; }

@@ -4,10 +4,12 @@ import ./page/board
 import ./page/controls
 import ./page/running
 import ./page/stage { Stage }
+import ./page/toolbar
 
 view Page() {
-  <main class="house dark">
+  <main class="house dark" on.keydown={toolbar.press_key(event)}>
     <Stage/>
+    <toolbar.Toolbar/>
     <footer class="board">
       <h1>"The House " <span>"of Bells"</span></h1>
       <board.Plaques/>

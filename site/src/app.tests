@@ -278,8 +278,23 @@ test "a click on a mouse follows it, with a marker and a card" {
   expect tab.count(css(".mouse-card")) == 0
 }
 
+test "the house can be paused and hurried, by a button or a key" {
+  set_time_limit(3m)
+  tab = open_house()
+  tab.click("Pause")
+  tab.press("v")
+  wait(3s)
+  expect tab.has_text(css(".vacation"), "cooks are off for 90 s")
+
+  // That's ten seconds in the house, and the last census was a moment before their end.
+  tab.press("f")
+  wait(2500ms)
+  expect tab.attribute("Fast forward", "aria-pressed") == "true"
+  expect tab.has_text(css(".vacation"), "cooks are off for 81 s")
+}
+
 // With no GPU, the house stands still after its head start, so the figures can be compared exactly.
-test "the board shows the census of the same house" {
+test "the board and the ledger show the census of the same house" {
   set_time_limit(3m)
   var twin = World(1)
   while twin.ticks < 420 { twin.run_for(0.1) }
@@ -288,7 +303,18 @@ test "the board shows the census of the same house" {
     count => "{count.trade.workers} {count.specialists} {count.waiting} to do"
   ) + ["Reserve {counts.reserve.with_commas()} {counts.learners} learning"]
   expect counts.trades.all(count => count.specialists > 20 and count.waiting > 20)
-  expect open_tab("/").texts(css(".plaque")) == expected
+  tab = open_tab("/")
+  expect tab.texts(css(".plaque")) == expected
+
+  tab.click("How the house works")
+  ledger = tab.texts(css(".ledger li"))
+  plates = counts.goods[0]
+  expect ledger.map(line => line.cut(':').0) == ["900 plates", "600 sheets", "800 lumps of coal"]
+  expect ledger[0].ends_with(
+    ": {plates.stored} in store, {plates.in_rooms} in use and {plates.carried} being carried"
+  )
+  tab.click("Back to the house")
+  expect tab.count(css(".ledger")) == 0
 }
 
 test "the picture and the rooms' names zoom and pan together" {

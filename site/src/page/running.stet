@@ -16,7 +16,14 @@ const census_ticks = 5
 const history_ticks = 20
 pub const history_length = 180
 
+pub table Pace | speed: F32 {
+  paused       | 0
+  usual        | 1
+  hurried      | 4
+}
+
 pub var has_gpu: Bool? = none
+pub var pace = Pace.usual
 pub var latest = Census {}
 
 // The size of each trade, every two seconds, with the oldest first.
@@ -64,9 +71,12 @@ task play {
     last_frame = now
     if @scenery is some(ready) {
       carry_out_orders(edit house)
-      advance(edit house, seconds)
+      advance(edit house, seconds * @pace.speed)
       stage.fit_to(canvas)
-      if @followed is some(k) { stage.track(house.mice[k].walker.at, seconds) }
+      if @followed is some(k) {
+        stage.track(house.mice[k].walker.at, seconds * max(@pace.speed, 1))
+      }
+
       ready.draw(canvas, stage.lens.camera(), house, @spotlight, @followed)
     }
   }
@@ -111,4 +121,8 @@ fn publish(house: World) {
 
 pub fn toggle_spotlight(trade: Trade) {
   @spotlight = if @spotlight == trade { none } else { trade }
+}
+
+pub fn toggle_pace(chosen: Pace) {
+  @pace = if @pace == chosen { :usual } else { chosen }
 }

@@ -21,6 +21,7 @@ pub var screen: HTMLCanvasElement? = none
 pub var lens = Lens()
 var pointers = gestures.Pointers.new()
 var tracking = Tracking.off
+var is_explored = false
 
 // While the viewer holds the soot scuttle, a press spills and doesn't pan.
 pub var has_scuttle = false
@@ -41,6 +42,7 @@ pub fn track(at: Vec2, seconds: F32) {
 
 fn steer(motion: Motion) {
   @lens.follow(motion)
+  @is_explored = true
   @tracking = if motion.scale == 1.0 or @tracking == :off { :off } else { :keeping_up }
 }
 
@@ -51,7 +53,7 @@ fn zoom_by(factor: F64) {
 
 fn follow_mouse_at(at: Vec2) {
   running.follow_mouse_at(at)
-  @tracking = :closing_in
+  (@tracking, @is_explored) = (:closing_in, true)
 }
 
 fn under(event: PointerEvent) -> Vec2 { @lens.to_house(vec2(F32(event.x), F32(event.y))) }
@@ -116,6 +118,10 @@ pub view Stage() {
     }
     if @has_scuttle {
       <p class="hint">"Press or drag in any room to spill soot."</p>
+    } else if not @is_explored {
+      <p class="hint">
+        "Each mouse answers the bell that bothers it. Click one to follow it, or zoom in."
+      </p>
     }
     <buttons.Buttons
       can_zoom_in={@lens.zoom < closest_zoom}

@@ -1,0 +1,36 @@
+// The page that explains the house, with a running count of its goods.
+import widgets/dialog
+import widgets/shortcuts { Command }
+import ../life/world { mouse_count }
+import ../rules/trades { Good }
+import ./running
+
+table plural(good: Good) -> Str {
+  :plate => "plates"
+  :sheet => "sheets"
+  :coal  => "lumps of coal"
+  :soot  => "heaps of soot"
+}
+
+pub view Help<T: Copy + Equal + Owned>(commands: [Command<T>], on.close) {
+  <dialog.Dialog class="help" aria-label="How the house works" on.close={on.close()}>
+    <h2>"How the house works"</h2>
+    <p>
+      "Nobody gives orders to these {mouse_count.with_commas()} mice. A chore rings its room's bell, harder the longer it waits, and a mouse goes when the ringing that reaches it is more than it can bear."
+    </p>
+    <p>
+      "Practice makes a mouse keener on that one bell, and disuse dulls it again. So trades grow up by themselves, and dye the aprons. Everyone else sleeps in the attic until there's an uproar."
+    </p>
+    <p>"Nothing is ever lost. Even the cinders are blacked, and go back on the heap."</p>
+    <ul class="ledger">
+      for count in running.latest.goods {
+        <li>
+          <strong>"{count.stored + count.in_rooms + count.carried} {plural(count.good)}"</strong>
+          ": {count.stored} in store, {count.in_rooms} in use and {count.carried} being carried"
+        </li>
+      }
+    </ul>
+    <shortcuts.Sheet commands={commands}/>
+    <footer><button class="primary" on.click={on.close()}>"Back to the house"</button></footer>
+  </dialog.Dialog>
+}

@@ -1,0 +1,58 @@
+// The small buttons in the corner, and the keys for everything.
+import icons { Icon }
+import widgets/shortcuts { Command }
+import ./help { Help }
+import ./running
+import ./stage
+
+type Action = banquet | scuttle | vacation | pause | hurry | explain | let_go
+
+const commands: List<Command<Action>> = [
+  Command { id: :banquet, label: "Throw a banquet", keys: "b" },
+  Command { id: :scuttle, label: "Take up the soot, or put it down", keys: "s" },
+  Command { id: :vacation, label: "Send the best of a trade on vacation", keys: "v" },
+  Command { id: :pause, label: "Pause", keys: "p" },
+  Command { id: :hurry, label: "Fast forward", keys: "f" },
+  Command { id: :explain, label: "How the house works", keys: "?" },
+  Command { id: :let_go, label: "Stop following a mouse", keys: "escape" },
+]
+
+var listener = shortcuts.Listener()
+var is_explaining = false
+
+pub fn press_key(event: KeyEvent) {
+  if @listener.press(event, commands) is some(chosen) { perform(chosen) }
+}
+
+fn perform(chosen: Action) {
+  match chosen {
+    :banquet => running.give(:banquet)
+    :scuttle => stage.toggle_scuttle()
+    :vacation => running.give(:vacation(running.spotlight else :cooking))
+    :pause => running.toggle_pace(:paused)
+    :hurry => running.toggle_pace(:hurried)
+    :explain => @is_explaining = true
+    :let_go => running.stop_following()
+  }
+}
+
+pub view Toolbar() {
+  <div class="toolbar" role="group" aria-label="Settings">
+    <Tool label="Pause" aria-pressed={running.pace == :paused} on.click={perform(:pause)}>
+      <Icon name={icons.pause}/>
+    </Tool>
+    <Tool label="Fast forward" aria-pressed={running.pace == :hurried} on.click={perform(:hurry)}>
+      <Icon name={icons.fast_forward}/>
+    </Tool>
+    <Tool label="How the house works" on.click={perform(:explain)}>
+      <Icon name={icons.book_open}/>
+    </Tool>
+  </div>
+  if @is_explaining {
+    <Help commands={commands} on.close={@is_explaining = false}/>
+  }
+}
+
+view Tool(label: Str, children: view(), ...button) {
+  <button class="icon" aria-label={label} data-tip={label} ...>children()</button>
+}
