@@ -82,3 +82,6 @@ button.plaque svg { animation: swing 0.24s ease-in-out infinite alternate; }
 .help { width: 38rem; color: #f6eedc; background: #281810; border: 2px solid #b88c34; }
 .help h2, .ledger strong { color: #f0cc70; }
 .ledger { font-variant-numeric: lining-nums tabular-nums; }
+
+.toasts { --toasts-inset: 3.2rem 0.5rem auto auto; }
+.toast { color: #f6eedc; background: #281810; border: 2px solid #b88c34; }

@@ -1,4 +1,5 @@
 // The House of Bells.
+import widgets/toasts
 import widgets/tooltips
 import ./page/board
 import ./page/controls
@@ -16,6 +17,7 @@ view Page() {
       <board.History/>
       <controls.Mischief/>
     </footer>
+    <toasts.ToastList/>
     <tooltips.Tooltips/>
     if running.has_gpu == false { <p class="no-gpu">"This page needs WebGPU."</p> }
   </main>

@@ -179,7 +179,13 @@ test "by nightfall the carpets have worn along the busy lanes, and the fires lig
     colors_in(tab, whole, Room.guest_room.on_floor(12, 0.4), Room.guest_room.on_floor(22, 0.8))
   expect corner.count(is_threadbare) == 0
 
-  wait(40s)
+  // Nobody has made any work since the house opened, so the dolls do.
+  expect tab.is_enabled("Throw a banquet")
+  wait(10s)
+  expect tab.is_visible("The dolls have decided to throw a banquet.")
+  expect tab.is_disabled("0 of 708 dishes served")
+
+  wait(30s)
   draw(tab)
   expect color_at(tab, whole, vec2(1400, 100)).g < 50
   by_fire = color_at(tab, whole, Room.rose_bedroom.on_floor(78, -0.2))

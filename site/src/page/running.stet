@@ -2,9 +2,11 @@
 import browser
 import gpu
 import shading { Vec2 }
+import widgets/toasts
 import ../art/scene { Scene }
 import ../life/census { Census, take_census }
 import ../life/portrait { Portrait, mouse_near, portrait_of }
+import ../life/whims { Whims }
 import ../life/world { Order, World }
 import ../rules/trades { Trade }
 import ./stage
@@ -39,6 +41,7 @@ pub var likeness: Portrait? = none
 // What the viewer has asked for since the last frame, and where they've clicked for a mouse.
 var orders: List<Order> = []
 var click: Vec2? = none
+var dolls = Whims()
 
 // What's on the GPU. The world itself is on the CPU, and so outlasts it.
 var scenery: Scene? = none
@@ -82,7 +85,10 @@ task play {
   }
 }
 
-pub fn give(order: Order) { @orders.push(order) }
+pub fn give(order: Order) {
+  @orders.push(order)
+  @dolls.put_off()
+}
 
 pub fn follow_mouse_at(at: Vec2) { @click = at }
 
@@ -107,7 +113,10 @@ fn advance(edit house: World, seconds: F32) {
     ticks_before = house.ticks
     house.run_for(min(left, world.tick_seconds))
     left -= world.tick_seconds
-    if house.ticks > ticks_before { publish(house) }
+    if house.ticks > ticks_before {
+      publish(house)
+      indulge_dolls(house)
+    }
   }
 }
 
@@ -117,6 +126,12 @@ fn publish(house: World) {
     @history.push(@latest.trades.map(count => count.specialists))
     if @history.size > history_length { _ = @history.remove(0) }
   }
+}
+
+fn indulge_dolls(house: World) {
+  whim = @dolls.wait_for(world.tick_seconds, house.layout) else return
+  @orders.extend(whim.orders)
+  toasts.show(whim.news, duration: 8s)
 }
 
 pub fn toggle_spotlight(trade: Trade) {
