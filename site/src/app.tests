@@ -299,6 +299,15 @@ test "the house can be paused and hurried, by a button or a key" {
   expect tab.has_text(css(".vacation"), "cooks are off for 81 s")
 }
 
+test "the bells are silent until they're asked for, and then ring without a fault" {
+  set_time_limit(3m)
+  tab = open_house()
+  expect tab.attribute("Hear the bells", "aria-pressed") == "false"
+  tab.click("Hear the bells")
+  wait(5s)
+  expect tab.attribute("Hear the bells", "aria-pressed") == "true"
+}
+
 // With no GPU, the house stands still after its head start, so the figures can be compared exactly.
 test "the board and the ledger show the census of the same house" {
   set_time_limit(3m)

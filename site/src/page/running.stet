@@ -9,6 +9,7 @@ import ../life/portrait { Portrait, mouse_near, portrait_of }
 import ../life/whims { Whims }
 import ../life/world { Order, World }
 import ../rules/trades { Trade }
+import ./chimes
 import ./stage
 
 // The first picture is of a house that has just begun to stir.
@@ -125,6 +126,17 @@ fn publish(house: World) {
   if house.ticks % history_ticks == 0 {
     @history.push(@latest.trades.map(count => count.specialists))
     if @history.size > history_length { _ = @history.remove(0) }
+  }
+}
+
+task ring_chimes {
+  run while chimes.is_on and @pace != :paused and @scenery is not none
+
+  loop {
+    // Waiting for a frame keeps a hidden tab quiet.
+    _ = await Window.next_frame()
+    chimes.ring(@latest.trades)
+    await sleep(500ms)
   }
 }
 

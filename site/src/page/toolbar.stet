@@ -1,11 +1,12 @@
 // The small buttons in the corner, and the keys for everything.
 import icons { Icon }
 import widgets/shortcuts { Command }
+import ./chimes
 import ./help { Help }
 import ./running
 import ./stage
 
-type Action = banquet | scuttle | vacation | pause | hurry | explain | let_go
+type Action = banquet | scuttle | vacation | pause | hurry | sound | explain | let_go
 
 const commands: List<Command<Action>> = [
   Command { id: :banquet, label: "Throw a banquet", keys: "b" },
@@ -13,6 +14,7 @@ const commands: List<Command<Action>> = [
   Command { id: :vacation, label: "Send the best of a trade on vacation", keys: "v" },
   Command { id: :pause, label: "Pause", keys: "p" },
   Command { id: :hurry, label: "Fast forward", keys: "f" },
+  Command { id: :sound, label: "Hear the bells", keys: "h" },
   Command { id: :explain, label: "How the house works", keys: "?" },
   Command { id: :let_go, label: "Stop following a mouse", keys: "escape" },
 ]
@@ -31,6 +33,7 @@ fn perform(chosen: Action) {
     :vacation => running.give(:vacation(running.spotlight else :cooking))
     :pause => running.toggle_pace(:paused)
     :hurry => running.toggle_pace(:hurried)
+    :sound => chimes.toggle()
     :explain => @is_explaining = true
     :let_go => running.stop_following()
   }
@@ -43,6 +46,9 @@ pub view Toolbar() {
     </Tool>
     <Tool label="Fast forward" aria-pressed={running.pace == :hurried} on.click={perform(:hurry)}>
       <Icon name={icons.fast_forward}/>
+    </Tool>
+    <Tool label="Hear the bells" aria-pressed={chimes.is_on} on.click={perform(:sound)}>
+      <Icon name={icons.bell_ring}/>
     </Tool>
     <Tool label="How the house works" on.click={perform(:explain)}>
       <Icon name={icons.book_open}/>
