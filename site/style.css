@@ -27,7 +27,7 @@ html, body { margin: 0; height: 100%; overflow: hidden; background: #241812; }
 .board h1 { align-self: center; margin: 0; font-size: 1.3rem; line-height: 1.1; color: #f0cc70; white-space: nowrap; }
 .board h1 span { display: block; }
 
-.plaques { display: grid; grid-template-columns: repeat(7, minmax(0, 6.6rem)); gap: 0.3rem; }
+.plaques { display: grid; grid-template-columns: repeat(7, minmax(min-content, 6.6rem)); gap: 0.3rem; }
 .plaque {
   display: grid; justify-items: center; align-content: center; gap: 0; padding: 0.3rem 0.1rem;
   line-height: 1.2; white-space: nowrap; background: #1c110c; border: 1px solid #6c5024; border-radius: 6px;
@@ -80,8 +80,41 @@ button.plaque svg { animation: swing 0.24s ease-in-out infinite alternate; }
 .toolbar button[aria-pressed=true] { color: #241812; background: #f0cc70; }
 
 .help { width: 38rem; color: #f6eedc; background: #281810; border: 2px solid #b88c34; }
+.help p { color: inherit; }
 .help h2, .ledger strong { color: #f0cc70; }
 .ledger { font-variant-numeric: lining-nums tabular-nums; }
 
 .toasts { --toasts-inset: 3.2rem 0.5rem auto auto; }
 .toast { color: #f6eedc; background: #281810; border: 2px solid #b88c34; }
+
+@media (max-width: 1360px) {
+  .board { gap: 0.5rem; padding-inline: 0.6rem; }
+  .board h1 {
+    position: fixed; top: 0.5rem; left: 0.5rem; padding: 0.35rem 0.7rem; font-size: 1.15rem;
+    background: #241812dd; border-radius: 6px;
+  }
+  .board h1 span { display: inline; }
+  .mouse-card { top: 3rem; left: 0.5rem; }
+}
+
+@media (max-width: 1150px) {
+  .history { display: none; }
+  .plaques { flex: 1; grid-template-columns: repeat(7, minmax(min-content, 1fr)); }
+  .plaque .name { font-size: 0.72rem; }
+}
+
+@media (max-width: 980px) {
+  .plaque .name { flex-direction: column; gap: 0; }
+  .plaque strong { font-size: 1.15rem; }
+  .plaque small { font-size: 0.65rem; }
+}
+
+@media (max-width: 860px) {
+  .board { flex-direction: column; padding-inline: 0.3rem; }
+  .plaques { gap: 2px; grid-template-columns: repeat(7, auto); }
+  .plaque .name, .plaque small { font-size: 0.6rem; }
+  .mischief { flex: none; }
+  .hint { left: 0.5rem; translate: none; font-size: 0.8rem; }
+  .mouse-card { width: 14rem; font-size: 0.75rem; }
+  .mouse-card small { display: none; }
+}

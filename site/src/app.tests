@@ -363,6 +363,18 @@ test "the house is drawn again after the GPU is lost" {
   expect color_at(tab, whole_house(tab), vec2(1400, -60)).b > 180
 }
 
+test "the board and its buttons fit the window" {
+  set_time_limit(3m)
+  tab = open_tab("/")
+  for (width, height) in [(390, 800), (820, 1100), (1200, 700), (1440, 860)] {
+    tab.resize(width, height)
+    expect not tab.overflows_horizontally(css(".board, .plaque, .mischief button"))
+    for box in tab.bounding_boxes(css("button")) {
+      expect box.x + box.width <= F64(width) and box.y + box.height <= F64(height)
+    }
+  }
+}
+
 test "a browser with no GPU is told so" {
   tab = open_tab("/")
   expect tab.is_visible("This page needs WebGPU.")

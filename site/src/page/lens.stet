@@ -12,15 +12,22 @@ const scene_center = scene_top_left + scene_size / 2
 
 // `window` is in the page's pixels. At a `zoom` of 1, the whole scene just fits.
 pub type Lens {
-  pub readonly window: Vec2 = vec2(1280, 640),
+  pub readonly window: Vec2 = vec2(1, 1),
   center: Vec2 = scene_center,
   pub readonly zoom: F32 = 1,
 }
 
 pub fn Lens.new() -> Lens { Lens {} }
 
+// The whole house would be a speck on an upright phone, so there it starts out filling the height.
 pub fn Lens.resize(edit self, width: F32, height: F32) {
+  is_first = @window == vec2(1, 1)
   @window = vec2(max(width, 1), max(height, 1))
+  if is_first and height > width {
+    @zoom = (@window.y / scene_size.y / @scale()).clamp(1, closest_zoom)
+    @center.x = plan.Room.pantry.middle()
+  }
+
   @move_to(@center)
 }
 

@@ -1,5 +1,6 @@
 test "what's under the pointer stays there through a zoom and a drag" {
   var view_of = Lens()
+  view_of.resize(1280, 640)
   held = view_of.to_house(vec2(500, 300))
   view_of.follow(Motion { x: 500, y: 300, scale: 4 })
   view_of.follow(Motion { x: 560, y: 280, dx: 60, dy: -20 })
@@ -8,10 +9,17 @@ test "what's under the pointer stays there through a zoom and a drag" {
 
 test "the house can't be dragged or zoomed out of sight" (moves: List<(i16, i16, u8)>) {
   var view_of = Lens()
+  view_of.resize(1280, 640)
   for (dx, dy, scale) in moves {
     view_of.follow(Motion { x: 100, y: 100, dx: F64(dx), dy: F64(dy), scale: F64(scale) / 64 })
     off_center = (view_of.center - scene_center).abs()
     expect 1 <= view_of.zoom <= closest_zoom
     expect off_center.x < scene_size.x / 2 and off_center.y < scene_size.y / 2
   }
+}
+
+test "an upright window starts with the house filling its height" {
+  var view_of = Lens()
+  view_of.resize(390, 600)
+  expect view_of.camera().size.y.is_near(scene_size.y, 0.1)
 }
