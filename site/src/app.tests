@@ -222,8 +222,9 @@ test "soot lands where it's dragged, and the sweeps clear it" {
 
   tab.pointer_up()
 
-  // Once the button is up, a move spills nothing.
+  // Once the button is up, a move spills nothing, and nor does the other button.
   point_at(tab, whole, Room.nursery.on_floor(100, 0))
+  tab.right_click(canvas)
   wait(2500ms)
   draw(tab)
   expect colors_on_floor(tab, whole, :blue_bedroom).count(is_sooty) > 140

@@ -7,7 +7,7 @@ import ../rules/trades { Trade }
 import ./paint { Paint, color_of, cover, to_box, to_line, to_oval }
 import ./sky { Look }
 
-const undyed: Paint = 0xd8d0c0
+const undyed: Paint = 0xe4dccc
 const pink: Paint = 0xe8a0a0
 const straw: Paint = 0xf8e080
 const furs: [Paint; 5] = [0xa8988c, 0x94887c, 0xb89c7c, 0x8c7460, 0xc4b8ac]
@@ -118,7 +118,12 @@ fn load_of(job: Job, body: Mouse) -> Load {
 
 pub fn Sprite.quad(self) -> Quad {
   height: F32 = if @pose == :asleep { 8 } else { 16.5 }
-  Quad.rectangle(@at + vec2(0, 1.5 - height / 2), vec2(14, height), 0)
+  Quad.rectangle(@at + vec2(0, 1.5 - height / 2) * @size(), vec2(14, height) * @size(), 0)
+}
+
+// They're curled up small when they sleep, so that more of each shows on the crowded shelves.
+fn Sprite.size(self) -> F32 {
+  if @pose == :asleep { 1 } else { 1.18 }
 }
 
 // A pixel that's being painted. `at` is measured from the mouse's feet, forward and up, and `color`
@@ -136,7 +141,11 @@ fn Brush.oval(edit self, x: F32, y: F32, half_width: F32, half_height: F32, colo
 }
 
 pub fn Sprite.color_at(self, at: Vec2, look: Look) -> Rgba {
-  var brush = Brush { at: (at - @at) * vec2(@facing, -1), pixel_size: look.pixel_size }
+  var brush = Brush {
+    at: (at - @at) * vec2(@facing, -1) / @size(),
+    pixel_size: look.pixel_size / @size(),
+  }
+
   shadow = cover(to_oval(brush.at, vec2(3.4, 1)), 1) * 0.4
   apron = color_of(undyed).mix(color_of(@dye), @skill.sqrt())
   if @pose == :asleep { @paint_asleep(edit brush, apron) } else { @paint_awake(edit brush, apron) }
@@ -148,7 +157,7 @@ pub fn Sprite.color_at(self, at: Vec2, look: Look) -> Rgba {
 }
 
 fn Sprite.paint_asleep(self, edit brush: Brush, apron: Rgb) {
-  brush.oval(-0.7, 1.7, 3, 1.9 + @phase.sin() * 0.15, apron * 0.7)
+  brush.oval(-0.7, 1.7, 3, 1.9 + @phase.sin() * 0.15, apron * 0.62)
   brush.at += vec2(-1.1, 5.5)
   @paint_head(edit brush, eye_height: 0.1)
 }

@@ -1,6 +1,6 @@
 // The floor plan. The house is seen from the front and a little above, so each storey shows a back
 // wall, a strip of floor and the cut edge of its joists. x runs east and y runs down, and a mouse
-// is about 11 units tall.
+// is about 12 units tall.
 import shading { Vec2, vec2 }
 import ../rules/ringing { Place, Storey, farthest_east, storey_count }
 

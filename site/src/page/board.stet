@@ -5,7 +5,9 @@ import ../art/mice { dye_of }
 import ../life/census { TradeCount }
 import ../life/world { mouse_count }
 import ../rules/trades { Trade }
-import ./running { history_length }
+import ./running
+
+const history_label = "The size of each trade, over up to six minutes"
 
 // A trade's color, as its red, green and blue from 0 to 255.
 pub fn channels(trade: Trade) -> (u32, u32, u32) {
@@ -53,8 +55,9 @@ pub view History() {
   <svg
     class="history"
     role="img"
-    aria-label="The size of each trade over the last six minutes"
-    viewBox="0 {-@tallest} {max(running.history.size - 1, history_length / 6)} {@tallest}"
+    aria-label={history_label}
+    data-tip={history_label}
+    viewBox="0 {-@tallest} {max(running.history.size - 1, 1)} {@tallest}"
     preserveAspectRatio="none"
   >
     for trade in Trade.all.reversed() {

@@ -17,7 +17,7 @@ const head_start: F32 = 42
 
 const census_ticks = 5
 const history_ticks = 20
-pub const history_length = 180
+const history_length = 180
 
 pub table Pace | speed: F32 {
   paused       | 0

@@ -21,11 +21,16 @@ pub var screen: HTMLCanvasElement? = none
 pub var lens = Lens()
 var pointers = gestures.Pointers.new()
 var tracking = Tracking.off
-var is_explored = false
+var is_welcoming = true
 
 // While the viewer holds the soot scuttle, a press spills and doesn't pan.
 pub var has_scuttle = false
 var last_spill: Vec2? = none
+
+task end_welcome {
+  await sleep(20s)
+  @is_welcoming = false
+}
 
 pub fn toggle_scuttle() { @has_scuttle = not @has_scuttle }
 
@@ -42,7 +47,6 @@ pub fn track(at: Vec2, seconds: F32) {
 
 fn steer(motion: Motion) {
   @lens.follow(motion)
-  @is_explored = true
   @tracking = if motion.scale == 1.0 or @tracking == :off { :off } else { :keeping_up }
 }
 
@@ -53,12 +57,14 @@ fn zoom_by(factor: F64) {
 
 fn follow_mouse_at(at: Vec2) {
   running.follow_mouse_at(at)
-  (@tracking, @is_explored) = (:closing_in, true)
+  @tracking = :closing_in
 }
 
 fn under(event: PointerEvent) -> Vec2 { @lens.to_house(vec2(F32(event.x), F32(event.y))) }
 
+// Another button may open a menu, and then its release is never heard.
 fn press(event: PointerEvent) {
+  if event.button != 0 { return }
   if @has_scuttle { spill(under(event)) } else { @pointers.press(event) }
 }
 
@@ -118,7 +124,7 @@ pub view Stage() {
     }
     if @has_scuttle {
       <p class="hint">"Press or drag in any room to spill soot."</p>
-    } else if not @is_explored {
+    } else if @is_welcoming {
       <p class="hint">
         "Each mouse answers the bell that bothers it. Click one to follow it, or zoom in."
       </p>
