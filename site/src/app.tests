@@ -1,74 +1,17 @@
-import shading { Vec2, vec2 }
-import test_tabs { BrowserTab, TestColor, css, open_blank_tab, open_tab, wait }
+import shading { vec2 }
+import test_tabs { css, open_tab, wait }
 import extra/gestures { Motion }
 import ./life/census { take_census }
 import ./life/haunts
-import ./life/layout { Kind, Layout }
 import ./life/plan { Room }
 import ./life/portrait { portrait_of }
 import ./life/world { World }
-import ./page/lens { Lens }
+import ./looking {
+  canvas, color_at, colors_above, colors_in, colors_on_floor, draw, is_flame, is_green, is_greenish,
+  is_pale, is_red, is_sooty, is_threadbare, is_white, number_in, open_house, point_at, whole_house,
+}
 
 with test_tabs
-
-const canvas = css("canvas")
-
-// The GPU is a slow one in software, so it draws only when a test is about to look.
-fn open_house() -> BrowserTab {
-  tab = open_blank_tab()
-  tab.add_gpu()
-  tab.resize(1100, 660)
-  tab.set_frame_rate(4)
-  tab.set_gpu_drawing(false)
-  tab.visit("/")
-  wait(600ms)
-  tab
-}
-
-fn draw(tab: BrowserTab) {
-  tab.set_gpu_drawing(true)
-  wait(300ms)
-  tab.set_gpu_drawing(false)
-}
-
-// The lens that the page starts with.
-fn whole_house(tab: BrowserTab) -> Lens {
-  var whole = Lens()
-  box = tab.bounding_box(canvas)
-  whole.resize(F32(box.width), F32(box.height))
-  whole
-}
-
-fn color_at(tab: BrowserTab, through: Lens, at: Vec2) -> TestColor {
-  pixel = through.to_window(at)
-  tab.color_at(canvas, F64(pixel.x), F64(pixel.y))
-}
-
-fn point_at(tab: BrowserTab, through: Lens, at: Vec2) {
-  pixel = through.to_window(at)
-  tab.point_at(canvas, F64(pixel.x), F64(pixel.y))
-}
-
-// A grid of colors from a rectangle of the house.
-fn colors_in(tab: BrowserTab, through: Lens, from: Vec2, to: Vec2) -> List<TestColor> {
-  List.filled_by(
-    240,
-    k => color_at(tab, through, from + (to - from) * vec2(F32(k) / 240, F32(k * 5 % 12) / 11)),
-  )
-}
-
-fn colors_on_floor(tab: BrowserTab, through: Lens, room: Room) -> List<TestColor> {
-  colors_in(tab, through, room.on_floor(14, 0.25), room.on_floor(room.width() - 14, 0.85))
-}
-
-// The first word of an element's text, as a number.
-fn number_in(tab: BrowserTab, target: Str) -> Int {
-  tab.texts(target)[0].cut(' ').0.replace(",", "").to_int() else panic("it isn't a number")
-}
-
-fn is_green(color: TestColor) -> Bool { color.g > 140 and color.g > max(color.r, color.b) + 45 }
-
-fn is_red(color: TestColor) -> Bool { color.r > 170 and color.r > max(color.g, color.b) + 80 }
 
 test "the house stands between the sky and the earth, and each room has its own wallpaper" {
   set_time_limit(3m)
@@ -79,6 +22,9 @@ test "the house stands between the sky and the earth, and each room has its own 
   expect sky.b > 180 and sky.b > sky.r + 40
   earth = color_at(tab, whole, vec2(1400, 635))
   expect earth.r > earth.b and earth.r < 100
+
+  sun = color_at(tab, whole, vec2(360, -112))
+  expect sun.r > 240 and sun.b < 140
 
   rose = color_at(tab, whole, Room.rose_bedroom.on_floor(200, -1.25))
   blue = color_at(tab, whole, Room.blue_bedroom.on_floor(200, -1.25))
@@ -96,6 +42,9 @@ test "aprons take the colors of the trades that work in each room, and the reser
   expect kitchen.count(is_red) > kitchen.count(is_green) + 2
   expect cinders.count(is_green) > cinders.count(is_red) + 5
 
+  // In the scullery, only the plates that the mice carry are white.
+  expect colors_on_floor(tab, whole, :scullery).count(is_white) > 0
+
   garret = colors_on_floor(tab, whole, :long_garret)
   expect garret.count(color => color.r > 120 and color.b > 100) > 30
   expect garret.count(is_red) + garret.count(is_green) < 3
@@ -106,18 +55,6 @@ test "aprons take the colors of the trades that work in each room, and the reser
   expect colors_on_floor(tab, whole, :cinder_room).count(is_green) == 0
 }
 
-fn is_threadbare(color: TestColor) -> Bool { 70 < color.r < 160 and color.b < color.g < color.r }
-
-fn is_pale(color: TestColor) -> Bool { min(color.r, min(color.g, color.b)) > 150 }
-
-fn is_flame(color: TestColor) -> Bool { color.r > 230 and color.b < 150 }
-
-fn colors_above(tab: BrowserTab, room: Room, kind: Kind, low: F32, high: F32) -> List<TestColor> {
-  fixture = Layout().find(room, kind)
-  half = fixture.width * 0.3
-  colors_in(tab, whole_house(tab), fixture.foot - vec2(half, high), fixture.foot + vec2(half, -low))
-}
-
 test "fires burn, tables are laid, beds are made and the stores are stocked" {
   set_time_limit(3m)
   tab = open_house()
@@ -125,6 +62,7 @@ test "fires burn, tables are laid, beds are made and the stores are stocked" {
   expect colors_above(tab, :library, :hearth, 12, 22).count(is_flame) > 40
   expect colors_above(tab, :tea_room, :dining_table, 11, 20).count(is_pale) > 15
   expect colors_above(tab, :banquet_hall, :banquet_table, 13, 23).count(is_pale) < 3
+  expect colors_above(tab, :banquet_hall, :banquet_table, 27, 31).count(is_greenish) == 0
 
   // Every fourth sheet is blue, and nothing else is at that height.
   sheets = [Room.rose_bedroom, :nursery, :fern_bedroom].flat_map(
@@ -200,13 +138,25 @@ test "a banquet brings guests, and then dinners for them" {
   wait(300ms)
   expect tab.is_disabled("0 of 708 dishes served")
 
-  wait(35s)
+  // Its bell is soon in an uproar, whose red ripples reach down over the blue tablecloth.
+  wait(7500ms)
+  draw(tab)
+  cloth = colors_in(
+    tab,
+    whole_house(tab),
+    Room.banquet_hall.on_floor(230, -0.4),
+    Room.banquet_hall.on_floor(260, -0.1),
+  )
+  expect cloth.count(color => color.r > color.b + 30) > 15
+
+  // Some of the guests wear green, which nothing else behind the table is.
+  expect colors_above(tab, :banquet_hall, :banquet_table, 27, 31).count(is_greenish) > 5
+
+  wait(27s)
   draw(tab)
   expect colors_above(tab, :banquet_hall, :banquet_table, 13, 23).count(is_pale) > 15
   expect number_in(tab, css(".mischief button", showing: "dishes served")) > 80
 }
-
-fn is_sooty(color: TestColor) -> Bool { max(color.r, max(color.g, color.b)) < 34 }
 
 test "soot lands where it's dragged, and the sweeps clear it" {
   set_time_limit(3m)
@@ -251,7 +201,7 @@ test "mice on vacation are seen at the seaside, in the color of the trade that w
   wait(42s)
   draw(tab)
   sand = colors_in(tab, whole_house(tab), haunts.at_seaside(0, 0.1), haunts.at_seaside(1, 0.9))
-  expect sand.count(color => color.g > color.r + 20 and color.g > color.b + 20) > 8
+  expect sand.count(is_greenish) > 8
   expect sand.count(is_red) == 0
 }
 

@@ -1,0 +1,91 @@
+// Helpers for tests that open the page and look at its picture.
+import shading { Vec2, vec2 }
+import test_tabs { BrowserTab, TestColor, css, open_blank_tab, wait }
+import ./life/layout { Kind, Layout }
+import ./life/plan { Room }
+import ./page/lens { Lens }
+
+pub const canvas = css("canvas")
+
+// The GPU is a slow one in software, so it draws only when a test is about to look.
+pub fn open_house() -> BrowserTab {
+  tab = open_blank_tab()
+  tab.add_gpu()
+  tab.resize(1100, 660)
+  tab.set_frame_rate(4)
+  tab.set_gpu_drawing(false)
+  tab.visit("/")
+  wait(600ms)
+  tab
+}
+
+pub fn draw(tab: BrowserTab) {
+  tab.set_gpu_drawing(true)
+  wait(300ms)
+  tab.set_gpu_drawing(false)
+}
+
+// The lens that the page starts with.
+pub fn whole_house(tab: BrowserTab) -> Lens {
+  var whole = Lens()
+  box = tab.bounding_box(canvas)
+  whole.resize(F32(box.width), F32(box.height))
+  whole
+}
+
+pub fn color_at(tab: BrowserTab, through: Lens, at: Vec2) -> TestColor {
+  pixel = through.to_window(at)
+  tab.color_at(canvas, F64(pixel.x), F64(pixel.y))
+}
+
+pub fn point_at(tab: BrowserTab, through: Lens, at: Vec2) {
+  pixel = through.to_window(at)
+  tab.point_at(canvas, F64(pixel.x), F64(pixel.y))
+}
+
+// A grid of colors from a rectangle of the house.
+pub fn colors_in(tab: BrowserTab, through: Lens, from: Vec2, to: Vec2) -> List<TestColor> {
+  List.filled_by(
+    240,
+    k => color_at(tab, through, from + (to - from) * vec2(F32(k) / 240, F32(k * 5 % 12) / 11)),
+  )
+}
+
+pub fn colors_on_floor(tab: BrowserTab, through: Lens, room: Room) -> List<TestColor> {
+  colors_in(tab, through, room.on_floor(14, 0.25), room.on_floor(room.width() - 14, 0.85))
+}
+
+// The first word of an element's text, as a number.
+pub fn number_in(tab: BrowserTab, target: Str) -> Int {
+  tab.texts(target)[0].cut(' ').0.replace(",", "").to_int() else panic("it isn't a number")
+}
+
+pub fn colors_above(
+  tab: BrowserTab,
+  room: Room,
+  kind: Kind,
+  low: F32,
+  high: F32,
+) -> List<TestColor> {
+  fixture = Layout().find(room, kind)
+  half = fixture.width * 0.3
+  colors_in(tab, whole_house(tab), fixture.foot - vec2(half, high), fixture.foot + vec2(half, -low))
+}
+
+pub fn is_green(color: TestColor) -> Bool { color.g > 140 and color.g > max(color.r, color.b) + 45 }
+
+pub fn is_red(color: TestColor) -> Bool { color.r > 170 and color.r > max(color.g, color.b) + 80 }
+
+pub fn is_threadbare(color: TestColor) -> Bool {
+  70 < color.r < 160 and color.b < color.g < color.r
+}
+
+pub fn is_pale(color: TestColor) -> Bool { min(color.r, min(color.g, color.b)) > 150 }
+
+pub fn is_flame(color: TestColor) -> Bool { color.r > 230 and color.b < 150 }
+
+pub fn is_sooty(color: TestColor) -> Bool { max(color.r, max(color.g, color.b)) < 34 }
+
+pub fn is_white(color: TestColor) -> Bool { min(color.r, min(color.g, color.b)) > 205 }
+
+pub fn is_greenish(color: TestColor) -> Bool { color.g > max(color.r, color.b) + 20 }
