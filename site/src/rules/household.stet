@@ -95,6 +95,7 @@ pub fn Household.set_vacation(edit self, mouse: Size, is_on_vacation: Bool) {
   claim @servants.size == old @servants.size
   claim @servants[mouse].is_on_vacation == is_on_vacation
   claim every k in 0..@servants.size { @servants[k].job == (old @servants)[k].job }
+  claim keeps_tolerances(@servants, old @servants)
 
   @servants[mouse].is_on_vacation = is_on_vacation
 }
@@ -121,6 +122,10 @@ pub fn Household.learn(edit self) {
   for mouse in 0..@servants.size { @servants[mouse].learn() }
 }
 
+spec fn keeps_tolerances(now: [Servant], before: [Servant]) -> Bool {
+  now.size == before.size and every k in 0..now.size { now[k].tolerances == before[k].tolerances }
+}
+
 // ## Doing work
 
 // Offers a chore to a mouse that's standing at `place`, and returns whether it took it. Nothing
@@ -138,7 +143,7 @@ pub fn Household.offer(edit self, mouse: Size, at: Size, place: Place) -> Bool {
   }
 
   claim if result { @spots[at].loudness == 0 } else { identical(self, old self) }
-  claim @servants.size == old @servants.size
+  claim keeps_tolerances(@servants, old @servants)
   claim every k in 0..@servants.size { k == mouse or @servants[k] == (old @servants)[k] }
 
   spot = @spots[at]
@@ -161,8 +166,14 @@ pub fn Household.advance(edit self, mouse: Size) -> Bool {
 
   claim result == (before is some(had) and (had.stage != :fetching or old @in_store(had.good) > 0))
   claim if result { @servants[mouse].job == next_stage(before) } else { identical(self, old self) }
-  claim @servants.size == old @servants.size
+  claim keeps_tolerances(@servants, old @servants)
   claim every k in 0..@servants.size { k == mouse or @servants[k] == (old @servants)[k] }
+
+  // A mouse only ever touches the spot that it has claimed.
+  claim @spots.size == old @spots.size
+  claim every at in 0..@spots.size {
+    @spots[at] == (old @spots)[at] or (old @servants)[mouse].has_claimed(at)
+  }
 
   job = @servants[mouse].job else return false
   match job.stage {

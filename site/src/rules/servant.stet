@@ -53,3 +53,14 @@ pub spec fn Servant.has_learned_since(self, before: Servant) -> Bool {
     @tolerances[Int(trade)] == before.tolerances[Int(trade)].after_tick(before.works_at(trade))
   }
 }
+
+// Practice lowers the very tolerance that the bells are measured against, and no other.
+pub proof fn practice_makes_keen(before: Servant, after: Servant, trade: Trade) {
+  require after.has_learned_since(before)
+
+  spec was = before.tolerance(trade)
+  spec now = after.tolerance(trade)
+
+  claim if before.works_at(trade) { now < was or now == tolerance.keenest }
+  claim if not before.works_at(trade) { now > was or now == before.tolerances[Int(trade)].inborn }
+}

@@ -25,7 +25,11 @@ pub fn Spot.holds(self, good: Good) -> Bool { @good == good and @state.is_filled
 
 pub fn Spot.is_neglected(self) -> Bool { @state.is_chore and @claimant is none }
 
-pub fn Spot.next_loudness(self) -> Loudness { ringing.louder(@loudness, @is_urgent) }
+pub fn Spot.next_loudness(self) -> Loudness {
+  claim result > @loudness or result == ringing.loudest
+
+  ringing.louder(@loudness, @is_urgent)
+}
 
 pub fn Spot.trade(self) -> Trade {
   if @state == :used { @good.cleared_by } else { @good.brought_by }
