@@ -1,6 +1,7 @@
 import shading { vec2 }
 import test_tabs { css, open_tab, wait }
 import extra/gestures { Motion }
+import ./life/carpets
 import ./life/census { take_census }
 import ./life/haunts
 import ./life/plan { Room }
@@ -81,6 +82,9 @@ test "fires burn, tables are laid, beds are made and the stores are stocked" {
     Room.coal_cellar.on_floor(150, -0.4),
     Room.coal_cellar.on_floor(190, -0.25),
   )
+  linen =
+    colors_in(tab, whole, Room.linen_room.on_floor(30, -0.25), Room.linen_room.on_floor(260, -0.1))
+  expect linen.count(color => color.b > 140) > 120
   expect shelf.count(color => color.b > 140) > 120 and heap.count(color => color.r < 90) > 200
 }
 
@@ -116,6 +120,14 @@ test "by nightfall the carpets have worn along the busy lanes, and the fires lig
   corner =
     colors_in(tab, whole, Room.guest_room.on_floor(12, 0.4), Room.guest_room.on_floor(22, 0.8))
   expect corner.count(is_threadbare) == 0
+
+  // The wear is drawn just where a twin of this house has had the most feet.
+  var twin = World(1)
+  twin.run_for(133)
+  floors = twin.layout.sites.filter(site => site.room.storey >= 4 and site.at == site.foothold)
+  trodden = floors.filter(site => carpets.steps_at(twin.carpets.steps, site.at) > 110)
+  bare = trodden.count(site => is_threadbare(color_at(tab, whole, site.at)))
+  expect trodden.size > 30 and bare * 2 > trodden.size
 
   // Nobody has made any work since the house opened, so the dolls do.
   expect tab.is_enabled("Throw a banquet")
@@ -225,6 +237,8 @@ test "a click on a mouse follows it, with a marker and a card" {
   expect tab.texts(css(".mouse-card p")) == ["No trade yet", "Asleep in the attic"]
   coal = twin.house.servants[sleeper].tolerance(:stoking)
   expect tab.name_of(css(".gauge", text: "Coal")).ends_with("can bear {coal}")
+  (track, notch) = (tab.bounding_boxes(css(".track"))[4], tab.bounding_boxes(css(".notch"))[4])
+  expect ((notch.x - track.x) / track.width).is_near(F64(coal) / 10_000.0, 0.015)
 
   draw(tab)
   var close = whole_house(tab)
