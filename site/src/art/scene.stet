@@ -69,39 +69,30 @@ pub fn Scene.draw(
     @draw_furnishings(edit pass, world, look)
     draw_lighting(edit pass, world, look)
     draw_mice(edit pass, world, look, spotlight)
-    sketch.draw(
-      edit pass,
-      @cut_edges,
-      look,
-      light: look.outdoor_light().mix(shading.rgb(1, 0.85, 0.65), 0.3),
-    )
+    @draw_cut_edges(edit pass, look)
     draw_bells(edit pass, world, look)
     draw_overlays(edit pass, world, look, followed)
   })
 }
 
 fn Scene.draw_outdoors(self, edit pass: RenderPass, look: Look) {
+  sun_and_moon = sketched((edit picture) => trimmings.add_sun_and_moon(edit picture, look))
+  clouds = sketched((edit picture) => trimmings.add_clouds(edit picture, look))
+  rooftop = sketched((edit picture) => trimmings.add_rooftop(edit picture, look))
   light = look.outdoor_light()
+
   pass.fill(pixel => look.heavens(pixel.position_2d()))
-  sketch.draw(
-    edit pass,
-    sketched((edit picture) => trimmings.add_sun_and_moon(edit picture, look)),
-    look,
-  )
-  sketch.draw(
-    edit pass,
-    sketched((edit picture) => trimmings.add_clouds(edit picture, look)),
-    look,
-    light,
-  )
+  sketch.draw(edit pass, sun_and_moon, look)
+  sketch.draw(edit pass, clouds, look, light)
   pass.fill_with_alpha(:premultiplied, pixel => look.landscape(pixel.position_2d()))
   sketch.draw(edit pass, @outdoors, look, light)
-  sketch.draw(
-    edit pass,
-    sketched((edit picture) => trimmings.add_rooftop(edit picture, look)),
-    look,
-    light,
-  )
+  sketch.draw(edit pass, rooftop, look, light)
+}
+
+// Some lamplight falls on them, so that the rooms' names can be read at night.
+fn Scene.draw_cut_edges(self, edit pass: RenderPass, look: Look) {
+  light = look.outdoor_light().mix(shading.rgb(1, 0.85, 0.65), 0.4)
+  sketch.draw(edit pass, @cut_edges, look, light)
 }
 
 fn Scene.draw_rooms(self, edit pass: RenderPass, world: World, look: Look) {
