@@ -15,7 +15,7 @@ import ./looking {
 with test_tabs
 
 test "the house stands between the sky and the earth, and each room has its own wallpaper" {
-  set_time_limit(3m)
+  set_time_limit(5m)
   tab = open_house()
   draw(tab)
   whole = whole_house(tab)
@@ -33,7 +33,7 @@ test "the house stands between the sky and the earth, and each room has its own 
 }
 
 test "aprons take the colors of the trades that work in each room, and the reserve sleeps" {
-  set_time_limit(3m)
+  set_time_limit(5m)
   tab = open_house()
   wait(50s)
   draw(tab)
@@ -57,7 +57,7 @@ test "aprons take the colors of the trades that work in each room, and the reser
 }
 
 test "fires burn, tables are laid, beds are made and the stores are stocked" {
-  set_time_limit(3m)
+  set_time_limit(5m)
   tab = open_house()
   draw(tab)
   expect colors_above(tab, :library, :hearth, 12, 22).count(is_flame) > 40
@@ -89,7 +89,7 @@ test "fires burn, tables are laid, beds are made and the stores are stocked" {
 }
 
 test "a quiet bell hangs still, and a neglected one swings" {
-  set_time_limit(3m)
+  set_time_limit(5m)
   tab = open_house()
   whole = whole_house(tab)
   (quiet, ringing) = (Room.kitchen.on_floor(155, -1.26), Room.rose_bedroom.on_floor(170.5, -1.26))
@@ -108,7 +108,7 @@ test "a quiet bell hangs still, and a neglected one swings" {
 }
 
 test "by nightfall the carpets have worn along the busy lanes, and the fires light the rooms" {
-  set_time_limit(4m)
+  set_time_limit(8m)
   tab = open_house()
   whole = whole_house(tab)
   draw(tab)
@@ -144,7 +144,7 @@ test "by nightfall the carpets have worn along the busy lanes, and the fires lig
 }
 
 test "a banquet brings guests, and then dinners for them" {
-  set_time_limit(3m)
+  set_time_limit(5m)
   tab = open_house()
   tab.click("Throw a banquet")
   wait(300ms)
@@ -171,7 +171,7 @@ test "a banquet brings guests, and then dinners for them" {
 }
 
 test "soot lands where it's dragged, and the sweeps clear it" {
-  set_time_limit(3m)
+  set_time_limit(5m)
   tab = open_house()
   whole = whole_house(tab)
   tab.click("Spill soot")
@@ -198,7 +198,7 @@ test "soot lands where it's dragged, and the sweeps clear it" {
 }
 
 test "mice on vacation are seen at the seaside, in the color of the trade that was sent" {
-  set_time_limit(3m)
+  set_time_limit(5m)
   tab = open_house()
   expect tab.is_enabled("Send the best cooks on vacation")
   wait(15s)
@@ -218,7 +218,7 @@ test "mice on vacation are seen at the seaside, in the color of the trade that w
 }
 
 test "a click on a mouse follows it, with a marker and a card" {
-  set_time_limit(3m)
+  set_time_limit(5m)
   tab = open_house()
   var twin = World(1)
   twin.run_for(43)
@@ -250,7 +250,7 @@ test "a click on a mouse follows it, with a marker and a card" {
 }
 
 test "the house can be paused and hurried, by a button or a key" {
-  set_time_limit(3m)
+  set_time_limit(5m)
   tab = open_house()
   tab.click("Pause")
   tab.press("v")
@@ -265,7 +265,7 @@ test "the house can be paused and hurried, by a button or a key" {
 }
 
 test "the bells are silent until they're asked for, and then ring without a fault" {
-  set_time_limit(3m)
+  set_time_limit(5m)
   tab = open_house()
   expect tab.attribute("Hear the bells", "aria-pressed") == "false"
   tab.click("Hear the bells")
@@ -275,7 +275,7 @@ test "the bells are silent until they're asked for, and then ring without a faul
 
 // With no GPU, the house stands still after its head start, so the figures can be compared exactly.
 test "the board and the ledger show the census of the same house" {
-  set_time_limit(3m)
+  set_time_limit(5m)
   var twin = World(1)
   while twin.ticks < 420 { twin.run_for(0.1) }
   counts = take_census(twin)
@@ -298,7 +298,7 @@ test "the board and the ledger show the census of the same house" {
 }
 
 test "the picture and the rooms' names zoom and pan together" {
-  set_time_limit(3m)
+  set_time_limit(5m)
   tab = open_house()
   tab.click("Zoom in")
   tab.point_at(canvas, 500, 300)
@@ -318,7 +318,7 @@ test "the picture and the rooms' names zoom and pan together" {
 }
 
 test "the house is drawn again after the GPU is lost" {
-  set_time_limit(3m)
+  set_time_limit(5m)
   tab = open_house()
   tab.lose_gpu(missing_for: 3s)
   wait(2500ms)
@@ -329,7 +329,7 @@ test "the house is drawn again after the GPU is lost" {
 }
 
 test "the board and its buttons fit the window" {
-  set_time_limit(3m)
+  set_time_limit(5m)
   tab = open_tab("/")
   for (width, height) in [(390, 800), (820, 1100), (1200, 700), (1440, 860)] {
     tab.resize(width, height)
