@@ -27,6 +27,37 @@ pub type Household {
       mouse < @servants.size and @servants[mouse].has_claimed(at)
     }
   }
+  // Only a neglected chore rings.
+  claim every spot in @spots { spot.loudness == 0 or spot.is_neglected() }
+  // The rest are about each method, including any that's added later. No spot or mouse is ever
+  // taken away, and a spot keeps its good and its bell.
+  claim every method {
+    @servants.size >= old @servants.size
+      and @spots.size >= old @spots.size
+      and every at, was in old @spots { @spots[at].is_same_place_as(was) }
+  }
+  // A neglected chore isn't called off, and gets no quieter, until a mouse takes it.
+  claim every method {
+    every at, was in old @spots {
+      if was.is_neglected() {
+        @spots[at].state == was.state
+          and (@spots[at].loudness >= was.loudness or @spots[at].claimant is not none)
+      }
+    }
+  }
+  claim every method except [ring, offer] {
+    every at, was in old @spots { @spots[at].loudness == was.loudness }
+  }
+  // Only `offer` gives a mouse a job, and only `advance` gets it any further.
+  claim every method except [offer, advance] {
+    every k, was in old @servants { @servants[k].job == was.job }
+  }
+  claim every method except [learn] {
+    every k, was in old @servants { @servants[k].tolerances == was.tolerances }
+  }
+  claim every method except [set_vacation] {
+    every k, was in old @servants { @servants[k].is_on_vacation == was.is_on_vacation }
+  }
 
 spec fn is_claim_sound(servant: Servant, mouse: Int, spots: [Spot]) -> Bool {
   job = servant.job else return true
@@ -36,6 +67,12 @@ spec fn is_claim_sound(servant: Servant, mouse: Int, spots: [Spot]) -> Bool {
   spot.claimant == mouse
     and spot.good == job.good
     and spot.state == (if job.stage.is_clearing { :used } else { :wanting })
+}
+
+// Nothing in a list has changed, except perhaps the item at `changed`.
+pub spec fn is_only_change<T>(now: [T], before: [T], changed: Int) -> Bool {
+  now.size == before.size
+    and every k in 0..now.size { k == changed or identical(now[k], before[k]) }
 }
 
 pub proof fn no_chore_is_shared(house: Household, chore: Int, one: Size, other: Size) {
@@ -92,10 +129,9 @@ pub fn Household.fill(edit self, at: Size) {
 // A mouse that's sent away finishes the job that it has, but takes no more.
 pub fn Household.set_vacation(edit self, mouse: Size, is_on_vacation: Bool) {
   require mouse < @servants.size
-  claim @servants.size == old @servants.size
+  claim @servants.size == old @servants.size and @spots == old @spots
   claim @servants[mouse].is_on_vacation == is_on_vacation
-  claim every k in 0..@servants.size { @servants[k].job == (old @servants)[k].job }
-  claim keeps_tolerances(@servants, old @servants)
+  claim is_only_change(@servants, old @servants, mouse)
 
   @servants[mouse].is_on_vacation = is_on_vacation
 }
@@ -116,14 +152,10 @@ spec fn after_ringing(spot: Spot) -> Spot {
 }
 
 pub fn Household.learn(edit self) {
-  claim @servants.size == old @servants.size
+  claim @servants.size == old @servants.size and @spots == old @spots
   claim every k in 0..@servants.size { @servants[k].has_learned_since((old @servants)[k]) }
 
   for mouse in 0..@servants.size { @servants[mouse].learn() }
-}
-
-spec fn keeps_tolerances(now: [Servant], before: [Servant]) -> Bool {
-  now.size == before.size and every k in 0..now.size { now[k].tolerances == before[k].tolerances }
 }
 
 // ## Doing work
@@ -143,8 +175,8 @@ pub fn Household.offer(edit self, mouse: Size, at: Size, place: Place) -> Bool {
   }
 
   claim if result { @spots[at].loudness == 0 } else { identical(self, old self) }
-  claim keeps_tolerances(@servants, old @servants)
-  claim every k in 0..@servants.size { k == mouse or @servants[k] == (old @servants)[k] }
+  claim is_only_change(@servants, old @servants, mouse)
+  claim is_only_change(@spots, old @spots, at)
 
   spot = @spots[at]
   if not spot.is_neglected() or not @servants[mouse].is_free() { return false }
@@ -166,8 +198,7 @@ pub fn Household.advance(edit self, mouse: Size) -> Bool {
 
   claim result == (before is some(had) and (had.stage != :fetching or old @in_store(had.good) > 0))
   claim if result { @servants[mouse].job == next_stage(before) } else { identical(self, old self) }
-  claim keeps_tolerances(@servants, old @servants)
-  claim every k in 0..@servants.size { k == mouse or @servants[k] == (old @servants)[k] }
+  claim is_only_change(@servants, old @servants, mouse)
 
   // A mouse only ever touches the spot that it has claimed.
   claim @spots.size == old @spots.size

@@ -21,6 +21,10 @@ pub data Spot {
   claimant: Size? = none,
 }
 
+pub spec fn Spot.is_same_place_as(self, other: Spot) -> Bool {
+  @good == other.good and @bell == other.bell and @is_urgent == other.is_urgent
+}
+
 pub fn Spot.holds(self, good: Good) -> Bool { @good == good and @state.is_filled }
 
 pub fn Spot.is_neglected(self) -> Bool { @state.is_chore and @claimant is none }
