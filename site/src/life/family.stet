@@ -18,11 +18,13 @@ pub type Family { timers: List<F32> }
 // The house starts mostly in order, with everything at a different point in its round, so that the
 // work comes steadily and not in waves.
 pub fn Family.move_in(edit house: Household, layout: Layout, edit luck: Luck) -> Family {
+  proved require house.servants.is_empty()
+
   var timers: List<F32> = List.filled(layout.sites.size, 0)
   for fixture in layout.fixtures.filter(is_in_daily_use) {
     for at in fixture.first..fixture.end {
       is_laid = luck.next() < 0.75
-      if is_laid { house.fill(at) }
+      if is_laid { house.lay_out(at) }
       timers[at] = luck.between(0, if is_laid { 66 } else { 22 })
     }
   }

@@ -22,7 +22,7 @@ pub fn Spills.spill(edit self, at: Vec2, edit house: Household, layout: Layout, 
   left_before = house.in_store(:soot)
   for patch in floor.first..floor.end {
     reach = spill_radius * luck.between(0.55, 1)
-    if (layout.sites[patch].at.x - at.x).abs() < reach { house.fill(patch) }
+    if (layout.sites[patch].at.x - at.x).abs() < reach { house.drop_soot(patch) }
   }
 
   if house.in_store(:soot) < left_before { @clouds.push(Cloud { at }) }

@@ -46,13 +46,17 @@ pub type World {
 // Every mouse starts asleep, and with no trade.
 pub fn World.new(seed: u32) -> World {
   rooms = Layout()
-  var chance = Luck(seed), house = rooms.empty_house(), mice = List<Mouse>()
+  var chance = Luck(seed), mice = List<Mouse>(), natures = List<[Tolerance; trade_count]>()
   for k in 0..mouse_count {
-    house.hire(inborn_tolerances(edit chance))
+    natures.push(inborn_tolerances(edit chance))
     mice.push(Mouse(haunts.bunk(k, mouse_count), edit chance))
   }
 
+  // The house has to be laid out before anyone is hired.
+  var house = rooms.empty_house()
   dolls = Family.move_in(edit house, rooms, edit chance)
+  for tolerances in natures { house.hire(tolerances) }
+
   feast = Banquet(rooms.find(:banquet_hall, :banquet_table))
   World { layout: rooms, house, mice, feast, family: dolls, luck: chance }
 }

@@ -48,6 +48,11 @@ pub type Household {
   claim every method except [ring, offer] {
     every at, was in old @spots { @spots[at].loudness == was.loudness }
   }
+  // Once there are mice in the house, a plate, sheet or lump moves only when one of them picks it
+  // up or puts it down.
+  claim every method except [advance] {
+    if old @servants.size > 0 { @has_goods_as_in(old self) }
+  }
   // Only `offer` gives a mouse a job, and only `advance` gets it any further.
   claim every method except [offer, advance] {
     every k, was in old @servants { @servants[k].job == was.job }
@@ -67,6 +72,16 @@ spec fn is_claim_sound(servant: Servant, mouse: Int, spots: [Spot]) -> Bool {
   spot.claimant == mouse
     and spot.good == job.good
     and spot.state == (if job.stage.is_clearing { :used } else { :wanting })
+}
+
+// The stores and the spots hold the plates, sheets and coal that they did `before`. Soot is left
+// out, since it falls from the chimney by itself.
+pub spec fn Household.has_goods_as_in(self, before: Household) -> Bool {
+  (every good: Good { good == :soot or @in_store(good) == before.in_store(good) })
+    and @spots.size >= before.spots.size
+    and every at, was in before.spots {
+      was.good == :soot or @spots[at].holds(was.good) == was.holds(was.good)
+    }
 }
 
 // Nothing in a list has changed, except perhaps the item at `changed`.
@@ -114,10 +129,26 @@ pub fn Household.use_up(edit self, at: Size) {
   if @spots[at].state == :fresh { @spots[at].state = :used }
 }
 
-// Fills a bare spot straight from the store, if that has anything left. It's how the house is laid
-// out on the first morning, and how soot falls from the chimney.
-pub fn Household.fill(edit self, at: Size) {
+// Lays the house out on its first morning. After the first mouse is hired, things are carried.
+pub fn Household.lay_out(edit self, at: Size) {
   require at < @spots.size
+  proved require @servants.is_empty()
+  claim @servants == old @servants
+
+  @fill(at)
+}
+
+pub fn Household.drop_soot(edit self, at: Size) {
+  require at < @spots.size and @spots[at].good == :soot
+  claim @servants == old @servants
+
+  @fill(at)
+}
+
+// Fills a bare spot straight from the store, if that has anything left.
+fn Household.fill(edit self, at: Size) {
+  require at < @spots.size
+  proved require @servants.is_empty() or @spots[at].good == :soot
   claim @servants == old @servants
 
   good = @spots[at].good
@@ -199,6 +230,13 @@ pub fn Household.advance(edit self, mouse: Size) -> Bool {
   claim result == (before is some(had) and (had.stage != :fetching or old @in_store(had.good) > 0))
   claim if result { @servants[mouse].job == next_stage(before) } else { identical(self, old self) }
   claim is_only_change(@servants, old @servants, mouse)
+
+  // Each step is at the store or at the spot, and leaves the other alone.
+  claim if before?.stage is some(:fetching | :returning) {
+    @spots == old @spots
+  } else {
+    @stores == old @stores
+  }
 
   // A mouse only ever touches the spot that it has claimed.
   claim @spots.size == old @spots.size

@@ -54,7 +54,7 @@ test "a plate goes from the store to the table and back" {
 test "a mouse on vacation finishes its job, and takes no other" {
   var house = small_house(1)
   house.ask_for(2)
-  house.fill(3)
+  house.drop_soot(3)
   ring_for(edit house, 30)
   expect house.offer(0, 2, hall)
 
@@ -69,7 +69,7 @@ test "a mouse on vacation finishes its job, and takes no other" {
 test "spots are filled only while the store lasts, and soot is a chore at once" {
   var house = small_house(0)
   for _ in 0..Good.soot.supply { house.add_spot(:soot, hall) }
-  for at in 0..house.spots.size { house.fill(at) }
+  for at in 0..house.spots.size { house.lay_out(at) }
   expect house.spots[..4].map(spot => spot.state) == [State.fresh, :fresh, :fresh, :used]
   expect house.spots.count(spot => spot.state == :used) == Good.soot.supply
 }
