@@ -95,6 +95,16 @@ pub proof fn no_chore_is_shared(house: Household, chore: Int, one: Size, other: 
   claim not (house.servants[one].has_claimed(chore) and house.servants[other].has_claimed(chore))
 }
 
+pub proof fn nothing_is_lost_or_duplicated(house: Household) {
+  claim house.total(:plate) == 900 and house.total(:sheet) == 600 and house.total(:coal) == 800
+}
+
+spec fn Household.total(self, good: Good) -> Int {
+  @in_store(good)
+    + @spots.count(spot => spot.holds(good))
+    + @servants.count(servant => servant.carries(good))
+}
+
 pub fn Household.new() -> Household {
   Household { stores: [Good.plate.supply, Good.sheet.supply, Good.coal.supply, Good.soot.supply] }
 }
@@ -103,12 +113,13 @@ pub fn Household.in_store(self, good: Good) -> Size { @stores[Int(good)] }
 
 pub fn Household.add_spot(edit self, good: Good, bell: Place, is_urgent: Bool = false) {
   claim @servants == old @servants
+  claim @spots == old @spots + [Spot { good, bell, is_urgent }]
 
   @spots.push(Spot { good, bell, is_urgent })
 }
 
 pub fn Household.hire(edit self, tolerances: [Tolerance; trade_count]) {
-  claim @servants == old @servants + [Servant { tolerances }]
+  claim @servants == old @servants + [Servant { tolerances }] and @spots == old @spots
 
   @servants.push(Servant { tolerances })
 }
@@ -117,14 +128,18 @@ pub fn Household.hire(edit self, tolerances: [Tolerance; trade_count]) {
 
 pub fn Household.ask_for(edit self, at: Size) {
   require at < @spots.size
-  claim @servants == old @servants
+  claim @servants == old @servants and is_only_change(@spots, old @spots, at)
+  claim @spots[at].state
+    == (if old @spots[at].state == :bare { :wanting } else { old @spots[at].state })
 
   if @spots[at].state == :bare { @spots[at].state = :wanting }
 }
 
 pub fn Household.use_up(edit self, at: Size) {
   require at < @spots.size
-  claim @servants == old @servants
+  claim @servants == old @servants and is_only_change(@spots, old @spots, at)
+  claim @spots[at].state
+    == (if old @spots[at].state == :fresh { :used } else { old @spots[at].state })
 
   if @spots[at].state == :fresh { @spots[at].state = :used }
 }
@@ -133,14 +148,14 @@ pub fn Household.use_up(edit self, at: Size) {
 pub fn Household.lay_out(edit self, at: Size) {
   require at < @spots.size
   proved require @servants.is_empty()
-  claim @servants == old @servants
+  claim @has_filled(at, old self)
 
   @fill(at)
 }
 
 pub fn Household.drop_soot(edit self, at: Size) {
   require at < @spots.size and @spots[at].good == :soot
-  claim @servants == old @servants
+  claim @has_filled(at, old self)
 
   @fill(at)
 }
@@ -149,12 +164,22 @@ pub fn Household.drop_soot(edit self, at: Size) {
 fn Household.fill(edit self, at: Size) {
   require at < @spots.size
   proved require @servants.is_empty() or @spots[at].good == :soot
-  claim @servants == old @servants
 
   good = @spots[at].good
   if @spots[at].state != :bare or @in_store(good) == 0 { return }
   @stores[Int(good)] -= 1
   @spots[at].state = if good == :soot { :used } else { :fresh }
+}
+
+spec fn Household.has_filled(self, at: Size, before: Household) -> Bool {
+  require at < before.spots.size
+
+  was = before.spots[at]
+  if was.state != :bare or before.in_store(was.good) == 0 { return identical(self, before) }
+  @servants == before.servants
+    and is_only_change(@spots, before.spots, at)
+    and @spots[at].holds(was.good)
+    and @spots[at].is_neglected() == (was.good == :soot)
 }
 
 // A mouse that's sent away finishes the job that it has, but takes no more.
@@ -197,12 +222,21 @@ pub fn Household.offer(edit self, mouse: Size, at: Size, place: Place) -> Bool {
   require mouse < @servants.size and at < @spots.size
   spec chore = old @spots[at]
   spec before = old @servants[mouse]
-  spec is_unbearable =
-    ringing.heard(chore.loudness, chore.bell, place) > before.tolerance(chore.trade())
+  spec reaching = ringing.heard(chore.loudness, chore.bell, place)
+  spec bearable = before.tolerances[Int(chore.trade())].level
+  spec is_free = before.job is none and not before.is_on_vacation
 
-  claim result == (before.is_free() and chore.is_neglected() and is_unbearable)
+  claim result == (is_free and chore.is_neglected() and reaching > bearable)
   claim if result {
     @servants[mouse].has_claimed(at) and @servants[mouse].works_at(chore.trade())
+  }
+
+  // The job records the figures that decided it, and starts with empty paws.
+  claim if result {
+    @servants[mouse].job is some(job)
+      and job.heard == reaching
+      and job.tolerated == bearable
+      and job.stage is :fetching | :collecting
   }
 
   claim if result { @spots[at].loudness == 0 } else { identical(self, old self) }
@@ -237,6 +271,9 @@ pub fn Household.advance(edit self, mouse: Size) -> Bool {
   } else {
     @stores == old @stores
   }
+
+  claim if before is some(had) and had.stage == :delivering { @spots[had.spot].state == :fresh }
+  claim if before is some(had) and had.stage == :collecting { @spots[had.spot].state == :bare }
 
   // A mouse only ever touches the spot that it has claimed.
   claim @spots.size == old @spots.size

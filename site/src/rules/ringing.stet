@@ -27,7 +27,7 @@ pub fn louder(loudness: Loudness, is_urgent: Bool) -> Loudness {
 // The ringing that reaches `listener` from a bell.
 pub fn heard(loudness: Loudness, bell: Place, listener: Place) -> Loudness {
   claim result <= loudness
-  claim if bell == listener { result == loudness }
+  claim (result == loudness) == (bell == listener or loudness == 0)
 
   // No mouse is so far away, or so dull, that it can ignore a chore forever.
   claim if loudness == loudest {

@@ -17,6 +17,8 @@ pub data Job { spot: Size, good: Good, stage: Stage, heard: Loudness, tolerated:
   where heard > tolerated
 
 pub fn Job.trade(self) -> Trade {
+  claim result == trades.whose_work(@good, @stage is :collecting | :returning)
+
   if @stage.is_clearing { @good.cleared_by } else { @good.brought_by }
 }
 
@@ -31,10 +33,14 @@ pub fn Servant.tolerance(self, trade: Trade) -> Level { @tolerances[Int(trade)].
 pub fn Servant.is_free(self) -> Bool { @job is none and not @is_on_vacation }
 
 pub fn Servant.carries(self, good: Good) -> Bool {
+  claim result == (@job is some(job) and job.good == good and job.stage is :delivering | :returning)
+
   @job is some(job) and job.good == good and job.stage.is_carrying
 }
 
 pub fn Servant.has_claimed(self, spot: Int) -> Bool {
+  claim result == (@job is some(job) and job.spot == spot and job.stage != :returning)
+
   @job is some(job) and job.spot == spot and job.stage.has_claim
 }
 

@@ -14,7 +14,11 @@ pub type Level = Int where keenest <= it <= dullest
 pub type Tolerance { pub readonly level: Level, pub readonly inborn: Level }
   claim @level <= @inborn
 
-pub fn Tolerance.new(inborn: Level) -> Tolerance { Tolerance { level: inborn, inborn } }
+pub fn Tolerance.new(inborn: Level) -> Tolerance {
+  claim result.level == inborn and result.inborn == inborn
+
+  Tolerance { level: inborn, inborn }
+}
 
 // The tolerance one tick later.
 pub fn Tolerance.after_tick(self, is_practicing: Bool) -> Tolerance {

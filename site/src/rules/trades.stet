@@ -20,4 +20,14 @@ pub table Good | supply: Size | brought_by: Trade | cleared_by: Trade {
   soot         | 1200         | :sweeping         | :sweeping
 }
 
+// Who does what, written out apart from the table above, so that the claims don't share its slips.
+pub spec fn whose_work(good: Good, is_clearing: Bool) -> Trade {
+  match good {
+    :plate => if is_clearing { :dishes } else { :cooking }
+    :sheet => if is_clearing { :laundry } else { :beds }
+    :coal => if is_clearing { :sweeping } else { :stoking }
+    :soot => :sweeping
+  }
+}
+
 expect Trade.all.size == trade_count
