@@ -1,11 +1,17 @@
 // The House of Bells.
 import widgets/toasts
 import widgets/tooltips
+import ./life/world { World }
 import ./page/board
 import ./page/controls
 import ./page/running
 import ./page/stage { Stage }
 import ./page/toolbar
+import ./rules/household { Household }
+
+// The household has to be told where a mouse is, so only the method that's proved to tell it the
+// truth may offer a chore.
+claim never uses Household.offer except [World.listen]
 
 view Page() {
   <main class="house dark" on.keydown={toolbar.press_key(event)}>

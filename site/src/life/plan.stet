@@ -61,6 +61,11 @@ pub fn storey_at(y: F32) -> Storey { (y / storey_height).to_int_clamped(0, store
 
 // A point in the picture, as the rules know it.
 pub fn place_of(at: Vec2) -> Place {
+  claim if 0 <= at.x <= house_width + garden_width { (F32(result.x) - at.x).abs() <= 1.01 }
+  claim if 0 <= at.y < house_height {
+    ceiling_y(result.storey) - 0.01 <= at.y <= ceiling_y(result.storey + 1) + 0.01
+  }
+
   Place { storey: storey_at(at.y), x: at.x.to_int_clamped(0, farthest_east) }
 }
 

@@ -121,10 +121,19 @@ fn World.tick(edit self) {
   @bells.gather(@house, @layout)
   for k in @ticks % listening_interval..@mice.size by listening_interval {
     @mice[k].take_stock(@house.servants[k])
-    if @house.servants[k].job is not none { continue }
-    _ = @bells.call(edit @house, k, plan.place_of(@mice[k].walker.at))
-    @direct(k)
+    if @house.servants[k].job is none { @listen(k) }
   }
+}
+
+// Lets a mouse hear the bells from where it stands. No other code offers a chore (see app.stet).
+fn World.listen(edit self, k: Size) {
+  require k < @mice.size
+  claim before Household.offer(_, listener, _, place) {
+    listener == k and place == plan.place_of(old @mice[k].walker.at)
+  }
+
+  _ = @bells.call(edit @house, k, plan.place_of(@mice[k].walker.at))
+  @direct(k)
 }
 
 fn World.wear_carpets(edit self) {
