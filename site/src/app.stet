@@ -9,9 +9,10 @@ import ./page/stage { Stage }
 import ./page/toolbar
 import ./rules/household { Household }
 
-// The household has to be told where a mouse is, so only the method that's proved to tell it the
-// truth may offer a chore.
+// The household can't see where a mouse is. So a chore is offered, and a thing is picked up or put
+// down, only by the methods that are proved to go by where the mouse really stands.
 claim never uses Household.offer except [World.listen]
+claim never uses Household.advance except [World.handle_load]
 
 view Page() {
   <main class="house dark" on.keydown={toolbar.press_key(event)}>

@@ -47,6 +47,8 @@ pub fn at_bench(trade: Trade, along: F32) -> Vec2 {
 }
 
 pub fn at_store(good: Good, along: F32) -> Vec2 {
+  claim if 0 <= along <= 1 { store_of(good).contains(result) }
+
   room = store_of(good)
   room.on_floor(mix(30, room.width() - 30, along), 0.14)
 }

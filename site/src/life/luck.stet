@@ -7,6 +7,8 @@ pub fn Luck.new(seed: u32) -> Luck { Luck { seed: seed *% 2_654_435_761 } }
 
 // At least 0, and less than 1.
 pub fn Luck.next(edit self) -> F32 {
+  claim 0 <= result < 1
+
   @seed = @seed +% 1
   shading.random(@seed)
 }

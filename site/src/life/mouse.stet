@@ -13,7 +13,7 @@ pub type Purpose = working | waiting(Trade) | sleeping | vacationing
 
 // `trade` is the one that it minds most, and `skill` runs from 0 for a novice to 1 for a master.
 pub type Mouse {
-  pub walker: Walker,
+  pub readonly walker: Walker,
   pub readonly purpose: Purpose = :sleeping,
   pub readonly trade: Trade = :cooking,
   pub readonly skill: F32 = 0,
@@ -22,12 +22,25 @@ pub type Mouse {
   briskness: F32,
   is_hurrying: Bool = false,
 }
+  // Only walking moves a mouse, and it keeps its goal until it's given another.
+  claim every method except [walk] { identical(@walker.at, old @walker.at) }
+  claim every method except [set_off, rest] {
+    identical(@walker.last_stop(), old @walker.last_stop())
+  }
+
+// Whether a mouse that's `at` a point can do this stage of its job there. `foothold` is its spot's.
+pub spec fn is_place_for(job: Job, foothold: Vec2, at: Vec2) -> Bool {
+  if job.stage is :fetching | :returning { return haunts.store_of(job.good).contains(at) }
+  identical(at, foothold)
+}
 
 pub fn Mouse.new(bunk: Vec2, edit luck: Luck) -> Mouse {
   Mouse { walker: Walker(bunk, luck.between(-1, 1)), bunk, briskness: luck.between(0.88, 1.12) }
 }
 
-pub fn Mouse.speed(self) -> F32 {
+pub fn Mouse.walk(edit self, seconds: F32) { @walker.walk(seconds, @speed()) }
+
+fn Mouse.speed(self) -> F32 {
   if @purpose != :working { return @briskness * 48 }
   @briskness * (if @is_hurrying { 100 } else { mix(62, 78, @skill) })
 }
@@ -43,6 +56,8 @@ pub fn Mouse.take_stock(edit self, servant: Servant) {
 
 // Plans the walk for this stage of a job. A load stops at its trade's bench on the way.
 pub fn Mouse.set_off(edit self, job: Job, foothold: Vec2, is_urgent: Bool, edit luck: Luck) {
+  claim is_place_for(job, foothold, @walker.last_stop())
+
   (@purpose, @is_hurrying) = (:working, is_urgent)
   @walker.start_afresh()
   if job.stage.is_carrying and haunts.bench_count(job.trade()) > 0 {

@@ -75,6 +75,10 @@ pub fn room_at(at: Vec2) -> Room? {
   Room.all.first_where(room => room.storey == storey_at(at.y) and room.left <= at.x < room.right)
 }
 
+pub spec fn Room.contains(self, at: Vec2) -> Bool {
+  @left <= at.x < @right and ceiling_y(@storey) <= at.y < ceiling_y(@storey + 1)
+}
+
 pub fn Room.width(self) -> F32 { @right - @left }
 
 pub fn Room.middle(self) -> F32 { (@left + @right) / 2 }

@@ -23,6 +23,10 @@ pub type Walker {
   route: List<Waypoint> = [],
   next: Size = 0,
 }
+  // A mouse that has come to the end of its route is standing at its last stop.
+  claim @next <= @route.size and (@next < @route.size or identical(@at, @last_stop()))
+  // Only walking moves a mouse.
+  claim every method except [walk] { identical(@at, old @at) }
 
 pub fn Walker.new(at: Vec2, lane: F32) -> Walker { Walker { at, lane } }
 
@@ -35,6 +39,8 @@ pub fn Walker.has_finished(self) -> Bool { @pause == 0 and @next == @route.size 
 pub fn Walker.stops_ahead(self) -> List<Vec2> { @route[@next..].map(waypoint => waypoint.at) }
 
 pub fn Walker.walk(edit self, seconds: F32, speed: F32) {
+  claim identical(@last_stop(), old @last_stop())
+
   if @pause > 0 {
     @pause = max(@pause - seconds, 0)
     return
@@ -72,6 +78,8 @@ pub fn Walker.start_afresh(edit self) {
 
 // Adds a trip to the end of the route, and a pause when it's over.
 pub fn Walker.then_go_to(edit self, goal: Vec2, pause: F32 = 0) {
+  claim identical(@last_stop(), goal)
+
   @route.push(Waypoint { at: floor_under(@last_stop()) })
   (from, to) = (storey_at(@last_stop().y), storey_at(goal.y))
   if from != to {
@@ -86,7 +94,7 @@ pub fn Walker.then_go_to(edit self, goal: Vec2, pause: F32 = 0) {
   @route.push(Waypoint { at: goal, pause })
 }
 
-fn Walker.last_stop(self) -> Vec2 { @route.last()?.at else @at }
+pub fn Walker.last_stop(self) -> Vec2 { @route.last()?.at else @at }
 
 // Mice keep to the right, and all of them follow the same bends, which is what wears the carpets
 // into paths.

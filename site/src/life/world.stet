@@ -1,6 +1,7 @@
 // The whole house in motion. The mice walk on every frame, and the rules run ten times a second.
 import shading { Vec2 }
 import ../rules/household { Household }
+import ../rules/servant { Servant }
 import ../rules/spot { State }
 import ../rules/tolerance { Tolerance, dullest }
 import ../rules/trades { Trade, trade_count }
@@ -12,7 +13,7 @@ import ./family { Family }
 import ./haunts
 import ./layout { Fixture, Layout }
 import ./luck { Luck }
-import ./mouse { Mouse }
+import ./mouse { Mouse, is_place_for }
 import ./plan
 import ./spills { Spills }
 import ./vacations { Vacations }
@@ -41,6 +42,15 @@ pub type World {
   family: Family,
   luck: Luck,
   since_tick: F32 = 0,
+}
+  claim @mice.size == @house.servants.size
+  // Every mouse that has a job is on its way to the spot or the store that the job needs next.
+  claim every k, servant in @house.servants { is_headed_right(@mice[k], servant, @layout) }
+
+spec fn is_headed_right(body: Mouse, servant: Servant, rooms: Layout) -> Bool {
+  job = servant.job else return true
+  job.spot < rooms.sites.size
+    and is_place_for(job, rooms.sites[job.spot].foothold, body.walker.last_stop())
 }
 
 // Every mouse starts asleep, and with no trade.
@@ -105,9 +115,25 @@ pub fn World.run_for(edit self, seconds: F32) {
 fn World.move_mice(edit self, seconds: F32) {
   for k in 0..@mice.size {
     edit body = @mice[k]
-    body.walker.walk(seconds, body.speed())
-    if body.purpose == :working and body.walker.has_finished() and @house.advance(k) { @direct(k) }
+    body.walk(seconds)
+    if body.purpose == :working and body.walker.has_finished() { @handle_load(k) }
   }
+}
+
+// Has a mouse pick up or put down where it stands. No other code moves a job on (see app.stet).
+fn World.handle_load(edit self, k: Size) {
+  require k < @mice.size
+  proved require @is_in_place(k)
+  claim before Household.advance(_, handler) { handler == k }
+
+  if @house.advance(k) { direct(edit @mice[k], k, @house, @layout, edit @luck) }
+}
+
+spec fn World.is_in_place(self, k: Size) -> Bool {
+  require k < @mice.size
+
+  job = @house.servants[k].job else return true
+  is_place_for(job, @layout.sites[job.spot].foothold, @mice[k].walker.at)
 }
 
 fn World.tick(edit self) {
@@ -133,7 +159,7 @@ fn World.listen(edit self, k: Size) {
   }
 
   _ = @bells.call(edit @house, k, plan.place_of(@mice[k].walker.at))
-  @direct(k)
+  direct(edit @mice[k], k, @house, @layout, edit @luck)
 }
 
 fn World.wear_carpets(edit self) {
@@ -146,12 +172,15 @@ fn World.wear_carpets(edit self) {
 }
 
 // Sends a mouse's body wherever the rules now need it.
-fn World.direct(edit self, k: Size) {
-  servant = @house.servants[k]
+fn direct(edit body: Mouse, k: Size, house: Household, rooms: Layout, edit chance: Luck) {
+  require k < house.servants.size
+  claim is_headed_right(body, house.servants[k], rooms)
+
+  servant = house.servants[k]
   if servant.job is some(job) {
-    (site, chore) = (@layout.sites[job.spot], @house.spots[job.spot])
-    @mice[k].set_off(job, site.foothold, chore.is_urgent, edit @luck)
+    (site, chore) = (rooms.sites[job.spot], house.spots[job.spot])
+    body.set_off(job, site.foothold, chore.is_urgent, edit chance)
   } else {
-    @mice[k].rest(servant.is_on_vacation, edit @luck)
+    body.rest(servant.is_on_vacation, edit chance)
   }
 }
