@@ -32,6 +32,8 @@ pub fn Banquet.throw(edit self, edit luck: Luck) {
 }
 
 pub fn Banquet.go_on_for(edit self, seconds: F32, edit house: Household, edit luck: Luck) {
+  claim house.has_only_more_work_than(old house)
+
   @gaiety = (@gaiety + (if @dishes_left > 0 { seconds } else { -seconds }) / 2).clamp(0, 1)
   for k, edit seat in @seats {
     at = @board.first + k

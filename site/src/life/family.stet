@@ -42,6 +42,8 @@ pub fn Family.live_for(
   layout: Layout,
   edit luck: Luck,
 ) {
+  claim house.has_only_more_work_than(old house)
+
   for fixture in layout.fixtures {
     if not is_in_daily_use(fixture) { continue }
     @use(fixture, seconds * day.appetite(fixture.kind.good, hour), edit house, edit luck)
@@ -49,6 +51,8 @@ pub fn Family.live_for(
 }
 
 fn Family.use(edit self, fixture: Fixture, seconds: F32, edit house: Household, edit luck: Luck) {
+  claim house.has_only_more_work_than(old house)
+
   for at in fixture.first..fixture.end {
     state = house.spots[at].state
     if state.is_chore { continue }

@@ -27,6 +27,8 @@ pub fn Vacations.send_best(edit self, trade: Trade, edit house: Household) {
 }
 
 pub fn Vacations.go_on_for(edit self, seconds: F32, edit house: Household) {
+  claim house.spots == old house.spots and house.has_goods_as_in(old house)
+
   for edit trip in @trips {
     trip.seconds_left -= seconds
     if trip.seconds_left > 0 { continue }

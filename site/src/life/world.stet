@@ -43,9 +43,17 @@ pub type World {
   luck: Luck,
   since_tick: F32 = 0,
 }
-  claim @mice.size == @house.servants.size
+  claim @mice.size == mouse_count and @house.servants.size == mouse_count
   // Every mouse that has a job is on its way to the spot or the store that the job needs next.
   claim every k, servant in @house.servants { is_headed_right(@mice[k], servant, @layout) }
+  // These hold of all that the dolls and the viewer do, so none of them can get round the rules by
+  // swapping the household for another. `run_for` takes turns at `move_mice` and `tick`.
+  claim every method except [run_for] { @house.keeps_ringing_as_in(old @house) }
+  claim every method except [run_for, tick] { @house.has_tolerances_as_in(old @house) }
+  claim every method except [run_for, move_mice, handle_load] { @house.has_goods_as_in(old @house) }
+  claim every method except [run_for, move_mice] {
+    every k, was in old @mice { identical(@mice[k].walker.at, was.walker.at) }
+  }
 
 spec fn is_headed_right(body: Mouse, servant: Servant, rooms: Layout) -> Bool {
   job = servant.job else return true
@@ -114,6 +122,11 @@ pub fn World.run_for(edit self, seconds: F32) {
 
 fn World.move_mice(edit self, seconds: F32) {
   for k in 0..@mice.size {
+    invariant @house.spots.size == old @house.spots.size
+    invariant every at, was in old @house.spots {
+      if was.is_neglected() { @house.spots[at] == was }
+    }
+
     edit body = @mice[k]
     body.walk(seconds)
     if body.purpose == :working and body.walker.has_finished() { @handle_load(k) }
@@ -137,15 +150,31 @@ spec fn World.is_in_place(self, k: Size) -> Bool {
 }
 
 fn World.tick(edit self) {
+  // Each neglected chore rings once more, and each mouse has one tick of practice or disuse.
+  claim @house.has_rung_since(old @house)
+
+  claim every k, was in old @house.servants {
+    every trade: Trade {
+      @house.servants[k].tolerances[Int(trade)]
+        == was.tolerances[Int(trade)].after_tick(was.works_at(trade))
+    }
+  }
+
   @ticks += 1
   @family.live_for(tick_seconds, day.hour_at(@seconds()), edit @house, @layout, edit @luck)
   @feast.go_on_for(tick_seconds, edit @house, edit @luck)
   @leave.go_on_for(tick_seconds, edit @house)
+  prove @house.has_goods_as_in(old @house)
   @house.ring()
   @house.learn()
+  prove @house.has_rung_since(old @house)
+  prove @house.has_goods_as_in(old @house)
   @wear_carpets()
   @bells.gather(@house, @layout)
   for k in @ticks % listening_interval..@mice.size by listening_interval {
+    invariant @house.has_rung_since(old @house)
+    invariant @house.has_goods_as_in(old @house)
+
     @mice[k].take_stock(@house.servants[k])
     if @house.servants[k].job is none { @listen(k) }
   }
@@ -154,6 +183,12 @@ fn World.tick(edit self) {
 // Lets a mouse hear the bells from where it stands. No other code offers a chore (see app.stet).
 fn World.listen(edit self, k: Size) {
   require k < @mice.size
+  claim @house.spots.size == old @house.spots.size
+  claim every at, was in old @house.spots {
+    @house.spots[at] == was
+      or (@house.spots[at].state == was.state and @house.spots[at].claimant == k)
+  }
+
   claim before Household.offer(_, listener, _, place) {
     listener == k and place == plan.place_of(old @mice[k].walker.at)
   }
@@ -163,6 +198,8 @@ fn World.listen(edit self, k: Size) {
 }
 
 fn World.wear_carpets(edit self) {
+  claim identical(self, World { ..old self, carpets: @carpets })
+
   if @ticks % 10 == 0 { @carpets.mend() }
   for body in @mice {
     if body.walker.is_walking() and not body.walker.is_on_stairs() {

@@ -36,15 +36,7 @@ pub type Household {
       and @spots.size >= old @spots.size
       and every at, was in old @spots { @spots[at].is_same_place_as(was) }
   }
-  // A neglected chore isn't called off, and gets no quieter, until a mouse takes it.
-  claim every method {
-    every at, was in old @spots {
-      if was.is_neglected() {
-        @spots[at].state == was.state
-          and (@spots[at].loudness >= was.loudness or @spots[at].claimant is not none)
-      }
-    }
-  }
+  claim every method { @keeps_ringing_as_in(old self) }
   claim every method except [ring, offer] {
     every at, was in old @spots { @spots[at].loudness == was.loudness }
   }
@@ -57,9 +49,7 @@ pub type Household {
   claim every method except [offer, advance] {
     every k, was in old @servants { @servants[k].job == was.job }
   }
-  claim every method except [learn] {
-    every k, was in old @servants { @servants[k].tolerances == was.tolerances }
-  }
+  claim every method except [learn] { @has_tolerances_as_in(old self) }
   claim every method except [set_vacation] {
     every k, was in old @servants { @servants[k].is_on_vacation == was.is_on_vacation }
   }
@@ -74,13 +64,54 @@ spec fn is_claim_sound(servant: Servant, mouse: Int, spots: [Spot]) -> Bool {
     and spot.state == (if job.stage.is_clearing { :used } else { :wanting })
 }
 
+// No chore that was neglected `before` has been called off, or is any quieter, unless a mouse has
+// taken it.
+pub spec fn Household.keeps_ringing_as_in(self, before: Household) -> Bool {
+  @spots.size >= before.spots.size and every at, was in before.spots {
+    if was.is_neglected() {
+      @spots[at].state == was.state
+        and (@spots[at].loudness >= was.loudness or @spots[at].claimant is not none)
+    }
+  }
+}
+
+// Each chore that was neglected `before` has rung just once more, unless a mouse has taken it.
+pub spec fn Household.has_rung_since(self, before: Household) -> Bool {
+  @spots.size == before.spots.size and every at, was in before.spots {
+    if was.is_neglected() {
+      @spots[at].state == was.state
+        and (@spots[at].loudness == was.next_loudness() or @spots[at].claimant is not none)
+    }
+  }
+}
+
+pub spec fn Household.has_tolerances_as_in(self, before: Household) -> Bool {
+  @servants.size >= before.servants.size
+    and every k, was in before.servants { @servants[k].tolerances == was.tolerances }
+}
+
 // The stores and the spots hold the plates, sheets and coal that they did `before`. Soot is left
 // out, since it falls from the chimney by itself.
 pub spec fn Household.has_goods_as_in(self, before: Household) -> Bool {
-  (every good: Good { good == :soot or @in_store(good) == before.in_store(good) })
+  @in_store(:plate) == before.in_store(:plate)
+    and @in_store(:sheet) == before.in_store(:sheet)
+    and @in_store(:coal) == before.in_store(:coal)
     and @spots.size >= before.spots.size
     and every at, was in before.spots {
-      was.good == :soot or @spots[at].holds(was.good) == was.holds(was.good)
+      was.good == :soot
+        or (@spots[at].good == was.good and @spots[at].state.is_filled == was.state.is_filled)
+    }
+}
+
+// All that has happened since `before` is that things were used up or asked for.
+pub spec fn Household.has_only_more_work_than(self, before: Household) -> Bool {
+  @servants == before.servants
+    and @stores == before.stores
+    and @spots.size == before.spots.size
+    and every at, was in before.spots {
+      @spots[at] == was
+        or (was.state == :bare and @spots[at] == Spot { ..was, state: :wanting })
+        or (was.state == :fresh and @spots[at] == Spot { ..was, state: :used })
     }
 }
 
