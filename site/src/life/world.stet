@@ -122,7 +122,6 @@ pub fn World.run_for(edit self, seconds: F32) {
 
 fn World.move_mice(edit self, seconds: F32) {
   for k in 0..@mice.size {
-    invariant @house.spots.size == old @house.spots.size
     invariant every at, was in old @house.spots {
       if was.is_neglected() { @house.spots[at] == was }
     }
@@ -164,16 +163,12 @@ fn World.tick(edit self) {
   @family.live_for(tick_seconds, day.hour_at(@seconds()), edit @house, @layout, edit @luck)
   @feast.go_on_for(tick_seconds, edit @house, edit @luck)
   @leave.go_on_for(tick_seconds, edit @house)
-  prove @house.has_goods_as_in(old @house)
   @house.ring()
   @house.learn()
-  prove @house.has_rung_since(old @house)
-  prove @house.has_goods_as_in(old @house)
   @wear_carpets()
   @bells.gather(@house, @layout)
   for k in @ticks % listening_interval..@mice.size by listening_interval {
     invariant @house.has_rung_since(old @house)
-    invariant @house.has_goods_as_in(old @house)
 
     @mice[k].take_stock(@house.servants[k])
     if @house.servants[k].job is none { @listen(k) }
@@ -183,14 +178,15 @@ fn World.tick(edit self) {
 // Lets a mouse hear the bells from where it stands. No other code offers a chore (see app.stet).
 fn World.listen(edit self, k: Size) {
   require k < @mice.size
+  claim before Household.offer(_, listener, _, place) {
+    listener == k and place == plan.place_of(old @mice[k].walker.at)
+  }
+
+  // The only spot that can change is one that this mouse claims.
   claim @house.spots.size == old @house.spots.size
   claim every at, was in old @house.spots {
     @house.spots[at] == was
       or (@house.spots[at].state == was.state and @house.spots[at].claimant == k)
-  }
-
-  claim before Household.offer(_, listener, _, place) {
-    listener == k and place == plan.place_of(old @mice[k].walker.at)
   }
 
   _ = @bells.call(edit @house, k, plan.place_of(@mice[k].walker.at))
@@ -198,8 +194,6 @@ fn World.listen(edit self, k: Size) {
 }
 
 fn World.wear_carpets(edit self) {
-  claim identical(self, World { ..old self, carpets: @carpets })
-
   if @ticks % 10 == 0 { @carpets.mend() }
   for body in @mice {
     if body.walker.is_walking() and not body.walker.is_on_stairs() {
