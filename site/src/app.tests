@@ -9,8 +9,10 @@ import ./life/portrait { portrait_of }
 import ./life/world { World }
 import ./looking {
   canvas, color_at, colors_above, colors_in, colors_on_floor, draw, is_flame, is_green, is_greenish,
-  is_pale, is_red, is_sooty, is_threadbare, is_white, number_in, open_house, point_at, whole_house,
+  is_pale, is_red, is_sooty, is_threadbare, is_white, number_in, open_house, point_at, trade_by_hue,
+  trade_of_style, whole_house,
 }
+import ./rules/trades { Trade }
 
 with test_tabs
 
@@ -54,6 +56,25 @@ test "aprons take the colors of the trades that work in each room, and the reser
   draw(tab)
   expect colors_on_floor(tab, whole, :kitchen).count(is_red) > 2
   expect colors_on_floor(tab, whole, :cinder_room).count(is_green) == 0
+}
+
+test "each trade has the same color on its plaque as on the aprons in its workroom" {
+  set_time_limit(5m)
+  tab = open_house()
+  wait(40s)
+  tab.click("Pause")
+  whole = whole_house(tab)
+  for trade in Trade.all {
+    expect trade_of_style(tab.attribute(css(".plaque.{trade.name}"), "style") else "") == trade
+
+    // With the other mice faded, only this trade's aprons are both bright and colorful.
+    tab.click(trade.workers)
+    draw(tab)
+    hues = colors_on_floor(tab, whole, haunts.workroom_of(trade))
+      .filter(color => max(color.r, max(color.g, color.b)) > 170)
+      .filter_map(color => trade_by_hue(F32(color.r), F32(color.g), F32(color.b)))
+    expect hues.count(hue => hue == trade) * 2 > hues.size
+  }
 }
 
 test "fires burn, tables are laid, beds are made and the stores are stocked" {

@@ -4,6 +4,7 @@ import test_tabs { BrowserTab, TestColor, css, open_blank_tab, wait }
 import ./life/layout { Kind, Layout }
 import ./life/plan { Room }
 import ./page/lens { Lens }
+import ./rules/trades { Trade }
 
 pub const canvas = css("canvas")
 
@@ -89,3 +90,26 @@ pub fn is_sooty(color: TestColor) -> Bool { max(color.r, max(color.g, color.b)) 
 pub fn is_white(color: TestColor) -> Bool { min(color.r, min(color.g, color.b)) > 205 }
 
 pub fn is_greenish(color: TestColor) -> Bool { color.g > max(color.r, color.b) + 20 }
+
+// The trade that a viewer would take a color for, or none if it's too drab to tell. It goes by hue,
+// and not by the code's own table of dyes: cooks are red, stokers yellow, dishwashers sky blue,
+// bedmakers pink, launderers violet and sweeps green. The channels may be on any scale.
+pub fn trade_by_hue(red: F32, green: F32, blue: F32) -> Trade? {
+  if min(red, min(green, blue)) > max(red, max(green, blue)) * 0.6 { return none }
+  if red > green > blue {
+    return if green < red * 0.5 { :cooking } else { :stoking }
+  }
+
+  if blue > green > red { return :dishes }
+  if red > blue > green { return :beds }
+  if blue > red > green { return :laundry }
+  if green > blue > red { return :sweeping }
+  none
+}
+
+// The same, for a style such as "color: rgb(255, 82, 48);".
+pub fn trade_of_style(style: Str) -> Trade? {
+  inside = (try style.cut('(').1).cut(')').0.replace(",", " ")
+  [red, green, blue] = inside.words().list().filter_map(word => word.to_int()) else return none
+  trade_by_hue(F32(red), F32(green), F32(blue))
+}

@@ -1,3 +1,5 @@
+import ../looking { trade_by_hue }
+
 test "every chore in the house has a bell that's drawn" {
   house = Layout()
   expect trades_in(house, :nursery) == [Trade.beds, :laundry, :stoking, :sweeping]
@@ -12,4 +14,22 @@ test "a bell is drawn ringing only if it has chores waiting" {
   world.run_for(15)
   waiting = world.bells.all.count(bell => not bell.chores.is_empty())
   expect waiting > 30 and sprites(world).count(bell => bell.clamor > 0) == waiting
+}
+
+test "each bell has its trade's color, and swings as hard as its room's loudest chore" {
+  var world = World(1)
+  world.run_for(15)
+  hung = sprites(world)
+  for bell in hung {
+    color = Sprite { ..bell, clamor: 0 }.color_at(bell.hook + vec2(1.2, 10), Look(72, 0.1))
+    trade = trade_by_hue(color.r, color.g, color.b) else panic("it has no color")
+    room = plan.room_at(bell.hook + vec2(0, 1)) else panic("it's in no room")
+    chores = world.house.spots.filter(
+      spot => spot.is_neglected() and spot.bell == room.bell() and spot.trade() == trade
+    )
+    loudest = chores.map(spot => spot.loudness).max() else 0
+    expect bell.clamor.is_near(F32(loudest) / uproar, 0.001)
+  }
+
+  expect hung.count(bell => bell.clamor > 0) > 30
 }

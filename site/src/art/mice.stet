@@ -21,6 +21,10 @@ pub table dye_of(trade: Trade) -> Paint {
   :sweeping => 0x3ce070
 }
 
+claim every one: Trade {
+  every other: Trade { one == other or dye_of(one) != dye_of(other) }
+}
+
 pub type Pose = standing | running | scrubbing | asleep
 
 pub type Load =
@@ -57,6 +61,10 @@ pub fn sprites(world: World, time: F32, spotlight: Trade?) -> List<Sprite> {
 }
 
 fn sprite_of(world: World, k: Size, time: F32, spotlight: Trade?) -> Sprite {
+  require k < world.mice.size
+  claim result.dye == dye_of(world.mice[k].trade)
+  claim identical(result.at, world.mice[k].walker.at)
+
   body = world.mice[k]
   pose = pose_of(body)
   phase = match pose {

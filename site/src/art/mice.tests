@@ -1,3 +1,4 @@
+import ../looking { trade_by_hue }
 import ../rules/trades { Good }
 
 table good_in(load: Load) -> Good? {
@@ -31,4 +32,43 @@ test "a load is changed by its stop at the bench" {
 
   loads = sprites(world, 0, none).map(sprite => sprite.load)
   expect [Load.dirty_plate, :dirty_sheet, :cinder].all(dirty => loads.has(dirty))
+}
+
+// What the shader paints low on a mouse's apron, at noon.
+fn apron_of(sprite: Sprite) -> Trade? {
+  at = sprite.at + vec2(-1.3 * sprite.facing, -2.2) * sprite.size()
+  color = sprite.color_at(at, Look(72, 0.1))
+  trade_by_hue(color.r, color.g, color.b)
+}
+
+test "a specialist's apron has the color of the trade that it's keenest on, and a novice's has none" {
+  var world = World(1), seen = Set<Trade>(), novices = 0
+  world.run_for(100)
+  for k, servant in world.house.servants {
+    apron = apron_of(sprite_of(world, k, 0, none))
+    [best, second, ..] = Trade.all.sorted_by(trade => servant.tolerance(trade)) else never
+    level = servant.tolerance(best)
+
+    // An apron is half a second behind at most, in which two tolerances can close by 95.
+    if level <= 3200 and servant.tolerance(second) > level + 95 {
+      expect apron == best
+      seen.add(best)
+    } else if level > 5500 {
+      expect apron is none
+      novices += 1
+    }
+  }
+
+  expect seen.size == 6 and novices > 500
+}
+
+test "picking out a trade fades everyone but its specialists" {
+  var world = World(1)
+  world.run_for(100)
+  expect sprites(world, 0, none).all(sprite => sprite.opacity == 1)
+  for trade in Trade.all {
+    bright = sprites(world, 0, trade).filter(sprite => sprite.opacity > 0.1)
+    expect bright.size == world.mice.count(body => body.is_specialist and body.trade == trade)
+    expect bright.size > 50 and bright.all(sprite => apron_of(sprite) == trade)
+  }
 }

@@ -46,6 +46,9 @@ fn Mouse.speed(self) -> F32 {
 }
 
 pub fn Mouse.take_stock(edit self, servant: Servant) {
+  claim every trade: Trade { servant.tolerance(@trade) <= servant.tolerance(trade) }
+  claim @is_specialist == any trade: Trade { servant.tolerance(trade) <= specialist_level }
+
   for trade in Trade.all {
     if servant.tolerance(trade) < servant.tolerance(@trade) { @trade = trade }
   }
