@@ -7,12 +7,18 @@ fn specialists(world: World, trade: Trade) -> Int {
 
 fn sleepers(world: World) -> Int { world.mice.count(body => body.purpose == :sleeping) }
 
+// The page goes by frames, which are much shorter than a tick.
+fn play_for(edit world: World, seconds: Int, frame_rate: Int) {
+  for _ in 0..seconds * frame_rate { world.run_for(1 / F32(frame_rate)) }
+}
+
 test "trades emerge from mice that had none, and a reserve stays in bed" {
   var world = World(each(1, 2))
-  world.run_for(5)
+  frame_rate = each(10, 60)
+  play_for(edit world, 5, frame_rate)
   expect Trade.all.all(trade => specialists(world, trade) == 0)
 
-  world.run_for(175)
+  play_for(edit world, 175, frame_rate)
   expect Trade.all.all(trade => 50 < specialists(world, trade) < 300)
   expect sleepers(world) > 1000
 
@@ -122,6 +128,7 @@ test "nobody goes on vacation from a trade that has no specialists" {
 // The viewer may do anything at any time, and the house has to catch up afterward.
 test "no chore is left undone after any run of emergencies" {
   var world = World(8), chance = Luck(each(1, 2))
+  frame_rate = each(10, 60)
   for round in 0..40 {
     world.obey(:banquet)
     world.obey(:vacation(Trade.all[round % trade_count]))
@@ -129,10 +136,10 @@ test "no chore is left undone after any run of emergencies" {
       world.obey(:soot(shading.vec2(chance.between(0, 1280), chance.between(0, 630))))
     }
 
-    world.run_for(3)
+    play_for(edit world, 3, frame_rate)
   }
 
-  world.run_for(240)
+  play_for(edit world, 240, frame_rate)
   expect world.feast.dishes_left == 0 and world.house.in_store(:soot) == 1200
   expect world.bells.all.all(bell => bell.loudness < 9000) and sleepers(world) > 1000
 }

@@ -1,0 +1,177 @@
+// Watches whole houses frame by frame, and checks the rules against what changes. Its figures and
+// its arithmetic are its own, so that it doesn't share a slip with the code or the claims.
+import shading { Vec2, vec2 }
+import ../rules/servant { Job, Servant }
+import ../rules/spot { Spot }
+import ../rules/trades { Good, Trade }
+import ./layout { Layout }
+import ./luck { Luck }
+import ./plan { Room }
+import ./world { Order, World }
+
+// A brisk mouse in a hurry covers this much in a second.
+const top_speed: F32 = 112
+
+table store_room(good: Good) -> Room {
+  :plate => :pantry
+  :sheet => :linen_room
+  :coal  => :coal_cellar
+  :soot  => :cinder_room
+}
+
+// All that's compared from one frame to the next. `stored` has the plates, sheets and coal.
+data Snapshot {
+  ticks: Int,
+  spots: List<Spot>,
+  servants: List<Servant>,
+  places: List<Vec2>,
+  stored: List<Int>,
+}
+
+fn snapshot(house: World) -> Snapshot {
+  Snapshot {
+    ticks: house.ticks,
+    spots: house.house.spots,
+    servants: house.house.servants,
+    places: house.mice.map(body => body.walker.at),
+    stored: [Good.plate, :sheet, :coal].map(good => Int(house.house.in_store(good))),
+  }
+}
+
+// `on_job` has the seconds that each mouse has spent on its job. The counts let a test tell that it
+// had something to judge.
+data Watch {
+  on_job: List<F32> = List.filled(world.mouse_count, 0),
+  taken: Int = 0,
+  urgent_steps: Int = 0,
+  soot_steps: Int = 0,
+  steps_on_leave: Int = 0,
+}
+
+fn check_frame(was: Snapshot, now: Snapshot, seconds: F32, rooms: Layout, edit watch: Watch) {
+  has_ticked = now.ticks > was.ticks
+  var stored = copy was.stored, handled = Set<Size>()
+  for k, servant in now.servants {
+    (earlier, at) = (was.servants[k], now.places[k])
+    expect (at - was.places[k]).length() <= top_speed * seconds + 0.02
+    if not has_ticked { expect servant.tolerances == earlier.tolerances }
+
+    // No chore is kept waiting by a mouse that has claimed it and is stuck.
+    watch.on_job[k] = if servant.job is none { 0 } else { watch.on_job[k] + seconds }
+    expect watch.on_job[k] < 90
+    if servant.job == earlier.job { continue }
+
+    if earlier.job is some(job) {
+      if job.stage is :fetching | :returning {
+        expect plan.room_at(at) == store_room(job.good)
+        if job.good != :soot {
+          stored[Int(job.good)] += if job.stage == :fetching { -1 } else { 1 }
+        }
+      } else {
+        expect at == rooms.sites[job.spot].foothold
+        handled.add(job.spot)
+      }
+
+      if now.spots[job.spot].is_urgent { watch.urgent_steps += 1 }
+      if job.good == :soot { watch.soot_steps += 1 }
+      if servant.is_on_vacation { watch.steps_on_leave += 1 }
+    }
+
+    if servant.job is some(job) and job.stage is :fetching | :collecting {
+      expect has_ticked and not servant.is_on_vacation
+      check_ringing(job, servant, at, was.spots[job.spot], rooms.sites[job.spot].room)
+      watch.taken += 1
+      watch.on_job[k] = 0
+    }
+  }
+
+  expect now.stored == stored
+  for at, spot in now.spots {
+    earlier = was.spots[at]
+    if spot == earlier and spot.state is :bare | :fresh { continue }
+    if spot.good != :soot and (spot.state is :fresh | :used) != (earlier.state is :fresh | :used) {
+      expect handled.has(at)
+    }
+
+    if earlier.state is :wanting | :used and earlier.claimant is none and spot.claimant is none {
+      expect spot.loudness == if has_ticked { louder(earlier) } else { earlier.loudness }
+    }
+  }
+}
+
+fn louder(spot: Spot) -> Int {
+  min(spot.loudness + (if spot.is_urgent { 120 } else { 45 }), 14_000)
+}
+
+// The ringing loses one for each unit across the house, and 260 for each storey.
+fn check_ringing(job: Job, servant: Servant, at: Vec2, chore: Spot, room: Room) {
+  across = (at.x - (room.left + room.right) / 2).abs()
+  storeys = ((at.y / 105).floor() - F32(room.storey)).abs()
+  expect F32(job.heard).is_near(F32(louder(chore)) - across - storeys * 260, 1)
+  expect job.heard > servant.tolerances[Int(job.trade())].level
+}
+
+// The page steps by a frame at a time, which is seldom a whole tick, and may be a different length
+// each time.
+table Frames  | shortest: F32 | longest: F32 {
+  steady      | 0.0167        | 0.0167
+  uneven      | 0.001         | 0.1
+  whole_ticks | 0.1           | 0.1
+}
+
+fn watch_until(edit house: World, end: F64, frames: Frames, edit watch: Watch, edit chance: Luck) {
+  var was = snapshot(house)
+  while house.seconds() < end {
+    (start, seconds) = (house.seconds(), chance.between(frames.shortest, frames.longest))
+    house.run_for(seconds)
+    expect (house.seconds() - start).is_near(F64(seconds), 0.000_001)
+    now = snapshot(house)
+    check_frame(was, now, seconds, house.layout, edit watch)
+    was = now
+  }
+}
+
+// Has the house obey, and checks that all it did at once was to drop soot or send mice away.
+fn give(edit house: World, order: Order) {
+  was = snapshot(house)
+  house.obey(order)
+  var unused = Watch {}
+  check_frame(was, snapshot(house), 0, house.layout, edit unused)
+}
+
+test "the rules hold in every frame of an uproar, at any frame rate" {
+  set_time_limit(5m)
+  frames = each(Frames.steady, Frames.uneven, Frames.whole_ticks)
+  var house = World(9), chance = Luck(1), watch = Watch {}
+  house.run_for(60)
+  for second in 60..170 {
+    give(edit house, :banquet)
+    give(edit house, :soot(vec2(chance.between(0, 1280), chance.between(0, 630))))
+    if second % 6 == 5 { give(edit house, :vacation(Trade.all[second / 6 % 6])) }
+    watch_until(edit house, F64(second + 1), frames, edit watch, edit chance)
+  }
+
+  expect house.ticks == 1700 and watch.taken > 3000
+  expect watch.urgent_steps > 2000 and watch.soot_steps > 1000 and watch.steps_on_leave > 200
+}
+
+// A viewer may press anywhere, in the house or out of it.
+type Deed = order(Order) | spill_indoors(Room, u8)
+type Deeds = List<Deed> where it.size <= 6
+
+test "the rules hold whatever the viewer does, in any house" (seed: u32, deeds: Deeds) {
+  set_time_limit(5m)
+  var house = World(seed), chance = Luck(seed), watch = Watch {}
+  house.run_for(42)
+  for deed in deeds {
+    give(edit house, match deed {
+      :order(order) => order
+      :spill_indoors(room, along) => :soot(room.on_floor(F32(along), 0))
+    })
+
+    watch_until(edit house, house.seconds() + 3, :uneven, edit watch, edit chance)
+  }
+
+  watch_until(edit house, house.seconds() + 10, :uneven, edit watch, edit chance)
+  expect watch.taken > 100
+}
