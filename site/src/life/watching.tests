@@ -175,3 +175,46 @@ test "the rules hold whatever the viewer does, in any house" (seed: u32, deeds: 
   watch_until(edit house, house.seconds() + 10, :uneven, edit watch, edit chance)
   expect watch.taken > 100
 }
+
+// How far the worst of these chores is beyond what a mouse can bear, where it stands.
+fn worst_excess(chores: [Spot], servant: Servant, at: Vec2) -> Int {
+  place = plan.place_of(at)
+  chores
+      .map(chore => {
+        muffling = (chore.bell.x - place.x).abs() + (chore.bell.storey - place.storey).abs() * 260
+        chore.loudness - muffling - servant.tolerance(chore.trade())
+      })
+      .max()
+    else 0
+}
+
+// Of the chores that nobody has taken, the loudest for each trade in each room.
+fn loudest_chores(house: World) -> List<Spot> {
+  waiting = house.house.spots.filter(spot => spot.loudness > 0).sorted_by(spot => spot.loudness)
+  Map.of(waiting, spot => ((spot.bell, spot.trade()), spot)).values()
+}
+
+test "every free mouse answers an unbearable bell within half a second, and the worst one first" {
+  set_time_limit(5m)
+  var house = World(10), answered = 0
+  var ticks_ignored: List<Int> = List.filled(world.mouse_count, 0)
+  house.run_for(30)
+  house.obey(:banquet)
+  for _ in 0..300 {
+    was = snapshot(house)
+    house.run_for(0.1)
+    chores = loudest_chores(house)
+    for k, servant in house.house.servants {
+      if was.servants[k].job is not none { continue }
+      excess = worst_excess(chores, servant, house.mice[k].walker.at)
+      ticks_ignored[k] = if servant.job is none and excess > 0 { ticks_ignored[k] + 1 } else { 0 }
+      expect ticks_ignored[k] < 5
+      if servant.job is some(job) {
+        expect job.heard - job.tolerated >= excess
+        answered += 1
+      }
+    }
+  }
+
+  expect answered > 1000
+}
