@@ -1,5 +1,6 @@
 import ../rules/ringing
-import ../rules/trades { Trade }
+import ../rules/trades { Good, Trade }
+import ./census { take_census }
 
 fn specialists(world: World, trade: Trade) -> Int {
   world.mice.count(body => body.is_specialist and body.trade == trade)
@@ -97,6 +98,65 @@ test "a banquet wakes the reserve, is all eaten and cleared, and then the reserv
   world.run_for(140)
   expect world.feast.dishes_left == 0 and world.count_in(world.feast.board, :bare) == 236
   expect sleepers(world) > asleep - 150
+}
+
+test "every guest is brought three dinners, and the page counts each as it's put down" {
+  var world = World(5)
+  world.run_for(100)
+  world.obey(:banquet)
+  hall = copy world.feast.board
+  var dinners: List<Int> = List.filled(hall.end - hall.first, 0)
+  while world.feast.dishes_left > 0 {
+    expect take_census(world).feast?.served == dinners.sum() and world.seconds() < 340
+    before = copy world.house.servants
+    world.run_for(0.1)
+    for k, servant in before {
+      job = servant.job else continue
+      has_put_down = job.stage == :delivering and world.house.servants[k].job != job
+      if has_put_down and hall.first <= job.spot < hall.end { dinners[job.spot - hall.first] += 1 }
+    }
+  }
+
+  expect dinners == List.filled(236, 3) and take_census(world).feast is none
+}
+
+// Runs for half a day, and returns how many seconds a fresh plate and a fresh lump of coal lasted.
+fn lifetimes_over_half_day(edit world: World, edit used: Set<Size>) -> (F64, F64) {
+  var ticks_fresh = [0.0; 4], uses = [0.0; 4]
+  for _ in 0..1200 {
+    before = copy world.house.spots
+    world.run_for(0.1)
+    for at, spot in before {
+      if spot.state != :fresh { continue }
+      ticks_fresh[Int(spot.good)] += 1
+      if world.house.spots[at].state == :fresh { continue }
+      uses[Int(spot.good)] += 1
+      used.add(at)
+    }
+  }
+
+  (plate, coal) = (Int(Good.plate), Int(Good.coal))
+  (ticks_fresh[plate] / uses[plate] / 10, ticks_fresh[coal] / uses[coal] / 10)
+}
+
+test "the dolls use every table, bed and grate, and eat faster by day and burn faster by night" {
+  var world = World(5), used = Set<Size>()
+
+  // That's until six in the morning on the second day.
+  world.run_for(252)
+  (plate_by_day, coal_by_day) = lifetimes_over_half_day(edit world, edit used)
+  (plate_by_night, coal_by_night) = lifetimes_over_half_day(edit world, edit used)
+  expect plate_by_night > plate_by_day * 1.3 and coal_by_day > coal_by_night * 1.3
+  for at, spot in world.house.spots { expect used.has(at) == not spot.is_urgent }
+}
+
+test "a cloud of soot settles in a little over two seconds" {
+  var world = World(5)
+  world.obey(:soot(plan.Room.library.on_floor(100, 0)))
+  world.run_for(2)
+  expect world.soot.clouds.size == 1
+  world.run_for(0.3)
+  expect world.soot.clouds.is_empty()
 }
 
 test "the best cooks go to the seaside, others take their place, and they come back rusty" {
