@@ -150,6 +150,47 @@ test "the dolls use every table, bed and grate, and eat faster by day and burn f
   for at, spot in world.house.spots { expect used.has(at) == not spot.is_urgent }
 }
 
+test "the mice run to a banquet and to soot, and walk to everyday chores" {
+  var world = World(5), runners = 0, walkers = 0
+  world.run_for(60)
+  world.obey(:banquet)
+  world.obey(:soot(plan.Room.library.on_floor(100, 0)))
+  world.run_for(20)
+  before = copy world.mice
+  world.move_mice(0.1)
+  for k, body in world.mice {
+    job = world.house.servants[k].job else continue
+    if not before[k].walker.is_walking() or not body.walker.is_walking() { continue }
+    speed = (body.walker.distance_walked - before[k].walker.distance_walked) * 10
+    if job.good == :soot or world.feast.board.first <= job.spot < world.feast.board.end {
+      expect speed > 87.5
+      runners += 1
+    } else {
+      expect 54 < speed < 87.5
+      walkers += 1
+    }
+  }
+
+  expect runners > 100 and walkers > 100
+}
+
+test "carpets wear just under the mice that are crossing them, and are mended once a second" {
+  var world = World(5), expected = Carpets()
+  for _ in 0..400 {
+    world.move_mice(tick_seconds)
+    if world.ticks % 10 == 9 { expected.mend() }
+    for body in world.mice {
+      if body.walker.is_walking() and not body.walker.is_on_stairs() {
+        expected.tread(body.walker.at)
+      }
+    }
+
+    world.tick()
+  }
+
+  expect world.carpets == expected and expected.steps.count(steps => steps > 10) > 1000
+}
+
 test "a cloud of soot settles in a little over two seconds" {
   var world = World(5)
   world.obey(:soot(plan.Room.library.on_floor(100, 0)))
