@@ -270,6 +270,27 @@ test "a click on a mouse follows it, with a marker and a card" {
   expect tab.count(css(".mouse-card")) == 0
 }
 
+test "a working mouse's card says why it went, and has a gauge in each trade's color" {
+  set_time_limit(5m)
+  tab = open_house()
+  tab.click("Pause")
+
+  // Only a mouse with a job ever stands at the sinks.
+  point_at(tab, whole_house(tab), haunts.at_bench(:dishes, 0.5) - vec2(0, 4))
+  tab.pointer_down()
+  tab.pointer_up()
+  wait(600ms)
+  expect tab.texts(css(".mouse-card .doing"))
+    == ["Taking a dirty plate back by way of the scullery"]
+  why = tab.texts(css(".mouse-card .why"))[0].replace(",", "").replace(".", "")
+  ["Heard", heard, "and", "could", "bear", bearable] =
+    why.words().list() else panic("it says {why}")
+  expect heard.to_int() is some(ringing) and bearable.to_int() is some(limit) and ringing > limit
+  for trade in Trade.all {
+    expect trade_of_style(tab.attribute(css(".gauge", text: trade.work), "style") else "") == trade
+  }
+}
+
 test "the house can be paused and hurried, by a button or a key" {
   set_time_limit(5m)
   tab = open_house()
@@ -297,8 +318,14 @@ test "the bells are silent until they're asked for, and then ring without a faul
 // With no GPU, the house stands still after its head start, so the figures can be compared exactly.
 test "the board and the ledger show the census of the same house" {
   set_time_limit(5m)
-  var twin = World(1)
-  while twin.ticks < 420 { twin.run_for(0.1) }
+  var twin = World(1), history = List<List<Size>>()
+  while twin.ticks < 420 {
+    twin.run_for(0.1)
+    if twin.ticks % 20 == 0 {
+      history.push(take_census(twin).trades.map(count => count.specialists))
+    }
+  }
+
   counts = take_census(twin)
   expected = counts.trades.map(
     count => "{count.trade.workers} {count.specialists} {count.waiting} to do"
@@ -307,13 +334,24 @@ test "the board and the ledger show the census of the same house" {
   tab = open_tab("/")
   expect tab.texts(css(".plaque")) == expected
 
+  // The history's bands are stacked from the cooks up, and the topmost is drawn first.
+  for trade in Trade.all {
+    band = css(".history polygon:nth-child({6 - Int(trade)})")
+    expect trade_of_style(tab.attribute(band, "fill") else "") == trade
+    corners = (tab.attribute(band, "points") else "").words().list()
+    expect corners.size == 23
+    for k, sizes in history { expect corners[k + 1] == "{k},{-sizes[..=Int(trade)].sum()}" }
+  }
+
   tab.click("How the house works")
   ledger = tab.texts(css(".ledger li"))
-  plates = counts.goods[0]
   expect ledger.map(line => line.cut(':').0) == ["900 plates", "600 sheets", "800 lumps of coal"]
-  expect ledger[0].ends_with(
-    ": {plates.stored} in store, {plates.in_rooms} in use and {plates.carried} being carried"
-  )
+  for k, count in counts.goods {
+    expect ledger[k].ends_with(
+      ": {count.stored} in store, {count.in_rooms} in use and {count.carried} being carried"
+    )
+  }
+
   tab.click("Back to the house")
   expect tab.count(css(".ledger")) == 0
 }

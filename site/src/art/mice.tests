@@ -1,3 +1,4 @@
+import ../life/plan { Room }
 import ../looking { trade_by_hue }
 import ../rules/trades { Good }
 
@@ -12,6 +13,14 @@ table good_in(load: Load) -> Good? {
 test "each mouse is drawn where it is, holding what the rules say that it holds" {
   var world = World(1)
   world.run_for(80)
+  if each(false, true) {
+    world.obey(:soot(Room.library.on_floor(100, 0)))
+    world.run_for(20)
+    world.obey(:vacation(:cooking))
+    expect world.house.servants.any(servant => servant.carries(:soot))
+    expect world.house.servants.any(servant => servant.is_on_vacation and servant.carries(:plate))
+  }
+
   for k, servant in world.house.servants {
     sprite = sprite_of(world, k, 0, none)
     expect sprite.at == world.mice[k].walker.at

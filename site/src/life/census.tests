@@ -1,3 +1,4 @@
+import ../rules/servant { Servant }
 import ./world { mouse_count }
 
 test "the census counts every mouse, every waiting chore and every plate once" {
@@ -14,4 +15,40 @@ test "the census counts every mouse, every waiting chore and every plate once" {
     expect count.waiting == waiting.size
     expect count.loudness == (waiting.map(spot => spot.loudness).max() else 0)
   }
+}
+
+test "each of the census's figures is the one that the household bears out" {
+  var house = World(1)
+  house.run_for(100)
+  house.obey(:vacation(:dishes))
+  house.run_for(40)
+  (census, servants) = (take_census(house), house.house.servants)
+  expect census.away == servants.count(servant => servant.is_on_vacation) and census.away > 50
+  expect census.absences.map(away => (away.trade, away.party_size)) == [(Trade.dishes, census.away)]
+
+  // A mouse takes stock twice a second, so one that's within 95 of a borderline may be either side.
+  at_home = servants.filter(servant => not servant.is_on_vacation)
+  for count in census.trades {
+    surely = at_home.count(servant => is_of_trade(servant, count.trade, -95))
+    expect surely
+      <= count.specialists
+      <= at_home.count(servant => is_of_trade(servant, count.trade, 95))
+  }
+
+  working = servants.filter(servant => servant.job is not none)
+  surely_learning =
+    working.count(servant => servant.tolerances.all(each_trade => each_trade.level > 3295))
+  perhaps_learning =
+    working.count(servant => servant.tolerances.all(each_trade => each_trade.level > 3105))
+  expect 0 < surely_learning <= census.learners <= perhaps_learning
+
+  for count in census.goods {
+    expect count.stored == house.house.in_store(count.good)
+    expect count.carried == servants.count(servant => servant.carries(count.good))
+  }
+}
+
+fn is_of_trade(servant: Servant, trade: Trade, slack: Int) -> Bool {
+  level = servant.tolerance(trade) - slack
+  level <= 3200 and Trade.all.all(other => other == trade or level <= servant.tolerance(other))
 }

@@ -1,4 +1,3 @@
-import shading { vec2 }
 import ../rules/servant { Stage }
 import ../rules/tolerance { Tolerance }
 import ../rules/trades { Good, trade_count }

@@ -26,3 +26,21 @@ test "an errand says what's being carried, and where" {
   expect errand(Job { ..job, stage: :returning }, :tea_room)
     == "Taking a dirty plate back by way of the scullery"
 }
+
+test "a portrait tells of that mouse's own trade and job" {
+  var house = World(1), errands = 0
+  house.run_for(80)
+  for k, body in house.mice {
+    (portrait, job) = (portrait_of(house, k), house.house.servants[k].job)
+    expect portrait.job == job
+    expect (portrait.standing == "No trade yet") == not body.is_specialist
+    expect portrait.standing.ends_with(body.trade.workers.lower_ascii()) == body.is_specialist
+    if job is some(current) and current.stage != :returning {
+      room = plan.room_at(house.layout.sites[current.spot].at) else panic("it's in no room")
+      expect portrait.doing.ends_with(room.title.lower_ascii())
+      errands += 1
+    }
+  }
+
+  expect errands > 200
+}
