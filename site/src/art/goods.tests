@@ -17,6 +17,12 @@ test "each room shows just the plates, sheets and lumps that are in it" {
   world.obey(:banquet)
   world.run_for(30)
   add_all(edit picture, world)
+  for at, spot in world.house.spots {
+    if spot.good != :plate { continue }
+    is_drawn = picture.shapes.any(shape => shape.center == world.layout.sites[at].at)
+    expect is_drawn == spot.holds(:plate)
+  }
+
   for room in Room.all {
     spots = world.house.spots.filter(spot => spot.bell == room.bell())
     laid = spots.count(spot => spot.holds(:plate))

@@ -200,7 +200,7 @@ test "every free mouse answers an unbearable bell within half a second, and the 
   var ticks_ignored: List<Int> = List.filled(world.mouse_count, 0)
   house.run_for(30)
   house.obey(:banquet)
-  for _ in 0..300 {
+  for _ in 0..600 {
     was = snapshot(house)
     house.run_for(0.1)
     chores = loudest_chores(house)

@@ -257,6 +257,7 @@ pub fn Household.offer(edit self, mouse: Size, at: Size, place: Place) -> Bool {
   spec bearable = before.tolerances[Int(chore.trade())].level
   spec is_free = before.job is none and not before.is_on_vacation
 
+  claim never panics
   claim result == (is_free and chore.is_neglected() and reaching > bearable)
   claim if result {
     @servants[mouse].has_claimed(at) and @servants[mouse].works_at(chore.trade())
@@ -292,6 +293,7 @@ pub fn Household.advance(edit self, mouse: Size) -> Bool {
   require mouse < @servants.size
   spec before = old @servants[mouse].job
 
+  claim never panics
   claim result == (before is some(had) and (had.stage != :fetching or old @in_store(had.good) > 0))
   claim if result { @servants[mouse].job == next_stage(before) } else { identical(self, old self) }
   claim is_only_change(@servants, old @servants, mouse)
