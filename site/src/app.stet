@@ -1,6 +1,7 @@
 // The House of Bells.
 import widgets/toasts
 import widgets/tooltips
+import ./life/mouse { Mouse }
 import ./life/world { World }
 import ./page/board
 import ./page/controls
@@ -13,6 +14,9 @@ import ./rules/household { Household }
 // down, only by the methods that are proved to go by where the mouse really stands.
 claim never uses Household.offer except [World.listen]
 claim never uses Household.advance except [World.handle_load]
+
+// Nor can a mouse skip the walk, by being made afresh where it's wanted.
+claim never uses Mouse.new except [World.new]
 
 view Page() {
   <main class="house dark" on.keydown={toolbar.press_key(event)}>

@@ -168,6 +168,7 @@ fn World.tick(edit self) {
   @wear_carpets()
   @bells.gather(@house, @layout)
   for k in @ticks % listening_interval..@mice.size by listening_interval {
+    // Listening stops a chore's ringing only by claiming it.
     invariant @house.has_rung_since(old @house)
 
     @mice[k].take_stock(@house.servants[k])
