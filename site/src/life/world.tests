@@ -191,6 +191,16 @@ test "carpets wear just under the mice that are crossing them, and are mended on
   expect world.carpets == expected and expected.steps.count(steps => steps > 10) > 1000
 }
 
+test "soot can be dragged through every room, before any has been swept" {
+  var world = World(5)
+  for room in plan.Room.all {
+    for x in 15..room.width().to_int_clamped() by 30 { world.obey(:soot(room.on_floor(F32(x), 0))) }
+  }
+
+  clean = plan.Room.all.filter(room => world.count_in(world.layout.find(room, :floor), :used) == 0)
+  expect clean == []
+}
+
 test "a cloud of soot settles in a little over two seconds" {
   var world = World(5)
   world.obey(:soot(plan.Room.library.on_floor(100, 0)))
