@@ -1,3 +1,5 @@
+import ./world
+
 test "every spot is inside its own room" {
   expect Layout().sites.all(site => plan.room_at(site.at) == site.room)
   expect Layout().sites.all(site => plan.room_at(site.foothold) == site.room)
@@ -8,6 +10,12 @@ test "the house owns enough to fill every table, bed and grate at once" {
   good = each(Good.plate, Good.sheet, Good.coal)
   spots = Layout().fixtures.filter(f => f.kind.good == good).sum(f => f.end - f.first)
   expect 300 < spots <= good.supply
+}
+
+// Soot is never lost, so there's some left to spill for as long as any patch of floor is bare.
+test "the house owns enough soot to cover every floor while every mouse is carrying some" {
+  patches = Layout().empty_house().spots.count(spot => spot.good == :soot)
+  expect patches + world.mouse_count <= Good.soot.supply
 }
 
 test "no two pieces of furniture overlap" {

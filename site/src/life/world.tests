@@ -201,6 +201,23 @@ test "soot can be dragged through every room, before any has been swept" {
   expect clean == []
 }
 
+test "every spill leaves soot under it, however much is on the floors and in paws already" {
+  var world = World(5), chance = Luck(each(1, 2))
+  seconds_between: F32 = each(0, 0.02, 0.2)
+  for _ in 0..600 {
+    room = plan.Room.all[chance.between(0, F32(plan.Room.all.size)).to_int_clamped()]
+    at = room.on_floor(chance.between(0, room.width() - 1), 0)
+    world.obey(:soot(at))
+    floor = world.layout.find(room, :floor)
+    for patch in floor.first..floor.end {
+      is_under = (world.layout.sites[patch].at.x - at.x).abs() < 30
+      if is_under { expect world.house.spots[patch].holds(:soot) }
+    }
+
+    world.run_for(seconds_between)
+  }
+}
+
 test "a cloud of soot settles in a little over two seconds" {
   var world = World(5)
   world.obey(:soot(plan.Room.library.on_floor(100, 0)))
