@@ -268,6 +268,6 @@ test "no chore is left undone after any run of emergencies" {
   }
 
   play_for(edit world, 240, frame_rate)
-  expect world.feast.dishes_left == 0 and world.house.in_store(:soot) == 1200
+  expect world.feast.dishes_left == 0 and world.house.in_store(:soot) == Good.soot.supply
   expect world.bells.all.all(bell => bell.loudness < 9000) and sleepers(world) > 1000
 }

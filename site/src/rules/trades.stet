@@ -12,12 +12,13 @@ pub table Trade | workers: Str  | work: Str {
 }
 
 // One trade brings each good out fresh, and another clears it away once it's used. Nobody asks for
-// soot, so it's only ever cleared. `supply` is how many the house owns.
+// soot, so it's only ever cleared. `supply` is how many the house owns, and there's so much soot
+// that the viewer can never run out of it.
 pub table Good | supply: Size | brought_by: Trade | cleared_by: Trade {
   plate        | 900          | :cooking          | :dishes
   sheet        | 600          | :beds             | :laundry
   coal         | 800          | :stoking          | :sweeping
-  soot         | 1200         | :sweeping         | :sweeping
+  soot         | 5000         | :sweeping         | :sweeping
 }
 
 // Who does what, written out apart from the table above, so that the claims don't share its slips.
