@@ -164,6 +164,33 @@ test "by nightfall the carpets have worn along the busy lanes, and the fires lig
   expect by_fire.r > far_end.r + 30 and by_fire.r > by_fire.b + 20
 }
 
+test "the dolls don't announce a banquet while the viewer's is still going on" {
+  set_time_limit(5m)
+  tab = open_house()
+  tab.click("Throw a banquet")
+  tab.click("Fast forward")
+
+  // That's 142 seconds in the house, and the dolls' patience lasts for 140.
+  wait(35500ms)
+  expect number_in(tab, css(".mischief button", showing: "dishes served")) > 600
+  expect not tab.is_visible("The dolls have decided to throw a banquet.")
+  expect tab.is_visible("A pigeon has fallen down the west chimney.")
+}
+
+test "an order that makes no work doesn't put the dolls off" {
+  set_time_limit(5m)
+  tab = open_house()
+  tab.click("Spill soot")
+  point_at(tab, whole_house(tab), vec2(1400, 100))
+  tab.pointer_down()
+  tab.pointer_up()
+  tab.click("Fast forward")
+
+  // With the head start, that's 142 seconds in the house.
+  wait(25s)
+  expect tab.is_visible("The dolls have decided to throw a banquet.")
+}
+
 test "a banquet brings guests, and then dinners for them" {
   set_time_limit(5m)
   tab = open_house()
