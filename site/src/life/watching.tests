@@ -131,10 +131,12 @@ fn watch_until(edit house: World, end: F64, frames: Frames, edit watch: Watch, e
   }
 }
 
-// Has the house obey, and checks that all it did at once was to drop soot or send mice away.
+// Has the house obey, and checks that all it did at once was to drop soot or send mice away, and
+// that it says truly whether anything happened.
 fn give(edit house: World, order: Order) {
-  was = snapshot(house)
-  house.obey(order)
+  (was, feast) = (snapshot(house), copy house.feast)
+  has_obeyed = house.obey(order)
+  expect has_obeyed == (snapshot(house) != was or house.feast != feast)
   var unused = Watch {}
   check_frame(was, snapshot(house), 0, house.layout, edit unused)
 }

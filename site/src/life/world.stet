@@ -97,12 +97,21 @@ pub fn World.count_in(self, fixture: Fixture, state: State) -> Size {
   @house.spots[fixture.first..fixture.end].count(place => place.state == state)
 }
 
-pub fn World.obey(edit self, order: Order) {
+// Returns whether anything came of it. Nothing does of a second banquet, say, or of soot in the
+// sky.
+pub fn World.obey(edit self, order: Order) -> ignorable Bool {
+  before = @emergencies()
   match order {
     :banquet => @feast.throw(edit @luck)
     :soot(at) => @soot.spill(at, edit @house, @layout, edit @luck)
     :vacation(trade) => @leave.send_best(trade, edit @house)
   }
+
+  @emergencies() != before
+}
+
+fn World.emergencies(self) -> (Int, Size, Size) {
+  (@feast.dishes_left, @house.in_store(:soot), @leave.trips.size)
 }
 
 pub fn World.run_for(edit self, seconds: F32) {

@@ -87,6 +87,9 @@ task play {
 }
 
 pub fn give(order: Order) {
+  // Only real work keeps the dolls from making their own.
+  claim before Whims.put_off { World.obey returned true }
+
   @orders.push(order)
   @dolls.put_off()
 }
@@ -141,6 +144,9 @@ task ring_chimes {
 }
 
 fn indulge_dolls(house: World) {
+  // The viewer is only told of what has really happened.
+  claim before toasts.show { World.obey returned true }
+
   whim = @dolls.wait_for(world.tick_seconds, house.layout) else return
   @orders.extend(whim.orders)
   toasts.show(whim.news, duration: 8s)
