@@ -2,23 +2,44 @@
 import shading { vec2 }
 import ./layout { Layout }
 import ./plan
-import ./world { Order }
+import ./world { Order, World }
 
 const patience_seconds: F32 = 140
 
-pub data Whim { news: Text, orders: List<Order> }
+data Whim { news: Text, orders: List<Order> }
 
 pub type Whims { quiet_seconds: F32 = 0, count: Size = 0 }
 
 pub fn Whims.new() -> Whims { Whims {} }
 
-pub fn Whims.put_off(edit self) { @quiet_seconds = 0 }
+// Has the house obey the viewer or the dolls. Only an order that makes work ends the quiet.
+pub fn Whims.pass_on(edit self, order: Order, edit house: World) -> ignorable Bool {
+  claim result == World.obey returned true
+  claim identical(@quiet_seconds, if result { 0 } else { old @quiet_seconds })
 
-// They take turns, so that a patient viewer sees every kind of emergency.
-pub fn Whims.wait_for(edit self, seconds: F32, layout: Layout) -> Whim? {
+  if not house.obey(order) { return false }
+  @quiet_seconds = 0
+  true
+}
+
+// Returns the news of what the dolls have done, if anything. When a whim comes to nothing, as a
+// banquet does while the hall is in use, the next call tries another.
+pub fn Whims.wait_for(edit self, seconds: F32, edit house: World) -> Text? {
+  claim (result is not none) == World.obey returned true
+
   @quiet_seconds += seconds
   if @quiet_seconds < patience_seconds { return none }
-  @put_off()
+  whim = @next(house.layout)
+  var has_made_work = false
+  for order in whim.orders {
+    if @pass_on(order, edit house) { has_made_work = true }
+  }
+
+  if has_made_work { whim.news } else { none }
+}
+
+// They take turns, so that a patient viewer sees every kind of emergency.
+fn Whims.next(edit self, layout: Layout) -> Whim {
   @count += 1
   match @count % 3 {
     1 => Whim { news: "The dolls have decided to throw a banquet.", orders: [:banquet] }

@@ -86,13 +86,7 @@ task play {
   }
 }
 
-pub fn give(order: Order) {
-  // Only real work keeps the dolls from making their own.
-  claim before Whims.put_off { World.obey returned true }
-
-  @orders.push(order)
-  @dolls.put_off()
-}
+pub fn give(order: Order) { @orders.push(order) }
 
 pub fn follow_mouse_at(at: Vec2) { @click = at }
 
@@ -101,7 +95,7 @@ pub fn stop_following() { (@followed, @likeness) = (none, none) }
 fn carry_out_orders(edit house: World) {
   if @orders.is_empty() and @click is none { return }
   if @click.take() is some(at) { @followed = mouse_near(house, at) }
-  for order in replace(edit @orders, []) { house.obey(order) }
+  for order in replace(edit @orders, []) { @dolls.pass_on(order, edit house) }
   describe(house)
 }
 
@@ -119,7 +113,7 @@ fn advance(edit house: World, seconds: F32) {
     left -= world.tick_seconds
     if house.ticks > ticks_before {
       publish(house)
-      indulge_dolls(house)
+      indulge_dolls(edit house)
     }
   }
 }
@@ -143,13 +137,13 @@ task ring_chimes {
   }
 }
 
-fn indulge_dolls(house: World) {
+fn indulge_dolls(edit house: World) {
   // The viewer is only told of what has really happened.
   claim before toasts.show { World.obey returned true }
 
-  whim = @dolls.wait_for(world.tick_seconds, house.layout) else return
-  @orders.extend(whim.orders)
-  toasts.show(whim.news, duration: 8s)
+  news = @dolls.wait_for(world.tick_seconds, edit house) else return
+  describe(house)
+  toasts.show(news, duration: 8s)
 }
 
 pub fn toggle_spotlight(trade: Trade) {
