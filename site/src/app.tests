@@ -318,6 +318,31 @@ test "a working mouse's card says why it went, and has a gauge in each trade's c
   }
 }
 
+test "with a trade picked out, a click on one of its mice doesn't follow a faded one beside it" {
+  set_time_limit(5m)
+  tab = open_house()
+  wait(20s)
+  tab.click("Pause")
+  tab.click("Sweeps")
+  draw(tab)
+
+  // The stokers in the coal cellar are faded, and only the sweeps' aprons are green.
+  whole = whole_house(tab)
+  aprons = List
+    .filled_by(300, k => Room.coal_cellar.on_floor(15 + F32(k / 5) * 4, 0.2 + F32(k % 5) * 0.12))
+    .filter(at => is_green(color_at(tab, whole, at)))
+  expect aprons.size > 2
+  for apron in aprons {
+    point_at(tab, whole, apron - vec2(0, 5))
+    tab.pointer_down()
+    tab.pointer_up()
+    wait(300ms)
+    expect tab.texts(css(".mouse-card hgroup p")) == ["One of the sweeps"]
+    tab.click("Stop following")
+    tab.click("Show all")
+  }
+}
+
 test "the house can be paused and hurried, by a button or a key" {
   set_time_limit(5m)
   tab = open_house()
