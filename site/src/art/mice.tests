@@ -1,4 +1,6 @@
+import ../life/luck { Luck }
 import ../life/plan { Room }
+import ../life/portrait { mouse_near }
 import ../looking { trade_by_hue }
 import ../rules/trades { Good }
 
@@ -79,5 +81,17 @@ test "picking out a trade fades everyone but its specialists" {
     bright = sprites(world, 0, trade).filter(sprite => sprite.opacity > 0.1)
     expect bright.size == world.mice.count(body => body.is_specialist and body.trade == trade)
     expect bright.size > 50 and bright.all(sprite => apron_of(sprite) == trade)
+  }
+}
+
+test "a click anywhere on a mouse picks one nearby, which isn't faded unless that mouse is" {
+  var world = World(1), chance = Luck(1)
+  world.run_for(100)
+  spotlight: Trade? = Trade.all.get(each(0..=6))
+  for sprite in sprites(world, 0, spotlight) {
+    at = sprite.at + vec2(chance.between(-3, 3), chance.between(-12, 0))
+    k = mouse_near(world, at) else panic("it picked nobody")
+    picked = sprite_of(world, k, 0, spotlight)
+    expect picked.opacity >= sprite.opacity and (picked.at - at).length() < 18
   }
 }
