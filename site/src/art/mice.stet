@@ -88,11 +88,7 @@ fn sprite_of(world: World, k: Size, time: F32, spotlight: Trade?) -> Sprite {
     fur: furs[k % 7 % furs.size],
     dye: dye_of(body.trade),
     skill: body.skill,
-    opacity: if spotlight is some(trade) and not (body.is_specialist and body.trade == trade) {
-      0.1
-    } else {
-      1
-    },
+    opacity: if spotlight is some(trade) and not body.is_one_of(trade) { 0.1 } else { 1 },
   }
 }
 

@@ -90,7 +90,7 @@ test "a click anywhere on a mouse picks one nearby, which isn't faded unless tha
   spotlight: Trade? = Trade.all.get(each(0..=6))
   for sprite in sprites(world, 0, spotlight) {
     at = sprite.at + vec2(chance.between(-3, 3), chance.between(-12, 0))
-    k = mouse_near(world, at) else panic("it picked nobody")
+    k = mouse_near(world, at, spotlight) else panic("it picked nobody")
     picked = sprite_of(world, k, 0, spotlight)
     expect picked.opacity >= sprite.opacity and (picked.at - at).length() < 18
   }

@@ -45,9 +45,7 @@ fn count_trade(world: World, trade: Trade) -> TradeCount {
   bells = world.bells.all.filter(bell => bell.trade == trade)
   TradeCount {
     trade,
-    specialists: world.mice.count(
-      body => body.is_specialist and body.trade == trade and body.purpose != :vacationing
-    ),
+    specialists: world.mice.count(body => body.is_one_of(trade) and body.purpose != :vacationing),
     waiting: bells.sum(bell => bell.chores.size),
     loudness: bells.map(bell => bell.loudness).max() else 0,
   }

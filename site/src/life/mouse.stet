@@ -38,6 +38,8 @@ pub fn Mouse.new(bunk: Vec2, edit luck: Luck) -> Mouse {
   Mouse { walker: Walker(bunk, luck.between(-1, 1)), bunk, briskness: luck.between(0.88, 1.12) }
 }
 
+pub fn Mouse.is_one_of(self, trade: Trade) -> Bool { @is_specialist and @trade == trade }
+
 pub fn Mouse.walk(edit self, seconds: F32) { @walker.walk(seconds, @speed()) }
 
 fn Mouse.speed(self) -> F32 {

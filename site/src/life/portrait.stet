@@ -31,9 +31,15 @@ pub data Sensitivity { key trade: Trade, heard: Loudness, tolerance: Level }
 
 pub data Portrait { name: Text, standing: Text, doing: Text, job: Job?, ears: List<Sensitivity> }
 
-pub fn mouse_near(house: World, at: Vec2) -> Size? {
+// The trade that's picked out comes first, since the other mice can hardly be seen.
+pub fn mouse_near(house: World, at: Vec2, spotlight: Trade?) -> Size? {
+  nearest_of(spotlight, house, at) else nearest_of(none, house, at)
+}
+
+fn nearest_of(only: Trade?, house: World, at: Vec2) -> Size? {
   var nearest: Size? = none, least = picking_distance
   for k, body in house.mice {
+    if only is some(trade) and not body.is_one_of(trade) { continue }
     distance = (body.walker.at - vec2(0, 4) - at).length()
     if distance < least { (nearest, least) = (k, distance) }
   }

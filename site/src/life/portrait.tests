@@ -4,8 +4,8 @@ expect Set.of(List.filled_by(mouse_count, k => name_of(k))).size == mouse_count
 
 test "a click picks the mouse under it, and none in the empty sky" {
   house = World(1)
-  expect mouse_near(house, house.mice[700].walker.at - vec2(0, 4)) == 700
-  expect mouse_near(house, vec2(1400, 0)) is none
+  expect mouse_near(house, house.mice[700].walker.at - vec2(0, 4), none) == 700
+  expect mouse_near(house, vec2(1400, 0), none) is none
   expect portrait_of(house, 700).doing == "Asleep in the attic"
 }
 

@@ -94,7 +94,7 @@ pub fn stop_following() { (@followed, @likeness) = (none, none) }
 
 fn carry_out_orders(edit house: World) {
   if @orders.is_empty() and @click is none { return }
-  if @click.take() is some(at) { @followed = mouse_near(house, at) }
+  if @click.take() is some(at) { @followed = mouse_near(house, at, @spotlight) }
   for order in replace(edit @orders, []) { @dolls.pass_on(order, edit house) }
   describe(house)
 }
