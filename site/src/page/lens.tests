@@ -23,3 +23,12 @@ test "an upright window starts with the house filling its height" {
   view_of.resize(390, 600)
   expect view_of.camera().size.y.is_near(scene_size.y, 0.1)
 }
+
+// Enter acts on the middle of the window, so that has to go wherever a pointer can.
+test "the middle of an upright window can be moved down to the cellar's floor" {
+  var view_of = Lens()
+  view_of.resize(600, 900)
+  view_of.follow(Motion { x: 300, y: 450, scale: 100 })
+  view_of.follow(Motion { x: 300, y: 450, dy: -10_000 })
+  expect view_of.to_house(vec2(300, 450)).y > plan.floor_y(5, 1)
+}
