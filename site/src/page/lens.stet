@@ -4,6 +4,7 @@ import extra/gestures { Motion }
 import ../life/plan
 
 pub const closest_zoom: F32 = 10
+pub const following_zoom: F32 = 3
 
 // The house, its roofs and its garden.
 const scene_top_left = vec2(-36, -140)

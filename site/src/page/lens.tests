@@ -32,3 +32,27 @@ test "the middle of an upright window can be moved down to the cellar's floor" {
   view_of.follow(Motion { x: 300, y: 450, dy: -10_000 })
   expect view_of.to_house(vec2(300, 450)).y > plan.floor_y(5, 1)
 }
+
+// Mice go anywhere from the attic's rafters to the cellar's floor, and to the end of the garden.
+fn somewhere(along: u8, down: u8) -> Vec2 {
+  vec2(plan.house_width + plan.garden_width, plan.house_height) * vec2(F32(along), F32(down)) / 255
+}
+
+test "in any window, the middle can be dragged to any mouse, and stays on one that's followed" (
+  width: u8,
+  height: u8,
+  along: u8,
+  down: u8,
+) {
+  (size, mouse) = (vec2(F32(width), F32(height)) * 12 + 150, somewhere(along, down))
+  var dragged = Lens(), following = Lens()
+  dragged.resize(size.x, size.y)
+  dragged.follow(Motion { x: 0, y: 0, scale: 100 })
+  gap = (size / 2 - dragged.to_window(mouse)).to_f64()
+  dragged.follow(Motion { x: 0, y: 0, dx: gap.x, dy: gap.y })
+  expect (dragged.to_window(mouse) - size / 2).length() < 1
+
+  following.resize(size.x, size.y)
+  following.glide_to(mouse, following_zoom, 100)
+  expect (following.to_window(mouse) - size / 2).length() < 1
+}

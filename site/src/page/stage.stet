@@ -6,13 +6,11 @@ import extra/gestures { Motion }
 import extra/zoomable/buttons
 import ../life/plan { Room }
 import ./card { Card }
-import ./lens { Lens, closest_zoom }
+import ./lens { Lens, closest_zoom, following_zoom }
 import ./running
 
 // A drag spills again each time that it has gone this far through the house.
 const spill_spacing: F32 = 30
-
-const following_zoom: F32 = 3
 
 // The lens closes in on a mouse that's picked, until the viewer zooms or drags it for themselves.
 type Tracking = closing_in | keeping_up | off
