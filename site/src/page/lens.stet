@@ -1,5 +1,5 @@
 // Which part of the house the window shows.
-import shading { Camera2d, Vec2, vec2 }
+import shading { Camera2d, Vec2, saturate, vec2 }
 import extra/gestures { Motion }
 import ../life/plan
 
@@ -61,7 +61,10 @@ pub fn Lens.glide_to(edit self, at: Vec2, least_zoom: F32, seconds: F32) {
   @move_to(@center.mix(at, share))
 }
 
+// From far out, the window stays within the scene. From close up, its middle can go almost to the
+// edge, since that's where the keyboard aims and where a followed mouse is kept.
 fn Lens.move_to(edit self, center: Vec2) {
-  slack = ((scene_size - @window / @scale()) / 2).max(Vec2.zero())
+  closeness = saturate((@zoom - 1) / (following_zoom - 1))
+  slack = ((scene_size - @window / @scale()) / 2).max((scene_size / 2 - 12) * closeness)
   @center = center.max(scene_center - slack).min(scene_center + slack)
 }
