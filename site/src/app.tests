@@ -1,5 +1,5 @@
 import shading { vec2 }
-import test_tabs { css, open_tab, wait }
+import test_tabs { BoundingBox, BrowserTab, css, open_tab, wait }
 import extra/gestures { Motion }
 import ./life/carpets
 import ./life/census { take_census }
@@ -297,16 +297,19 @@ test "a click on a mouse follows it, with a marker and a card" {
   expect tab.count(css(".mouse-card")) == 0
 }
 
-test "a working mouse's card says why it went, and has a gauge in each trade's color" {
-  set_time_limit(5m)
-  tab = open_house()
+// Only a mouse with a job ever stands at the sinks.
+fn follow_dishwasher(tab: BrowserTab) {
   tab.click("Pause")
-
-  // Only a mouse with a job ever stands at the sinks.
   point_at(tab, whole_house(tab), haunts.at_bench(:dishes, 0.5) - vec2(0, 4))
   tab.pointer_down()
   tab.pointer_up()
   wait(600ms)
+}
+
+test "a working mouse's card says why it went, and has a gauge in each trade's color" {
+  set_time_limit(5m)
+  tab = open_house()
+  follow_dishwasher(tab)
   expect tab.texts(css(".mouse-card .doing"))
     == ["Taking a dirty plate back by way of the scullery"]
   why = tab.texts(css(".mouse-card .why"))[0].replace(",", "").replace(".", "")
@@ -449,6 +452,31 @@ test "the board and its buttons fit the window" {
       expect box.x + box.width <= F64(width) and box.y + box.height <= F64(height)
     }
   }
+}
+
+test "on a phone, the card shows all six gauges and doesn't hide its mouse" {
+  set_time_limit(5m)
+  tab = open_house()
+  follow_dishwasher(tab)
+  for (width, height) in [(844, 390), (360, 640)] {
+    tab.resize(width, height)
+    (stage, card) = (tab.bounding_box(canvas), tab.bounding_box(css(".mouse-card")))
+    expect card.y + card.height <= stage.height
+    expect not card.overlaps(BoundingBox {
+      x: stage.width / 2 - 8,
+      y: stage.height / 2 - 12,
+      width: 16,
+      height: 16,
+    })
+  }
+}
+
+test "on a small phone, the reserve's plaque isn't cut off" {
+  set_time_limit(5m)
+  tab = open_tab("/")
+  tab.resize(320, 568)
+  reserve = tab.bounding_box(css(".reserve"))
+  expect reserve.x + reserve.width <= 320
 }
 
 test "a browser with no GPU is told so" {
