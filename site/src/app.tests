@@ -454,29 +454,47 @@ test "the board and its buttons fit the window" {
   }
 }
 
-test "on a phone, the card shows all six gauges and doesn't hide its mouse" {
+// These are phones both ways up, and windows on each side of the style sheet's limits.
+const window_sizes: List<(Int, Int)> = [
+  (320, 568), (360, 640), (390, 664), (600, 481), (601, 481), (667, 375), (844, 390), (860, 481),
+  (861, 481), (932, 430), (981, 600), (1151, 480), (1361, 481), (1440, 860),
+]
+
+test "in any window, every figure can be read, and nothing hides the followed mouse" {
   set_time_limit(5m)
   tab = open_house()
+
+  // Soot in every room gives the board its longest figures.
+  whole = whole_house(tab)
+  tab.click("Spill soot")
+  for room in Room.all {
+    for x in [50, 140, 230] {
+      point_at(tab, whole, room.on_floor(F32(x) * room.width() / 280, 0))
+      tab.pointer_down()
+      tab.pointer_up()
+    }
+  }
+
+  tab.click("Spill soot")
+  wait(5s)
   follow_dishwasher(tab)
-  for (width, height) in [(844, 390), (360, 640)] {
+  for key in ["b", "v", "s"] { tab.press(key) }
+  wait(300ms)
+  expect number_in(tab, css(".sweeping small")) > 999
+
+  for (width, height) in window_sizes {
     tab.resize(width, height)
+    expect not tab.overflows_horizontally(css(".board, .plaque, .mischief button, .mouse-card"))
     (stage, card) = (tab.bounding_box(canvas), tab.bounding_box(css(".mouse-card")))
     expect card.y + card.height <= stage.height
-    expect not card.overlaps(BoundingBox {
-      x: stage.width / 2 - 8,
-      y: stage.height / 2 - 12,
-      width: 16,
-      height: 16,
-    })
-  }
-}
+    for gauge in tab.bounding_boxes(css(".gauge")) {
+      expect gauge.y + gauge.height <= card.y + card.height
+    }
 
-test "on a small phone, the reserve's plaque isn't cut off" {
-  set_time_limit(5m)
-  tab = open_tab("/")
-  tab.resize(320, 568)
-  reserve = tab.bounding_box(css(".reserve"))
-  expect reserve.x + reserve.width <= 320
+    mouse = BoundingBox { x: stage.width / 2 - 8, y: stage.height / 2 - 12, width: 16, height: 16 }
+    others = tab.bounding_boxes(css("h1, .hint, .toolbar, .stage button:not(.mouse-card *)"))
+    expect not card.overlaps(mouse) and others.all(other => not card.overlaps(other))
+  }
 }
 
 test "a browser with no GPU is told so" {
