@@ -113,8 +113,34 @@ button.plaque svg { animation: swing 0.24s ease-in-out infinite alternate; }
   .board { flex-direction: column; padding-inline: 0.3rem; }
   .plaques { gap: 2px; grid-template-columns: repeat(7, auto); }
   .plaque .name, .plaque small { font-size: 0.6rem; }
+  .plaque small { white-space: normal; text-align: center; }
   .mischief { flex: none; }
   .hint { left: 0.5rem; translate: none; font-size: 0.8rem; }
   .mouse-card { width: 14rem; font-size: 0.75rem; }
   .mouse-card small { display: none; }
+}
+
+@media (max-width: 380px) {
+  .plaque .name { font-size: 0.55rem; }
+  .plaque strong { font-size: 1rem; }
+}
+
+/* The followed mouse is in the middle, so a phone's card has to end above it or beside it. */
+@media (max-width: 600px), (max-height: 480px) {
+  .mouse-card {
+    display: grid; grid-template-columns: 1fr 1fr; column-gap: 0.6rem; overflow-y: auto;
+    top: 3rem; width: min(19rem, 50% - 1.2rem); max-height: calc(100% - 3.2rem);
+    padding: 0.1rem 0.5rem 0.3rem; font-size: 0.75rem;
+  }
+  .mouse-card > :not(.gauge) { grid-column: span 2; }
+  .mouse-card header { align-items: center; }
+  .mouse-card hgroup { display: flex; flex-flow: row wrap; align-items: baseline; gap: 0 0.5rem; }
+  .mouse-card h2 { font-size: 0.85rem; }
+  .mouse-card .doing, .mouse-card p + .gauge { margin-top: 0; }
+  .mouse-card small, .mouse-card ~ .hint { display: none; }
+  .gauge { grid-template-columns: 3.6rem 1fr; }
+}
+
+@media (max-width: 480px) and (orientation: portrait) {
+  .mouse-card { width: calc(100% - 1rem); max-height: calc(50% - 3.8rem); }
 }
