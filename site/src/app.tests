@@ -1,5 +1,5 @@
 import shading { vec2 }
-import test_tabs { BoundingBox, BrowserTab, css, open_tab, wait }
+import test_tabs { BoundingBox, BrowserTab, css, open_tab, role, wait }
 import extra/gestures { Motion }
 import ./life/carpets
 import ./life/census { take_census }
@@ -359,6 +359,41 @@ test "the house can be paused and hurried, by a button or a key" {
   wait(2500ms)
   expect tab.attribute("Fast forward", "aria-pressed") == "true"
   expect tab.has_text(css(".vacation"), "cooks are off for 81 s")
+}
+
+test "a viewer with only a keyboard can learn the picture's keys, aim and follow a mouse" {
+  set_time_limit(5m)
+  tab = open_house()
+  tab.press("?")
+  expect ["arrow", "Enter"].all(key => tab.has_text(css(".help"), key))
+  tab.press("escape")
+
+  expect not tab.is_visible(css(".aim"))
+  tab.press("tab")
+  expect tab.is_focused(canvas) and tab.is_visible(css(".aim"))
+  (aim, stage) = (tab.bounding_box(css(".aim")), tab.bounding_box(canvas))
+  expect (aim.x + aim.width / 2).is_near(stage.width / 2, 1)
+  expect (aim.y + aim.height / 2).is_near(stage.height / 2, 1)
+
+  // This goes up to the sleepers in the long garret.
+  for _ in 0..8 { tab.press("+") }
+  while tab.bounding_box(css("text", text: "Long garret")).y < stage.height / 2 + 40 {
+    tab.press("up")
+  }
+
+  tab.press("enter")
+  wait(300ms)
+  expect tab.count(css(".mouse-card")) == 1
+}
+
+test "a viewer with only a keyboard can find out what the history shows" {
+  set_time_limit(5m)
+  tab = open_tab("/")
+  tab.resize(1440, 860)
+  tab.focus("Sweeps")
+  for _ in 0..2 { tab.press("tab") }
+  wait(1s)
+  expect tab.texts(role(:tooltip)) == ["The size of each trade, over up to six minutes"]
 }
 
 test "the bells are silent until they're asked for, and then ring without a fault" {
