@@ -386,14 +386,19 @@ test "a viewer with only a keyboard can learn the picture's keys, aim and follow
   expect tab.count(css(".mouse-card")) == 1
 }
 
-test "a viewer with only a keyboard can find out what the history shows" {
+test "Tab brings up every tip that a pointer can" {
   set_time_limit(5m)
   tab = open_tab("/")
   tab.resize(1440, 860)
-  tab.focus("Sweeps")
-  for _ in 0..2 { tab.press("tab") }
-  wait(1s)
-  expect tab.texts(role(:tooltip)) == ["The size of each trade, over up to six minutes"]
+  var tips = List<Text>()
+  while not tab.is_focused(css(".vacation")) {
+    tab.press("tab")
+    wait(1s)
+    tips.extend(tab.texts(role(:tooltip)))
+  }
+
+  expect tips.size == tab.count(css("[data-tip]"))
+  expect tips.has("The size of each trade, over up to six minutes")
 }
 
 test "the bells are silent until they're asked for, and then ring without a fault" {
