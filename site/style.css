@@ -14,6 +14,11 @@ html, body { margin: 0; height: 100%; overflow: hidden; background: #241812; }
 .stage { position: relative; overflow: hidden; }
 .stage canvas, .room-names { position: absolute; inset: 0; width: 100%; height: 100%; }
 .stage canvas { touch-action: none; cursor: grab; outline: none; }
+.aim {
+  display: none; position: absolute; top: 50%; left: 50%; translate: -50% -50%; width: 2rem; height: 2rem;
+  border: 3px dashed #f0cc70; border-radius: 50%; box-shadow: 0 0 0 2px #241812; pointer-events: none;
+}
+.stage canvas:focus-visible ~ .aim { display: block; }
 .room-names { pointer-events: none; user-select: none; }
 .room-names text {
   font-size: 7px; font-weight: 700; letter-spacing: 1px; text-anchor: middle; text-transform: uppercase;

@@ -364,10 +364,6 @@ test "the house can be paused and hurried, by a button or a key" {
 test "a viewer with only a keyboard can learn the picture's keys, aim and follow a mouse" {
   set_time_limit(5m)
   tab = open_house()
-  tab.press("?")
-  expect ["arrow", "Enter"].all(key => tab.has_text(css(".help"), key))
-  tab.press("escape")
-
   expect not tab.is_visible(css(".aim"))
   tab.press("tab")
   expect tab.is_focused(canvas) and tab.is_visible(css(".aim"))
@@ -376,7 +372,7 @@ test "a viewer with only a keyboard can learn the picture's keys, aim and follow
   expect (aim.y + aim.height / 2).is_near(stage.height / 2, 1)
 
   // This goes up to the sleepers in the long garret.
-  for _ in 0..8 { tab.press("+") }
+  for _ in 0..2 { tab.press("+") }
   while tab.bounding_box(css("text", text: "Long garret")).y < stage.height / 2 + 40 {
     tab.press("up")
   }
@@ -384,6 +380,9 @@ test "a viewer with only a keyboard can learn the picture's keys, aim and follow
   tab.press("enter")
   wait(300ms)
   expect tab.count(css(".mouse-card")) == 1
+
+  tab.press("?")
+  expect ["arrow", "Enter"].all(key => tab.has_text(css(".help"), key))
 }
 
 test "Tab brings up every tip that a pointer can" {

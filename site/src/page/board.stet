@@ -20,6 +20,9 @@ pub view Plaques() {
     for count in running.latest.trades { <Plaque count={count}/> }
     <div
       class="plaque reserve"
+      role="group"
+      aria-label="Reserve"
+      tabindex="0"
       data-tip="Mice with no trade. They sleep until a bell gets too loud."
     >
       <span class="name"><Icon name={icons.moon}/>"Reserve"</span>
@@ -55,6 +58,7 @@ pub view History() {
   <svg
     class="history"
     role="img"
+    tabindex="0"
     aria-label={history_label}
     data-tip={history_label}
     viewBox="0 {-@tallest} {max(running.history.size - 1, 1)} {@tallest}"

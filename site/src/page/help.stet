@@ -31,6 +31,9 @@ pub view Help<T: Copy + Equal + Owned>(commands: [Command<T>], on.close) {
       }
     </ul>
     <shortcuts.Sheet commands={commands}/>
+    <p>
+      "Tab to the picture, and then + and − zoom it, the arrow keys move it and 0 shows it all. Enter follows the mouse in the ring, or spills soot there."
+    </p>
     <footer><button class="primary" on.click={on.close()}>"Back to the house"</button></footer>
   </dialog.Dialog>
 }

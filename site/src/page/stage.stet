@@ -117,6 +117,7 @@ pub view Stage() {
       on.wheel.prevent={steer(gestures.wheel(event, always_zooms: true))}
     ></canvas>
     <RoomNames/>
+    <div class="aim"></div>
     if running.likeness is some(mouse) {
       <Card mouse={mouse} on.close={running.stop_following()}/>
     }
