@@ -400,6 +400,14 @@ test "Tab brings up every tip that a pointer can" {
   expect tips.has("The size of each trade, over up to six minutes")
 }
 
+test "holding P down keeps the house paused" {
+  tab = open_tab("/")
+  tab.key_down("p")
+  tab.key_repeat("p")
+  tab.key_up("p")
+  expect tab.attribute("Pause", "aria-pressed") == "true"
+}
+
 test "the bells are silent until they're asked for, and then ring without a fault" {
   set_time_limit(5m)
   tab = open_house()
