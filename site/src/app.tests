@@ -400,12 +400,22 @@ test "Tab brings up every tip that a pointer can" {
   expect tips.has("The size of each trade, over up to six minutes")
 }
 
-test "holding P down keeps the house paused" {
+test "holding any key down does just what one press does" {
+  set_time_limit(5m)
   tab = open_tab("/")
-  tab.key_down("p")
-  tab.key_repeat("p")
-  tab.key_up("p")
-  expect tab.attribute("Pause", "aria-pressed") == "true"
+  var switched = 0
+  for key in "abcdefghijklmnopqrstuvwxyz".chars {
+    before = tab.count(css("[aria-pressed=true]"))
+    tab.key_down("{key}")
+    pressed = tab.count(css("[aria-pressed=true]"))
+    tab.key_repeat("{key}")
+    expect tab.count(css("[aria-pressed=true]")) == pressed
+    tab.key_up("{key}")
+    if pressed != before { switched += 1 }
+  }
+
+  // Those are F, H and S, since P takes over from F.
+  expect switched == 3 and tab.attribute("Pause", "aria-pressed") == "true"
 }
 
 test "the bells are silent until they're asked for, and then ring without a fault" {
