@@ -23,7 +23,7 @@ var listener = shortcuts.Listener()
 var is_explaining = false
 
 pub fn press_key(event: KeyEvent) {
-  if @listener.press(event, commands) is some(chosen) { perform(chosen) }
+  if @listener.press(event, commands) is some(chosen) and not event.repeat { perform(chosen) }
 }
 
 fn perform(chosen: Action) {
