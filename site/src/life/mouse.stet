@@ -27,6 +27,7 @@ pub type Mouse {
   claim every method except [set_off, rest] {
     identical(@walker.last_stop(), old @walker.last_stop())
   }
+  claim every method except [take_stock] { @trade == old @trade }
 
 // Whether a mouse that's `at` a point can do this stage of its job there. `foothold` is its spot's.
 pub spec fn is_place_for(job: Job, foothold: Vec2, at: Vec2) -> Bool {
@@ -47,8 +48,14 @@ fn Mouse.speed(self) -> F32 {
   @briskness * (if @is_hurrying { 100 } else { mix(62, 78, @skill) })
 }
 
+pub spec fn Mouse.has_keenest_trade_of(self, servant: Servant) -> Bool {
+  every trade: Trade {
+    servant.tolerances[Int(@trade)].level <= servant.tolerances[Int(trade)].level
+  }
+}
+
 pub fn Mouse.take_stock(edit self, servant: Servant) {
-  claim every trade: Trade { servant.tolerance(@trade) <= servant.tolerance(trade) }
+  claim @has_keenest_trade_of(servant)
   claim @is_specialist == any trade: Trade { servant.tolerance(trade) <= specialist_level }
 
   for trade in Trade.all {

@@ -54,6 +54,9 @@ pub type World {
   claim every method except [run_for, move_mice] {
     every k, was in old @mice { identical(@mice[k].walker.at, was.walker.at) }
   }
+  claim every method except [run_for, tick] {
+    every k, was in old @mice { @mice[k].trade == was.trade }
+  }
 
 spec fn is_headed_right(body: Mouse, servant: Servant, rooms: Layout) -> Bool {
   job = servant.job else return true
@@ -168,6 +171,16 @@ fn World.tick(edit self) {
     }
   }
 
+  // The mice take turns to have their aprons brought up to date, and each turn comes every 5 ticks.
+  claim @ticks == old @ticks + 1
+  claim every k, was in old @mice {
+    if k % 5 == @ticks % 5 {
+      @mice[k].has_keenest_trade_of(@house.servants[k])
+    } else {
+      @mice[k].trade == was.trade
+    }
+  }
+
   @ticks += 1
   @family.live_for(tick_seconds, day.hour_at(@seconds()), edit @house, @layout, edit @luck)
   @feast.go_on_for(tick_seconds, edit @house, edit @luck)
@@ -176,10 +189,19 @@ fn World.tick(edit self) {
   @house.learn()
   @wear_carpets()
   @bells.gather(@house, @layout)
-  for k in @ticks % listening_interval..@mice.size by listening_interval {
+  for k in 0..@mice.size {
     // Listening stops a chore's ringing only by claiming it.
     invariant @house.has_rung_since(old @house)
 
+    invariant every j, was in old @mice {
+      if j < k and j % 5 == @ticks % 5 {
+        @mice[j].has_keenest_trade_of(@house.servants[j])
+      } else {
+        @mice[j].trade == was.trade
+      }
+    }
+
+    if k % listening_interval != @ticks % listening_interval { continue }
     @mice[k].take_stock(@house.servants[k])
     if @house.servants[k].job is none { @listen(k) }
   }
