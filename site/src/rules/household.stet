@@ -49,6 +49,9 @@ pub type Household {
   claim every method except [offer, advance] {
     every k, was in old @servants { @servants[k].job == was.job }
   }
+  claim every method {
+    every k in old @servants.size..@servants.size { @servants[k].job is none }
+  }
   claim every method except [learn] { @has_tolerances_as_in(old self) }
   claim every method except [set_vacation] {
     every k, was in old @servants { @servants[k].is_on_vacation == was.is_on_vacation }
