@@ -34,6 +34,18 @@ test "the house stands between the sky and the earth, and each room has its own 
   expect rose.r > rose.b + 20 and blue.b > blue.r + 10
 }
 
+test "an upright phone shows earth all the way down, however far out it's zoomed" {
+  set_time_limit(5m)
+  tab = open_house()
+  tab.resize(390, 800)
+  draw(tab)
+
+  // The whole house is in view, and ends about two thirds of the way down.
+  height = tab.bounding_box(canvas).height
+  under = List.filled_by(30, k => tab.color_at(canvas, F64(k) * 13, height * (0.7 + F64(k) * 0.01)))
+  expect under.all(color => 45 < color.r < 100 and color.r > color.b + 12)
+}
+
 test "aprons take the colors of the trades that work in each room, and the reserve sleeps" {
   set_time_limit(5m)
   tab = open_house()

@@ -77,10 +77,12 @@ fn Look.stars(self, at: Vec2) -> Rgb {
     * (cover((inside - offset).length() - luck * 1.1, @pixel_size) * twinkle * luck * @darkness)
 }
 
-// A lawn, and below it the earth that the cellar is dug into.
+// A lawn, and below it the earth that the cellar is dug into. That darkens only a little with
+// depth, since an upright window shows a great deal of it.
 fn Look.ground(self, at: Vec2) -> Rgb {
   lawn = grass * (0.8 + 0.25 * noise(at * vec2(0.08, 0.6)))
   soil = earth * mix(1, masonry(at + noise(at * 0.06) * 9, vec2(26, 13), @pixel_size), 0.5)
   fringe = turf_y + 4 + (at.x * 0.5).sin().abs() * 2
-  (soil * smoothstep(turf_y + 420, turf_y, at.y)).mix(lawn, cover(at.y - fringe, @pixel_size))
+  shade = mix(0.85, 1, smoothstep(turf_y + 420, turf_y, at.y))
+  (soil * shade).mix(lawn, cover(at.y - fringe, @pixel_size))
 }
