@@ -505,9 +505,10 @@ test "the house is drawn again after the GPU is lost" {
   tab = open_house()
   tab.lose_gpu(missing_for: 3s)
   wait(2500ms)
-  expect tab.is_visible("This page needs WebGPU.")
+  expect tab.is_visible("This page needs WebGPU.") and tab.count(css(".room-names, .hint")) == 0
   wait(2s)
   draw(tab)
+  expect tab.count(css(".room-names, .hint")) == 2
   expect color_at(tab, whole_house(tab), vec2(1400, -60)).b > 180
 }
 
@@ -569,4 +570,9 @@ test "in any window, every figure can be read, and nothing hides the followed mo
 test "a browser with no GPU is told so" {
   tab = open_tab("/")
   expect tab.is_visible("This page needs WebGPU.")
+
+  // There's no picture to label, or to click on.
+  expect tab.count(css(".room-names, .hint")) == 0
+  tab.click("Spill soot")
+  expect tab.count(css(".hint")) == 0
 }

@@ -116,24 +116,28 @@ pub view Stage() {
       on.pointercancel={cancel(event)}
       on.wheel.prevent={steer(gestures.wheel(event, always_zooms: true))}
     ></canvas>
-    <RoomNames/>
+    if running.has_gpu == true { <RoomNames/> }
     <div class="aim"></div>
     if running.likeness is some(mouse) {
       <Card mouse={mouse} on.close={running.stop_following()}/>
     }
-    if @has_scuttle {
-      <p class="hint">"Press or drag in any room to spill soot."</p>
-    } else if @is_welcoming {
-      <p class="hint">
-        "Each mouse answers the bell that bothers it. Click one to follow it, or zoom in."
-      </p>
-    }
+    if running.has_gpu == true { <Hint/> }
     <buttons.Buttons
       can_zoom_in={@lens.zoom < closest_zoom}
       can_zoom_out={@lens.zoom > 1}
       on.zoom={zoom_by(value)}
     />
   </div>
+}
+
+view Hint() {
+  if @has_scuttle {
+    <p class="hint">"Press or drag in any room to spill soot."</p>
+  } else if @is_welcoming {
+    <p class="hint">
+      "Each mouse answers the bell that bothers it. Click one to follow it, or zoom in."
+    </p>
+  }
 }
 
 // The names are lettered along the joists, in the house's own units.
