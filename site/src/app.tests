@@ -277,6 +277,23 @@ test "mice on vacation are seen at the seaside, in the color of the trade that w
   expect sand.count(is_red) == 0
 }
 
+test "vacationers leave the pool in sight, even when every trade has a party away" {
+  set_time_limit(5m)
+  tab = open_house()
+  wait(20s)
+  for trade in Trade.all {
+    tab.click(trade.workers)
+    tab.press("v")
+  }
+
+  tab.click("Sweeps")
+  wait(80s)
+  draw(tab)
+  (whole, half) = (whole_house(tab), haunts.pool_size * 0.33)
+  pool = colors_in(tab, whole, haunts.pool_center - half, haunts.pool_center + half)
+  expect pool.all(color => color.b > color.r + 30)
+}
+
 test "a click on a mouse follows it, with a marker and a card" {
   set_time_limit(5m)
   tab = open_house()

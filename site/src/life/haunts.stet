@@ -1,15 +1,26 @@
 // Where the mice go when they aren't at a spot: the stores, the workbenches, their bunks and the
 // seaside. Each place takes numbers from 0 to 1, so that a crowd spreads out over it.
 import shading { Vec2, fract, mix, vec2 }
-import ../rules/trades { Good, Trade }
+import ../rules/trades { Good, Trade, trade_count }
 import ./plan { Room }
+import ./vacations { largest_party }
 
 pub const shelf_count = 6
 pub const shelf_spacing: F32 = 8.4
 pub const bench_width: F32 = 40
 pub const bench_height: F32 = 20
 
+// The seaside slopes up from the front of the garden to the tree, with a path up it and a pool.
+pub const seaside_front = plan.floor_y(plan.ground_storey, 1)
+pub const tree_foot = vec2(plan.house_width + 161, seaside_front - 89)
+pub const path_width: F32 = 12
+pub const pool_center = vec2(plan.house_width + 92, seaside_front - 56)
+pub const pool_size = vec2(74, 22)
+
 const bunk_rows = shelf_count + 4
+
+// There's one for each mouse that can be on vacation at once.
+pub const towels: List<Vec2> = spread_towels(largest_party * trade_count)
 
 pub table store_of(good: Good) -> Room {
   :plate => :pantry
@@ -78,6 +89,25 @@ pub fn bunk(mouse: Size, mouse_count: Int) -> Vec2 {
 }
 
 pub fn at_seaside(along: F32, forward: F32) -> Vec2 {
-  x = plan.house_width + mix(26, plan.garden_width - 14, along)
-  vec2(x, plan.floor_y(plan.ground_storey, mix(0.15, 1, forward)))
+  x = plan.house_width + mix(22, plan.garden_width - 8, along)
+  vec2(x, mix(tree_foot.y + 5, seaside_front, forward))
+}
+
+// Stepping by these two irrational numbers spreads any run of points evenly over a square. The sand
+// is about half as deep as it's wide, so it takes the back half of that square.
+fn spread_towels(count: Size) -> List<Vec2> {
+  var spread = List<Vec2>(), point = Vec2.zero()
+  while spread.size < count {
+    point = (point + vec2(0.7548777, 0.5698403)).map(fract)
+    at = at_seaside(point.x, point.y * 2)
+    if point.y < 0.5 and not is_in_the_way(at) { spread.push(at) }
+  }
+
+  spread
+}
+
+// Whether a mouse that stood here would be on the path, or would hide any of the pool.
+fn is_in_the_way(at: Vec2) -> Bool {
+  from_pool = (at - vec2(0, 6) - pool_center) / (pool_size / 2 + vec2(7, 9))
+  from_pool.length() < 1 or (at.x - tree_foot.x).abs() < path_width / 2 + 2
 }

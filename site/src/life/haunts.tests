@@ -12,3 +12,12 @@ test "every mouse has a bunk of its own in the attic" {
   expect bunks.all(at => plan.room_at(at)?.quarters == :attic)
   expect Set.of(bunks.map(at => (at.x.bits(), at.y.bits()))).size == 2400
 }
+
+// A mouse's body is nearly 6 wide.
+test "a party's towels are well apart, and no two of any parties are in one place" {
+  first = each(0..6) * 110
+  party = towels[first..first + 110]
+  for k, one in party { expect party[..k].all(other => (one - other).length() > 6) }
+  expect Set.of(towels.map(at => (at.x.bits(), at.y.bits()))).size == 660
+  expect party.all(at => at.x > plan.house_width + 20 and plan.storey_at(at.y) == 4)
+}

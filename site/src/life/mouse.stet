@@ -11,6 +11,9 @@ pub const specialist_level = 3200
 
 pub type Purpose = working | waiting(Trade) | sleeping | vacationing
 
+// Whether a mouse with no job is wanted in the house.
+pub type Duty = on_call | on_vacation(towel: Size)
+
 // `trade` is the one that it minds most, and `skill` runs from 0 for a novice to 1 for a master.
 pub type Mouse {
   pub readonly walker: Walker,
@@ -85,21 +88,18 @@ pub fn Mouse.set_off(edit self, job: Job, foothold: Vec2, is_urgent: Bool, edit 
 }
 
 // Specialists wait in their workroom, and the others go up to bed.
-pub fn Mouse.rest(edit self, is_on_vacation: Bool, edit luck: Luck) {
-  wanted: Purpose = if is_on_vacation {
-    :vacationing
-  } else if @is_specialist {
-    :waiting(@trade)
-  } else {
-    :sleeping
+pub fn Mouse.rest(edit self, duty: Duty, edit luck: Luck) {
+  wanted: Purpose = match duty {
+    :on_vacation(_) => :vacationing
+    :on_call => if @is_specialist { :waiting(@trade) } else { :sleeping }
   }
 
   if wanted == @purpose { return }
   @purpose = wanted
   @walker.start_afresh()
-  @walker.then_go_to(match wanted {
-    :vacationing => haunts.at_seaside(luck.next(), luck.next())
-    :waiting(trade) => haunts.in_workroom(trade, luck.next(), luck.next())
-    else => @bunk
+  @walker.then_go_to(match duty {
+    :on_vacation(towel) => haunts.towels[towel]
+    :on_call if @is_specialist => haunts.in_workroom(@trade, luck.next(), luck.next())
+    :on_call => @bunk
   })
 }

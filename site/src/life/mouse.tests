@@ -46,7 +46,7 @@ fn resting_place(trade: Trade, level: tolerance.Level, is_on_vacation: Bool) -> 
   body.set_off(job_for(:plate, :collecting), foothold, false, edit chance)
   for _ in 0..300 { body.walk(0.1) }
   body.take_stock(Servant { tolerances })
-  body.rest(is_on_vacation, edit chance)
+  body.rest(if is_on_vacation { :on_vacation(0) } else { :on_call }, edit chance)
   for _ in 0..1000 { body.walk(0.1) }
   plan.room_at(body.walker.at)
 }

@@ -4,13 +4,22 @@ import ../rules/trades { Trade }
 import ./mouse { specialist_level }
 
 pub const vacation_seconds: F32 = 90
-const largest_party = 110
+pub const largest_party = 110
 
 pub data Trip { trade: Trade, party: List<Size>, seconds_left: F32 = vacation_seconds }
 
 pub type Vacations { pub readonly trips: List<Trip> = [] }
 
 pub fn Vacations.new() -> Vacations { Vacations {} }
+
+// Each trade has its own run of the seaside's towels.
+pub fn Vacations.towel_of(self, mouse: Size) -> Size {
+  for trip in @trips {
+    if trip.party.find(mouse) is some(rank) { return Int(trip.trade) * largest_party + rank }
+  }
+
+  panic("mouse {mouse} is in no party")
+}
 
 // Sends the specialists who are keenest on this trade, unless it has a party away already.
 pub fn Vacations.send_best(edit self, trade: Trade, edit house: Household) {

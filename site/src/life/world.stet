@@ -150,7 +150,9 @@ fn World.handle_load(edit self, k: Size) {
   proved require @is_in_place(k)
   claim before Household.advance(_, handler) { handler == k }
 
-  if @house.advance(k) { direct(edit @mice[k], k, @house, @layout, edit @luck) }
+  if @house.advance(k) {
+    direct(edit @mice[k], k, @house, @layout, @leave, edit @luck)
+  }
 }
 
 spec fn World.is_in_place(self, k: Size) -> Bool {
@@ -222,7 +224,7 @@ fn World.listen(edit self, k: Size) {
   }
 
   _ = @bells.call(edit @house, k, plan.place_of(@mice[k].walker.at))
-  direct(edit @mice[k], k, @house, @layout, edit @luck)
+  direct(edit @mice[k], k, @house, @layout, @leave, edit @luck)
 }
 
 fn World.wear_carpets(edit self) {
@@ -235,7 +237,14 @@ fn World.wear_carpets(edit self) {
 }
 
 // Sends a mouse's body wherever the rules now need it.
-fn direct(edit body: Mouse, k: Size, house: Household, rooms: Layout, edit chance: Luck) {
+fn direct(
+  edit body: Mouse,
+  k: Size,
+  house: Household,
+  rooms: Layout,
+  leave: Vacations,
+  edit chance: Luck,
+) {
   require k < house.servants.size
   claim is_headed_right(body, house.servants[k], rooms)
 
@@ -243,7 +252,9 @@ fn direct(edit body: Mouse, k: Size, house: Household, rooms: Layout, edit chanc
   if servant.job is some(job) {
     (site, chore) = (rooms.sites[job.spot], house.spots[job.spot])
     body.set_off(job, site.foothold, chore.is_urgent, edit chance)
+  } else if servant.is_on_vacation {
+    body.rest(:on_vacation(leave.towel_of(k)), edit chance)
   } else {
-    body.rest(servant.is_on_vacation, edit chance)
+    body.rest(:on_call, edit chance)
   }
 }

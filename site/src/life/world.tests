@@ -241,6 +241,7 @@ test "the best cooks go to the seaside, others take their place, and they come b
   world.obey(:vacation(:cooking))
   expect world.house.servants.count(servant => servant.is_on_vacation) == 110
   expect party.all(k => world.mice[k].walker.at.x > plan.house_width)
+  expect party.map(k => world.mice[k].walker.last_stop()) == haunts.towels[..110]
 
   world.run_for(31)
   expect world.leave.trips.is_empty() and world.house.servants.all(s => not s.is_on_vacation)
