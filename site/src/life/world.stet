@@ -50,6 +50,7 @@ pub type World {
   // swapping the household for another. `run_for` takes turns at `move_mice` and `tick`.
   claim every method except [run_for] { @house.keeps_ringing_as_in(old @house) }
   claim every method except [run_for, tick] { @house.has_tolerances_as_in(old @house) }
+  claim every method except [set_practice] { @house.is_practice_on == old @house.is_practice_on }
   claim every method except [run_for, move_mice, handle_load] { @house.has_goods_as_in(old @house) }
   claim every method except [run_for, move_mice] {
     every k, was in old @mice { identical(@mice[k].walker.at, was.walker.at) }
@@ -117,6 +118,12 @@ fn World.emergencies(self) -> (Int, Size, Size) {
   (@feast.dishes_left, @house.in_store(:soot), @leave.trips.size)
 }
 
+pub fn World.set_practice(edit self, is_on: Bool) {
+  claim @house.is_practice_on == is_on
+
+  @house.set_practice(is_on)
+}
+
 pub fn World.run_for(edit self, seconds: F32) {
   var left = seconds
   while left > 0 {
@@ -169,7 +176,7 @@ fn World.tick(edit self) {
   claim every k, was in old @house.servants {
     every trade: Trade {
       @house.servants[k].tolerances[Int(trade)]
-        == was.tolerances[Int(trade)].after_tick(was.works_at(trade))
+        == was.tolerances[Int(trade)].after_tick(old @house.is_practice_on and was.works_at(trade))
     }
   }
 

@@ -9,6 +9,7 @@ import ./trades { Good, trade_count }
 pub type Household {
   pub readonly spots: List<Spot> = [],
   pub readonly servants: List<Servant> = [],
+  pub readonly is_practice_on: Bool = true,
   stores: [Size; 4],
 }
   // Every plate, sheet and lump is in its store, on a spot or in a mouse's paws.
@@ -53,6 +54,7 @@ pub type Household {
     every k in old @servants.size..@servants.size { @servants[k].job is none }
   }
   claim every method except [learn] { @has_tolerances_as_in(old self) }
+  claim every method except [set_practice] { @is_practice_on == old @is_practice_on }
   claim every method except [set_vacation] {
     every k, was in old @servants { @servants[k].is_on_vacation == was.is_on_vacation }
   }
@@ -226,6 +228,14 @@ pub fn Household.set_vacation(edit self, mouse: Size, is_on_vacation: Bool) {
   @servants[mouse].is_on_vacation = is_on_vacation
 }
 
+// ## Running the house
+
+pub fn Household.set_practice(edit self, is_on: Bool) {
+  claim @is_practice_on == is_on and @servants == old @servants and @spots == old @spots
+
+  @is_practice_on = is_on
+}
+
 // ## Time passing
 
 pub fn Household.ring(edit self) {
@@ -243,9 +253,11 @@ spec fn after_ringing(spot: Spot) -> Spot {
 
 pub fn Household.learn(edit self) {
   claim @servants.size == old @servants.size and @spots == old @spots
-  claim every k in 0..@servants.size { @servants[k].has_learned_since((old @servants)[k]) }
+  claim every k in 0..@servants.size {
+    @servants[k].has_learned_since((old @servants)[k], @is_practice_on)
+  }
 
-  for mouse in 0..@servants.size { @servants[mouse].learn() }
+  for mouse in 0..@servants.size { @servants[mouse].learn(@is_practice_on) }
 }
 
 // ## Doing work

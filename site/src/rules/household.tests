@@ -66,6 +66,23 @@ test "a mouse on vacation finishes its job, and takes no other" {
   expect house.offer(0, 3, hall) and house.servants[0].works_at(:sweeping)
 }
 
+test "with practice off, a mouse at work loses what it has learned" {
+  var house = small_house(1)
+  house.ask_for(0)
+  ring_for(edit house, 30)
+  expect house.offer(0, 0, hall)
+  for _ in 0..10 { house.learn() }
+  expect house.servants[0].tolerance(:cooking) == 790
+
+  house.set_practice(false)
+  for _ in 0..10 { house.learn() }
+  expect house.servants[0].tolerance(:cooking) == 870
+
+  house.set_practice(true)
+  house.learn()
+  expect house.servants[0].tolerance(:cooking) == 859
+}
+
 test "spots are filled only while the store lasts, and soot is a chore at once" {
   var house = small_house(0)
   for _ in 0..Good.soot.supply { house.add_spot(:soot, hall) }

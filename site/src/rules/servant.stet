@@ -46,27 +46,37 @@ pub fn Servant.has_claimed(self, spot: Int) -> Bool {
 
 pub fn Servant.works_at(self, trade: Trade) -> Bool { @job is some(job) and job.trade() == trade }
 
-// One tick of practice at the job in hand, and of disuse for every other trade.
-pub fn Servant.learn(edit self) {
-  claim @has_learned_since(old self)
+// One tick of practice at the job in hand, if practice is on, and of disuse for every other trade.
+pub fn Servant.learn(edit self, is_practice_on: Bool) {
+  claim @has_learned_since(old self, is_practice_on)
 
-  practiced = if @job is some(job) { Int(job.trade()) } else { -1 }
+  practiced = if is_practice_on and @job is some(job) { Int(job.trade()) } else { -1 }
   for k in 0..trade_count { @tolerances[k] = @tolerances[k].after_tick(k == practiced) }
 }
 
-pub spec fn Servant.has_learned_since(self, before: Servant) -> Bool {
+pub spec fn Servant.has_learned_since(self, before: Servant, is_practice_on: Bool) -> Bool {
   @job == before.job and @is_on_vacation == before.is_on_vacation and every trade: Trade {
-    @tolerances[Int(trade)] == before.tolerances[Int(trade)].after_tick(before.works_at(trade))
+    @tolerances[Int(trade)] == before.tolerances[Int(trade)].after_tick(is_practice_on and before.works_at(trade))
   }
 }
 
 // Practice lowers the very tolerance that the bells are measured against, and no other.
 pub proof fn practice_makes_keen(before: Servant, after: Servant, trade: Trade) {
-  require after.has_learned_since(before)
+  require after.has_learned_since(before, true)
 
   spec was = before.tolerance(trade)
   spec now = after.tolerance(trade)
 
   claim if before.works_at(trade) { now < was or now == tolerance.keenest }
   claim if not before.works_at(trade) { now > was or now == before.tolerances[Int(trade)].inborn }
+}
+
+// Without practice, even a mouse that's at work gets duller, until it's as it was born.
+pub proof fn none_grows_keen_without_practice(before: Servant, after: Servant, trade: Trade) {
+  require after.has_learned_since(before, false)
+
+  spec was = before.tolerance(trade)
+  spec now = after.tolerance(trade)
+
+  claim now >= was and (now > was or now == before.tolerances[Int(trade)].inborn)
 }
