@@ -26,13 +26,20 @@ pub fn Vacations.send_best(edit self, trade: Trade, edit house: Household) {
   if @trips.any(trip => trip.trade == trade) { return }
   var party = List<Size>()
   for k, servant in house.servants {
-    if not servant.is_on_vacation and servant.tolerance(trade) <= specialist_level { party.push(k) }
+    if servant.is_on_vacation or servant.is_let_go { continue }
+    if servant.tolerance(trade) <= specialist_level { party.push(k) }
   }
 
   party.sort_by(k => house.servants[k].tolerance(trade))
   party.truncate(largest_party)
   for k in party { house.set_vacation(k, true) }
   if not party.is_empty() { @trips.push(Trip { trade, party }) }
+}
+
+// Those who've been let go leave their parties for good, and a trip with nobody left is over.
+pub fn Vacations.keep_only_staff(edit self, house: Household) {
+  for edit trip in @trips { trip.party.retain(k => not house.servants[k].is_let_go) }
+  @trips.retain(trip => not trip.party.is_empty())
 }
 
 pub fn Vacations.go_on_for(edit self, seconds: F32, edit house: Household) {

@@ -48,3 +48,20 @@ test "two parties each stay 90 seconds, and a mouse with both trades goes only w
   leave.go_on_for(1, edit house)
   expect away(house).is_empty() and leave.trips.is_empty()
 }
+
+test "a mouse that's let go leaves its party for good, and isn't picked for another" {
+  var house = Household(), leave = Vacations()
+  hire(edit house, [:dishes], 500)
+  hire(edit house, [:dishes, :beds], 600)
+  hire(edit house, [:beds], 400)
+  leave.send_best(:dishes, edit house)
+  house.set_staff(2)
+  leave.keep_only_staff(house)
+  leave.send_best(:beds, edit house)
+  expect leave.trips.map(trip => trip.party) == [[0], [2]] and away(house) == [0, 2]
+
+  house.set_staff(1)
+  leave.keep_only_staff(house)
+  house.set_staff(3)
+  expect leave.trips.map(trip => trip.trade) == [Trade.beds] and away(house) == [2]
+}

@@ -6,9 +6,12 @@ import ./spot { Spot }
 import ./tolerance { Tolerance }
 import ./trades { Good, trade_count }
 
+// `servants` has the staff and those who've been let go, and `departures` has the order that those
+// went in.
 pub type Household {
   pub readonly spots: List<Spot> = [],
   pub readonly servants: List<Servant> = [],
+  pub readonly departures: List<Size> = [],
   pub readonly is_practice_on: Bool = true,
   stores: [Size; 4],
 }
@@ -30,6 +33,13 @@ pub type Household {
   }
   // Only a neglected chore rings.
   claim every spot in @spots { spot.loudness == 0 or spot.is_neglected() }
+  // Each mouse that's been let go is among the departures just once, and isn't on vacation.
+  claim @servants.count(servant => servant.is_let_go) == @departures.size
+  claim every k in @departures { k < @servants.size and @servants[k].is_let_go }
+  claim every later in 0..@departures.size {
+    every earlier in 0..later { @departures[earlier] != @departures[later] }
+  }
+  claim every servant in @servants { not (servant.is_let_go and servant.is_on_vacation) }
   // The rest are about each method, including any that's added later. No spot or mouse is ever
   // taken away, and a spot keeps its good and its bell.
   claim every method {
@@ -55,8 +65,14 @@ pub type Household {
   }
   claim every method except [learn] { @has_tolerances_as_in(old self) }
   claim every method except [set_practice] { @is_practice_on == old @is_practice_on }
+  claim every method except [set_staff, let_go, recall] {
+    @departures == old @departures
+      and every k, was in old @servants { @servants[k].is_let_go == was.is_let_go }
+  }
   claim every method except [set_vacation] {
-    every k, was in old @servants { @servants[k].is_on_vacation == was.is_on_vacation }
+    every k, was in old @servants {
+      @servants[k].is_on_vacation == (was.is_on_vacation and not @servants[k].is_let_go)
+    }
   }
 
 spec fn is_claim_sound(servant: Servant, mouse: Int, spots: [Spot]) -> Bool {
@@ -220,7 +236,7 @@ spec fn Household.has_filled(self, at: Size, before: Household) -> Bool {
 
 // A mouse that's sent away finishes the job that it has, but takes no more.
 pub fn Household.set_vacation(edit self, mouse: Size, is_on_vacation: Bool) {
-  require mouse < @servants.size
+  require mouse < @servants.size and not (is_on_vacation and @servants[mouse].is_let_go)
   claim @servants.size == old @servants.size and @spots == old @spots
   claim @servants[mouse].is_on_vacation == is_on_vacation
   claim is_only_change(@servants, old @servants, mouse)
@@ -229,6 +245,64 @@ pub fn Household.set_vacation(edit self, mouse: Size, is_on_vacation: Bool) {
 }
 
 // ## Running the house
+
+pub fn Household.staff(self) -> Size {
+  claim result == @servants.count(servant => not servant.is_let_go)
+
+  @servants.size - @departures.size
+}
+
+// A mouse that's let go finishes the job that it has, but takes no more.
+pub fn Household.set_staff(edit self, size: Size) {
+  require size <= @servants.size
+  claim @staff() == size and @servants.size == old @servants.size and @spots == old @spots
+
+  // The last to go are the first to be recalled.
+  spec unchanged = min(old @servants.size - size, old @departures.size)
+  claim @departures[..unchanged] == (old @departures)[..unchanged]
+
+  // Each of those who go now is duller than the next to go, and than all who stay.
+  claim every turn in unchanged..@departures.size {
+    every k, servant in @servants {
+      if not servant.is_let_go or @departures[turn + 1..].has(k) {
+        is_duller(@departures[turn], k, old @servants)
+      }
+    }
+  }
+
+  while @staff() < size { @recall() }
+  for mouse in @dullest_first()[..@staff() - size] { @let_go(mouse) }
+}
+
+// Of two that are equally dull, the one that was hired first counts as the duller.
+spec fn is_duller(one: Size, other: Size, servants: [Servant]) -> Bool {
+  require one < servants.size and other < servants.size
+
+  (ours, theirs) = (servants[one].lowest_tolerance(), servants[other].lowest_tolerance())
+  ours > theirs or (ours == theirs and one < other)
+}
+
+fn Household.dullest_first(self) -> List<Size> {
+  var ranked = List<Size>()
+  for k, servant in @servants {
+    if not servant.is_let_go { ranked.push(k) }
+  }
+
+  ranked.sort_by(k => (-@servants[k].lowest_tolerance(), k))
+  ranked
+}
+
+fn Household.let_go(edit self, mouse: Size) {
+  require mouse < @servants.size and not @servants[mouse].is_let_go
+
+  @servants[mouse] = Servant { ..@servants[mouse], is_let_go: true, is_on_vacation: false }
+  @departures.push(mouse)
+}
+
+fn Household.recall(edit self) {
+  mouse = @departures.pop() else panic("nobody has been let go")
+  @servants[mouse].is_let_go = false
+}
 
 pub fn Household.set_practice(edit self, is_on: Bool) {
   claim @is_practice_on == is_on and @servants == old @servants and @spots == old @spots
@@ -270,7 +344,7 @@ pub fn Household.offer(edit self, mouse: Size, at: Size, place: Place) -> Bool {
   spec before = old @servants[mouse]
   spec reaching = ringing.heard(chore.loudness, chore.bell, place)
   spec bearable = before.tolerances[Int(chore.trade())].level
-  spec is_free = before.job is none and not before.is_on_vacation
+  spec is_free = before.job is none and not before.is_on_vacation and not before.is_let_go
 
   claim never panics
   claim result == (is_free and chore.is_neglected() and reaching > bearable)

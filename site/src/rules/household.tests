@@ -66,6 +66,48 @@ test "a mouse on vacation finishes its job, and takes no other" {
   expect house.offer(0, 3, hall) and house.servants[0].works_at(:sweeping)
 }
 
+test "a mouse that's let go finishes its job, and takes no other until it's recalled" {
+  var house = small_house(1)
+  house.ask_for(2)
+  house.drop_soot(3)
+  ring_for(edit house, 30)
+  expect house.offer(0, 2, hall)
+
+  house.set_staff(0)
+  expect house.advance(0) and house.advance(0) and house.spots[2].state == :fresh
+  expect not house.offer(0, 3, hall)
+
+  house.set_staff(1)
+  expect house.offer(0, 3, hall)
+}
+
+test "the dullest go first, by their lowest tolerance, and the last to go is the first recalled" {
+  var house = Household()
+  house.add_spot(:plate, hall)
+
+  // The first is the dullest on average, and the second and the last are tied.
+  for (lowest, others) in [(700, 9999), (1000, 1000), (800, 900), (1100, 1200), (1000, 5000)] {
+    var tolerances = [Tolerance(others); trade_count]
+    tolerances[house.servants.size] = Tolerance(lowest)
+    house.hire(tolerances)
+  }
+
+  house.set_staff(2)
+  expect house.departures == [3, 1, 4]
+
+  // Practice makes the third the keenest, so it's the one that's kept.
+  house.ask_for(0)
+  ring_for(edit house, 30)
+  expect house.offer(2, 0, hall)
+  for _ in 0..30 { house.learn() }
+  house.set_staff(1)
+  expect house.departures == [3, 1, 4, 0]
+
+  house.set_staff(3)
+  expect house.departures == [3, 1]
+  expect house.servants.map(servant => servant.is_let_go) == [false, true, false, true, false]
+}
+
 test "with practice off, a mouse at work loses what it has learned" {
   var house = small_house(1)
   house.ask_for(0)

@@ -26,11 +26,21 @@ pub data Servant {
   tolerances: [Tolerance; trade_count],
   job: Job? = none,
   is_on_vacation: Bool = false,
+  is_let_go: Bool = false,
 }
 
 pub fn Servant.tolerance(self, trade: Trade) -> Level { @tolerances[Int(trade)].level }
 
-pub fn Servant.is_free(self) -> Bool { @job is none and not @is_on_vacation }
+pub fn Servant.lowest_tolerance(self) -> Level {
+  claim every trade: Trade { result <= @tolerance(trade) }
+  claim any trade: Trade { result == @tolerance(trade) }
+
+  var lowest = @tolerances[0].level
+  for k in 1..trade_count { lowest = min(lowest, @tolerances[k].level) }
+  lowest
+}
+
+pub fn Servant.is_free(self) -> Bool { @job is none and not @is_on_vacation and not @is_let_go }
 
 pub fn Servant.carries(self, good: Good) -> Bool {
   claim result == (@job is some(job) and job.good == good and job.stage is :delivering | :returning)
@@ -55,7 +65,7 @@ pub fn Servant.learn(edit self, is_practice_on: Bool) {
 }
 
 pub spec fn Servant.has_learned_since(self, before: Servant, is_practice_on: Bool) -> Bool {
-  @job == before.job and @is_on_vacation == before.is_on_vacation and every trade: Trade {
+  @job == before.job and @is_on_vacation == before.is_on_vacation and @is_let_go == before.is_let_go and every trade: Trade {
     @tolerances[Int(trade)] == before.tolerances[Int(trade)].after_tick(is_practice_on and before.works_at(trade))
   }
 }
