@@ -1,6 +1,7 @@
 // The figures that the page shows.
 import ../rules/ringing { Loudness }
 import ../rules/trades { Good, Trade }
+import ./mouse { Mouse }
 import ./world { World }
 
 // `waiting` counts the chores that nobody has claimed, and `loudness` is the loudest one's.
@@ -12,12 +13,14 @@ pub data Serving { served: Int, total: Int }
 
 pub data Absence { trade: Trade, party_size: Size, seconds_left: Int }
 
-// Each mouse is counted once: as away, or else as a specialist, a learner or one of the reserve.
+// Each of the staff is counted once: as away, or else as a specialist, a learner or one of the
+// reserve. `leaving` counts those who've been let go, and aren't in the tree yet.
 pub data Census {
   trades: List<TradeCount> = [],
   learners: Size = 0,
   reserve: Size = 0,
   away: Size = 0,
+  leaving: Size = 0,
   goods: List<GoodCount> = [],
   feast: Serving? = none,
   absences: List<Absence> = [],
@@ -26,11 +29,13 @@ pub data Census {
 pub fn take_census(world: World) -> Census {
   Census {
     trades: Trade.all.map(trade => count_trade(world, trade)),
-    learners: world.mice.count(body => body.purpose == :working and not body.is_specialist),
-    reserve: world.mice.count(
-      body => body.purpose is :sleeping | :waiting(_) and not body.is_specialist
+    learners: count_staff(world, body => body.purpose == :working and not body.is_specialist),
+    reserve: count_staff(
+      world,
+      body => body.purpose is :sleeping | :waiting(_) and not body.is_specialist,
     ),
-    away: world.mice.count(body => body.purpose == :vacationing),
+    away: count_staff(world, body => body.purpose == :vacationing),
+    leaving: world.house.departures.count(k => not world.mice[k].is_out_of_sight()),
     goods: [Good.plate, :sheet, :coal].map(good => count_good(world, good)),
     feast: count_dishes(world),
     absences: world.leave.trips.map(trip => Absence {
@@ -41,11 +46,20 @@ pub fn take_census(world: World) -> Census {
   }
 }
 
+fn count_staff(world: World, is_counted: fn(Mouse) -> Bool) -> Size {
+  var count: Size = 0
+  for k, body in world.mice {
+    if not world.house.servants[k].is_let_go and is_counted(body) { count += 1 }
+  }
+
+  count
+}
+
 fn count_trade(world: World, trade: Trade) -> TradeCount {
   bells = world.bells.all.filter(bell => bell.trade == trade)
   TradeCount {
     trade,
-    specialists: world.mice.count(body => body.is_one_of(trade) and body.purpose != :vacationing),
+    specialists: count_staff(world, body => body.is_one_of(trade) and body.purpose != :vacationing),
     waiting: bells.sum(bell => bell.chores.size),
     loudness: bells.map(bell => bell.loudness).max() else 0,
   }

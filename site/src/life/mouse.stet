@@ -9,10 +9,10 @@ import ./walker { Walker }
 // A mouse whose tolerance for some trade has fallen this low counts as one of that trade.
 pub const specialist_level = 3200
 
-pub type Purpose = working | waiting(Trade) | sleeping | vacationing
+pub type Purpose = working | waiting(Trade) | sleeping | vacationing | leaving
 
 // Whether a mouse with no job is wanted in the house.
-pub type Duty = on_call | on_vacation(towel: Size)
+pub type Duty = on_call | on_vacation(towel: Size) | let_go
 
 // `trade` is the one that it minds most, and `skill` runs from 0 for a novice to 1 for a master.
 pub type Mouse {
@@ -43,6 +43,9 @@ pub fn Mouse.new(bunk: Vec2, edit luck: Luck) -> Mouse {
 }
 
 pub fn Mouse.is_one_of(self, trade: Trade) -> Bool { @is_specialist and @trade == trade }
+
+// It has been let go, and has gone in by the door in the tree.
+pub fn Mouse.is_out_of_sight(self) -> Bool { @purpose == :leaving and @walker.has_finished() }
 
 pub fn Mouse.walk(edit self, seconds: F32) { @walker.walk(seconds, @speed()) }
 
@@ -90,6 +93,7 @@ pub fn Mouse.set_off(edit self, job: Job, foothold: Vec2, is_urgent: Bool, edit 
 // Specialists wait in their workroom, and the others go up to bed.
 pub fn Mouse.rest(edit self, duty: Duty, edit luck: Luck) {
   wanted: Purpose = match duty {
+    :let_go => :leaving
     :on_vacation(_) => :vacationing
     :on_call => if @is_specialist { :waiting(@trade) } else { :sleeping }
   }
@@ -98,6 +102,7 @@ pub fn Mouse.rest(edit self, duty: Duty, edit luck: Luck) {
   @purpose = wanted
   @walker.start_afresh()
   @walker.then_go_to(match duty {
+    :let_go => haunts.tree_foot
     :on_vacation(towel) => haunts.towels[towel]
     :on_call if @is_specialist => haunts.in_workroom(@trade, luck.next(), luck.next())
     :on_call => @bunk

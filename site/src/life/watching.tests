@@ -7,7 +7,7 @@ import ../rules/trades { Good, Trade }
 import ./layout { Layout }
 import ./luck { Luck }
 import ./plan { Room }
-import ./world { Order, World }
+import ./world { Order, Staff, World }
 
 // A brisk mouse in a hurry covers this much in a second.
 const top_speed: F32 = 112
@@ -26,6 +26,8 @@ data Snapshot {
   servants: List<Servant>,
   places: List<Vec2>,
   stored: List<Int>,
+  staff: Int,
+  is_practice_on: Bool,
 }
 
 fn snapshot(house: World) -> Snapshot {
@@ -35,6 +37,8 @@ fn snapshot(house: World) -> Snapshot {
     servants: house.house.servants,
     places: house.mice.map(body => body.walker.at),
     stored: [Good.plate, :sheet, :coal].map(good => Int(house.house.in_store(good))),
+    staff: house.staff,
+    is_practice_on: house.house.is_practice_on,
   }
 }
 
@@ -46,6 +50,8 @@ data Watch {
   urgent_steps: Int = 0,
   soot_steps: Int = 0,
   steps_on_leave: Int = 0,
+  steps_after_notice: Int = 0,
+  departures: Int = 0,
 }
 
 fn check_frame(was: Snapshot, now: Snapshot, seconds: F32, rooms: Layout, edit watch: Watch) {
@@ -55,6 +61,17 @@ fn check_frame(was: Snapshot, now: Snapshot, seconds: F32, rooms: Layout, edit w
     (earlier, at) = (was.servants[k], now.places[k])
     expect (at - was.places[k]).length() <= top_speed * seconds + 0.02
     if not has_ticked { expect servant.tolerances == earlier.tolerances }
+    if has_ticked and (not now.is_practice_on or (earlier.job is none and servant.job is none)) {
+      for trade, tolerance in earlier.tolerances {
+        expect servant.tolerances[trade].level == min(tolerance.level + 8, tolerance.inborn)
+      }
+    }
+
+    // The only way out is the front door, and nobody takes a load or a claim through it.
+    if was.places[k].x <= 1280 < at.x {
+      expect 478 < at.y < 516 and (servant.job is none or not servant.is_let_go)
+      if servant.is_let_go { watch.departures += 1 }
+    }
 
     // No chore is kept waiting by a mouse that has claimed it and is stuck.
     watch.on_job[k] = if servant.job is none { 0 } else { watch.on_job[k] + seconds }
@@ -75,10 +92,11 @@ fn check_frame(was: Snapshot, now: Snapshot, seconds: F32, rooms: Layout, edit w
       if now.spots[job.spot].is_urgent { watch.urgent_steps += 1 }
       if job.good == :soot { watch.soot_steps += 1 }
       if servant.is_on_vacation { watch.steps_on_leave += 1 }
+      if servant.is_let_go { watch.steps_after_notice += 1 }
     }
 
     if servant.job is some(job) and job.stage is :fetching | :collecting {
-      expect has_ticked and not servant.is_on_vacation
+      expect has_ticked and not servant.is_on_vacation and not servant.is_let_go
       check_ringing(job, servant, at, was.spots[job.spot], rooms.sites[job.spot].room)
       watch.taken += 1
       watch.on_job[k] = 0
@@ -86,6 +104,7 @@ fn check_frame(was: Snapshot, now: Snapshot, seconds: F32, rooms: Layout, edit w
   }
 
   expect now.stored == stored
+  expect now.servants.count(servant => not servant.is_let_go) == now.staff
   for at, spot in now.spots {
     earlier = was.spots[at]
     if spot == earlier and spot.state is :bare | :fresh { continue }
@@ -141,6 +160,18 @@ fn give(edit house: World, order: Order) {
   check_frame(was, snapshot(house), 0, house.layout, edit unused)
 }
 
+// Sets both controls, and checks that nobody moved or lost a job by it.
+fn manage(edit house: World, staff: Staff, is_practice_on: Bool) {
+  was = snapshot(house)
+  house.set_staff(staff)
+  house.set_practice(is_practice_on)
+  now = snapshot(house)
+  expect now.staff == staff and now.is_practice_on == is_practice_on
+  expect now.servants.map(servant => servant.job) == was.servants.map(servant => servant.job)
+  var unused = Watch {}
+  check_frame(was, now, 0, house.layout, edit unused)
+}
+
 test "the rules hold in every frame of an uproar, at any frame rate" {
   set_time_limit(5m)
   frames = each(Frames.steady, Frames.uneven, Frames.whole_ticks)
@@ -157,8 +188,30 @@ test "the rules hold in every frame of an uproar, at any frame rate" {
   expect watch.urgent_steps > 2000 and watch.soot_steps > 1000 and watch.steps_on_leave > 200
 }
 
+test "the rules hold in every frame while the staff and practice keep changing" {
+  set_time_limit(5m)
+  frames = each(Frames.uneven, Frames.whole_ticks)
+  var house = World(9), chance = Luck(1), watch = Watch {}
+  house.run_for(100)
+  for round, staff in [300, 2400, 900, 600, 600, 300, 300, 1500, 1200, 2400, 300, 2100] {
+    give(edit house, :banquet)
+    give(edit house, :soot(Room.library.on_floor(100, 0)))
+    give(edit house, :vacation(Trade.all[round % 6]))
+    manage(edit house, staff, round % 4 != 2)
+    watch_until(
+      edit house,
+      house.seconds() + F64(1 + round % 3 * 9),
+      frames,
+      edit watch,
+      edit chance,
+    )
+  }
+
+  expect watch.taken > 3000 and watch.steps_after_notice > 1000 and watch.departures > 1000
+}
+
 // A viewer may press anywhere, in the house or out of it.
-type Deed = order(Order) | spill_indoors(Room, u8)
+type Deed = order(Order) | spill_indoors(Room, u8) | set_controls(u8, Bool)
 type Deeds = List<Deed> where it.size <= 6
 
 test "the rules hold whatever the viewer does, in any house" (seed: u32, deeds: Deeds) {
@@ -166,10 +219,11 @@ test "the rules hold whatever the viewer does, in any house" (seed: u32, deeds: 
   var house = World(seed), chance = Luck(seed), watch = Watch {}
   house.run_for(42)
   for deed in deeds {
-    give(edit house, match deed {
-      :order(order) => order
-      :spill_indoors(room, along) => :soot(room.on_floor(F32(along), 0))
-    })
+    match deed {
+      :order(order) => give(edit house, order)
+      :spill_indoors(room, along) => give(edit house, :soot(room.on_floor(F32(along), 0)))
+      :set_controls(steps, is_on) => manage(edit house, (Int(steps) % 8 + 1) * 300, is_on)
+    }
 
     watch_until(edit house, house.seconds() + 3, :uneven, edit watch, edit chance)
   }

@@ -19,13 +19,16 @@ import ./spills { Spills }
 import ./vacations { Vacations }
 
 pub const mouse_count = 2400
+pub const staff_step = 300
 pub const tick_seconds: F32 = 0.1
 
 // Each mouse listens on one tick in this many.
 const listening_interval = 5
 const keenest_inborn = 4500
 
-// What the viewer can ask for.
+pub type Staff = Int where staff_step <= it <= mouse_count and it % staff_step == 0
+
+// The work that the viewer or the dolls can make.
 pub type Order = banquet | soot(Vec2) | vacation(Trade)
 
 // `mice` are in the same order as the household's servants.
@@ -38,18 +41,24 @@ pub type World {
   pub readonly carpets: Carpets = Carpets(),
   pub readonly soot: Spills = Spills(),
   pub readonly leave: Vacations = Vacations(),
+  pub readonly staff: Staff = mouse_count,
   pub readonly ticks: Int = 0,
   family: Family,
   luck: Luck,
   since_tick: F32 = 0,
 }
   claim @mice.size == mouse_count and @house.servants.size == mouse_count
+  // The staff is always exactly the number that was chosen.
+  claim @house.servants.count(servant => not servant.is_let_go) == @staff
   // Every mouse that has a job is on its way to the spot or the store that the job needs next.
   claim every k, servant in @house.servants { is_headed_right(@mice[k], servant, @layout) }
   // These hold of all that the dolls and the viewer do, so none of them can get round the rules by
   // swapping the household for another. `run_for` takes turns at `move_mice` and `tick`.
   claim every method except [run_for] { @house.keeps_ringing_as_in(old @house) }
   claim every method except [run_for, tick] { @house.has_tolerances_as_in(old @house) }
+  claim every method except [set_staff] {
+    @staff == old @staff and @house.departures == old @house.departures
+  }
   claim every method except [set_practice] { @house.is_practice_on == old @house.is_practice_on }
   claim every method except [run_for, move_mice, handle_load] { @house.has_goods_as_in(old @house) }
   claim every method except [run_for, move_mice] {
@@ -97,6 +106,11 @@ fn inborn_tolerances(edit chance: Luck) -> [Tolerance; trade_count] {
 
 pub fn World.seconds(self) -> F64 { F64(@ticks) * F64(tick_seconds) + F64(@since_tick) }
 
+// A mouse that's been let go is of no trade, however keen it still is.
+pub fn World.is_one_of(self, k: Size, trade: Trade) -> Bool {
+  @mice[k].is_one_of(trade) and not @house.servants[k].is_let_go
+}
+
 pub fn World.count_in(self, fixture: Fixture, state: State) -> Size {
   @house.spots[fixture.first..fixture.end].count(place => place.state == state)
 }
@@ -116,6 +130,22 @@ pub fn World.obey(edit self, order: Order) -> ignorable Bool {
 
 fn World.emergencies(self) -> (Int, Size, Size) {
   (@feast.dishes_left, @house.in_store(:soot), @leave.trips.size)
+}
+
+pub fn World.set_staff(edit self, size: Staff) {
+  claim @staff == size
+  claim every k, was in old @house.servants { @house.servants[k].job == was.job }
+
+  @staff = size
+  @house.set_staff(size)
+  @leave.keep_only_staff(@house)
+
+  // Those with no job turn round at once, so the census is right even while the house is paused.
+  for k, servant in @house.servants {
+    if servant.job is none {
+      direct(edit @mice[k], k, @house, @layout, @leave, edit @luck)
+    }
+  }
 }
 
 pub fn World.set_practice(edit self, is_on: Bool) {
@@ -259,6 +289,8 @@ fn direct(
   if servant.job is some(job) {
     (site, chore) = (rooms.sites[job.spot], house.spots[job.spot])
     body.set_off(job, site.foothold, chore.is_urgent, edit chance)
+  } else if servant.is_let_go {
+    body.rest(:let_go, edit chance)
   } else if servant.is_on_vacation {
     body.rest(:on_vacation(leave.towel_of(k)), edit chance)
   } else {
