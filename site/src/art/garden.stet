@@ -1,8 +1,9 @@
-// The seaside where mice take their vacations, which is a tray of sand and a saucer of water.
+// The seaside where mice take their vacations, which is a tray of sand and a saucer of water, and
+// the tree where they live when they've been let go.
 import shading { random, vec2 }
 import ../life/haunts { path_width, pool_center, pool_size, seaside_front, tree_foot }
 import ../life/plan
-import ./paint { Paint, ivory, leaf, linen, oak, pine, velvet, walnut, water }
+import ./paint { Paint, ivory, leaf, linen, oak, pine, pitch, velvet, walnut, water }
 import ./sketch { Sketch }
 
 const parasol_paints: [Paint; 3] = [0xe85860, 0x48a8c8, 0xf0c040]
@@ -44,6 +45,8 @@ pub fn add_all(edit sketch: Sketch) {
 fn add_tree(edit sketch: Sketch) {
   sketch.origin = tree_foot
   sketch.box(0, -1, 26, 80, walnut, taper: 0.35)
+  sketch.box(0, -8, 17, 28, pine, rounding: 8)
+  sketch.box(0, -8, 13, 26, pitch, rounding: 6)
   for k in 0..22 {
     around = shading.direction(F32(k) * 2.4) * (F32(22 - k).sqrt() * 9)
     green = if k < 10 { 0x447c48 } else if k < 17 { leaf } else { 0x74a858 }

@@ -55,7 +55,11 @@ pub data Sprite {
 
 // They're sorted so that the nearer mice are drawn last.
 pub fn sprites(world: World, time: F32, spotlight: Trade?) -> List<Sprite> {
-  var all = List.filled_by(world.mice.size, k => sprite_of(world, k, time, spotlight))
+  var all = List<Sprite>()
+  for k, body in world.mice {
+    if not body.is_out_of_sight() { all.push(sprite_of(world, k, time, spotlight)) }
+  }
+
   all.sort_by(sprite => sprite.at.y)
   all
 }
@@ -88,7 +92,7 @@ fn sprite_of(world: World, k: Size, time: F32, spotlight: Trade?) -> Sprite {
     fur: furs[k % 7 % furs.size],
     dye: dye_of(body.trade),
     skill: body.skill,
-    opacity: if spotlight is some(trade) and not body.is_one_of(trade) { 0.1 } else { 1 },
+    opacity: if spotlight is some(trade) and not world.is_one_of(k, trade) { 0.1 } else { 1 },
   }
 }
 

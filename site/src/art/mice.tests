@@ -1,3 +1,4 @@
+import ../life/haunts
 import ../life/luck { Luck }
 import ../life/plan { Room }
 import ../life/portrait { mouse_near }
@@ -82,6 +83,22 @@ test "picking out a trade fades everyone but its specialists" {
     expect bright.size == world.mice.count(body => body.is_specialist and body.trade == trade)
     expect bright.size > 50 and bright.all(sprite => apron_of(sprite) == trade)
   }
+}
+
+test "mice that are let go aren't picked out with their trade, and are drawn until they're in the tree" {
+  var world = World(1)
+  world.run_for(100)
+  world.set_staff(300)
+  expect Trade.all.sum(trade => sprites(world, 0, trade).count(sprite => sprite.opacity == 1))
+    == 300
+
+  for _ in 0..12 {
+    in_tree = world.mice.count(body => body.walker.at == haunts.tree_foot)
+    expect sprites(world, 0, none).size == 2400 - in_tree
+    world.run_for(10)
+  }
+
+  expect sprites(world, 0, none).size == 300
 }
 
 test "a click anywhere on a mouse picks one nearby, which isn't faded unless that mouse is" {

@@ -39,7 +39,10 @@ pub fn mouse_near(house: World, at: Vec2, spotlight: Trade?) -> Size? {
 fn nearest_of(only: Trade?, house: World, at: Vec2) -> Size? {
   var nearest: Size? = none, least = picking_distance
   for k, body in house.mice {
-    if only is some(trade) and not body.is_one_of(trade) { continue }
+    if body.is_out_of_sight() or (only is some(trade) and not house.is_one_of(k, trade)) {
+      continue
+    }
+
     distance = (body.walker.at - vec2(0, 4) - at).length()
     if distance < least { (nearest, least) = (k, distance) }
   }
@@ -52,7 +55,9 @@ pub fn portrait_of(house: World, k: Size) -> Portrait {
   place = plan.place_of(body.walker.at)
   Portrait {
     name: name_of(k),
-    standing: if body.is_specialist {
+    standing: if servant.is_let_go {
+      "Was let go"
+    } else if body.is_specialist {
       "One of the {body.trade.workers.lower_ascii()}"
     } else {
       "No trade yet"
@@ -85,6 +90,7 @@ fn doing(house: World, k: Size) -> Text {
   has_arrived = house.mice[k].walker.has_finished()
   match house.mice[k].purpose {
     :vacationing => if has_arrived { "At the seaside" } else { "Off to the seaside" }
+    :leaving => if has_arrived { "Gone to live in the tree" } else { "Leaving for the tree" }
     :waiting(_) => "Listening for the next bell"
     else => if has_arrived { "Asleep in the attic" } else { "Going up to bed" }
   }

@@ -44,3 +44,22 @@ test "a portrait tells of that mouse's own trade and job" {
 
   expect errands > 200
 }
+
+test "a mouse's card says that it was let go, and it can't be clicked once it's in the tree" {
+  var house = World(1)
+  house.run_for(80)
+  house.set_staff(300)
+  for k, servant in house.house.servants {
+    portrait = portrait_of(house, k)
+    expect (portrait.standing == "Was let go") == servant.is_let_go
+    expect (portrait.doing == "Leaving for the tree") == (servant.is_let_go and servant.job is none)
+  }
+
+  house.run_for(120)
+  expect house.house.departures.all(k => portrait_of(house, k).doing == "Gone to live in the tree")
+  expect mouse_near(house, haunts.tree_foot, none) is none
+
+  house.set_staff(600)
+  k = mouse_near(house, haunts.tree_foot, none) else panic("nobody has come out")
+  expect portrait_of(house, k).standing == "No trade yet"
+}
