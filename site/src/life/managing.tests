@@ -17,6 +17,10 @@ pub fn run(edit house: World, seconds: Int) {
   for _ in 0..seconds * 10 { house.run_for(0.1) }
 }
 
+fn mean_wait(house: World) -> F64 {
+  F64(house.waits.mean(none) else panic("no chore was taken")) / 10
+}
+
 test "without practice the trades die out, and with it they come back" {
   var house = settled()
   house.set_practice(false)
@@ -28,6 +32,8 @@ test "without practice the trades die out, and with it they come back" {
     == World(1).house.servants.map(servant => servant.tolerances)
 
   run(edit house, 59)
+  expect 12 <= mean_wait(house) <= 16
+
   house.set_practice(true)
   run(edit house, 180)
   expect take_census(house).trades.all(count => count.specialists > 0)
@@ -59,6 +65,7 @@ test "half the staff can go without losing a specialist, and the keenest of them
 
   run(edit house, 170)
   expect take_census(house).leaving == 0 and counted(house) == 1200 and in_attic(house) < 400
+  expect mean_wait(house) < 11
   expect those_let_go(house).all(k => house.mice[k].walker.at == haunts.tree_foot)
 
   house.set_staff(1500)
@@ -87,7 +94,7 @@ test "a cook that's let go with a plate in its paws serves it, and only then lea
     expect goods.map(count => count.stored + count.in_rooms + count.carried) == [900, 600, 800]
   }
 
-  expect serving.is_empty() and take_census(house).leaving == 0
+  expect serving.is_empty() and take_census(house).leaving == 0 and mean_wait(house) > 30
 }
 
 test "mice that are recalled a second after they were let go keep their jobs, or turn back" {

@@ -17,6 +17,7 @@ import ./mouse { Mouse, is_place_for }
 import ./plan
 import ./spills { Spills }
 import ./vacations { Vacations }
+import ./waits { Waits }
 
 pub const mouse_count = 2400
 pub const staff_step = 300
@@ -37,6 +38,7 @@ pub type World {
   pub readonly house: Household,
   pub readonly mice: List<Mouse>,
   pub readonly feast: Banquet,
+  pub readonly waits: Waits,
   pub readonly bells: Bells = Bells(),
   pub readonly carpets: Carpets = Carpets(),
   pub readonly soot: Spills = Spills(),
@@ -56,6 +58,7 @@ pub type World {
   // swapping the household for another. `run_for` takes turns at `move_mice` and `tick`.
   claim every method except [run_for] { @house.keeps_ringing_as_in(old @house) }
   claim every method except [run_for, tick] { @house.has_tolerances_as_in(old @house) }
+  claim every method except [run_for, tick] { @ticks == old @ticks and @waits == old @waits }
   claim every method except [set_staff] {
     @staff == old @staff and @house.departures == old @house.departures
   }
@@ -89,7 +92,7 @@ pub fn World.new(seed: u32) -> World {
   for tolerances in natures { house.hire(tolerances) }
 
   feast = Banquet(rooms.find(:banquet_hall, :banquet_table))
-  World { layout: rooms, house, mice, feast, family: dolls, luck: chance }
+  World { layout: rooms, house, mice, feast, waits: Waits(house.spots.size), family: dolls, luck: chance }
 }
 
 // Few mice are born keen, so a small backlog wakes a handful and it takes an uproar to wake them
@@ -210,6 +213,8 @@ fn World.tick(edit self) {
     }
   }
 
+  claim @waits.has_noted(@ticks, @house, old @waits)
+
   // The mice take turns to have their aprons brought up to date, and each turn comes every 5 ticks.
   claim @ticks == old @ticks + 1
   claim every k, was in old @mice {
@@ -244,6 +249,8 @@ fn World.tick(edit self) {
     @mice[k].take_stock(@house.servants[k])
     if @house.servants[k].job is none { @listen(k) }
   }
+
+  _ = @waits.note(@ticks, @house)
 }
 
 // Lets a mouse hear the bells from where it stands. No other code offers a chore (see app.stet).

@@ -1,0 +1,26 @@
+// The figures that the daybook shows. Times are in the house's ticks.
+import ../rules/trades { Trade }
+import ./plan { Room }
+import ./world { World }
+
+pub data LongestWait { ticks: Int, room: Room }
+
+// `trade` is none for the whole house.
+pub data WaitCount { trade: Trade? = none, mean: Int? = none, longest: LongestWait? = none }
+
+pub data Daybook { house: WaitCount = WaitCount {}, trades: List<WaitCount> = [] }
+
+pub fn read_daybook(world: World) -> Daybook {
+  Daybook {
+    house: count_waits(world, none),
+    trades: Trade.all.map(trade => count_waits(world, trade)),
+  }
+}
+
+fn count_waits(world: World, trade: Trade?) -> WaitCount {
+  longest = world.waits.oldest(trade, world.house).map(((at, since)) => {
+    LongestWait { ticks: world.ticks - since, room: world.layout.sites[at].room }
+  })
+
+  WaitCount { trade, mean: world.waits.mean(trade), longest }
+}

@@ -1,0 +1,69 @@
+// Keeps a daybook of its own from outside, by comparing the house with how it was a frame before.
+import ./luck { Luck }
+
+data Chore { trade: Trade, room: Room, first_rang: Int }
+data Answer { trade: Trade, waited: Int, tick: Int }
+data Onlooker { ringing: Map<Int, Chore> = Map(), answers: List<Answer> = [] }
+
+// It goes by the mice's jobs, where the daybook goes by the spots.
+fn Onlooker.watch(edit self, edit house: World, seconds: F32) {
+  before = house.house.servants.map(servant => servant.job)
+  house.run_for(seconds)
+  for k, servant in house.house.servants {
+    job = servant.job else continue
+    if job == before[k] or job.stage is not :fetching | :collecting { continue }
+    chore = @ringing.swap_remove(job.spot) else panic("a silent chore was taken")
+    waited = house.ticks - chore.first_rang
+    @answers.push(Answer { trade: job.trade(), waited, tick: house.ticks })
+  }
+
+  for at, spot in house.house.spots {
+    if spot.loudness == 0 or @ringing.has(at) { continue }
+    room = plan.room_at(house.layout.sites[at].at) else panic("it's in no room")
+    @ringing[at] = Chore { trade: spot.trade(), room, first_rang: house.ticks }
+  }
+}
+
+fn Onlooker.check_waits(self, house: World) {
+  book = read_daybook(house)
+  expect book.house.trade is none and book.trades.filter_map(count => count.trade) == Trade.all
+  for count in book.trades + [book.house] {
+    trades = Trade.all.filter(trade => count.trade is none or count.trade == trade)
+    answers =
+      @answers.filter(answer => answer.tick > house.ticks - 600 and trades.has(answer.trade))
+    mean = F64(answers.sum(answer => answer.waited)) / F64(answers.size)
+    expect count.mean == if answers.is_empty() { none } else { mean.round().to_int() }
+
+    chores = @ringing.values().filter(chore => trades.has(chore.trade))
+    expect count.longest?.ticks == chores.map(chore => house.ticks - chore.first_rang).max()
+    if count.longest is some(longest) {
+      expect chores.any(
+        chore => chore.room == longest.room and house.ticks - chore.first_rang == longest.ticks
+      )
+    }
+  }
+}
+
+fn Onlooker.watch_until(edit self, edit house: World, second: Int, edit chance: Luck) {
+  while house.ticks < second * 10 {
+    ticks_before = house.ticks
+    @watch(edit house, chance.between(0.02, 0.1))
+    if house.ticks > ticks_before and house.ticks % 25 == 0 { @check_waits(house) }
+  }
+}
+
+test "the waits are those that an onlooker notes, in a settled house and in one that's swamped" {
+  set_time_limit(5m)
+  var house = World(1), onlooker = Onlooker {}, chance = Luck(1)
+  onlooker.check_waits(house)
+  onlooker.watch_until(edit house, 240, edit chance)
+  expect read_daybook(house).house.mean is some(settled_mean) and 50 <= settled_mean <= 110
+
+  house.set_staff(300)
+  house.obey(:banquet)
+  house.obey(:soot(Room.library.on_floor(100, 0)))
+  onlooker.watch_until(edit house, 360, edit chance)
+  house.set_staff(2400)
+  onlooker.watch_until(edit house, 380, edit chance)
+  expect onlooker.answers.count(answer => answer.waited > 500) > 100
+}
