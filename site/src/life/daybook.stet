@@ -1,5 +1,6 @@
 // The figures that the daybook shows. Times are in the house's ticks.
 import ../rules/trades { Trade }
+import ./chronicle { Emergency, Mark }
 import ./plan { Room }
 import ./world { World }
 
@@ -8,12 +9,21 @@ pub data LongestWait { ticks: Int, room: Room }
 // `trade` is none for the whole house.
 pub data WaitCount { trade: Trade? = none, mean: Int? = none, longest: LongestWait? = none }
 
-pub data Daybook { house: WaitCount = WaitCount {}, trades: List<WaitCount> = [] }
+pub data Daybook {
+  now: Int = 0,
+  house: WaitCount = WaitCount {},
+  trades: List<WaitCount> = [],
+  emergencies: List<Emergency> = [],
+  marks: List<Mark> = [],
+}
 
 pub fn read_daybook(world: World) -> Daybook {
   Daybook {
+    now: world.ticks,
     house: count_waits(world, none),
     trades: Trade.all.map(trade => count_waits(world, trade)),
+    emergencies: world.chronicle.emergencies,
+    marks: world.chronicle.marks,
   }
 }
 

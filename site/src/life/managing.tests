@@ -1,6 +1,7 @@
 // The staff and the practice switch, tried on the house that every visit has.
 import ../rules/trades { Trade }
 import ./census { take_census }
+import ./chronicle { Event }
 import ./haunts
 import ./plan
 import ./world { World }
@@ -111,6 +112,9 @@ test "mice that are recalled a second after they were let go keep their jobs, or
     expect body.walker.last_stop().x < plan.house_width
     if servants[k].job is not none { expect body == bodies[k] }
   }
+
+  expect house.chronicle.marks.map(mark => (mark.tick, mark.event))
+    == [(2400, Event.staff(300)), (2410, :staff(2400))]
 }
 
 test "a party that's let go is over at once, and is recalled to the house and not to the seaside" {

@@ -8,6 +8,7 @@ import ../rules/trades { Trade, trade_count }
 import ./banquet { Banquet }
 import ./bells { Bells }
 import ./carpets { Carpets }
+import ./chronicle { Chronicle }
 import ./day
 import ./family { Family }
 import ./haunts
@@ -17,7 +18,7 @@ import ./mouse { Mouse, is_place_for }
 import ./plan
 import ./spills { Spills }
 import ./vacations { Vacations }
-import ./waits { Waits }
+import ./waits { Taking, Waits }
 
 pub const mouse_count = 2400
 pub const staff_step = 300
@@ -43,6 +44,7 @@ pub type World {
   pub readonly carpets: Carpets = Carpets(),
   pub readonly soot: Spills = Spills(),
   pub readonly leave: Vacations = Vacations(),
+  pub readonly chronicle: Chronicle = Chronicle(),
   pub readonly staff: Staff = mouse_count,
   pub readonly ticks: Int = 0,
   family: Family,
@@ -121,15 +123,26 @@ pub fn World.count_in(self, fixture: Fixture, state: State) -> Size {
 // Returns whether anything came of it. Nothing does of a second banquet, say, or of soot in the
 // sky.
 pub fn World.obey(edit self, order: Order) -> ignorable Bool {
-  before = @emergencies()
+  claim if not result { identical(@chronicle, old @chronicle) }
+
+  (before, was_sooty) = (@emergencies(), @is_sooty())
   match order {
     :banquet => @feast.throw(edit @luck)
     :soot(at) => @soot.spill(at, edit @house, @layout, edit @luck)
     :vacation(trade) => @leave.send_best(trade, edit @house)
   }
 
-  @emergencies() != before
+  if @emergencies() == before { return false }
+  match order {
+    :banquet => @chronicle.note(:emergency(:banquet), @ticks, @house)
+    :soot(_) => if not was_sooty { @chronicle.note(:emergency(:soot), @ticks, @house) }
+    :vacation(trade) => @chronicle.note(:vacation(trade), @ticks, @house)
+  }
+
+  true
 }
+
+fn World.is_sooty(self) -> Bool { @house.spots.any(place => place.holds(:soot)) }
 
 fn World.emergencies(self) -> (Int, Size, Size) {
   (@feast.dishes_left, @house.in_store(:soot), @leave.trips.size)
@@ -138,9 +151,12 @@ fn World.emergencies(self) -> (Int, Size, Size) {
 pub fn World.set_staff(edit self, size: Staff) {
   claim @staff == size
   claim every k, was in old @house.servants { @house.servants[k].job == was.job }
+  claim if size == old @staff { identical(self, old self) }
 
+  if size == @staff { return }
   @staff = size
   @house.set_staff(size)
+  @chronicle.note(:staff(size), @ticks, @house)
   @leave.keep_only_staff(@house)
 
   // Those with no job turn round at once, so the census is right even while the house is paused.
@@ -153,8 +169,11 @@ pub fn World.set_staff(edit self, size: Staff) {
 
 pub fn World.set_practice(edit self, is_on: Bool) {
   claim @house.is_practice_on == is_on
+  claim if is_on == old @house.is_practice_on { identical(self, old self) }
 
+  if is_on == @house.is_practice_on { return }
   @house.set_practice(is_on)
+  @chronicle.note(:practice(is_on), @ticks, @house)
 }
 
 pub fn World.run_for(edit self, seconds: F32) {
@@ -182,6 +201,9 @@ fn World.move_mice(edit self, seconds: F32) {
     body.walk(seconds)
     if body.purpose == :working and body.walker.has_finished() { @handle_load(k) }
   }
+
+  // This can't wait for a tick, since a spill before then would join an emergency that's over.
+  if @chronicle.is_going_on(:soot) and not @is_sooty() { @chronicle.end(:soot, @ticks) }
 }
 
 // Has a mouse pick up or put down where it stands. No other code moves a job on (see app.stet).
@@ -250,7 +272,22 @@ fn World.tick(edit self) {
     if @house.servants[k].job is none { @listen(k) }
   }
 
-  _ = @waits.note(@ticks, @house)
+  @keep_chronicle(@waits.note(@ticks, @house))
+}
+
+// A mouse takes stock just before it listens, so it's known whether it took a chore as a specialist.
+fn World.keep_chronicle(edit self, takings: [Taking]) {
+  for taking in takings {
+    if @mice[taking.mouse].is_specialist { continue }
+    if @house.spots[taking.spot].good == :soot {
+      @chronicle.note_novice(:soot, taking)
+    } else if @feast.board.first <= taking.spot < @feast.board.end {
+      @chronicle.note_novice(:banquet, taking)
+    }
+  }
+
+  if @feast.dishes_left == 0 { @chronicle.end(:banquet, @ticks) }
+  @chronicle.forget_old_marks(@ticks)
 }
 
 // Lets a mouse hear the bells from where it stands. No other code offers a chore (see app.stet).
