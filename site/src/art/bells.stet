@@ -14,8 +14,13 @@ const spacing: F32 = 17
 // A bell this loud wakes a good part of the reserve.
 pub const uproar: F32 = 7500
 
-// `clamor` is 0 for a silent bell and 1 for an uproar, and goes a little beyond that.
-pub data Sprite { hook: Vec2, dye: Paint, clamor: F32 }
+// With a small staff every bell is at its loudest, and their ripples would hide the house. So when
+// more than this many are in an uproar, they share the room that this many would have.
+const most_at_full_spread: F32 = 4
+
+// `clamor` is 0 for a silent bell and 1 for an uproar, and goes a little beyond that. `spread` is 1
+// unless its ripples are cut short.
+pub data Sprite { hook: Vec2, dye: Paint, clamor: F32, spread: F32 = 1 }
 
 pub fn sprites(world: World) -> List<Sprite> {
   var all = List<Sprite>()
@@ -29,6 +34,11 @@ pub fn sprites(world: World) -> List<Sprite> {
         clamor: min(F32(world.bells.loudness(room, trade)) / uproar, 1.25),
       })
     }
+  }
+
+  in_uproar = all.sum(bell => smoothstep(1, 1.25, bell.clamor))
+  for edit bell in all {
+    bell.spread = most_at_full_spread / max(in_uproar, most_at_full_spread)
   }
 
   all
@@ -74,7 +84,7 @@ pub fn Sprite.color_at(self, at: Vec2, look: Look) -> Rgba {
     .mix(metal.opaque(), cover(body, pixel_size))
 }
 
-fn Sprite.reach(self) -> F32 { 10 + @clamor * 12 + @clamor.powi(5) * 50 }
+fn Sprite.reach(self) -> F32 { 10 + @clamor * 12 + @clamor.powi(5) * 50 * @spread }
 
 pub fn Sprite.ripple_quad(self) -> Quad {
   Quad.square(@hook + vec2(0, 11), if @clamor > 0 { @reach() } else { 0 })

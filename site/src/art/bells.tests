@@ -33,3 +33,18 @@ test "each bell has its trade's color, and swings as hard as its room's loudest 
 
   expect hung.count(bell => bell.clamor > 0) > 30
 }
+
+test "a banquet's ripples spread in full, but those of a house with little staff leave it in sight" {
+  var world = World(1)
+  world.run_for(100)
+  world.obey(:banquet)
+  for _ in 0..30 {
+    world.run_for(1)
+    expect sprites(world).all(bell => bell.spread == 1)
+  }
+
+  world.set_staff(300)
+  world.run_for(60)
+  hung = sprites(world)
+  expect hung.count(bell => bell.clamor == 1.25) > 30 and hung.all(bell => bell.reach() < 45)
+}
