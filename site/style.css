@@ -26,7 +26,7 @@ html, body { margin: 0; height: 100%; overflow: hidden; background: #241812; }
 }
 
 .board {
-  display: flex; align-items: stretch; gap: 0.5rem 0.9rem; padding: 0.6rem 1rem;
+  display: flex; flex-wrap: wrap; align-items: stretch; gap: 0.4rem 0.9rem; padding: 0.5rem 1rem 0.4rem;
   color: #f6eedc; background: linear-gradient(#3c2618, #281810); border-top: 3px solid #b88c34;
 }
 .board h1 { align-self: center; margin: 0; font-size: 1.3rem; line-height: 1.1; color: #f0cc70; white-space: nowrap; }
@@ -55,6 +55,19 @@ button.plaque svg { animation: swing 0.24s ease-in-out infinite alternate; }
 .mischief button:enabled:hover { background: #785024; }
 .mischief button:disabled { opacity: 1; color: #d8c49c; background: #281810; }
 .mischief button:enabled[aria-pressed=true] { color: #241812; background: #f0cc70; }
+
+.management {
+  flex: 1 0 100%; display: flex; align-items: center; gap: 1.2rem;
+  font-size: 0.9rem; white-space: nowrap; font-variant-numeric: lining-nums tabular-nums;
+}
+.management label { display: flex; align-items: center; gap: 0.4em; margin: 0; font-size: inherit; }
+.management p { margin: 0; color: #c0b098; }
+.management select, .management button {
+  width: auto; min-height: 0; height: 1.9rem; padding-block: 0; font-size: inherit;
+  color: inherit; background-color: #5c3c1c; border-color: #a07c34;
+}
+.absent { flex: 1; display: flex; gap: 0 1.2rem; }
+.mean-wait strong { font-size: 1.15em; color: #fffaf0; }
 
 .spilling canvas { cursor: crosshair; }
 .hint {
@@ -93,7 +106,7 @@ button.plaque svg { animation: swing 0.24s ease-in-out infinite alternate; }
 .toast { color: #f6eedc; background: #281810; border: 2px solid #b88c34; }
 
 @media (max-width: 1360px) {
-  .board { gap: 0.5rem; padding-inline: 0.6rem; }
+  .board { column-gap: 0.5rem; padding-inline: 0.6rem; }
   .board h1 {
     position: fixed; top: 0.5rem; left: 0.5rem; padding: 0.35rem 0.7rem; font-size: 1.15rem;
     background: #241812dd; border-radius: 6px;
@@ -115,14 +128,23 @@ button.plaque svg { animation: swing 0.24s ease-in-out infinite alternate; }
 }
 
 @media (max-width: 860px) {
-  .board { flex-direction: column; padding-inline: 0.3rem; }
+  .board { flex-flow: column; gap: 0.3rem; padding-inline: 0.3rem; }
   .plaques { gap: 2px; grid-template-columns: repeat(7, auto); }
   .plaque .name, .plaque small { font-size: 0.6rem; }
   .plaque small { white-space: normal; text-align: center; }
-  .mischief { flex: none; }
+  .mischief { flex: none; grid-template-columns: 4fr 3fr 6fr; }
+  .mischief .vacation { grid-column: auto; }
+  .management { flex: none; }
   .hint { left: 0.5rem; translate: none; font-size: 0.8rem; }
   .mouse-card { width: 14rem; font-size: 0.75rem; }
   .mouse-card small { display: none; }
+}
+
+@media (max-width: 660px) {
+  .mischief button { height: 2.2rem; gap: 0.25rem; padding: 0 0.25rem; font-size: 0.75rem; line-height: 1.1; white-space: normal; }
+  .management { gap: 0.5rem; font-size: 0.75rem; line-height: 1.15; }
+  .absent { flex-direction: column; font-size: 0.65rem; }
+  .mean-wait strong { display: block; text-align: center; }
 }
 
 @media (max-width: 380px) {

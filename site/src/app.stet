@@ -34,6 +34,7 @@ view Page() {
       <board.Plaques/>
       <board.History/>
       <controls.Mischief/>
+      <controls.Management/>
     </footer>
     <toasts.ToastList/>
     <tooltips.Tooltips/>

@@ -12,7 +12,7 @@ pub const canvas = css("canvas")
 pub fn open_house() -> BrowserTab {
   tab = open_blank_tab()
   tab.add_gpu()
-  tab.resize(1100, 660)
+  tab.resize(1100, 692)
   tab.set_frame_rate(4)
   tab.set_gpu_drawing(false)
   tab.visit("/")

@@ -1,5 +1,4 @@
 // The staff and the practice switch, tried on the house that every visit has.
-import ../rules/trades { Trade }
 import ./census { take_census }
 import ./chronicle { Event }
 import ./haunts

@@ -1,8 +1,10 @@
 // What the viewer can do to the house.
 import icons { Icon }
+import ../life/world { mouse_count, staff_step }
 import ../rules/trades { Trade }
 import ./running
 import ./stage
+import ./wording
 
 pub view Mischief() {
   <div class="mischief" role="group" aria-label="Make work">
@@ -40,4 +42,32 @@ view VacationButton(trade: Trade) {
       "Send the best {@workers} on vacation"
     }
   </button>
+}
+
+// The two controls, and what comes of them.
+pub view Management() {
+  <div class="management" role="group" aria-label="Run the house">
+    <label>
+      "Staff"
+      <select value={running.staff} on.change={running.choose_staff(value)}>
+        for size in staff_step..=mouse_count by staff_step {
+          <option value="{size}">{size.with_commas()}</option>
+        }
+      </select>
+    </label>
+    <label class="practice">
+      "Practice"
+      <input
+        type="checkbox"
+        role="switch"
+        checked={running.is_practice_on}
+        on.change={running.toggle_practice()}
+      />
+    </label>
+    <p class="absent">
+      if running.latest.away > 0 { <span>"{running.latest.away} on vacation"</span> }
+      if running.latest.leaving > 0 { <span>"{running.latest.leaving.with_commas()} still leaving"</span> }
+    </p>
+    <p class="mean-wait">"Mean wait " <strong>{wording.wait(running.book.house.mean)}</strong></p>
+  </div>
 }

@@ -5,9 +5,10 @@ import shading { Vec2 }
 import widgets/toasts
 import ../art/scene { Scene }
 import ../life/census { Census, take_census }
+import ../life/daybook { Daybook, read_daybook }
 import ../life/portrait { Portrait, mouse_near, portrait_of }
 import ../life/whims { Whims }
-import ../life/world { Order, World }
+import ../life/world { Order, Staff, World, mouse_count, staff_step }
 import ../rules/trades { Trade }
 import ./chimes
 import ./stage
@@ -28,6 +29,11 @@ pub table Pace | speed: F32 {
 pub var has_gpu: Bool? = none
 pub var pace = Pace.usual
 pub var latest = Census {}
+pub var book = Daybook {}
+
+// The two controls, which the house follows on the next frame.
+pub var staff: Staff = mouse_count
+pub var is_practice_on = true
 
 // The size of each trade, every two seconds, with the oldest first.
 pub var history: List<List<Size>> = []
@@ -73,6 +79,7 @@ task play {
     // A hidden tab gets no frames, so the gap is limited.
     seconds = F32(min(now - last_frame, 250.0) / 1000.0)
     last_frame = now
+    follow_controls(edit house)
     if @scenery is some(ready) {
       carry_out_orders(edit house)
       advance(edit house, seconds * @pace.speed)
@@ -88,9 +95,26 @@ task play {
 
 pub fn give(order: Order) { @orders.push(order) }
 
+pub fn choose_staff(size: Staff) { @staff = size }
+
+// A step past either end does nothing.
+pub fn step_staff(steps: Int) { @staff = Staff.of(@staff + steps * staff_step) else @staff }
+
+pub fn toggle_practice() { @is_practice_on = not @is_practice_on }
+
 pub fn follow_mouse_at(at: Vec2) { @click = at }
 
 pub fn stop_following() { (@followed, @likeness) = (none, none) }
+
+// These make no work, so the dolls aren't told.
+fn follow_controls(edit house: World) {
+  claim never uses Whims.pass_on
+
+  if house.staff == @staff and house.house.is_practice_on == @is_practice_on { return }
+  house.set_staff(@staff)
+  house.set_practice(@is_practice_on)
+  describe(house)
+}
 
 fn carry_out_orders(edit house: World) {
   if @orders.is_empty() and @click is none { return }
@@ -101,6 +125,7 @@ fn carry_out_orders(edit house: World) {
 
 fn describe(house: World) {
   @latest = take_census(house)
+  @book = read_daybook(house)
   @likeness = @followed.map(k => portrait_of(house, k))
 }
 

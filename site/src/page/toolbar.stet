@@ -1,17 +1,21 @@
 // The small buttons in the corner, and the keys for everything.
 import icons { Icon }
 import widgets/shortcuts { Command }
+import ../life/world { staff_step }
 import ./chimes
 import ./help { Help }
 import ./running
 import ./stage
 
-type Action = banquet | scuttle | vacation | pause | hurry | sound | explain | let_go
+type Action = banquet | scuttle | vacation | fewer_staff | more_staff | practice | pause | hurry | sound | explain | let_go
 
 const commands: List<Command<Action>> = [
   Command { id: :banquet, label: "Throw a banquet", keys: "b" },
   Command { id: :scuttle, label: "Take up the soot, or put it down", keys: "s" },
   Command { id: :vacation, label: "Send the best of a trade on vacation", keys: "v" },
+  Command { id: :fewer_staff, label: "Let {staff_step} mice go", keys: "l" },
+  Command { id: :more_staff, label: "Recall {staff_step} mice", keys: "r" },
+  Command { id: :practice, label: "Turn practice off or on", keys: "t" },
   Command { id: :pause, label: "Pause", keys: "p" },
   Command { id: :hurry, label: "Fast forward", keys: "f" },
   Command { id: :sound, label: "Hear the bells", keys: "h" },
@@ -22,8 +26,10 @@ const commands: List<Command<Action>> = [
 var listener = shortcuts.Listener()
 var is_explaining = false
 
+// The staff's list counts as a text field, but it has no use for letters, so the keys work there too.
 pub fn press_key(event: KeyEvent) {
-  if @listener.press(event, commands) is some(chosen) and not event.repeat { perform(chosen) }
+  key = KeyEvent { ..event, in_text_field: false }
+  if @listener.press(key, commands) is some(chosen) and not event.repeat { perform(chosen) }
 }
 
 fn perform(chosen: Action) {
@@ -31,6 +37,9 @@ fn perform(chosen: Action) {
     :banquet => running.give(:banquet)
     :scuttle => stage.toggle_scuttle()
     :vacation => running.give(:vacation(running.spotlight else :cooking))
+    :fewer_staff => running.step_staff(-1)
+    :more_staff => running.step_staff(1)
+    :practice => running.toggle_practice()
     :pause => running.toggle_pace(:paused)
     :hurry => running.toggle_pace(:hurried)
     :sound => chimes.toggle()
