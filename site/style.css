@@ -8,10 +8,13 @@
 
 html, body { margin: 0; height: 100%; overflow: hidden; background: #241812; }
 
-.house { position: fixed; inset: 0; display: grid; grid-template: minmax(0, 1fr) auto / minmax(0, 1fr); }
+.house {
+  position: fixed; inset: 0; display: grid;
+  grid-template: "stage daybook" minmax(0, 1fr) "board board" auto / minmax(0, 1fr) auto;
+}
 .no-gpu { position: absolute; inset: 40% 0 auto; text-align: center; font-size: 1.3rem; }
 
-.stage { position: relative; overflow: hidden; }
+.stage { grid-area: stage; container-type: size; position: relative; overflow: hidden; }
 .stage canvas, .room-names { position: absolute; inset: 0; width: 100%; height: 100%; }
 .stage canvas { touch-action: none; cursor: grab; outline: none; }
 .aim {
@@ -26,7 +29,7 @@ html, body { margin: 0; height: 100%; overflow: hidden; background: #241812; }
 }
 
 .board {
-  display: flex; flex-wrap: wrap; align-items: stretch; gap: 0.4rem 0.9rem; padding: 0.5rem 1rem 0.4rem;
+  grid-area: board; display: flex; flex-wrap: wrap; align-items: stretch; gap: 0.4rem 0.9rem; padding: 0.5rem 1rem 0.4rem;
   color: #f6eedc; background: linear-gradient(#3c2618, #281810); border-top: 3px solid #b88c34;
 }
 .board h1 { align-self: center; margin: 0; font-size: 1.3rem; line-height: 1.1; color: #f0cc70; white-space: nowrap; }
@@ -66,6 +69,8 @@ button.plaque svg { animation: swing 0.24s ease-in-out infinite alternate; }
   width: auto; min-height: 0; height: 1.9rem; padding-block: 0; font-size: inherit;
   color: inherit; background-color: #5c3c1c; border-color: #a07c34;
 }
+.management button:hover { background-color: #785024; }
+.management button[aria-expanded=true] { color: #241812; background-color: #f0cc70; }
 .absent { flex: 1; display: flex; gap: 0 1.2rem; }
 .mean-wait strong { font-size: 1.15em; color: #fffaf0; }
 
@@ -93,9 +98,32 @@ button.plaque svg { animation: swing 0.24s ease-in-out infinite alternate; }
 .heard { inset-block: 0; background: currentColor; border-radius: 3px; }
 .notch { inset-block: -3px; width: 3px; background: #fffaf0; box-shadow: 0 0 0 1px #241812; }
 
-.toolbar { position: absolute; top: 0.5rem; right: 0.5rem; display: flex; gap: 0.25rem; }
+.toolbar { grid-area: stage; position: absolute; top: 0.5rem; right: 0.5rem; display: flex; gap: 0.25rem; }
 .toolbar button { color: #f6eedc; background: #241812dd; }
 .toolbar button[aria-pressed=true] { color: #241812; background: #f0cc70; }
+
+.daybook {
+  grid-area: daybook; width: min(26rem, 50vw); padding: 0.4rem 0.8rem 0.8rem; overflow-y: auto; outline-offset: -2px;
+  font-size: 0.85rem; font-variant-numeric: lining-nums tabular-nums;
+  color: #f6eedc; background: #241812; border-left: 3px solid #b88c34;
+}
+.daybook header { display: flex; justify-content: space-between; align-items: center; }
+.daybook h2 { margin: 0; font-size: 1.15rem; color: #f0cc70; }
+.daybook h3 { margin: 0.7rem 0 0.2rem; font-size: 1em; line-height: 1.25; color: #f0cc70; }
+.daybook p { margin: 0; line-height: 1.3; }
+.daybook p, .daybook small { font-weight: 400; color: #c0b098; }
+.waits { margin: 0; padding: 0; }
+.waits table { width: 100%; table-layout: fixed; font-size: inherit; }
+.waits :is(th, td) { height: auto; padding: 0.1rem 0.2rem; font-size: inherit; white-space: nowrap; }
+.waits th { font-size: 0.85em; }
+.waits th:nth-child(2) { width: 17%; }
+.waits th:nth-child(3) { width: 23%; }
+.waits th:nth-child(4) { width: 32%; }
+.waits tbody tr:first-child { font-weight: 700; }
+.emergencies { margin: 0; padding: 0; list-style: none; }
+.emergencies li { margin: 0; padding: 0.3rem 0; border-top: 1px solid #4c3820; }
+.emergencies h4 { display: flex; justify-content: space-between; gap: 0.5rem; margin: 0; font-size: 1em; }
+.unfinished { color: #f0cc70; }
 
 .help { width: 38rem; color: #f6eedc; background: #281810; border: 2px solid #b88c34; }
 .help p { color: inherit; }
@@ -103,6 +131,7 @@ button.plaque svg { animation: swing 0.24s ease-in-out infinite alternate; }
 .ledger { font-variant-numeric: lining-nums tabular-nums; }
 
 .toasts { --toasts-inset: 3.2rem 0.5rem auto auto; }
+.house:has(.daybook) .toasts { --toasts-inset: 3.2rem auto auto 0.5rem; }
 .toast { color: #f6eedc; background: #281810; border: 2px solid #b88c34; }
 
 @media (max-width: 1360px) {
@@ -140,20 +169,40 @@ button.plaque svg { animation: swing 0.24s ease-in-out infinite alternate; }
   .mouse-card small { display: none; }
 }
 
-@media (max-width: 660px) {
+@media (orientation: portrait) {
+  .house:has(.daybook) { grid-template: "stage" minmax(0, 1fr) "daybook" minmax(0, 1fr) "board" auto / minmax(0, 1fr); }
+  .daybook { width: auto; border-left: none; border-top: 3px solid #b88c34; }
+}
+
+@media (max-width: 480px), (max-width: 860px) and (orientation: landscape) {
+  .daybook { padding-inline: 0.5rem; font-size: 0.72rem; }
+}
+
+@media (max-width: 740px) {
   .mischief button { height: 2.2rem; gap: 0.25rem; padding: 0 0.25rem; font-size: 0.75rem; line-height: 1.1; white-space: normal; }
+  .house:has(.daybook) h1 { display: none; }
   .management { gap: 0.5rem; font-size: 0.75rem; line-height: 1.15; }
+  .management button { padding-inline: 0.4rem; }
+  .management button svg { display: none; }
+  .management select { padding-inline: 0.3rem 1.5rem; }
   .absent { flex-direction: column; font-size: 0.65rem; }
   .mean-wait strong { display: block; text-align: center; }
 }
 
+@media (max-width: 480px) {
+  .management label { flex-direction: column; gap: 0; }
+  .management select { height: 1.5rem; }
+}
+
 @media (max-width: 380px) {
+  .management { gap: 0.3rem; }
+  .mischief svg { display: none; }
   .plaque .name { font-size: 0.55rem; }
   .plaque strong { font-size: 1rem; }
 }
 
-/* The followed mouse is in the middle, so a phone's card has to end above it or beside it. */
-@media (max-width: 600px), (max-height: 480px) {
+/* The followed mouse is in the middle, so on a small stage the card has to end above it or beside it. */
+@container (max-width: 600px) or (max-height: 360px) {
   .mouse-card {
     display: grid; grid-template-columns: 1fr 1fr; column-gap: 0.6rem; overflow-y: auto;
     top: 3rem; width: min(19rem, 50% - 1.2rem); max-height: calc(100% - 3.2rem);
@@ -168,6 +217,10 @@ button.plaque svg { animation: swing 0.24s ease-in-out infinite alternate; }
   .gauge { grid-template-columns: 3.6rem 1fr; }
 }
 
-@media (max-width: 480px) and (orientation: portrait) {
+@container (max-width: 480px) and (orientation: portrait) {
   .mouse-card { width: calc(100% - 1rem); max-height: calc(50% - 3.8rem); }
+}
+
+@container (max-width: 480px) and (orientation: landscape) {
+  .mouse-card .gauge { grid-column: span 2; }
 }

@@ -5,6 +5,7 @@ import ./life/mouse { Mouse }
 import ./life/world { World }
 import ./page/board
 import ./page/controls
+import ./page/daybook
 import ./page/running
 import ./page/stage { Stage }
 import ./page/toolbar
@@ -36,6 +37,7 @@ view Page() {
       <controls.Mischief/>
       <controls.Management/>
     </footer>
+    if daybook.is_open { <daybook.Panel/> }
     <toasts.ToastList/>
     <tooltips.Tooltips/>
     if running.has_gpu == false { <p class="no-gpu">"This page needs WebGPU."</p> }

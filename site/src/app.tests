@@ -566,12 +566,14 @@ test "in any window, every figure can be read, and nothing hides the followed mo
   wait(5s)
   follow_dishwasher(tab)
   for key in ["b", "v", "s"] { tab.press(key) }
+  tab.type("Staff", "1200")
   wait(300ms)
-  expect number_in(tab, css(".sweeping small")) > 999
+  expect number_in(tab, css(".sweeping small")) > 999 and tab.count(css(".absent span")) == 2
 
   for (width, height) in window_sizes {
     tab.resize(width, height)
     expect not tab.overflows_horizontally(css(".board, .plaque, .mischief button, .mouse-card"))
+    expect not tab.overflows_horizontally(css(".management"))
     (stage, card) = (tab.bounding_box(canvas), tab.bounding_box(css(".mouse-card")))
     expect card.y + card.height <= stage.height
     for gauge in tab.bounding_boxes(css(".gauge")) {
@@ -581,6 +583,17 @@ test "in any window, every figure can be read, and nothing hides the followed mo
     mouse = BoundingBox { x: stage.width / 2 - 8, y: stage.height / 2 - 12, width: 16, height: 16 }
     others = tab.bounding_boxes(css("h1, .hint, .toolbar, .stage button:not(.mouse-card *)"))
     expect not card.overlaps(mouse) and others.all(other => not card.overlaps(other))
+
+    // The daybook takes its room from the picture, and covers nothing.
+    tab.press("d")
+    expect not tab.overflows_horizontally(css(".daybook, .waits, .waits td, .waits th"))
+    (smaller, book) = (tab.bounding_box(canvas), tab.bounding_box(css(".daybook")))
+    expect smaller.width * smaller.height > stage.width * stage.height * 0.4
+    expect book.width > 260 and book.height > 180 and book.x + book.width <= F64(width)
+    expect tab.bounding_boxes(css("canvas, .board, .toolbar")).all(box => not book.overlaps(box))
+    middle = BoundingBox { ..mouse, x: smaller.width / 2 - 8, y: smaller.height / 2 - 12 }
+    expect not tab.bounding_box(css(".mouse-card")).overlaps(middle)
+    tab.press("d")
   }
 }
 

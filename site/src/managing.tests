@@ -27,7 +27,7 @@ test "the board counts just the staff that's chosen, at once, even while the hou
   tab.type("Staff", "1200")
   wait(300ms)
   expect on_the_board(tab) == 1200 and tab.count(css(".absent span")) == 2
-  expect tab.is_visible("1,200 still leaving")
+  expect tab.is_visible("1,200 leaving")
 
   tab.type("Staff", "2400")
   wait(300ms)

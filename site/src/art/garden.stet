@@ -26,10 +26,14 @@ pub fn add_all(edit sketch: Sketch) {
     sketch.oval(x, y, 16, 1.6, 0xe0c488, finish: :flat)
   }
 
-  for k, canopy in parasol_paints { add_parasol(edit sketch, F32(k) * 36 - 70, depth - 6, canopy) }
+  for k, canopy in parasol_paints {
+    add_parasol(edit sketch, F32(k) * 36 - 70, depth - 6, canopy)
+  }
 
   sketch.origin = vec2(tree_foot.x, seaside_front)
-  for plank in 0..15 { sketch.box(0, F32(plank) * depth / 15, path_width, 4.8, pine) }
+  for plank in 0..15 {
+    sketch.box(0, F32(plank) * depth / 15, path_width, 4.8, pine)
+  }
 
   sketch.origin = pool_center
   sketch.oval(0, -0.5, pool_size.x + 10, pool_size.y + 6, linen)

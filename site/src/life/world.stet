@@ -94,7 +94,15 @@ pub fn World.new(seed: u32) -> World {
   for tolerances in natures { house.hire(tolerances) }
 
   feast = Banquet(rooms.find(:banquet_hall, :banquet_table))
-  World { layout: rooms, house, mice, feast, waits: Waits(house.spots.size), family: dolls, luck: chance }
+  World {
+    layout: rooms,
+    house,
+    mice,
+    feast,
+    waits: Waits(house.spots.size),
+    family: dolls,
+    luck: chance,
+  }
 }
 
 // Few mice are born keen, so a small backlog wakes a handful and it takes an uproar to wake them
@@ -275,7 +283,8 @@ fn World.tick(edit self) {
   @keep_chronicle(@waits.note(@ticks, @house))
 }
 
-// A mouse takes stock just before it listens, so it's known whether it took a chore as a specialist.
+// A mouse takes stock just before it listens, so it's known whether it took a chore as a
+// specialist.
 fn World.keep_chronicle(edit self, takings: [Taking]) {
   for taking in takings {
     if @mice[taking.mouse].is_specialist { continue }

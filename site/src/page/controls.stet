@@ -2,6 +2,7 @@
 import icons { Icon }
 import ../life/world { mouse_count, staff_step }
 import ../rules/trades { Trade }
+import ./daybook
 import ./running
 import ./stage
 import ./wording
@@ -55,7 +56,7 @@ pub view Management() {
         }
       </select>
     </label>
-    <label class="practice">
+    <label>
       "Practice"
       <input
         type="checkbox"
@@ -66,8 +67,13 @@ pub view Management() {
     </label>
     <p class="absent">
       if running.latest.away > 0 { <span>"{running.latest.away} on vacation"</span> }
-      if running.latest.leaving > 0 { <span>"{running.latest.leaving.with_commas()} still leaving"</span> }
+      if running.latest.leaving > 0 {
+        <span>"{running.latest.leaving.with_commas()} leaving"</span>
+      }
     </p>
-    <p class="mean-wait">"Mean wait " <strong>{wording.wait(running.book.house.mean)}</strong></p>
+    <p class="mean-wait">
+      "Mean wait " <strong>{wording.seconds(running.book.house.mean)}</strong>
+    </p>
+    <daybook.Opener/>
   </div>
 }

@@ -83,6 +83,9 @@ task play {
     if @scenery is some(ready) {
       carry_out_orders(edit house)
       advance(edit house, seconds * @pace.speed)
+
+      // A pause can come between two censuses, and its figures are the ones that get studied.
+      if @pace == :paused and @book.now != house.ticks { describe(house) }
       stage.fit_to(canvas)
       if @followed is some(k) {
         stage.track(house.mice[k].walker.at, seconds * max(@pace.speed, 1))

@@ -3,11 +3,24 @@ import icons { Icon }
 import widgets/shortcuts { Command }
 import ../life/world { staff_step }
 import ./chimes
+import ./daybook
 import ./help { Help }
 import ./running
 import ./stage
 
-type Action = banquet | scuttle | vacation | fewer_staff | more_staff | practice | pause | hurry | sound | explain | let_go
+type Action =
+  | banquet
+  | scuttle
+  | vacation
+  | fewer_staff
+  | more_staff
+  | practice
+  | daybook
+  | pause
+  | hurry
+  | sound
+  | explain
+  | let_go
 
 const commands: List<Command<Action>> = [
   Command { id: :banquet, label: "Throw a banquet", keys: "b" },
@@ -16,6 +29,7 @@ const commands: List<Command<Action>> = [
   Command { id: :fewer_staff, label: "Let {staff_step} mice go", keys: "l" },
   Command { id: :more_staff, label: "Recall {staff_step} mice", keys: "r" },
   Command { id: :practice, label: "Turn practice off or on", keys: "t" },
+  Command { id: :daybook, label: "Open the daybook, or close it", keys: "d" },
   Command { id: :pause, label: "Pause", keys: "p" },
   Command { id: :hurry, label: "Fast forward", keys: "f" },
   Command { id: :sound, label: "Hear the bells", keys: "h" },
@@ -26,7 +40,8 @@ const commands: List<Command<Action>> = [
 var listener = shortcuts.Listener()
 var is_explaining = false
 
-// The staff's list counts as a text field, but it has no use for letters, so the keys work there too.
+// The staff's list counts as a text field, but it has no use for letters, so the keys work there
+// too.
 pub fn press_key(event: KeyEvent) {
   key = KeyEvent { ..event, in_text_field: false }
   if @listener.press(key, commands) is some(chosen) and not event.repeat { perform(chosen) }
@@ -40,6 +55,7 @@ fn perform(chosen: Action) {
     :fewer_staff => running.step_staff(-1)
     :more_staff => running.step_staff(1)
     :practice => running.toggle_practice()
+    :daybook => daybook.toggle()
     :pause => running.toggle_pace(:paused)
     :hurry => running.toggle_pace(:hurried)
     :sound => chimes.toggle()

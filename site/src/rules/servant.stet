@@ -65,9 +65,13 @@ pub fn Servant.learn(edit self, is_practice_on: Bool) {
 }
 
 pub spec fn Servant.has_learned_since(self, before: Servant, is_practice_on: Bool) -> Bool {
-  @job == before.job and @is_on_vacation == before.is_on_vacation and @is_let_go == before.is_let_go and every trade: Trade {
-    @tolerances[Int(trade)] == before.tolerances[Int(trade)].after_tick(is_practice_on and before.works_at(trade))
-  }
+  @job == before.job
+    and @is_on_vacation == before.is_on_vacation
+    and @is_let_go == before.is_let_go
+    and every trade: Trade {
+      @tolerances[Int(trade)]
+        == before.tolerances[Int(trade)].after_tick(is_practice_on and before.works_at(trade))
+    }
 }
 
 // Practice lowers the very tolerance that the bells are measured against, and no other.
