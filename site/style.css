@@ -118,8 +118,28 @@ button.plaque svg { animation: swing 0.24s ease-in-out infinite alternate; }
 .waits th { font-size: 0.85em; }
 .waits th:nth-child(2) { width: 17%; }
 .waits th:nth-child(3) { width: 23%; }
-.waits th:nth-child(4) { width: 32%; }
+.waits th:nth-child(4) { width: 33%; }
+.waits :is(th, td):nth-child(4) { padding-left: 0.7em; }
 .waits tbody tr:first-child { font-weight: 700; }
+.chart { padding: 0 0.8rem 0 2.1rem; }
+.daybook .chart h3 { margin: 0.6rem 0 0.5rem -2.1rem; }
+.plot { position: relative; height: 4.6rem; }
+.plot svg { display: block; width: 100%; height: 100%; overflow: visible; background: #1c110c; box-shadow: 0 0 0 1px #6c5024; }
+.plot path { fill: none; stroke-width: 1.6px; stroke-linecap: round; stroke-linejoin: round; vector-effect: non-scaling-stroke; }
+.plot .wait { stroke: #fffaf0; }
+.plot .grid { stroke: #4c3820; stroke-width: 1px; }
+.plot .mark { stroke: #f0cc70; stroke-width: 1px; stroke-dasharray: 1 3; }
+.scale, .minutes, .flags { font-size: 0.7rem; line-height: 1rem; color: #c0b098; }
+.scale { position: absolute; inset: -0.5rem calc(100% + 0.25rem) -0.5rem auto; display: grid; align-content: space-between; text-align: right; }
+.minutes { position: relative; height: 1.2rem; }
+.minutes span { position: absolute; top: 0.2rem; translate: -50%; }
+.flags { position: relative; isolation: isolate; height: calc(var(--rows) * 1rem); margin: 0; padding: 0; list-style: none; }
+.flags li { position: absolute; top: 0; margin: 0; padding-top: calc(var(--row) * 1rem); white-space: nowrap; color: #f0cc70; }
+.flags li::before { content: ""; position: absolute; z-index: -1; inset: 0 auto 0 0; border-left: 1px dotted #b88c34; }
+.flags li > :first-child { display: block; padding: 0 0.2rem; background: #241812; border-left: 2px solid; }
+.flags .flipped { translate: -100%; }
+.flags .flipped::before { inset-inline: auto 0; }
+.flags .flipped > :first-child { border-left: none; border-right: 2px solid; }
 .emergencies { margin: 0; padding: 0; list-style: none; }
 .emergencies li { margin: 0; padding: 0.3rem 0; border-top: 1px solid #4c3820; }
 .emergencies h4 { display: flex; justify-content: space-between; gap: 0.5rem; margin: 0; font-size: 1em; }

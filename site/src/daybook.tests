@@ -1,6 +1,7 @@
 // Reads the daybook back from the page.
 import shading { Vec2, vec2 }
 import test_tabs { BrowserTab, css, open_tab, wait }
+import ./life/census { Census, take_census }
 import ./life/daybook { read_daybook }
 import ./life/plan { Room }
 import ./life/world { World }
@@ -33,6 +34,79 @@ test "the daybook has the waits of the same house, and no emergencies at first" 
   }
 
   expect tab.is_visible("There have been none yet. Throw a banquet, or spill some soot.")
+}
+
+// The corners of a line on the chart, as times and heights.
+fn corners(tab: BrowserTab, line: Str) -> List<(Int, Int)> {
+  path = (tab.attribute(line, "d") else "").replace("M", "").replace("L", "")
+  path.split_text("h0").list().filter_map(corner => {
+    (tick, height) = corner.cut(',')
+    (try tick.to_int(), -(try (try height).to_int()))
+  })
+}
+
+test "the chart has the same house's mean waits and trades, on scales that are true" {
+  set_time_limit(5m)
+  var twin = World(1), means = List<(Int, Int)>(), censuses = List<(Int, Census)>()
+  while twin.ticks < 420 {
+    twin.run_for(0.1)
+    if twin.ticks % 20 != 0 { continue }
+    if twin.waits.mean(none) is some(mean) { means.push((twin.ticks, mean)) }
+    censuses.push((twin.ticks, take_census(twin)))
+  }
+
+  tab = open_tab("/")
+  tab.click("Daybook")
+  expect corners(tab, css(".plot .wait")) == means and means.size > 10
+  for trade in Trade.all {
+    line = css(".plot .{trade.name}")
+    expect trade_of_style(tab.attribute(line, "stroke") else "") == trade
+    expect corners(tab, line)
+      == censuses.map(((tick, census)) => (tick, Int(census.trades[Int(trade)].specialists)))
+  }
+
+  expect tab.texts(css(".scale span")) == ["20", "10", "0", "100", "50", "0"]
+  expect tab.attribute(css(".plot svg:has(.wait)"), "viewBox") == "0 -200 3600 200"
+  expect tab.attribute(css(".plot svg:has(.beds)"), "viewBox") == "0 -100 3600 100"
+  expect tab.texts(css(".minutes span")) == List.filled_by(7, minute => "{minute}:00")
+}
+
+test "each mark on the chart says what it was, can be read on a phone, and scrolls off in six minutes" {
+  set_time_limit(8m)
+  tab = open_house()
+  tab.click("Spill soot")
+  spill(tab, Room.library.on_floor(100, 0))
+  tab.click("Daybook")
+  for key in ["b", "v", "t"] {
+    wait(1s)
+    tab.press(key)
+  }
+
+  for staff in ["300", "2400"] {
+    wait(1s)
+    tab.type("Staff", staff)
+  }
+
+  wait(300ms)
+  labels = css(".flags li > :first-child")
+  expect tab.texts(labels)
+    == ["Soot", "Banquet", "Cooks' vacation", "Practice off", "Staff 300", "Staff 2,400"]
+  expect tab.count(css(".plot .mark")) == 12
+
+  tab.resize(320, 568)
+  (plot, boxes) = (tab.bounding_boxes(css(".plot svg"))[0], tab.bounding_boxes(labels))
+  for k, box in boxes {
+    expect ((box.x - plot.x) / plot.width * 360).is_near(42.5 + F64(k), 0.5)
+    expect boxes[..k].all(other => not box.overlaps(other))
+  }
+
+  // That's until 6:45.5 in the house, when the practice switch's mark is just six minutes old.
+  tab.click("Fast forward")
+  wait(89500ms)
+  expect tab.texts(labels)[..3] == ["Practice off", "Staff 300", "Staff 2,400"]
+  expect tab.texts(css(".minutes span")) == List.filled_by(6, minute => "{minute + 1}:00")
+  waits = corners(tab, css(".plot .wait"))
+  expect waits[0].0 == 460 and waits.last()?.0 == 4040
 }
 
 fn spill(tab: BrowserTab, at: Vec2) {

@@ -2,12 +2,13 @@
 import ../rules/household { Household }
 import ../rules/trades { Trade }
 import ./waits { Taking }
+import ./world { Staff }
 
 pub const charted_ticks = 3600
 const emergencies_kept = 10
 
 pub type Cause = banquet | soot
-pub type Event = emergency(Cause) | vacation(Trade) | staff(Size) | practice(Bool)
+pub type Event = emergency(Cause) | vacation(Trade) | staff(Staff) | practice(Bool)
 pub data Mark { tick: Int, event: Event }
 
 // `staff` and `was_practice_on` are as they were when it began. `novices` are the mice that took

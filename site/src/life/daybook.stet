@@ -17,6 +17,9 @@ pub data Daybook {
   marks: List<Mark> = [],
 }
 
+// One point on the chart: the house's mean wait, and the size of each trade.
+pub data Sample { tick: Int, mean_wait: Int?, sizes: List<Size> }
+
 pub fn read_daybook(world: World) -> Daybook {
   Daybook {
     now: world.ticks,

@@ -53,7 +53,8 @@ view Plaque(count: TradeCount) {
 
 // The trades are stacked from the bottom up, so the space above them is everyone else.
 pub view History() {
-  live tallest = max(running.history.map(counts => counts.sum()).max() else 0, mouse_count / 2)
+  live history = running.history.map(sample => sample.sizes)
+  live tallest = max(@history.map(counts => counts.sum()).max() else 0, mouse_count / 2)
 
   <svg
     class="history"
@@ -61,12 +62,12 @@ pub view History() {
     tabindex="0"
     aria-label={history_label}
     data-tip={history_label}
-    viewBox="0 {-@tallest} {max(running.history.size - 1, 1)} {@tallest}"
+    viewBox="0 {-@tallest} {max(@history.size - 1, 1)} {@tallest}"
     preserveAspectRatio="none"
   >
     for trade in Trade.all.reversed() {
       (red, green, blue) = channels(trade)
-      <polygon points={outline(running.history, trade)} fill="rgb({red} {green} {blue})"/>
+      <polygon points={outline(@history, trade)} fill="rgb({red} {green} {blue})"/>
     }
   </svg>
 }

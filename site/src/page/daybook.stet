@@ -2,10 +2,12 @@
 import fields
 import icons { Icon }
 import extra/data_table
-import ../life/chronicle { Cause, Emergency }
+import ../life/chronicle { Emergency }
 import ../life/daybook { WaitCount }
 import ../rules/trades { Trade }
 import ./board
+import ./chart { Chart }
+import ./plotting
 import ./running
 import ./wording
 
@@ -34,6 +36,7 @@ pub view Panel() {
     </header>
     <h3>"Waits " <small>"The means are of chores taken in the last 60 s."</small></h3>
     <Waits/>
+    <Chart/>
     <h3>"Latest emergencies"</h3>
     if running.book.emergencies.is_empty() {
       <p>"There have been none yet. Throw a banquet, or spill some soot."</p>
@@ -81,11 +84,6 @@ view Waits() {
   </data_table.Table>
 }
 
-table title_of(cause: Cause) -> Str {
-  :banquet => "Banquet"
-  :soot    => "Soot"
-}
-
 table changes(has_staff_changed: Bool, has_practice_changed: Bool) -> Str {
   false | false => "Neither changed."
   true  | false => "The staff changed."
@@ -98,7 +96,7 @@ view Entry(entry: Emergency) {
 
   <li>
     <h4>
-      <span>"{title_of(entry.cause)} at {wording.clock(entry.began)}"</span>
+      <span>"{plotting.label_of(:emergency(entry.cause))} at {wording.clock(entry.began)}"</span>
       if entry.ended is none {
         <span class="unfinished">"Unfinished, {length} so far"</span>
       } else {

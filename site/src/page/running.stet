@@ -5,7 +5,7 @@ import shading { Vec2 }
 import widgets/toasts
 import ../art/scene { Scene }
 import ../life/census { Census, take_census }
-import ../life/daybook { Daybook, read_daybook }
+import ../life/daybook { Daybook, Sample, read_daybook }
 import ../life/portrait { Portrait, mouse_near, portrait_of }
 import ../life/whims { Whims }
 import ../life/world { Order, Staff, World, mouse_count, staff_step }
@@ -35,8 +35,8 @@ pub var book = Daybook {}
 pub var staff: Staff = mouse_count
 pub var is_practice_on = true
 
-// The size of each trade, every two seconds, with the oldest first.
-pub var history: List<List<Size>> = []
+// There's one for every two seconds, with the oldest first.
+pub var history: List<Sample> = []
 
 // The trade that the viewer has picked out, which the other mice fade behind.
 pub var spotlight: Trade? = none
@@ -149,7 +149,8 @@ fn advance(edit house: World, seconds: F32) {
 fn publish(house: World) {
   if house.ticks % census_ticks == 0 { describe(house) }
   if house.ticks % history_ticks == 0 {
-    @history.push(@latest.trades.map(count => count.specialists))
+    sizes = @latest.trades.map(count => count.specialists)
+    @history.push(Sample { tick: house.ticks, mean_wait: @book.house.mean, sizes })
     if @history.size > history_length { _ = @history.remove(0) }
   }
 }
