@@ -54,7 +54,7 @@ pub fn Look.heavens(self, at: Vec2) -> Rgb {
 
 // The ground and three ridges of hills, premultiplied.
 pub fn Look.landscape(self, at: Vec2) -> Rgba {
-  if at.y > horizon_y { return (@ground(at) * @outdoor_light()).opaque() }
+  if at.y > horizon_y { return @ground(at).opaque() }
 
   var color = transparent
   for ridge in 0..3 {
@@ -77,12 +77,15 @@ fn Look.stars(self, at: Vec2) -> Rgb {
     * (cover((inside - offset).length() - luck * 1.1, @pixel_size) * twinkle * luck * @darkness)
 }
 
-// A lawn, and below it the earth that the cellar is dug into. That darkens only a little with
-// depth, since an upright window shows a great deal of it.
+// A lawn, and below it the earth that the cellar is dug into. An upright window shows a great deal
+// of that, so neither depth nor night turns it black.
 fn Look.ground(self, at: Vec2) -> Rgb {
-  lawn = grass * (0.8 + 0.25 * noise(at * vec2(0.08, 0.6)))
+  lawn = grass * @outdoor_light() * (0.8 + 0.25 * noise(at * vec2(0.08, 0.6)))
   soil = earth * mix(1, masonry(at + noise(at * 0.06) * 9, vec2(26, 13), @pixel_size), 0.5)
   fringe = turf_y + 4 + (at.x * 0.5).sin().abs() * 2
   shade = mix(0.85, 1, smoothstep(turf_y + 420, turf_y, at.y))
-  (soil * shade).mix(lawn, cover(at.y - fringe, @pixel_size))
+  (soil * shade * @outdoor_light().max(rgb(0.65, 0.6, 0.6))).mix(
+    lawn,
+    cover(at.y - fringe, @pixel_size),
+  )
 }
