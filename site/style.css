@@ -12,7 +12,7 @@ html, body { margin: 0; height: 100%; overflow: hidden; background: #241812; }
   position: fixed; inset: 0; display: grid;
   grid-template: "stage daybook" minmax(0, 1fr) "board board" auto / minmax(0, 1fr) auto;
 }
-.no-gpu { position: absolute; inset: 40% 0 auto; text-align: center; font-size: 1.3rem; }
+.no-gpu { grid-area: stage; position: absolute; inset: 40% 0 auto; text-align: center; font-size: 1.3rem; }
 
 .stage { grid-area: stage; container-type: size; position: relative; overflow: hidden; }
 .stage canvas, .room-names { position: absolute; inset: 0; width: 100%; height: 100%; }
@@ -146,8 +146,9 @@ button.plaque svg { animation: swing 0.24s ease-in-out infinite alternate; }
 .unfinished { color: #f0cc70; }
 
 .help { width: 38rem; color: #f6eedc; background: #281810; border: 2px solid #b88c34; }
+.help h2 { outline: none; }
 .help p { color: inherit; }
-.help h2, .ledger strong { color: #f0cc70; }
+.help h2, .help strong { color: #f0cc70; }
 .ledger { font-variant-numeric: lining-nums tabular-nums; }
 
 .toasts { --toasts-inset: 3.2rem 0.5rem auto auto; }

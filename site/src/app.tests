@@ -412,6 +412,8 @@ test "a viewer with only a keyboard can learn the picture's keys, aim and follow
 
   tab.press("?")
   expect ["arrow", "Enter"].all(key => tab.has_text(css(".help"), key))
+  expect tab.texts(css(".help p strong")) == ["Staff", "Practice", "Daybook"]
+  expect tab.bounding_box(css(".help h2")).y > 0
 }
 
 test "Tab brings up every tip that a pointer can" {

@@ -27,7 +27,7 @@ pub view Plaques() {
     >
       <span class="name"><Icon name={icons.moon}/>"Reserve"</span>
       <strong>{running.latest.reserve.with_commas()}</strong>
-      <small>"{running.latest.learners} learning"</small>
+      <small>"{running.latest.learners.with_commas()} learning"</small>
     </div>
   </div>
 }

@@ -14,12 +14,24 @@ table plural(good: Good) -> Str {
 
 pub view Help<T: Copy + Equal + Owned>(commands: [Command<T>], on.close) {
   <dialog.Dialog class="help" aria-label="How the house works" on.close={on.close()}>
-    <h2>"How the house works"</h2>
+    // Otherwise the button would get the focus, and the help would open scrolled to its end.
+    <h2 tabindex="-1" autofocus>"How the house works"</h2>
     <p>
       "Nobody gives orders to these {mouse_count.with_commas()} mice. A chore rings its room's bell, harder the longer it waits, and a mouse goes when the ringing that reaches it is more than it can bear."
     </p>
     <p>
       "Practice makes a mouse keener on that one bell, and disuse dulls it again. So trades grow up by themselves, and dye the aprons. Everyone else sleeps in the attic until there's an uproar."
+    </p>
+    <p>
+      <strong>"Staff"</strong>
+      " sets how many mice work here. The dullest are let go first. Each finishes its job and goes to live in the garden's tree, and raising the staff recalls the last to go. While "
+      <strong>"Practice"</strong>
+      " is off, even a mouse at work grows duller, so the trades die out."
+    </p>
+    <p>
+      "The "
+      <strong>"Daybook"</strong>
+      " shows the difference, in the house's own time. A chore's wait runs from its first ring until a mouse takes it, and a mean is of the chores taken in the last minute. The chart flags each banquet, soot emergency, vacation and change of a control. Each of the latest ten emergencies has its length, and how many mice took its chores without being specialists. Try a banquet with the whole staff, and then with 600."
     </p>
     <p>"Nothing is ever lost. Even the cinders are blacked, and go back on the heap."</p>
     <ul class="ledger">
