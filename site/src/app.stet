@@ -2,6 +2,7 @@
 import widgets/toasts
 import widgets/tooltips
 import ./life/mouse { Mouse }
+import ./life/waits { Waits }
 import ./life/world { World }
 import ./page/board
 import ./page/controls
@@ -19,11 +20,12 @@ claim never uses Household.advance except [World.handle_load]
 // Nor can a mouse skip the walk, by being made afresh where it's wanted.
 claim never uses Mouse.new except [World.new]
 
-// `World.run_for` is let off the world's claims, so these keep it from ringing, teaching or dyeing
-// outside a tick, and from starting the household over.
+// `World.run_for` is let off the world's claims, so these keep it from ringing, teaching, dyeing or
+// timing outside a tick, and from starting the household over.
 claim never uses Household.ring except [World.tick]
 claim never uses Household.learn except [World.tick]
 claim never uses Mouse.take_stock except [World.tick]
+claim never uses Waits.note except [World.tick]
 claim never uses Household.new except [World.new]
 
 view Page() {

@@ -30,11 +30,25 @@ pub type Chronicle {
   pub readonly marks: List<Mark> = [],
 }
   claim @emergencies.size <= 10
+  // Only `note` adds an entry, and an entry that's finished never changes.
+  claim every method except [note] {
+    @emergencies.size == old @emergencies.size
+      and every k, was in old @emergencies { was.ended is none or identical(@emergencies[k], was) }
+  }
 
 pub fn Chronicle.new() -> Chronicle { Chronicle {} }
 
 pub fn Chronicle.note(edit self, event: Event, now: Int, house: Household) {
   claim @marks == old @marks + [Mark { tick: now, event }]
+  claim if event is :emergency(cause) {
+    @emergencies.size == min(old @emergencies.size + 1, 10)
+      and @emergencies[0].is_going_on(cause)
+      and @emergencies[0].began == now
+      and every k in 1..@emergencies.size { identical(@emergencies[k], (old @emergencies)[k - 1]) }
+  } else {
+    @emergencies.size == old @emergencies.size
+      and every k, was in old @emergencies { was.ended is none or identical(@emergencies[k], was) }
+  }
 
   @marks.push(Mark { tick: now, event })
   for edit entry in @emergencies {

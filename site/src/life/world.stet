@@ -56,6 +56,9 @@ pub type World {
   claim @house.servants.count(servant => not servant.is_let_go) == @staff
   // Every mouse that has a job is on its way to the spot or the store that the job needs next.
   claim every k, servant in @house.servants { is_headed_right(@mice[k], servant, @layout) }
+  // A mouse sets off for the tree just when it has been let go and has no job, so it never takes a
+  // load or a claim there.
+  claim every k, servant in @house.servants { is_leaving_if_due(@mice[k], servant) }
   // These hold of all that the dolls and the viewer do, so none of them can get round the rules by
   // swapping the household for another. `run_for` takes turns at `move_mice` and `tick`.
   claim every method except [run_for] { @house.keeps_ringing_as_in(old @house) }
@@ -77,6 +80,11 @@ spec fn is_headed_right(body: Mouse, servant: Servant, rooms: Layout) -> Bool {
   job = servant.job else return true
   job.spot < rooms.sites.size
     and is_place_for(job, rooms.sites[job.spot].foothold, body.walker.last_stop())
+}
+
+spec fn is_leaving_if_due(body: Mouse, servant: Servant) -> Bool {
+  if not servant.is_let_go or servant.job is not none { return body.purpose != :leaving }
+  body.purpose == :leaving and identical(body.walker.last_stop(), haunts.tree_foot)
 }
 
 // Every mouse starts asleep, and with no trade.

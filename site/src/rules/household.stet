@@ -263,15 +263,31 @@ pub fn Household.set_staff(edit self, size: Size) {
 
   // Each of those who go now is duller than the next to go, and than all who stay.
   claim every turn in unchanged..@departures.size {
-    every k, servant in @servants {
-      if not servant.is_let_go or @departures[turn + 1..].has(k) {
-        is_duller(@departures[turn], k, old @servants)
-      }
+    every later in turn + 1..@departures.size {
+      is_duller(@departures[turn], @departures[later], old @servants)
     }
   }
 
-  while @staff() < size { @recall() }
-  for mouse in @dullest_first()[..@staff() - size] { @let_go(mouse) }
+  claim every turn in unchanged..@departures.size {
+    every k, servant in @servants {
+      servant.is_let_go or is_duller(@departures[turn], k, old @servants)
+    }
+  }
+
+  if size >= @staff() {
+    while @staff() < size { @recall() }
+    return
+  }
+
+  ranked = @dullest_first()
+  for turn, mouse in ranked[..@staff() - size] {
+    invariant @departures == old @departures + ranked[..turn]
+    invariant every k, was in old @servants {
+      if was.is_let_go { @servants[k].is_let_go }
+    }
+
+    @let_go(mouse)
+  }
 }
 
 // Of two that are equally dull, the one that was hired first counts as the duller.
@@ -283,8 +299,20 @@ spec fn is_duller(one: Size, other: Size, servants: [Servant]) -> Bool {
 }
 
 fn Household.dullest_first(self) -> List<Size> {
+  claim result.size == @staff()
+  claim every k in result { k < @servants.size and not @servants[k].is_let_go }
+  claim every k, servant in @servants { servant.is_let_go or result.has(k) }
+  claim every later in 0..result.size {
+    every earlier in 0..later { is_duller(result[earlier], result[later], @servants) }
+  }
+
   var ranked = List<Size>()
   for k, servant in @servants {
+    invariant ranked.size == @servants[..k].count(other => not other.is_let_go)
+    invariant every later in 0..ranked.size {
+      ranked[later] < k and every earlier in 0..later { ranked[earlier] != ranked[later] }
+    }
+
     if not servant.is_let_go { ranked.push(k) }
   }
 
