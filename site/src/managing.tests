@@ -73,6 +73,16 @@ test "the practice switch ends the trades, and neither control puts the dolls of
   expect tab.is_visible("The dolls have decided to throw a banquet.")
 }
 
+test "the board says that mice are at work, and not learning, while practice is off" {
+  set_time_limit(5m)
+  tab = open_tab("/")
+  count = looking.number_in(tab, css(".reserve small"))
+  tab.click("Practice")
+  expect tab.texts(css(".reserve small")) == ["{count} at work"]
+  tab.click("Practice")
+  expect tab.texts(css(".reserve small")) == ["{count} learning"]
+}
+
 test "keys work both controls, one step for each press, and stop at the ends" {
   set_time_limit(5m)
   tab = open_tab("/")

@@ -16,6 +16,8 @@ pub fn channels(trade: Trade) -> (u32, u32, u32) {
 }
 
 pub view Plaques() {
+  live doing = if running.is_practice_on { "learning" } else { "at work" }
+
   <div class="plaques" role="group" aria-label="Trades">
     for count in running.latest.trades { <Plaque count={count}/> }
     <div
@@ -27,7 +29,7 @@ pub view Plaques() {
     >
       <span class="name"><Icon name={icons.moon}/>"Reserve"</span>
       <strong>{running.latest.reserve.with_commas()}</strong>
-      <small>"{running.latest.learners.with_commas()} learning"</small>
+      <small>"{running.latest.learners.with_commas()} {@doing}"</small>
     </div>
   </div>
 }
