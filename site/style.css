@@ -134,10 +134,11 @@ button.plaque svg { animation: swing 0.24s ease-in-out infinite alternate; }
 .minutes { position: relative; height: 1.2rem; }
 .minutes span { position: absolute; top: 0.2rem; translate: -50%; }
 .flags { position: relative; isolation: isolate; height: calc(var(--rows) * 1rem); margin: 0; padding: 0; list-style: none; }
-.flags li { position: absolute; top: 0; margin: 0; padding-top: calc(var(--row) * 1rem); white-space: nowrap; color: #f0cc70; }
+/* The stems stay behind every flag's words only if no flag is a stacking context, so none is translated. */
+.flags li { position: absolute; top: 0; display: flex; width: 0; margin: 0; padding-top: calc(var(--row) * 1rem); white-space: nowrap; color: #f0cc70; }
 .flags li::before { content: ""; position: absolute; z-index: -1; inset: 0 auto 0 0; border-left: 1px dotted #b88c34; }
-.flags li > :first-child { display: block; padding: 0 0.2rem; background: #241812; border-left: 2px solid; }
-.flags .flipped { translate: -100%; }
+.flags li > :first-child { padding: 0 0.2rem; background: #241812; border-left: 2px solid; }
+.flags .flipped { justify-content: end; }
 .flags .flipped::before { inset-inline: auto 0; }
 .flags .flipped > :first-child { border-left: none; border-right: 2px solid; }
 .emergencies { margin: 0; padding: 0; list-style: none; }

@@ -109,6 +109,39 @@ test "each mark on the chart says what it was, can be read on a phone, and scrol
   expect waits[0].0 == 460 and waits.last()?.0 == 4040
 }
 
+// From about 4:55, the flag for practice is flipped to the left of its stem.
+test "a mark's stem passes behind the words of other marks, whichever way its flag faces" {
+  set_time_limit(5m)
+  (lowered, is_flipped) = each((270, true), (62, false))
+  tab = open_house()
+  tab.resize(1100, 1000)
+  tab.press("f")
+  wait(250ms * (lowered - 42))
+  for _ in 0..6 {
+    tab.press("l")
+    wait(250ms)
+  }
+
+  wait(250ms * 29)
+  for key in ["p", "t", "d"] { tab.press(key) }
+  wait(250ms)
+  (flags, labels) = (tab.bounding_box(css(".flags")), css(".flags li > :first-child"))
+  own = tab.bounding_boxes(labels).last() else panic("there's no flag")
+  stem = own.x + (if is_flipped { own.width - 0.5 } else { 0.5 })
+  expect ((stem - flags.x) / flags.width * 360).is_near(F64(lowered + 35), 2)
+
+  // What the pointer is on is what's drawn on top.
+  var crossed = 0
+  for k, box in tab.bounding_boxes(labels) {
+    if not (box.y < own.y and box.x < stem < box.x + box.width) { continue }
+    tab.point_at(css(".flags"), stem - flags.x, box.y + box.height / 2 - flags.y)
+    expect tab.texts(css(".flags span:hover")) == [tab.texts(labels)[k]]
+    crossed += 1
+  }
+
+  expect crossed >= 2
+}
+
 fn spill(tab: BrowserTab, at: Vec2) {
   point_at(tab, whole_house(tab), at)
   tab.pointer_down()
