@@ -41,7 +41,7 @@ test "a job is taken for just the ringing that reaches the mouse where it stands
       job = servant.job else continue
       if before.servants[k].job is not none { continue }
       bell = world.layout.sites[job.spot].room.bell()
-      loudness = before.spots[job.spot].next_loudness()
+      loudness = before.spots[job.spot].next_loudness(none)
       reaching = ringing.heard(loudness, bell, plan.place_of(world.mice[k].walker.at))
       expect job.heard == reaching and reaching > servant.tolerance(job.trade())
       taken += 1

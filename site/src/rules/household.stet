@@ -7,12 +7,13 @@ import ./tolerance { Tolerance }
 import ./trades { Good, trade_count }
 
 // `servants` has the staff and those who've been let go, and `departures` has the order that those
-// went in.
+// went in. `muffled` is where the bells hang that have the cloth on.
 pub type Household {
   pub readonly spots: List<Spot> = [],
   pub readonly servants: List<Servant> = [],
   pub readonly departures: List<Size> = [],
   pub readonly is_practice_on: Bool = true,
+  pub readonly muffled: Place? = none,
   stores: [Size; 4],
 }
   // Every plate, sheet and lump is in its store, on a spot or in a mouse's paws.
@@ -33,6 +34,7 @@ pub type Household {
   }
   // Only a neglected chore rings.
   claim every spot in @spots { spot.loudness == 0 or spot.is_neglected() }
+  claim every spot in @spots { spot.rings_as_its_age_allows() }
   // Each mouse that's been let go is among the departures just once, and isn't on vacation.
   claim @servants.count(servant => servant.is_let_go) == @departures.size
   claim every k in @departures { k < @servants.size and @servants[k].is_let_go }
@@ -49,7 +51,9 @@ pub type Household {
   }
   claim every method { @keeps_ringing_as_in(old self) }
   claim every method except [ring, offer] {
-    every at, was in old @spots { @spots[at].loudness == was.loudness }
+    every at, was in old @spots {
+      @spots[at].loudness == was.loudness and @spots[at].age == was.age
+    }
   }
   // Once there are mice in the house, a plate, sheet or lump moves only when one of them picks it
   // up or puts it down.
@@ -65,6 +69,7 @@ pub type Household {
   }
   claim every method except [learn] { @has_tolerances_as_in(old self) }
   claim every method except [set_practice] { @is_practice_on == old @is_practice_on }
+  claim every method except [muffle] { @muffled == old @muffled }
   claim every method except [set_staff, let_go, recall] {
     @departures == old @departures
       and every k, was in old @servants { @servants[k].is_let_go == was.is_let_go }
@@ -100,8 +105,9 @@ pub spec fn Household.keeps_ringing_as_in(self, before: Household) -> Bool {
 pub spec fn Household.has_rung_since(self, before: Household) -> Bool {
   @spots.size == before.spots.size and every at, was in before.spots {
     if was.is_neglected() {
-      @spots[at].state == was.state
-        and (@spots[at].loudness == was.next_loudness() or @spots[at].claimant is not none)
+      spot = @spots[at]
+      has_rung = spot.loudness == was.next_loudness(before.muffled) and spot.age == was.age + 1
+      spot.state == was.state and (has_rung or spot.claimant is not none)
     }
   }
 }
@@ -338,19 +344,30 @@ pub fn Household.set_practice(edit self, is_on: Bool) {
   @is_practice_on = is_on
 }
 
+// The chores go by it from their next ring.
+pub fn Household.muffle(edit self, bell: Place?) {
+  claim identical(self, Household { ..old self, muffled: bell })
+
+  @muffled = bell
+}
+
 // ## Time passing
 
 pub fn Household.ring(edit self) {
   claim @servants == old @servants and @spots.size == old @spots.size
-  claim every at in 0..@spots.size { @spots[at] == after_ringing((old @spots)[at]) }
+  claim every at in 0..@spots.size { @spots[at] == after_ringing((old @spots)[at], @muffled) }
 
   for at in 0..@spots.size {
-    if @spots[at].is_neglected() { @spots[at].loudness = @spots[at].next_loudness() }
+    spot = @spots[at]
+    if spot.is_neglected() {
+      @spots[at] = Spot { ..spot, loudness: spot.next_loudness(@muffled), age: spot.age + 1 }
+    }
   }
 }
 
-spec fn after_ringing(spot: Spot) -> Spot {
-  if spot.is_neglected() { Spot { ..spot, loudness: spot.next_loudness() } } else { spot }
+spec fn after_ringing(spot: Spot, muffled: Place?) -> Spot {
+  if not spot.is_neglected() { return spot }
+  Spot { ..spot, loudness: spot.next_loudness(muffled), age: spot.age + 1 }
 }
 
 pub fn Household.learn(edit self) {
@@ -400,7 +417,7 @@ pub fn Household.offer(edit self, mouse: Size, at: Size, place: Place) -> Bool {
 
   stage = if spot.state == :used { Stage.collecting } else { Stage.fetching }
   @servants[mouse].job = Job { spot: at, good: spot.good, stage, heard, tolerated }
-  @spots[at] = Spot { ..spot, loudness: 0, claimant: mouse }
+  @spots[at] = Spot { ..spot, loudness: 0, age: 0, claimant: mouse }
   true
 }
 

@@ -125,6 +125,55 @@ test "with practice off, a mouse at work loses what it has learned" {
   expect house.servants[0].tolerance(:cooking) == 859
 }
 
+// Its chores are an everyday one and an urgent one in the hall, and then the same next door.
+fn house_with_two_rooms() -> Household {
+  var house = Household()
+  for bell in [hall, Place { ..hall, x: 900 }] {
+    for is_urgent in [false, true] {
+      house.add_spot(:plate, bell, is_urgent: is_urgent)
+      house.ask_for(house.spots.size - 1)
+    }
+  }
+
+  house
+}
+
+fn ringing_in(house: Household) -> List<Int> { house.spots.map(spot => Int(spot.loudness)) }
+
+test "a cloth halves its own room's chores, which ring in full again once it's moved" {
+  var house = house_with_two_rooms()
+  house.muffle(hall)
+  house.ring()
+  expect ringing_in(house) == [22, 60, 45, 120]
+  ring_for(edit house, 19)
+  expect ringing_in(house) == [450, 1200, 900, 2400]
+
+  house.muffle(Place { ..hall, storey: 2 })
+  house.ring()
+  expect ringing_in(house) == [945, 2520, 945, 2520]
+}
+
+test "a cloth doesn't quiet a chore that's ringing, but holds it until half has caught up" {
+  var house = house_with_two_rooms()
+  ring_for(edit house, 20)
+  house.muffle(hall)
+  ring_for(edit house, 10)
+  expect ringing_in(house) == [910, 2410, 1350, 3600]
+  ring_for(edit house, 12)
+  expect ringing_in(house) == [945, 2520, 1890, 5040]
+}
+
+test "a muffled chore takes twice as long to reach the limit, and then calls the dullest mouse" {
+  var house = house_with_two_rooms()
+  house.hire([Tolerance(10_000); trade_count])
+  house.muffle(hall)
+  ring_for(edit house, 311)
+  expect ringing_in(house) == [6997, 14_000, 13_995, 14_000] and not house.offer(0, 0, hall)
+  ring_for(edit house, 312)
+  expect ringing_in(house) == [14_000, 14_000, 14_000, 14_000]
+  expect house.offer(0, 0, Place { storey: 0, x: 1600 })
+}
+
 test "spots are filled only while the store lasts, and soot is a chore at once" {
   var house = small_house(0)
   for _ in 0..Good.soot.supply { house.add_spot(:soot, hall) }

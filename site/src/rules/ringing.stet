@@ -9,7 +9,7 @@ pub const farthest_east = 1600
 const impatience = 45
 const urgent_impatience = 120
 
-const muffling_per_storey = 260
+const toll_per_storey = 260
 
 pub type Loudness = Int where 0 <= it <= loudest
 
@@ -18,10 +18,14 @@ pub type Storey = Int where 0 <= it < storey_count
 pub type Easting = Int where 0 <= it <= farthest_east
 pub data Place { storey: Storey, x: Easting }
 
-pub fn louder(loudness: Loudness, is_urgent: Bool) -> Loudness {
+// How hard a chore rings when it's `age` ticks old, after ringing at `loudness` on the tick before.
+// A cloth halves it, but never quiets it, and leaves its limit alone so that it's still answered.
+pub fn louder(loudness: Loudness, age: Size, is_urgent: Bool, is_muffled: Bool) -> Loudness {
   claim result > loudness or result == loudest
 
-  min(loudness + (if is_urgent { urgent_impatience } else { impatience }), loudest)
+  built_up = age * (if is_urgent { urgent_impatience } else { impatience })
+  due = if is_muffled { built_up / 2 } else { built_up }
+  min(max(due, loudness + 1), loudest)
 }
 
 // The ringing that reaches `listener` from a bell.
@@ -34,9 +38,8 @@ pub fn heard(loudness: Loudness, bell: Place, listener: Place) -> Loudness {
     every level: Level { result > level }
   }
 
-  muffling =
-    (bell.x - listener.x).abs() + (bell.storey - listener.storey).abs() * muffling_per_storey
-  max(loudness - muffling, 0)
+  toll = (bell.x - listener.x).abs() + (bell.storey - listener.storey).abs() * toll_per_storey
+  max(loudness - toll, 0)
 }
 
 pub proof fn fades_with_distance(loudness: Loudness, bell: Place, near: Place, far: Place) {
