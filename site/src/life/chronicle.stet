@@ -1,6 +1,7 @@
 // What has happened in the house lately, and how each emergency went. Times are in ticks.
 import ../rules/household { Household }
 import ../rules/trades { Trade }
+import ./plan { Room }
 import ./waits { Taking }
 import ./world { Staff }
 
@@ -8,7 +9,7 @@ pub const charted_ticks = 3600
 const emergencies_kept = 10
 
 pub type Cause = banquet | soot
-pub type Event = emergency(Cause) | vacation(Trade) | staff(Staff) | practice(Bool)
+pub type Event = emergency(Cause) | vacation(Trade) | staff(Staff) | practice(Bool) | muffle(Room?)
 pub data Mark { tick: Int, event: Event }
 
 // `staff` and `was_practice_on` are as they were when it began. `novices` are the mice that took

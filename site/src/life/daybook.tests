@@ -67,3 +67,17 @@ test "the waits are those that an onlooker notes, in a settled house and in one 
   onlooker.watch_until(edit house, 380, edit chance)
   expect onlooker.answers.count(answer => answer.waited > 500) > 100
 }
+
+test "the waits are still those that an onlooker notes while the cloth is moved about" {
+  set_time_limit(5m)
+  var house = World(1), onlooker = Onlooker {}, chance = Luck(1)
+  rooms: List<Room?> = [:nursery, :banquet_hall, :library, none, :banquet_hall]
+  for round, room in rooms {
+    house.muffle(room)
+    house.obey(:banquet)
+    house.obey(:soot(Room.library.on_floor(100, 0)))
+    onlooker.watch_until(edit house, 25 * (round + 1), edit chance)
+  }
+
+  expect onlooker.answers.size > 2000
+}

@@ -28,6 +28,8 @@ data Snapshot {
   stored: List<Int>,
   staff: Int,
   is_practice_on: Bool,
+  muffled: Room?,
+  first_rang: List<Int?>,
 }
 
 fn snapshot(house: World) -> Snapshot {
@@ -39,6 +41,8 @@ fn snapshot(house: World) -> Snapshot {
     stored: [Good.plate, :sheet, :coal].map(good => Int(house.house.in_store(good))),
     staff: house.staff,
     is_practice_on: house.house.is_practice_on,
+    muffled: house.muffled,
+    first_rang: house.waits.first_rang,
   }
 }
 
@@ -52,6 +56,7 @@ data Watch {
   steps_on_leave: Int = 0,
   steps_after_notice: Int = 0,
   departures: Int = 0,
+  taken_muffled: Int = 0,
 }
 
 fn check_frame(was: Snapshot, now: Snapshot, seconds: F32, rooms: Layout, edit watch: Watch) {
@@ -97,7 +102,9 @@ fn check_frame(was: Snapshot, now: Snapshot, seconds: F32, rooms: Layout, edit w
 
     if servant.job is some(job) and job.stage is :fetching | :collecting {
       expect has_ticked and not servant.is_on_vacation and not servant.is_let_go
-      check_ringing(job, servant, at, was.spots[job.spot], rooms.sites[job.spot].room)
+      room = rooms.sites[job.spot].room
+      check_ringing(job, servant, at, louder(was, job.spot, room), room)
+      if room == was.muffled { watch.taken_muffled += 1 }
       watch.taken += 1
       watch.on_job[k] = 0
     }
@@ -113,20 +120,25 @@ fn check_frame(was: Snapshot, now: Snapshot, seconds: F32, rooms: Layout, edit w
     }
 
     if earlier.state is :wanting | :used and earlier.claimant is none and spot.claimant is none {
-      expect spot.loudness == if has_ticked { louder(earlier) } else { earlier.loudness }
+      expect spot.loudness
+        == if has_ticked { louder(was, at, rooms.sites[at].room) } else { earlier.loudness }
     }
   }
 }
 
-fn louder(spot: Spot) -> Int {
-  min(spot.loudness + (if spot.is_urgent { 120 } else { 45 }), 14_000)
+// How hard a chore should ring on the next tick. Its age is taken from the daybook's clock.
+fn louder(was: Snapshot, at: Size, room: Room) -> Int {
+  (spot, now) = (was.spots[at], was.ticks + 1)
+  rings = now - (was.first_rang[at] else now) + 1
+  usual = rings * (if spot.is_urgent { 120 } else { 45 })
+  min(if room == was.muffled { max(usual / 2, spot.loudness + 1) } else { usual }, 14_000)
 }
 
 // The ringing loses one for each unit across the house, and 260 for each storey.
-fn check_ringing(job: Job, servant: Servant, at: Vec2, chore: Spot, room: Room) {
+fn check_ringing(job: Job, servant: Servant, at: Vec2, loudness: Int, room: Room) {
   across = (at.x - (room.left + room.right) / 2).abs()
   storeys = ((at.y / 105).floor() - F32(room.storey)).abs()
-  expect F32(job.heard).is_near(F32(louder(chore)) - across - storeys * 260, 1)
+  expect F32(job.heard).is_near(F32(loudness) - across - storeys * 260, 1)
   expect job.heard > servant.tolerances[Int(job.trade())].level
 }
 
@@ -172,6 +184,13 @@ fn manage(edit house: World, staff: Staff, is_practice_on: Bool) {
   check_frame(was, now, 0, house.layout, edit unused)
 }
 
+// Moves the cloth, and checks that nothing else changes at once.
+fn muffle(edit house: World, room: Room?) {
+  was = snapshot(house)
+  house.muffle(room)
+  expect snapshot(house) == Snapshot { ..was, muffled: room }
+}
+
 test "the rules hold in every frame of an uproar, at any frame rate" {
   set_time_limit(5m)
   frames = each(Frames.steady, Frames.uneven, Frames.whole_ticks)
@@ -210,8 +229,30 @@ test "the rules hold in every frame while the staff and practice keep changing" 
   expect watch.taken > 3000 and watch.steps_after_notice > 1000 and watch.departures > 1000
 }
 
+test "the rules hold in every frame while the cloth is moved about a busy house" {
+  set_time_limit(5m)
+  var house = World(9), chance = Luck(1), watch = Watch {}
+  house.run_for(100)
+  house.set_staff(each(2400, 600))
+  rooms: List<Room?> = [:banquet_hall, :library, :banquet_hall, none, :nursery, :library]
+  for round, room in rooms {
+    give(edit house, :banquet)
+    give(edit house, :soot(Room.library.on_floor(100, 0)))
+    muffle(edit house, room)
+    watch_until(
+      edit house,
+      house.seconds() + F64(3 + round % 3 * 16),
+      :uneven,
+      edit watch,
+      edit chance,
+    )
+  }
+
+  expect watch.taken > 2000 and watch.taken_muffled > 100
+}
+
 // A viewer may press anywhere, in the house or out of it.
-type Deed = order(Order) | spill_indoors(Room, u8) | set_controls(u8, Bool)
+type Deed = order(Order) | spill_indoors(Room, u8) | set_controls(u8, Bool) | move_cloth(Room?)
 type Deeds = List<Deed> where it.size <= 6
 
 test "the rules hold whatever the viewer does, in any house" (seed: u32, deeds: Deeds) {
@@ -223,6 +264,7 @@ test "the rules hold whatever the viewer does, in any house" (seed: u32, deeds: 
       :order(order) => give(edit house, order)
       :spill_indoors(room, along) => give(edit house, :soot(room.on_floor(F32(along), 0)))
       :set_controls(steps, is_on) => manage(edit house, (Int(steps) % 8 + 1) * 300, is_on)
+      :move_cloth(room) => muffle(edit house, room)
     }
 
     watch_until(edit house, house.seconds() + 3, :uneven, edit watch, edit chance)
@@ -255,6 +297,7 @@ test "every free mouse answers an unbearable bell within half a second, and the 
   var house = World(10), answered = 0
   var ticks_ignored: List<Int> = List.filled(world.mouse_count, 0)
   house.run_for(30)
+  if each(false, true) { house.muffle(:banquet_hall) }
   house.obey(:banquet)
   for _ in 0..600 {
     was = snapshot(house)

@@ -15,7 +15,7 @@ import ./haunts
 import ./layout { Fixture, Layout }
 import ./luck { Luck }
 import ./mouse { Mouse, is_place_for }
-import ./plan
+import ./plan { Room }
 import ./spills { Spills }
 import ./vacations { Vacations }
 import ./waits { Taking, Waits }
@@ -46,6 +46,7 @@ pub type World {
   pub readonly leave: Vacations = Vacations(),
   pub readonly chronicle: Chronicle = Chronicle(),
   pub readonly staff: Staff = mouse_count,
+  pub readonly muffled: Room? = none,
   pub readonly ticks: Int = 0,
   family: Family,
   luck: Luck,
@@ -54,6 +55,8 @@ pub type World {
   claim @mice.size == mouse_count and @house.servants.size == mouse_count
   // The staff is always exactly the number that was chosen.
   claim @house.servants.count(servant => not servant.is_let_go) == @staff
+  // The cloth is on the bells of the room that was chosen.
+  claim @house.muffled == @muffled.map(room => room.bell())
   // Every mouse that has a job is on its way to the spot or the store that the job needs next.
   claim every k, servant in @house.servants { is_headed_right(@mice[k], servant, @layout) }
   // A mouse sets off for the tree just when it has been let go and has no job, so it never takes a
@@ -68,6 +71,7 @@ pub type World {
     @staff == old @staff and @house.departures == old @house.departures
   }
   claim every method except [set_practice] { @house.is_practice_on == old @house.is_practice_on }
+  claim every method except [muffle] { @muffled == old @muffled }
   claim every method except [run_for, move_mice, handle_load] { @house.has_goods_as_in(old @house) }
   claim every method except [run_for, move_mice] {
     every k, was in old @mice { identical(@mice[k].walker.at, was.walker.at) }
@@ -190,6 +194,16 @@ pub fn World.set_practice(edit self, is_on: Bool) {
   if is_on == @house.is_practice_on { return }
   @house.set_practice(is_on)
   @chronicle.note(:practice(is_on), @ticks, @house)
+}
+
+pub fn World.muffle(edit self, room: Room?) {
+  claim @muffled == room
+  claim if room == old @muffled { identical(self, old self) }
+
+  if room == @muffled { return }
+  @muffled = room
+  @house.muffle(room.map(chosen => chosen.bell()))
+  @chronicle.note(:muffle(room), @ticks, @house)
 }
 
 pub fn World.run_for(edit self, seconds: F32) {

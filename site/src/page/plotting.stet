@@ -76,5 +76,6 @@ pub fn label_of(event: Event) -> Text {
     :vacation(trade) => "{trade.workers}' vacation"
     :staff(size) => "Staff {size.with_commas()}"
     :practice(is_on) => if is_on { "Practice on" } else { "Practice off" }
+    :muffle(room) => room?.title else "No muffle"
   }
 }
