@@ -176,6 +176,7 @@ button.plaque svg { animation: swing 0.24s ease-in-out infinite alternate; }
   .plaque .name { flex-direction: column; gap: 0; }
   .plaque strong { font-size: 1.15rem; }
   .plaque small { font-size: 0.65rem; }
+  .absent { flex-direction: column; font-size: 0.75rem; line-height: 1.15; }
 }
 
 @media (max-width: 860px) {
@@ -185,7 +186,7 @@ button.plaque svg { animation: swing 0.24s ease-in-out infinite alternate; }
   .plaque small { white-space: normal; text-align: center; }
   .mischief { flex: none; grid-template-columns: 4fr 3fr 6fr; }
   .mischief .vacation { grid-column: auto; }
-  .management { flex: none; }
+  .management { flex: none; gap: 0.7rem; }
   .hint { left: 0.5rem; translate: none; font-size: 0.8rem; }
   .mouse-card { width: 14rem; font-size: 0.75rem; }
   .mouse-card small { display: none; }
@@ -207,17 +208,21 @@ button.plaque svg { animation: swing 0.24s ease-in-out infinite alternate; }
   .management button { padding-inline: 0.4rem; }
   .management button svg { display: none; }
   .management select { padding-inline: 0.3rem 1.5rem; }
-  .absent { flex-direction: column; font-size: 0.65rem; }
+  .absent { font-size: 0.65rem; }
   .mean-wait strong { display: block; text-align: center; }
 }
 
-@media (max-width: 480px) {
-  .management label { flex-direction: column; gap: 0; }
-  .management select { height: 1.5rem; }
+/* The controls take two rows, and the second starts with the list of rooms. */
+@media (max-width: 600px) {
+  .management { display: grid; grid-template-columns: auto auto 1fr auto; gap: 0.2rem 0.5rem; }
+  .management select, .management button { height: 1.5rem; }
+  .muffle { grid-area: 2 / span 2; }
+  .absent { grid-area: 1 / 3 / auto / span 2; text-align: right; }
+  .mean-wait { justify-self: end; line-height: 1; }
 }
 
 @media (max-width: 380px) {
-  .management { gap: 0.3rem; }
+  .management { column-gap: 0.3rem; }
   .mischief svg { display: none; }
   .plaque .name { font-size: 0.55rem; }
   .plaque strong { font-size: 1rem; }

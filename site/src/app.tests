@@ -412,7 +412,7 @@ test "a viewer with only a keyboard can learn the picture's keys, aim and follow
 
   tab.press("?")
   expect ["arrow", "Enter"].all(key => tab.has_text(css(".help"), key))
-  expect tab.texts(css(".help p strong")) == ["Staff", "Practice", "Daybook"]
+  expect tab.texts(css(".help p strong")) == ["Staff", "Practice", "Muffle", "Daybook"]
   expect tab.bounding_box(css(".help h2")).y > 0
 }
 
@@ -576,6 +576,8 @@ test "in any window, every figure can be read, and nothing hides the followed mo
     tab.resize(width, height)
     expect not tab.overflows_horizontally(css(".board, .plaque, .mischief button, .mouse-card"))
     expect not tab.overflows_horizontally(css(".management"))
+    controls = tab.bounding_boxes(css(".management > *"))
+    for k, box in controls { expect controls[..k].all(other => not box.overlaps(other)) }
     (stage, card) = (tab.bounding_box(canvas), tab.bounding_box(css(".mouse-card")))
     expect card.y + card.height <= stage.height
     for gauge in tab.bounding_boxes(css(".gauge")) {

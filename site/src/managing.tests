@@ -18,7 +18,7 @@ test "the board counts just the staff that's chosen, at once, even while the hou
   set_time_limit(5m)
   tab = open_house()
   expect tab.value("Staff") == "2400" and tab.count(css(".absent span")) == 0
-  expect tab.texts(css(".management option"))
+  expect tab.texts(css(".management label:not(.muffle) option"))
     == ["300", "600", "900", "1,200", "1,500", "1,800", "2,100", "2,400"]
 
   tab.press("v")

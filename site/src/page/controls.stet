@@ -1,5 +1,6 @@
 // What the viewer can do to the house.
 import icons { Icon }
+import ../life/plan { Room }
 import ../life/world { mouse_count, staff_step }
 import ../rules/trades { Trade }
 import ./daybook
@@ -45,7 +46,7 @@ view VacationButton(trade: Trade) {
   </button>
 }
 
-// The two controls, and what comes of them.
+// The three controls, and what comes of them.
 pub view Management() {
   <div class="management" role="group" aria-label="Run the house">
     <label>
@@ -65,6 +66,7 @@ pub view Management() {
         on.change={running.toggle_practice()}
       />
     </label>
+    <MuffleList/>
     <p class="absent">
       if running.latest.away > 0 { <span>"{running.latest.away} on vacation"</span> }
       if running.latest.leaving > 0 {
@@ -76,4 +78,30 @@ pub view Management() {
     </p>
     <daybook.Opener/>
   </div>
+}
+
+view MuffleList() {
+  var was_clicked = false
+
+  // A letter mustn't both pick a room and be one of the page's keys. Someone who tabbed here is
+  // typing a name, but a click only leaves the focus behind.
+  fn route_letter(key: KeyEvent) {
+    is_letter = key.key.size == 1 and key.key.lower_ascii()[0] is 'a'..='z'
+    if not is_letter or key.ctrl or key.alt or key.meta { return }
+    if @was_clicked { key.prevent_default() } else { key.stop_propagation() }
+  }
+
+  <label class="muffle">
+    "Muffle"
+    <select
+      value={running.muffled}
+      on.change={running.choose_muffled(value)}
+      on.pointerdown={@was_clicked = true}
+      on.blur={@was_clicked = false}
+      on.keydown={route_letter(event)}
+    >
+      <option value="">"No room"</option>
+      for room in Room.all { <option value={room.name}>{room.title}</option> }
+    </select>
+  </label>
 }

@@ -29,6 +29,10 @@ pub view Help<T: Copy + Equal + Owned>(commands: [Command<T>], on.close) {
       " is off, even a mouse at work grows duller, so the trades die out."
     </p>
     <p>
+      <strong>"Muffle"</strong>
+      " ties a cloth round one room's bells. Its chores ring half as hard, so they wait longer for a mouse. One that's already ringing gets no quieter, and one that's left long enough still ends up as loud as any. To pick a room by keyboard, Tab to the list and type its name, or use the arrows."
+    </p>
+    <p>
       "The "
       <strong>"Daybook"</strong>
       " shows the difference, in the house's own time. A chore's wait runs from its first ring until a mouse takes it, and a mean is of the chores taken in the last minute. The chart flags each banquet, soot emergency, vacation and change of a control. Each of the latest ten emergencies has its length, and how many mice took its chores without being specialists. Try a banquet with the whole staff, and then with 600."

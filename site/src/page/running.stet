@@ -6,6 +6,7 @@ import widgets/toasts
 import ../art/scene { Scene }
 import ../life/census { Census, take_census }
 import ../life/daybook { Daybook, Sample, read_daybook }
+import ../life/plan { Room }
 import ../life/portrait { Portrait, mouse_near, portrait_of }
 import ../life/whims { Whims }
 import ../life/world { Order, Staff, World, mouse_count, staff_step }
@@ -31,9 +32,10 @@ pub var pace = Pace.usual
 pub var latest = Census {}
 pub var book = Daybook {}
 
-// The two controls, which the house follows on the next frame.
+// The three controls, which the house follows on the next frame.
 pub var staff: Staff = mouse_count
 pub var is_practice_on = true
+pub var muffled: Room? = none
 
 // There's one for every two seconds, with the oldest first.
 pub var history: List<Sample> = []
@@ -105,6 +107,8 @@ pub fn step_staff(steps: Int) { @staff = Staff.of(@staff + steps * staff_step) e
 
 pub fn toggle_practice() { @is_practice_on = not @is_practice_on }
 
+pub fn choose_muffled(room: Room?) { @muffled = room }
+
 pub fn follow_mouse_at(at: Vec2) { @click = at }
 
 pub fn stop_following() { (@followed, @likeness) = (none, none) }
@@ -113,9 +117,11 @@ pub fn stop_following() { (@followed, @likeness) = (none, none) }
 fn follow_controls(edit house: World) {
   claim never uses Whims.pass_on
 
-  if house.staff == @staff and house.house.is_practice_on == @is_practice_on { return }
+  settings = (house.staff, house.house.is_practice_on, house.muffled)
+  if settings == (@staff, @is_practice_on, @muffled) { return }
   house.set_staff(@staff)
   house.set_practice(@is_practice_on)
+  house.muffle(@muffled)
   describe(house)
 }
 

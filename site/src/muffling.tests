@@ -1,0 +1,80 @@
+// The page's list for muffling a room.
+import test_tabs { BrowserTab, css, open_tab, wait }
+import ./life/plan { Room }
+import ./looking { open_house }
+
+with test_tabs
+
+fn marks(tab: BrowserTab) -> List<Text> { tab.texts(css(".flags li > :first-child")) }
+
+test "the list has every room, and each change is marked at once, even while the house is paused" {
+  set_time_limit(5m)
+  tab = open_house()
+  expect tab.texts(css(".muffle option")) == ["No room"] + Room.all.map(room => "{room.title}")
+  expect tab.value("Muffle") == ""
+
+  tab.click("Pause")
+  tab.click("Daybook")
+  for choice in ["No room", "Long garret", "Long garret"] {
+    tab.type("Muffle", choice)
+    wait(250ms)
+  }
+
+  expect marks(tab) == ["Long garret"]
+  for choice in ["Nursery", "No room"] {
+    tab.type("Muffle", choice)
+    wait(250ms)
+  }
+
+  expect marks(tab) == ["Long garret", "Nursery", "No muffle"]
+  expect tab.texts(css(".daybook h2 small")) == ["0:42"] and tab.count(css(".emergencies li")) == 0
+}
+
+test "muffling doesn't put the dolls off" {
+  set_time_limit(5m)
+  tab = open_house()
+  wait(30s)
+  is_muffled = each(false, true)
+  if is_muffled { tab.type("Muffle", "West garret") }
+  tab.click("Daybook")
+  tab.click("Fast forward")
+  wait(18s)
+  expect tab.texts(css(".flags .sr-only"))
+    == if is_muffled { ["at 1:12", "at 2:20"] } else { ["at 2:20"] }
+  expect tab.is_visible("The dolls have decided to throw a banquet.")
+}
+
+// Asking for the layout moves a test to Chromium, whose lists answer to keys.
+fn use_real_list(tab: BrowserTab) { expect tab.bounding_box("Muffle").width > 0 }
+
+test "a keyboard picks a room by its initial or by the arrows, and sets off none of the page's keys" {
+  set_time_limit(5m)
+  tab = open_house()
+  use_real_list(tab)
+  tab.press("d")
+  while not tab.is_focused("Muffle") { tab.press("tab") }
+  for key in ["l", "l", "down"] {
+    tab.press(key)
+    wait(250ms)
+  }
+
+  expect marks(tab) == ["Long garret", "Library", "Breakfast room"] and tab.value("Staff") == "2400"
+
+  tab.press("?")
+  expect tab.has_text(css(".help"), "ties a cloth round one room's bells")
+}
+
+test "after a click on the list, the page's keys still work, and don't move the cloth" {
+  set_time_limit(5m)
+  tab = open_tab("/")
+  use_real_list(tab)
+  tab.click("Muffle")
+  tab.press("escape")
+  tab.type("Muffle", "Nursery")
+  tab.press("p")
+  expect tab.is_focused("Muffle") and tab.value("Muffle") == "nursery"
+  expect tab.attribute("Pause", "aria-pressed") == "true"
+
+  for key in ["tab", "shift+tab", "p"] { tab.press(key) }
+  expect tab.value("Muffle") == "pantry" and tab.attribute("Pause", "aria-pressed") == "true"
+}
