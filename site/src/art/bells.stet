@@ -20,7 +20,7 @@ const most_at_full_spread: F32 = 4
 
 // `clamor` is 0 for a silent bell and 1 for an uproar, and goes a little beyond that. `spread` is 1
 // unless its ripples are cut short.
-pub data Sprite { hook: Vec2, dye: Paint, clamor: F32, spread: F32 = 1 }
+pub data Sprite { hook: Vec2, dye: Paint, clamor: F32, is_muffled: Bool, spread: F32 = 1 }
 
 pub fn sprites(world: World) -> List<Sprite> {
   var all = List<Sprite>()
@@ -32,6 +32,7 @@ pub fn sprites(world: World) -> List<Sprite> {
         hook: vec2(x, plan.ceiling_y(room.storey)),
         dye: mice.dye_of(trade),
         clamor: min(F32(world.bells.loudness(room, trade)) / uproar, 1.25),
+        is_muffled: world.muffled == room,
       })
     }
   }
@@ -48,9 +49,31 @@ pub fn sprites(world: World) -> List<Sprite> {
 pub fn add_boards(edit sketch: Sketch, house: Layout) {
   for room in Room.all {
     sketch.origin = vec2(room.middle(), plan.ceiling_y(room.storey))
-    width = F32(trades_in(house, room).size) * spacing + 2
+    width = board_width(house, room)
     sketch.box(0, -19, width + 2, 22, paint.brass, rounding: 4)
     sketch.box(0, -18, width, 21, 0x2c1c18, rounding: 3)
+  }
+}
+
+fn board_width(house: Layout, room: Room) -> F32 { F32(trades_in(house, room).size) * spacing + 2 }
+
+// A spotted cloth that's slung round the mouths of a room's bells, and knotted at each end. Their
+// tops still show, with their colors and their swing.
+pub fn add_cloth(edit sketch: Sketch, house: Layout, room: Room) {
+  sketch.origin = vec2(room.middle(), plan.ceiling_y(room.storey))
+  half = board_width(house, room) / 2 + 5
+  sketch.box(0, -27, half * 2, 18, paint.linen, rounding: 7)
+  for k in 1..(half * 2 / 6).to_int_clamped() {
+    sketch.oval(F32(k) * 6 - half + 1, -14.5 - F32(k % 2) * 7, 3, 3, paint.velvet, finish: :flat)
+  }
+
+  for side in [F32(-1), 1] {
+    for droop in [F32(-1), 1] {
+      sketch.oval(side * (half + 6), -15 - droop * 5, 15, 7, paint.linen)
+      sketch.tilt(side * droop * 0.7)
+    }
+
+    sketch.oval(side * half, -15, 7, 8, paint.velvet)
   }
 }
 

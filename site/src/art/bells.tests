@@ -34,6 +34,16 @@ test "each bell has its trade's color, and swings as hard as its room's loudest 
   expect hung.count(bell => bell.clamor > 0) > 30
 }
 
+test "a muffled bell swings and ripples by its muffled ringing" {
+  var world = World(1)
+  world.muffle(:west_garret)
+  for room in [Room.west_garret, :east_garret] { world.obey(:soot(room.on_floor(145, 0))) }
+  while world.ticks < 20 { world.run_for(0.1) }
+  [west, _, east, ..] = sprites(world) else panic("the garrets have no bells")
+  expect west.clamor == 1200 / uproar and east.clamor == 2400 / uproar
+  expect west.reach() < east.reach() and sprites(world).filter(bell => bell.is_muffled) == [west]
+}
+
 test "a banquet's ripples spread in full, but those of a house with little staff leave it in sight" {
   var world = World(1)
   world.run_for(100)

@@ -148,18 +148,28 @@ fn draw_lighting(edit pass: RenderPass, world: World, look: Look) {
 }
 
 fn draw_bells(edit pass: RenderPass, world: World, look: Look) {
-  sprites = gpu.Buffer.of(bells.sprites(world))
+  sprites = bells.sprites(world)
+  draw_ripples(edit pass, sprites.filter(bell => not bell.is_muffled), look)
   pass.draw_quads(
-    sprites,
-    :alpha,
-    bell => bell.ripple_quad(),
-    (pixel, bell) => bell.ripple_at(pixel.position_2d(), look),
-  )
-  pass.draw_quads(
-    sprites,
+    gpu.Buffer.of(sprites),
     :premultiplied,
     bell => bell.quad(),
     (pixel, bell) => bell.color_at(pixel.position_2d(), look),
+  )
+
+  // The muffled ripples go over the cloth, which would hide most of them.
+  room = world.muffled else return
+  cloth = sketched((edit picture) => bells.add_cloth(edit picture, world.layout, room))
+  sketch.draw(edit pass, cloth, look)
+  draw_ripples(edit pass, sprites.filter(bell => bell.is_muffled), look)
+}
+
+fn draw_ripples(edit pass: RenderPass, sprites: [bells.Sprite], look: Look) {
+  pass.draw_quads(
+    gpu.Buffer.of(sprites),
+    :alpha,
+    bell => bell.ripple_quad(),
+    (pixel, bell) => bell.ripple_at(pixel.position_2d(), look),
   )
 }
 
