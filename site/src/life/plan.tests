@@ -11,3 +11,8 @@ expect room_at(vec2(700, 480)) == Room.kitchen
 expect room_at(vec2(330, 480)) is none
 expect room_at(vec2(700, -5)) is none
 expect Room.kitchen.bell() == Place { storey: 4, x: 755 }
+
+// The household knows a room only by where its bells hang, so a cloth would muffle both.
+test "no two rooms' bells hang in the same place" {
+  expect Set.of(Room.all.map(room => room.bell())).size == Room.all.size
+}

@@ -44,6 +44,7 @@ pub fn Vacations.keep_only_staff(edit self, house: Household) {
 
 pub fn Vacations.go_on_for(edit self, seconds: F32, edit house: Household) {
   claim house.spots == old house.spots and house.has_goods_as_in(old house)
+  claim house.muffled == old house.muffled
 
   for edit trip in @trips {
     trip.seconds_left -= seconds

@@ -8,7 +8,7 @@ import ../rules/trades { Trade, trade_count }
 import ./banquet { Banquet }
 import ./bells { Bells }
 import ./carpets { Carpets }
-import ./chronicle { Chronicle }
+import ./chronicle { Chronicle, Mark }
 import ./day
 import ./family { Family }
 import ./haunts
@@ -199,6 +199,10 @@ pub fn World.set_practice(edit self, is_on: Bool) {
 pub fn World.muffle(edit self, room: Room?) {
   claim @muffled == room
   claim if room == old @muffled { identical(self, old self) }
+  claim @house.spots == old @house.spots and @house.servants == old @house.servants
+  claim if room != old @muffled {
+    @chronicle.marks == old @chronicle.marks + [Mark { tick: @ticks, event: :muffle(room) }]
+  }
 
   if room == @muffled { return }
   @muffled = room
@@ -281,7 +285,24 @@ fn World.tick(edit self) {
   @family.live_for(tick_seconds, day.hour_at(@seconds()), edit @house, @layout, edit @luck)
   @feast.go_on_for(tick_seconds, edit @house, edit @luck)
   @leave.go_on_for(tick_seconds, edit @house)
+  prove @house.muffled == old @house.muffled
+  prove every at, was in old @house.spots {
+    if was.is_neglected() { @house.spots[at] == was }
+  }
+
+  spec unrung = @house
   @house.ring()
+  prove every at, was in old @house.spots {
+    if was.is_neglected() {
+      unrung.spots[at] == was and @house.spots[at].age == was.age + 1
+    }
+  }
+
+  prove every at, was in old @house.spots {
+    if was.is_neglected() { @house.spots[at].loudness == was.next_loudness(unrung.muffled) }
+  }
+
+  prove @house.has_rung_since(old @house)
   @house.learn()
   @wear_carpets()
   @bells.gather(@house, @layout)

@@ -3,7 +3,7 @@
 import ./ringing { Place }
 import ./servant { Job, Servant, Stage }
 import ./spot { Spot }
-import ./tolerance { Tolerance }
+import ./tolerance { Level, Tolerance }
 import ./trades { Good, trade_count }
 
 // `servants` has the staff and those who've been let go, and `departures` has the order that those
@@ -134,6 +134,7 @@ pub spec fn Household.has_goods_as_in(self, before: Household) -> Bool {
 pub spec fn Household.has_only_more_work_than(self, before: Household) -> Bool {
   @servants == before.servants
     and @stores == before.stores
+    and @muffled == before.muffled
     and @spots.size == before.spots.size
     and every at, was in before.spots {
       @spots[at] == was
@@ -155,6 +156,17 @@ pub proof fn no_chore_is_shared(house: Household, chore: Int, one: Size, other: 
 
 pub proof fn nothing_is_lost_or_duplicated(house: Household) {
   claim house.total(:plate) == 900 and house.total(:sheet) == 600 and house.total(:coal) == 800
+}
+
+// However the cloth has been moved about, a chore that has waited 62.3 seconds is unbearable.
+pub proof fn no_cloth_silences_a_chore(
+  house: Household,
+  at: Size,
+  listener: Place,
+  bearable: Level,
+) {
+  require at < house.spots.size and house.spots[at].age >= 623
+  claim ringing.heard(house.spots[at].loudness, house.spots[at].bell, listener) > bearable
 }
 
 spec fn Household.total(self, good: Good) -> Int {
@@ -356,6 +368,12 @@ pub fn Household.muffle(edit self, bell: Place?) {
 pub fn Household.ring(edit self) {
   claim @servants == old @servants and @spots.size == old @spots.size
   claim every at in 0..@spots.size { @spots[at] == after_ringing((old @spots)[at], @muffled) }
+  claim @has_rung_since(old self)
+
+  // Away from the cloth, a chore's ringing goes by its age alone, wherever the cloth has been.
+  claim every spot in @spots {
+    if spot.is_neglected() and @muffled != spot.bell { spot.loudness == spot.in_full_at(spot.age) }
+  }
 
   for at in 0..@spots.size {
     spot = @spots[at]

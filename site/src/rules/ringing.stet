@@ -18,12 +18,12 @@ pub type Storey = Int where 0 <= it < storey_count
 pub type Easting = Int where 0 <= it <= farthest_east
 pub data Place { storey: Storey, x: Easting }
 
-// How hard a chore rings when it's `age` ticks old, after ringing at `loudness` on the tick before.
+// How hard a chore rings on its next tick, when it has rung for `age` and has reached `loudness`.
 // A cloth halves it, but never quiets it, and leaves its limit alone so that it's still answered.
 pub fn louder(loudness: Loudness, age: Size, is_urgent: Bool, is_muffled: Bool) -> Loudness {
   claim result > loudness or result == loudest
 
-  built_up = age * (if is_urgent { urgent_impatience } else { impatience })
+  built_up = (age + 1) * (if is_urgent { urgent_impatience } else { impatience })
   due = if is_muffled { built_up / 2 } else { built_up }
   min(max(due, loudness + 1), loudest)
 }

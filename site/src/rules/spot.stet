@@ -69,7 +69,7 @@ pub fn Spot.next_loudness(self, muffled: Place?) -> Loudness {
   claim if muffled == @bell and @loudness < @halved_at(@age + 1) { result == @halved_at(@age + 1) }
   claim if muffled == @bell and @loudness >= @halved_at(@age + 1) { result <= @loudness + 1 }
 
-  ringing.louder(@loudness, @age + 1, @is_urgent, muffled == @bell)
+  ringing.louder(@loudness, @age, @is_urgent, muffled == @bell)
 }
 
 pub proof fn urgent_chores_grow_loud_faster(urgent: Spot, everyday: Spot) {
