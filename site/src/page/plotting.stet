@@ -58,11 +58,14 @@ pub fn flags_for(marks: [Mark], start: Int) -> List<Flag> {
     label = label_of(mark.event)
     width = (label.size * ten_letters / 10 + flag_padding) * charted_ticks / narrowest_chart
     from = if mark.tick + width <= start + charted_ticks { mark.tick } else { mark.tick - width }
-    var row: Size = 0
-    while flags.any(other => other.row == row and other.from < from + width and from < other.to) {
-      row += 1
+
+    // There may be hundreds, since each room that an arrow key passes in the list leaves a mark.
+    var is_taken = List.filled(flags.size + 1, false)
+    for other in flags {
+      if other.from < from + width and from < other.to { is_taken[other.row] = true }
     }
 
+    row = is_taken.find(false) else panic("there are more rows than flags")
     flags.push(Flag { tick: mark.tick, label, row, from, to: from + width })
   }
 

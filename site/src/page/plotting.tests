@@ -36,3 +36,8 @@ test "the longest label fits wherever its mark is" {
     expect 0 <= flag.from and flag.to <= 3600
   }
 }
+
+test "a flag takes the first row that has room for it" {
+  marks = [0, 10, 20, 800, 805].map(tick => Mark { tick, event: :muffle(:library) })
+  expect flags_for(marks, 0).map(flag => flag.row) == [0, 1, 2, 0, 1]
+}
