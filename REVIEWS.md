@@ -24,3 +24,25 @@ README.md or the last closing note names each of these, so I haven't counted the
 
 ### What's called proved
 I made six slips together in a copy, and all 186 claims were still proved. The world wiped its record of emergencies, soot rang at the everyday pace, and each change of staff recalled everyone and ranked them afresh. The longest wait had the wrong length, each trade showed the whole house's mean, and no mouse was ever offered a chore in the nursery. None of these is in the program. README.md owned up to the last one, and now says that the others are only tested too.
+
+## 2027-01-09, at 6565d06
+This looked where the review above didn't. I found two more small bugs, both in how the page reads input, and none in the three rules of SPEC.md. The code hasn't changed since that review, so its two bugs are still open.
+
+**What I tried.** I drove the built page in headless Chromium, on a software GPU. I interrupted drags, pressed two buttons at once, pinched with the soot in hand, and typed in the Staff list. I crashed the GPU during a banquet, left the page and came back, and tried large fonts, high contrast and browser zoom. The sound's notes start and stop with its switch and the pause. An untouched visit ran for three hours of the house's time with no fault, and its JavaScript heap stayed under 20 MB.
+
+Without the page, I watched five houses at 10 to 240 frames a second, through a banquet, a vacation and rapid changes of staff. Each of about 45,000 chores was taken above its mouse's tolerance, none was shared, and the goods always added up. I also ordered everything at once: soot on every floor, a banquet in a muffled hall and all six vacations. The banquet and the soot both ended, with 2,400, 600 and 300 staff. I didn't try a real GPU, mouse or phone, or another browser, and I didn't listen to the sound.
+
+### Bugs, worst first
+1. **After an interrupted spill, just moving the pointer spills soot, even once "Spill soot" is off.**
+   - Input: click "Spill soot", and press in the west garret. With the button still down, go to another browser tab, so that the page never gets the release. Come back, press S to put the soot down, and move the pointer across the bedrooms with no button held. I sent the pointer's events and changed tabs through Chromium's DevTools protocol.
+   - Right answer: no more soot. README.md says that it's spilled "by pressing or dragging", and the viewer is doing neither and has put it down.
+   - What it did: one pass blackened all four bedrooms of the storey below the attic, and the sweeps went from 113 to 509 "to do". It kept spilling until the next click on the picture. With the button released before the change of tab, the same pass spills nothing.
+2. **Typing the staff that's already chosen makes the daybook say that the staff changed.** This is like bug 2 above, but in the other list, and it also spoils an emergency's entry.
+   - Input: open the daybook, throw a banquet and pause. Tab to Staff, which reads 2,400, and type "2,400".
+   - Right answer: no mark, and the entry still says "Neither changed." README.md says that setting a control to what it was leaves no entry or mark.
+   - What it did: the chart gained "Staff 2,100" and "Staff 2,400", and the entry said "The staff changed." Typing "1,800" from 2,400 also goes by way of 1,200, and marks it. Typing "1800", with no comma, stops at 1,200.
+
+### For the owner to decide
+- **With 300 staff, soot upstairs may never be cleared, and then no later spill gets an entry or a mark.** README.md allows both halves of this. I set 300 on a fresh visit and left it. The dolls' soot at 4:40 was still unfinished at 75:44, and was the only soot in the list. In a house that had had 300 staff for two minutes, one spill was still there after 20 minutes in 6 of the 22 rooms: the three garrets, and the rose, fern and best bedrooms. In the cellar it took under 40 s. Should a chore that has waited very long come first?
+- **With the soot in hand, a pinch spills and doesn't zoom.** One pinch on a phone-sized screen left the view as it was, and gave the sweeps about 200 more chores. Should two fingers always zoom?
+- **At a high browser zoom, the board leaves no room for the house.** In a window of 1,280 by 720, the picture is 53 CSS pixels tall at 300%. At 400% it has no height at all, and the page doesn't scroll. It's usable at 200%. Should the board fold away or scroll?
