@@ -26,6 +26,12 @@ pub fn draw(tab: BrowserTab) {
   tab.set_gpu_drawing(false)
 }
 
+// Asking for the layout moves a test to Chromium, whose lists answer to keys.
+pub fn use_real_list(tab: BrowserTab) { expect tab.bounding_box("Muffle").width > 0 }
+
+// The words on the chart's flags, once the daybook is open.
+pub fn marks(tab: BrowserTab) -> List<Text> { tab.texts(css(".flags li > :first-child")) }
+
 // The lens that the page starts with.
 pub fn whole_house(tab: BrowserTab) -> Lens {
   var whole = Lens()

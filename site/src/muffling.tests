@@ -2,11 +2,9 @@
 import shading { vec2 }
 import test_tabs { BrowserTab, css, open_tab, wait }
 import ./life/plan { Room }
-import ./looking { draw, is_white, open_house, whole_house }
+import ./looking { draw, is_white, marks, open_house, use_real_list, whole_house }
 
 with test_tabs
-
-fn marks(tab: BrowserTab) -> List<Text> { tab.texts(css(".flags li > :first-child")) }
 
 test "the list has every room, and each change is marked at once, even while the house is paused" {
   set_time_limit(5m)
@@ -77,9 +75,6 @@ test "muffling doesn't put the dolls off" {
     == if is_muffled { ["at 1:12", "at 2:20"] } else { ["at 2:20"] }
   expect tab.is_visible("The dolls have decided to throw a banquet.")
 }
-
-// Asking for the layout moves a test to Chromium, whose lists answer to keys.
-fn use_real_list(tab: BrowserTab) { expect tab.bounding_box("Muffle").width > 0 }
 
 test "a keyboard picks a room by its initial or by the arrows, and sets off none of the page's keys" {
   set_time_limit(5m)

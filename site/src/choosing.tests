@@ -1,0 +1,74 @@
+// Choosing from the Staff and Muffle lists by keyboard.
+import test_tabs { BrowserTab, css, open_tab, wait }
+import ./looking { marks, open_house, use_real_list }
+
+with test_tabs
+
+// With no GPU the house stands still, but it follows the lists. There's a frame between any two
+// keys.
+fn open_board() -> BrowserTab {
+  tab = open_tab("/")
+  tab.set_frame_rate(12)
+  use_real_list(tab)
+  tab.press("d")
+  tab
+}
+
+fn tab_to(tab: BrowserTab, list: Str) {
+  while not tab.is_focused(list) { tab.press("tab") }
+}
+
+fn press_each(tab: BrowserTab, keys: [Text]) {
+  for key in keys {
+    tab.press(key)
+    wait(100ms)
+  }
+}
+
+fn keys_for(words: Str) -> List<Text> {
+  var keys = List<Text>()
+  for key in words.chars {
+    keys.push(if key == ' ' { "space" } else { "{key}" })
+  }
+
+  keys
+}
+
+test "typing the staff that's already chosen changes nothing, even in a banquet's entry" {
+  set_time_limit(5m)
+  tab = open_house()
+  tab.set_frame_rate(12)
+  press_each(tab, ["d", "b", "p"])
+  tab_to(tab, "Staff")
+  press_each(tab, keys_for("2,400"))
+  wait(3s)
+  expect marks(tab) == ["Banquet"] and tab.count(css(".absent span")) == 0
+  expect tab.has_text(css(".emergencies"), "Neither changed.")
+}
+
+test "a staff is chosen by its number, with or without the comma, or by the arrows" {
+  set_time_limit(5m)
+  tab = open_board()
+  tab.press("p")
+  tab_to(tab, "Staff")
+  press_each(tab, each(keys_for("1800"), keys_for("1,800"), ["up", "up", "tab"]))
+  wait(3s)
+  expect marks(tab) == ["Staff 1,800"]
+  expect tab.value("Staff") == "1800" and tab.is_visible("600 leaving")
+}
+
+test "only the room where the viewer stops is muffled and marked" {
+  set_time_limit(5m)
+  tab = open_board()
+  tab.press("p")
+  tab_to(tab, "Muffle")
+  for _ in 0..2 {
+    press_each(tab, keys_for("Long garret"))
+    wait(3s)
+    expect marks(tab) == ["Long garret"]
+  }
+
+  press_each(tab, ["down", "down", "down"])
+  wait(3s)
+  expect marks(tab) == ["Long garret", "Nursery"] and tab.value("Muffle") == "nursery"
+}
