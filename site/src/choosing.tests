@@ -1,4 +1,5 @@
 // Choosing from the Staff and Muffle lists by keyboard.
+import random
 import test_tabs { BrowserTab, css, open_tab, wait }
 import ./looking { marks, open_house, use_real_list }
 
@@ -71,4 +72,60 @@ test "only the room where the viewer stops is muffled and marked" {
   press_each(tab, ["down", "down", "down"])
   wait(3s)
   expect marks(tab) == ["Long garret", "Nursery"] and tab.value("Muffle") == "nursery"
+}
+
+const moving_keys: List<Text> = ["up", "down", "left", "right", "home", "end", "pageup", "pagedown"]
+
+// Keys that wander through a list, and then come to one of its choices by name or by the arrows.
+fn route_to(names: [Text], goal: Size, edit luck: random.Rng) -> List<Text> {
+  var keys = List<Text>()
+  for _ in 0..luck.below(3) {
+    if luck.chance(0.4) {
+      keys.extend(keys_for(names[luck.below(names.size)].first_bytes(2)))
+    }
+
+    keys.push(moving_keys[luck.below(moving_keys.size)])
+  }
+
+  keys + match luck.below(4) {
+    0 => ["home"] + List.filled(goal, "down")
+    1 => ["end"] + List.filled(names.size - 1 - goal, "up")
+    2 => keys_for(names[goal])
+    else => keys_for(names[goal].replace(",", "").lower_ascii())
+  }
+}
+
+test "by any route through either list, the house gets just the choice where the viewer stops" {
+  set_time_limit(5m)
+  (list, options) = each(("Staff", "label:not(.muffle) option"), ("Muffle", ".muffle option"))
+  tab = open_board()
+  tab.set_frame_rate(4)
+  names = tab.texts(css(options))
+  var luck = random.new(23), expected = List<Text>()
+  var chosen = if list == "Staff" { names.size - 1 } else { 0 }
+  for _ in 0..16 {
+    goal: Size = if luck.chance(0.25) { chosen } else { luck.below(names.size) }
+    tab_to(tab, list)
+    for key in route_to(names, goal, edit luck) {
+      wait(if luck.chance(0.1) { 900ms } else { 250ms })
+      expect marks(tab) == expected
+      tab.press(key)
+    }
+
+    match luck.below(5) {
+      0 => tab.press("tab")
+      1 => tab.press("shift+tab")
+      2 => tab.click(css(".mean-wait"))
+      else => wait(1s)
+    }
+
+    if goal != chosen {
+      name = names[goal].replace("No room", "No muffle")
+      expected.push(if list == "Staff" { "Staff {name}" } else { name })
+    }
+
+    chosen = goal
+    wait(300ms)
+    expect marks(tab) == expected
+  }
 }
