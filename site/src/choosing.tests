@@ -16,7 +16,8 @@ fn open_board() -> BrowserTab {
 }
 
 fn tab_to(tab: BrowserTab, list: Str) {
-  while not tab.is_focused(list) { tab.press("tab") }
+  tab.press_in(if list == "Staff" { css(".vacation") } else { "Practice" }, "tab")
+  expect tab.is_focused(list)
 }
 
 fn press_each(tab: BrowserTab, keys: [Text]) {
@@ -72,6 +73,47 @@ test "only the room where the viewer stops is muffled and marked" {
   press_each(tab, ["down", "down", "down"])
   wait(3s)
   expect marks(tab) == ["Long garret", "Nursery"] and tab.value("Muffle") == "nursery"
+}
+
+test "a pointer's choice, Enter, L and R count at once, in place of what was being passed" {
+  set_time_limit(5m)
+  tab = open_board()
+  tab_to(tab, "Staff")
+  press_each(tab, ["up", "up", "l"])
+  expect marks(tab) == ["Staff 1,500"]
+  press_each(tab, ["6", "r"])
+  press_each(tab, ["3", "enter"])
+  expect marks(tab) == ["Staff 1,500", "Staff 900", "Staff 300"]
+
+  press_each(tab, ["down"])
+  tab.type("Staff", "2100")
+  for pause in [100ms, 2s] {
+    wait(pause)
+    expect marks(tab)[3..] == ["Staff 2,100"] and tab.value("Staff") == "2100"
+  }
+}
+
+test "a number or a name that isn't on the list chooses nothing" {
+  set_time_limit(5m)
+  tab = open_board()
+  for (list, words) in [("Staff", "1700"), ("Muffle", "lounge")] {
+    tab_to(tab, list)
+    press_each(tab, keys_for(words))
+  }
+
+  wait(1200ms)
+  expect marks(tab).is_empty() and tab.value("Staff") == "2400" and tab.value("Muffle") == ""
+}
+
+test "a room that was passed doesn't count while the viewer goes on in the dropped-down list" {
+  set_time_limit(5m)
+  tab = open_board()
+  tab_to(tab, "Muffle")
+  press_each(tab, ["down", "space"])
+  wait(1500ms)
+  expect marks(tab).is_empty()
+  press_each(tab, ["down", "enter"])
+  expect marks(tab) == ["Long garret"]
 }
 
 const moving_keys: List<Text> = ["up", "down", "left", "right", "home", "end", "pageup", "pagedown"]

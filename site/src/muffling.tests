@@ -84,7 +84,7 @@ test "a keyboard picks a room by its initial or by the arrows, and sets off none
   while not tab.is_focused("Muffle") { tab.press("tab") }
   for key in ["l", "l", "down"] {
     tab.press(key)
-    wait(250ms)
+    wait(1250ms)
   }
 
   expect marks(tab) == ["Long garret", "Library", "Breakfast room"] and tab.value("Staff") == "2400"

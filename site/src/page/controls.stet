@@ -1,12 +1,25 @@
 // What the viewer can do to the house.
 import icons { Icon }
 import ../life/plan { Room }
-import ../life/world { mouse_count, staff_step }
+import ../life/world { Staff, mouse_count, staff_step }
 import ../rules/trades { Trade }
+import ./browsing { browse }
 import ./daybook
 import ./running
 import ./stage
 import ./wording
+
+const staffs: List<Staff> = List.filled_by(mouse_count / staff_step, k => (k + 1) * staff_step)
+const rooms: List<Room?> = [none] + Room.all.map(room => some(room))
+
+live staff_list =
+  browse(staffs, running.staff, size => "{size}", on.choose: running.choose_staff(value))
+
+// A step is from the number that the list shows, even if that hasn't counted yet.
+pub fn step_staff(steps: Int) {
+  @staff_list.settle()
+  running.step_staff(steps)
+}
 
 pub view Mischief() {
   <div class="mischief" role="group" aria-label="Make work">
@@ -51,10 +64,13 @@ pub view Management() {
   <div class="management" role="group" aria-label="Run the house">
     <label>
       "Staff"
-      <select value={running.staff} on.change={running.choose_staff(value)}>
-        for size in staff_step..=mouse_count by staff_step {
-          <option value="{size}">{size.with_commas()}</option>
-        }
+      <select
+        value={@staff_list.shown}
+        on.change={@staff_list.choose(value)}
+        on.keydown={@staff_list.press(event, event.key.parse_digits(10) is not none)}
+        on.blur={@staff_list.settle()}
+      >
+        for size in staffs { <option value="{size}">{size.with_commas()}</option> }
       </select>
     </label>
     <label>
@@ -80,27 +96,28 @@ pub view Management() {
   </div>
 }
 
+fn title_of(room: Room?) -> Text { room?.title else "No room" }
+
 view MuffleList() {
   var was_clicked = false
+  live list = browse(rooms, running.muffled, title_of, on.choose: running.choose_muffled(value))
 
   // A letter mustn't both pick a room and be one of the page's keys. Someone who tabbed here is
   // typing a name, but a click only leaves the focus behind.
-  fn route_letter(key: KeyEvent) {
-    is_letter = key.key.size == 1 and key.key.lower_ascii()[0] is 'a'..='z'
-    if not is_letter or key.ctrl or key.alt or key.meta { return }
-    if @was_clicked { key.prevent_default() } else { key.stop_propagation() }
+  fn can_spell(key: Str) -> Bool {
+    not @was_clicked and key.size == 1 and key.lower_ascii()[0] is 'a'..='z' | ' '
   }
 
   <label class="muffle">
     "Muffle"
     <select
-      value={running.muffled}
-      on.change={running.choose_muffled(value)}
+      value={@list.shown}
+      on.change={@list.choose(value)}
       on.pointerdown={@was_clicked = true}
-      on.blur={@was_clicked = false}
-      on.keydown={route_letter(event)}
+      on.keydown={@list.press(event, can_spell(event.key))}
+      on.blur={@was_clicked = false; @list.settle()}
     >
-      <option value="">"No room"</option>
+      <option value="">{title_of(none)}</option>
       for room in Room.all { <option value={room.name}>{room.title}</option> }
     </select>
   </label>

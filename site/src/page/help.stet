@@ -30,7 +30,10 @@ pub view Help<T: Copy + Equal + Owned>(commands: [Command<T>], on.close) {
     </p>
     <p>
       <strong>"Muffle"</strong>
-      " ties a cloth round one room's bells. Its chores ring half as hard, so they wait longer for a mouse. One that's already ringing gets no quieter, and one that's left long enough still ends up as loud as any. To pick a room by keyboard, Tab to the list and type its name, or use the arrows."
+      " ties a cloth round one room's bells. Its chores ring half as hard, so they wait longer for a mouse. One that's already ringing gets no quieter, and one that's left long enough still ends up as loud as any."
+    </p>
+    <p>
+      "To pick the staff or a room by keyboard, Tab to its list and type the number or the name, or use the arrows. Your choice counts after a second without a key, or as soon as you press Enter or leave the list."
     </p>
     <p>
       "The "

@@ -3,6 +3,7 @@ import icons { Icon }
 import widgets/shortcuts { Command }
 import ../life/world { staff_step }
 import ./chimes
+import ./controls
 import ./daybook
 import ./help { Help }
 import ./running
@@ -52,8 +53,8 @@ fn perform(chosen: Action) {
     :banquet => running.give(:banquet)
     :scuttle => stage.toggle_scuttle()
     :vacation => running.give(:vacation(running.spotlight else :cooking))
-    :fewer_staff => running.step_staff(-1)
-    :more_staff => running.step_staff(1)
+    :fewer_staff => controls.step_staff(-1)
+    :more_staff => controls.step_staff(1)
     :practice => running.toggle_practice()
     :daybook => daybook.toggle()
     :pause => running.toggle_pace(:paused)
