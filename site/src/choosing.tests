@@ -1,7 +1,7 @@
 // Choosing from the Staff and Muffle lists by keyboard.
 import random
 import test_tabs { BrowserTab, css, open_tab, wait }
-import ./looking { marks, open_house, use_real_list }
+import ./looking { marks, open_house, use_real_list, visit_another_tab }
 
 with test_tabs
 
@@ -170,4 +170,36 @@ test "by any route through either list, the house gets just the choice where the
     wait(300ms)
     expect marks(tab) == expected
   }
+}
+
+fn click_the_word(tab: BrowserTab) {
+  tab.point_at(css(".muffle"), 8, 8)
+  tab.pointer_down()
+  tab.pointer_up()
+}
+
+fn read_the_help(tab: BrowserTab) { press_each(tab, ["?", "escape"]) }
+
+fn is_paused(tab: BrowserTab) -> Bool { tab.attribute("Pause", "aria-pressed") == "true" }
+
+test "after a room is chosen by pointer, P pauses, even once the focus has been away" {
+  set_time_limit(5m)
+  tab = open_board()
+  tab.click("Muffle")
+  tab.press("escape")
+  tab.type("Muffle", "West garret")
+  if each(true, false) { read_the_help(tab) } else { visit_another_tab(tab) }
+  tab.press("p")
+  wait(3s)
+  expect is_paused(tab) and marks(tab) == ["West garret"]
+}
+
+test "after a click on the word Muffle, P pauses" {
+  set_time_limit(5m)
+  tab = open_board()
+  click_the_word(tab)
+  expect tab.is_focused("Muffle")
+  tab.press("p")
+  wait(3s)
+  expect is_paused(tab) and marks(tab).is_empty() and tab.value("Muffle") == ""
 }

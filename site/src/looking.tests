@@ -29,6 +29,12 @@ pub fn draw(tab: BrowserTab) {
 // Asking for the layout moves a test to Chromium, whose lists answer to keys.
 pub fn use_real_list(tab: BrowserTab) { expect tab.bounding_box("Muffle").width > 0 }
 
+pub fn visit_another_tab(tab: BrowserTab) {
+  tab.hide()
+  wait(250ms)
+  tab.show()
+}
+
 // The words on the chart's flags, once the daybook is open.
 pub fn marks(tab: BrowserTab) -> List<Text> { tab.texts(css(".flags li > :first-child")) }
 
