@@ -203,3 +203,48 @@ test "after a click on the word Muffle, P pauses" {
   wait(3s)
   expect is_paused(tab) and marks(tab).is_empty() and tab.value("Muffle") == ""
 }
+
+type Arrival = tab | shift_tab | click | click_on_word | tap_on_word
+
+fn arrive(tab: BrowserTab, way: Arrival) {
+  match way {
+    :tab => tab_to(tab, "Muffle")
+    :shift_tab => tab.press_in("Daybook", "shift+tab")
+    :click => {
+      tab.click("Muffle")
+      tab.press("escape")
+    }
+    :click_on_word => click_the_word(tab)
+    :tap_on_word => {
+      tab.finger_down(css(".muffle"), 8, 8)
+      tab.finger_up()
+    }
+  }
+}
+
+test "a letter picks a room just when the viewer last came by Tab, and is otherwise the page's" {
+  set_time_limit(5m)
+  tab = open_board()
+  for j, earlier in Arrival.all {
+    for k, latest in Arrival.all {
+      arrive(tab, earlier)
+      arrive(tab, latest)
+
+      // Each way of arriving meets each detour.
+      match (j + k) % 5 {
+        0 => read_the_help(tab)
+        1 => press_each(tab, ["?", "tab", "escape"])
+        2 => visit_another_tab(tab)
+        3 => tab.press("down")
+        else => {}
+      }
+
+      tab.press("home")
+      was_paused = is_paused(tab)
+      tab.press("p")
+      expect tab.is_focused("Muffle")
+      expect (tab.value("Muffle"), is_paused(tab))
+        == if latest is :tab | :shift_tab { ("pantry", was_paused) } else { ("", not was_paused) }
+    }
+  }
+}
