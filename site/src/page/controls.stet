@@ -98,24 +98,30 @@ pub view Management() {
 
 fn title_of(room: Room?) -> Text { room?.title else "No room" }
 
+// Whether Tab has been pressed since the Muffle list or its label was. The focus also leaves and
+// comes back for the help or another window, so losing it says nothing of how the viewer got there.
+var came_by_tab = false
+
+pub fn notice_tab(key: KeyEvent) {
+  if key.key == "Tab" and not (key.ctrl or key.alt or key.meta) { @came_by_tab = true }
+}
+
 view MuffleList() {
-  var was_clicked = false
   live list = browse(rooms, running.muffled, title_of, on.choose: running.choose_muffled(value))
 
   // A letter mustn't both pick a room and be one of the page's keys. Someone who tabbed here is
   // typing a name, but a click only leaves the focus behind.
   fn can_spell(key: Str) -> Bool {
-    not @was_clicked and key.size == 1 and key.lower_ascii()[0] is 'a'..='z' | ' '
+    @came_by_tab and key.size == 1 and key.lower_ascii()[0] is 'a'..='z' | ' '
   }
 
-  <label class="muffle">
+  <label class="muffle" on.pointerdown={@came_by_tab = false}>
     "Muffle"
     <select
       value={@list.shown}
       on.change={@list.choose(value)}
-      on.pointerdown={@was_clicked = true}
       on.keydown={@list.press(event, can_spell(event.key))}
-      on.blur={@was_clicked = false; @list.settle()}
+      on.blur={@list.settle()}
     >
       <option value="">{title_of(none)}</option>
       for room in Room.all { <option value={room.name}>{room.title}</option> }

@@ -44,6 +44,7 @@ var is_explaining = false
 // The staff's list counts as a text field, but it has no use for letters, so the keys work there
 // too.
 pub fn press_key(event: KeyEvent) {
+  controls.notice_tab(event)
   key = KeyEvent { ..event, in_text_field: false }
   if @listener.press(key, commands) is some(chosen) and not event.repeat { perform(chosen) }
 }
