@@ -1,0 +1,70 @@
+// When the pointer spills soot, and when it doesn't.
+import test_tabs { BrowserTab, css, wait }
+import ./life/plan { Room }
+import ./looking {
+  canvas, color_at, draw, is_sooty, open_house, point_at, visit_another_tab, whole_house,
+}
+
+with test_tabs
+
+fn point_in(tab: BrowserTab, room: Room) {
+  point_at(tab, whole_house(tab), room.on_floor(room.width() / 2, 0))
+}
+
+// The rooms with soot in the middle of their floors, once the clouds have settled.
+fn sooty_rooms(tab: BrowserTab) -> List<Room> {
+  wait(2250ms)
+  draw(tab)
+  whole = whole_house(tab)
+  Room.all.filter(room => {
+    colors = List.filled_by(12, k => {
+      color_at(
+        tab,
+        whole,
+        room.on_floor(room.width() / 2 + F32(k) * 4 - 22, 0.3 + F32(k % 4) * 0.15),
+      )
+    })
+
+    colors.count(is_sooty) >= 4
+  })
+}
+
+test "after a drag whose release went to another tab, moving the pointer spills nothing" {
+  set_time_limit(5m)
+  tab = open_house()
+  tab.press("s")
+  point_in(tab, :west_garret)
+  tab.pointer_down()
+  visit_another_tab(tab)
+  is_put_down = each(true, false)
+  if is_put_down { tab.press("s") }
+  for room in [Room.rose_bedroom, :blue_bedroom, :fern_bedroom] { point_in(tab, room) }
+
+  // A test can't press again until it has let go.
+  tab.pointer_up()
+  if is_put_down { tab.press("s") }
+  point_in(tab, :nursery)
+  tab.pointer_down()
+  tab.pointer_up()
+  expect sooty_rooms(tab) == [:west_garret, :nursery]
+}
+
+// The part of the house that's shown.
+fn view_of(tab: BrowserTab) -> Text? { tab.attribute(css(".room-names"), "viewBox") }
+
+// A test can't lose a release, but it can send the move with no button down that would follow.
+fn release_unheard(tab: BrowserTab) { tab.fire_event(canvas, "pointermove") }
+
+test "after a drag whose release wasn't heard, moving the pointer doesn't move the view" {
+  set_time_limit(5m)
+  tab = open_house()
+  tab.click("Zoom in")
+  before = view_of(tab)
+  tab.point_at(canvas, 500, 300)
+  tab.pointer_down()
+  tab.point_at(canvas, 550, 300)
+  dragged = view_of(tab)
+  if each(true, false) { visit_another_tab(tab) } else { release_unheard(tab) }
+  tab.point_at(canvas, 700, 300)
+  expect dragged != before and view_of(tab) == dragged
+}
