@@ -1,4 +1,5 @@
 // When the pointer spills soot, and when it doesn't.
+import random
 import test_tabs { BrowserTab, css, wait }
 import ./life/plan { Room }
 import ./looking {
@@ -67,4 +68,56 @@ test "after a drag whose release wasn't heard, moving the pointer doesn't move t
   if each(true, false) { visit_another_tab(tab) } else { release_unheard(tab) }
   tab.point_at(canvas, 700, 300)
   expect dragged != before and view_of(tab) == dragged
+}
+
+type Step = press | release | lose_release | leave | press_s | stay
+
+const steps_with_button_up: List<Step> = [:press, :press, :press, :press, :press_s, :stay]
+
+const steps_with_button_down: List<Step> = [
+  :release, :lose_release, :leave, :press_s, :press_s, :stay,
+]
+
+test "whatever the viewer does, soot falls just where they press or drag while they hold it" {
+  set_time_limit(5m)
+  tab = open_house()
+  var luck = random.new(each(1..=4)), expected = List<Room>()
+  var has_soot = true, is_button_down = false, is_dragging_soot = false
+  tab.press("s")
+  for room in Room.all {
+    point_in(tab, room)
+    steps = if is_button_down { steps_with_button_down } else { steps_with_button_up }
+    step: Step = if not has_soot and luck.chance(0.5) {
+      :press_s
+    } else {
+      steps[luck.below(steps.size)]
+    }
+
+    if is_dragging_soot or (step == :press and has_soot) { expected.push(room) }
+    match step {
+      :press => tab.pointer_down()
+      :release => tab.pointer_up()
+      :lose_release => release_unheard(tab)
+      :leave => visit_another_tab(tab)
+      :press_s => tab.press("s")
+      :stay => continue
+    }
+
+    if step == :press_s { has_soot = not has_soot }
+    if step is :press | :release { is_button_down = step == :press }
+    is_dragging_soot = step == :press and has_soot
+  }
+
+  expect sooty_rooms(tab) == expected and 5 < expected.size < 17
+}
+
+test "Enter spills in the ring, and only with the soot in hand" {
+  set_time_limit(5m)
+  tab = open_house()
+  has_soot = each(true, false)
+  if has_soot { tab.press("s") }
+  tab.press("d")
+  tab.press_in(canvas, "enter")
+  wait(300ms)
+  expect tab.count(css(".emergencies li", showing: "Soot")) == if has_soot { 1 } else { 0 }
 }
