@@ -3,7 +3,7 @@ import random
 import test_tabs { BrowserTab, css, wait }
 import ./life/plan { Room }
 import ./looking {
-  canvas, color_at, draw, is_sooty, open_house, point_at, visit_another_tab, whole_house,
+  canvas, colors_in, draw, is_sooty, open_house, point_at, visit_another_tab, whole_house,
 }
 
 with test_tabs
@@ -12,28 +12,27 @@ fn point_in(tab: BrowserTab, room: Room) {
   point_at(tab, whole_house(tab), room.on_floor(room.width() / 2, 0))
 }
 
-// The rooms with soot in the middle of their floors, once the clouds have settled.
+// The house is paused, so that nothing is swept up before it's seen.
+fn open_with_soot() -> BrowserTab {
+  tab = open_house()
+  for key in ["p", "s"] { tab.press(key) }
+  tab
+}
+
+// The rooms with soot in the middle of their floors. Even under a crowd, a third of that is black.
 fn sooty_rooms(tab: BrowserTab) -> List<Room> {
-  wait(2250ms)
   draw(tab)
   whole = whole_house(tab)
   Room.all.filter(room => {
-    colors = List.filled_by(12, k => {
-      color_at(
-        tab,
-        whole,
-        room.on_floor(room.width() / 2 + F32(k) * 4 - 22, 0.3 + F32(k % 4) * 0.15),
-      )
-    })
-
-    colors.count(is_sooty) >= 4
+    middle = room.width() / 2
+    floor = colors_in(tab, whole, room.on_floor(middle - 22, 0.3), room.on_floor(middle + 22, 0.8))
+    floor.count(is_sooty) > floor.size / 6
   })
 }
 
 test "after a drag whose release went to another tab, moving the pointer spills nothing" {
   set_time_limit(5m)
-  tab = open_house()
-  tab.press("s")
+  tab = open_with_soot()
   point_in(tab, :west_garret)
   tab.pointer_down()
   visit_another_tab(tab)
@@ -72,27 +71,24 @@ test "after a drag whose release wasn't heard, moving the pointer doesn't move t
 
 type Step = press | release | lose_release | leave | press_s | stay
 
-const steps_with_button_up: List<Step> = [:press, :press, :press, :press, :press_s, :stay]
-
-const steps_with_button_down: List<Step> = [
-  :release, :lose_release, :leave, :press_s, :press_s, :stay,
-]
+// What the viewer may do next. A step that's there several times is that much likelier.
+table steps_for(has_soot: Bool, is_button_down: Bool, is_dragging_soot: Bool) -> List<Step> {
+  _     | _     | true => [:release, :lose_release, :leave, :press_s, :stay]
+  true  | true  | _    => [:release, :release, :release, :release, :press_s]
+  true  | false | _    => [:press, :press, :press, :press, :press_s, :stay]
+  false | true  | _    => [:press_s, :press_s, :release]
+  false | false | _    => [:press_s, :press_s, :press]
+}
 
 test "whatever the viewer does, soot falls just where they press or drag while they hold it" {
   set_time_limit(5m)
-  tab = open_house()
+  tab = open_with_soot()
   var luck = random.new(each(1..=4)), expected = List<Room>()
   var has_soot = true, is_button_down = false, is_dragging_soot = false
-  tab.press("s")
   for room in Room.all {
     point_in(tab, room)
-    steps = if is_button_down { steps_with_button_down } else { steps_with_button_up }
-    step: Step = if not has_soot and luck.chance(0.5) {
-      :press_s
-    } else {
-      steps[luck.below(steps.size)]
-    }
-
+    steps = steps_for(has_soot, is_button_down, is_dragging_soot)
+    step = steps[luck.below(steps.size)]
     if is_dragging_soot or (step == :press and has_soot) { expected.push(room) }
     match step {
       :press => tab.pointer_down()

@@ -8,9 +8,7 @@ import ../life/plan { Room }
 import ./card { Card }
 import ./lens { Lens, closest_zoom, following_zoom }
 import ./running
-
-// A drag spills again each time that it has gone this far through the house.
-const spill_spacing: F32 = 30
+import ./scuttle { Scuttle }
 
 // The lens closes in on a mouse that's picked, until the viewer zooms or drags it for themselves.
 type Tracking = closing_in | keeping_up | off
@@ -22,15 +20,24 @@ var tracking = Tracking.off
 var is_welcoming = true
 
 // While the viewer holds the soot scuttle, a press spills and doesn't pan.
-pub var has_scuttle = false
-var last_spill: Vec2? = none
+var soot = Scuttle()
+pub live has_scuttle = @soot.is_held
 
 task end_welcome {
   await sleep(20s)
   @is_welcoming = false
 }
 
-pub fn toggle_scuttle() { @has_scuttle = not @has_scuttle }
+// A button that's let go in another window is never reported.
+task end_drags_on_leaving {
+  loop {
+    await Window.wait_for(["blur"])
+    @soot.stop()
+    @pointers = gestures.Pointers.new()
+  }
+}
+
+pub fn toggle_scuttle() { @soot.toggle() }
 
 pub fn fit_to(canvas: HTMLCanvasElement) {
   graphics.resize_to_display(canvas)
@@ -63,37 +70,39 @@ fn under(event: PointerEvent) -> Vec2 { @lens.to_house(vec2(F32(event.x), F32(ev
 // Another button may open a menu, and then its release is never heard.
 fn press(event: PointerEvent) {
   if event.button != 0 { return }
-  if @has_scuttle { spill(under(event)) } else { @pointers.press(event) }
+  if @has_scuttle { spill(@soot.press(event.id, under(event))) } else { @pointers.press(event) }
+}
+
+// A finger or a pen that's touching counts as the main button.
+fn is_pressed(event: PointerEvent) -> Bool {
+  browser.event_of(event.handle)?.as<MouseEvent>() is some(own) and (own.buttons & 1) == 1
 }
 
 fn move(event: PointerEvent) {
-  if @last_spill is some(last) and (under(event) - last).length() > spill_spacing {
-    spill(under(event))
-  }
-
+  if not is_pressed(event) { return cancel(event) }
+  spill(@soot.drag(event.id, under(event)))
   if @pointers.move(event) is some(motion) { steer(motion) }
 }
 
 fn lift(event: PointerEvent) {
-  @last_spill = none
+  if @soot.is_pouring(event.id) { @soot.stop() }
   if @pointers.lift(event) { follow_mouse_at(under(event)) }
 }
 
 fn cancel(event: PointerEvent) {
-  @last_spill = none
+  if @soot.is_pouring(event.id) { @soot.stop() }
   @pointers.cancel(event)
 }
 
-fn spill(at: Vec2) {
-  running.give(:soot(at))
-  @last_spill = at
+fn spill(places: [Vec2]) {
+  for at in places { running.give(:soot(at)) }
 }
 
 // Enter is a click in the middle of the window.
 fn press_key(event: KeyEvent) {
   if event.key == "Enter" {
     middle = @lens.to_house(@lens.window / 2)
-    if @has_scuttle { running.give(:soot(middle)) } else { follow_mouse_at(middle) }
+    if @has_scuttle { spill([middle]) } else { follow_mouse_at(middle) }
   }
 
   canvas = @screen else return
