@@ -1,6 +1,6 @@
 // When the pointer spills soot, and when it doesn't.
 import random
-import test_tabs { BrowserTab, css, wait }
+import test_tabs { BrowserTab, css, open_blank_tab, wait }
 import ./life/plan { Room }
 import ./looking {
   canvas, colors_in, draw, is_sooty, open_house, point_at, visit_another_tab, whole_house,
@@ -116,4 +116,56 @@ test "Enter spills in the ring, and only with the soot in hand" {
   tab.press_in(canvas, "enter")
   wait(300ms)
   expect tab.count(css(".emergencies li", showing: "Soot")) == if has_soot { 1 } else { 0 }
+}
+
+fn open_phone() -> BrowserTab {
+  tab = open_blank_tab()
+  tab.add_gpu()
+  tab.add_touch_screen()
+  tab.resize(390, 800)
+  tab.set_frame_rate(4)
+  tab.set_gpu_drawing(false)
+  tab.visit("/")
+  wait(600ms)
+  tab.tap("Pause")
+  tab
+}
+
+// Any soot at all in a clean house gets an entry.
+fn has_spilled(tab: BrowserTab) -> Bool {
+  tab.press("d")
+  wait(250ms)
+  entries = tab.count(css(".emergencies li"))
+  tab.press("d")
+  wait(250ms)
+  entries > 0
+}
+
+fn spread_fingers(tab: BrowserTab) {
+  tab.finger_down(canvas, 170, 270)
+  tab.finger_down(canvas, 220, 270, finger: 2)
+  tab.finger_move(canvas, 140, 270)
+  tab.finger_move(canvas, 250, 270, finger: 2)
+  for finger in [1, 2] { tab.finger_up(finger: finger) }
+}
+
+test "a pinch zooms with the soot in hand just as without, and then a tap spills" {
+  set_time_limit(5m)
+  plain = open_phone()
+  before = view_of(plain)
+  spread_fingers(plain)
+  zoomed = view_of(plain)
+  plain.close()
+
+  tab = open_phone()
+  tab.tap("Spill soot")
+  spread_fingers(tab)
+  expect view_of(tab) == zoomed and zoomed != before
+  expect not has_spilled(tab) and tab.attribute("Spill soot", "aria-pressed") == "true"
+
+  tab.finger_down(canvas, 100, 270)
+  tab.finger_up()
+  expect has_spilled(tab)
+  draw(tab)
+  expect is_sooty(tab.color_at(canvas, 100, 270))
 }
