@@ -169,3 +169,84 @@ test "a pinch zooms with the soot in hand just as without, and then a tap spills
   draw(tab)
   expect is_sooty(tab.color_at(canvas, 100, 270))
 }
+
+type Point = (F64, F64)
+
+// This is within the house, however far out a phone is zoomed.
+fn any_point(edit luck: random.Rng) -> Point {
+  (F64(luck.between(20, 320)), F64(luck.between(250, 360)))
+}
+
+// Two or three fingers come down, wander and go, in any order. The first may land early, and rest
+// for a while or slide briefly. With no soot it lands where it would have slid to, since until the
+// second comes it would move the view.
+fn pinch(tab: BrowserTab, seed: Int, has_soot: Bool) {
+  var luck = random.new(seed), down = List<Int>()
+  (early, start) = (any_point(edit luck), any_point(edit luck))
+  if seed % 3 == 0 and has_soot {
+    tab.finger_down(canvas, early.0, early.1 - 130)
+    wait(200ms)
+    tab.finger_move(canvas, start.0, start.1)
+  } else {
+    tab.finger_down(canvas, start.0, start.1)
+    if seed % 3 == 1 { wait(1s) }
+  }
+
+  down.push(1)
+  for finger in 2..=luck.between(2, 3) {
+    (x, y) = any_point(edit luck)
+    tab.finger_down(canvas, x, y, finger: finger)
+    down.push(finger)
+  }
+
+  wait(500ms)
+  while not down.is_empty() {
+    (x, y) = any_point(edit luck)
+    tab.finger_move(canvas, x, y, finger: down[luck.below(down.size)])
+    if luck.chance(0.1) { return tab.cancel_touch() }
+    if luck.chance(0.6) { tab.finger_up(finger: down.remove(luck.below(down.size))) }
+  }
+}
+
+fn views_after_pinches(tab: BrowserTab, has_soot: Bool) -> List<Text?> {
+  if has_soot { tab.tap("Spill soot") }
+  var views = List<Text?>()
+  for seed in 0..9 {
+    pinch(tab, seed, has_soot)
+    views.push(view_of(tab))
+  }
+
+  views
+}
+
+test "any gesture of several fingers moves the view as it does with no soot, and spills nothing" {
+  set_time_limit(5m)
+  plain = open_phone()
+  expected = views_after_pinches(plain, false)
+  plain.close()
+
+  tab = open_phone()
+  expect views_after_pinches(tab, true) == expected and Set.of(expected).size > 6
+  expect not has_spilled(tab)
+}
+
+test "one finger spills all along a drag, quick or slow" {
+  set_time_limit(5m)
+  tab = open_with_soot()
+  rooms = [Room.west_garret, :rose_bedroom, :guest_room]
+  is_slow = each(true, false)
+  for k, room in rooms {
+    pixel = whole_house(tab).to_window(room.on_floor(room.width() / 2, 0)).to_f64()
+    if k == 0 {
+      tab.finger_down(canvas, pixel.x, pixel.y)
+    } else {
+      tab.finger_move(canvas, pixel.x, pixel.y)
+    }
+
+    if is_slow { wait(250ms) }
+  }
+
+  // A slow drag's soot doesn't wait for the finger to lift.
+  if not is_slow { tab.finger_up() }
+  expect sooty_rooms(tab) == rooms
+}
