@@ -19,7 +19,7 @@ var pointers = gestures.Pointers.new()
 var tracking = Tracking.off
 var is_welcoming = true
 
-// While the viewer holds the soot scuttle, a press spills and doesn't pan.
+// While the viewer holds the soot scuttle, a lone pointer spills and doesn't pan.
 var soot = Scuttle()
 pub live has_scuttle = @soot.is_held
 
@@ -32,12 +32,20 @@ task end_welcome {
 task end_drags_on_leaving {
   loop {
     await Window.wait_for(["blur"])
-    @soot.stop()
-    @pointers = gestures.Pointers.new()
+    end_drags()
   }
 }
 
-pub fn toggle_scuttle() { @soot.toggle() }
+fn end_drags() {
+  _ = @soot.stop()
+  @pointers = gestures.Pointers.new()
+}
+
+pub fn toggle_scuttle() {
+  // What's left of a press that was spilling mustn't pan, or count as a click on a mouse.
+  if @soot.pointer() is not none { end_drags() }
+  @soot.toggle()
+}
 
 pub fn fit_to(canvas: HTMLCanvasElement) {
   graphics.resize_to_display(canvas)
@@ -70,7 +78,8 @@ fn under(event: PointerEvent) -> Vec2 { @lens.to_house(vec2(F32(event.x), F32(ev
 // Another button may open a menu, and then its release is never heard.
 fn press(event: PointerEvent) {
   if event.button != 0 { return }
-  if @has_scuttle { spill(@soot.press(event.id, under(event))) } else { @pointers.press(event) }
+  @pointers.press(event)
+  spill(@soot.press(event, under(event), @pointers.count() == 1))
 }
 
 // A finger or a pen that's touching counts as the main button.
@@ -80,17 +89,17 @@ fn is_pressed(event: PointerEvent) -> Bool {
 
 fn move(event: PointerEvent) {
   if not is_pressed(event) { return cancel(event) }
-  spill(@soot.drag(event.id, under(event)))
-  if @pointers.move(event) is some(motion) { steer(motion) }
+  spill(@soot.drag(event, under(event)))
+  if @pointers.move(event) is some(motion) and @soot.pointer() is none { steer(motion) }
 }
 
 fn lift(event: PointerEvent) {
-  if @soot.is_pouring(event.id) { @soot.stop() }
-  if @pointers.lift(event) { follow_mouse_at(under(event)) }
+  was_tap = @pointers.lift(event)
+  if @soot.pointer() == event.id { spill(@soot.stop()) } else if was_tap { follow_mouse_at(under(event)) }
 }
 
 fn cancel(event: PointerEvent) {
-  if @soot.is_pouring(event.id) { @soot.stop() }
+  if @soot.pointer() == event.id { _ = @soot.stop() }
   @pointers.cancel(event)
 }
 
