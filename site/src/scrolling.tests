@@ -1,5 +1,5 @@
 // Windows that are too small for the picture and the board together, as at a high browser zoom.
-import test_tabs { BrowserTab, becomes_true, css, wait }
+import test_tabs { BrowserTab, becomes_true, css, open_tab, wait }
 import ./looking { canvas, marks, open_house }
 
 with test_tabs
@@ -55,4 +55,36 @@ test "in a tiny window there's a picture, and a pointer or the keys can work the
   expect marks(tab) == ["Banquet", "Staff 600", "Nursery"]
   expect tab.has_text(css(".emergencies li"), "Banquet at 0:4")
   expect not tab.overflows_horizontally(css("html, .board, .daybook"))
+}
+
+// The sizes are on each side of the style sheet's limits, and of where the picture runs out of
+// room.
+test "any window has a picture, and scrolls to all of the board and the daybook only if it has to" {
+  set_time_limit(5m)
+  width = each(320, 381, 600, 601, 861, 1361)
+  tab = open_tab("/")
+  tab.set_frame_rate(4)
+  for height in [180, 260, 300, 332, 333, 350] {
+    tab.resize(width, height)
+    tab.scroll_by(css(".board"), 0, -1000)
+    picture = tab.bounding_box(canvas)
+    expect picture.height >= 150 and is_in_view(tab, canvas, width, height)
+    expect picture.height == 150 or is_in_view(tab, css(".board"), width, height)
+    expect not tab.overflows_horizontally(
+      css("html, .board, .plaque, .management, .mischief button")
+    )
+
+    // Nothing that lay over the picture comes down over the board.
+    tab.scroll_by(css(".board"), 0, 1000)
+    expect [css(".mischief"), css(".management")].all(row => is_in_view(tab, row, width, height))
+    board = tab.bounding_box(css(".board"))
+    expect tab.bounding_boxes(css("h1, .toolbar")).all(box => not box.overlaps(board))
+
+    tab.click("Daybook")
+    expect is_in_view(tab, css(".daybook header"), width, height)
+    expect not tab.overflows_horizontally(css("html"))
+    tab.scroll_by(css(".daybook"), 0, 1000)
+    expect is_in_view(tab, css(".daybook > p"), width, height)
+    tab.press("d")
+  }
 }
