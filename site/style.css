@@ -6,11 +6,13 @@
   --font-heading: var(--font-sans);
 }
 
-html, body { margin: 0; height: 100%; overflow: hidden; background: #241812; }
+html, body { margin: 0; height: 100%; background: #241812; }
+html { overflow: hidden auto; scrollbar-width: thin; }
 
+/* If the picture and the board don't both fit, the board runs off the bottom and the page scrolls. */
 .house {
-  position: fixed; inset: 0; display: grid;
-  grid-template: "stage daybook" minmax(0, 1fr) "board board" auto / minmax(0, 1fr) auto;
+  position: relative; height: 100dvh; display: grid;
+  grid-template: "stage daybook" minmax(150px, 1fr) "board board" auto / minmax(0, 1fr) auto;
 }
 .no-gpu { grid-area: stage; position: absolute; inset: 40% 0 auto; text-align: center; font-size: 1.3rem; }
 
@@ -103,7 +105,7 @@ button.plaque svg { animation: swing 0.24s ease-in-out infinite alternate; }
 .toolbar button[aria-pressed=true] { color: #241812; background: #f0cc70; }
 
 .daybook {
-  grid-area: daybook; width: min(26rem, 50vw); padding: 0.4rem 0.8rem 0.8rem; overflow-y: auto; outline-offset: -2px;
+  grid-area: daybook; position: relative; width: min(26rem, 50vw); padding: 0.4rem 0.8rem 0.8rem; overflow-y: auto; outline-offset: -2px;
   font-size: 0.85rem; font-variant-numeric: lining-nums tabular-nums;
   color: #f6eedc; background: #241812; border-left: 3px solid #b88c34;
 }
@@ -159,7 +161,7 @@ button.plaque svg { animation: swing 0.24s ease-in-out infinite alternate; }
 @media (max-width: 1360px) {
   .board { column-gap: 0.5rem; padding-inline: 0.6rem; }
   .board h1 {
-    position: fixed; top: 0.5rem; left: 0.5rem; padding: 0.35rem 0.7rem; font-size: 1.15rem;
+    position: absolute; top: 0.5rem; left: 0.5rem; padding: 0.35rem 0.7rem; font-size: 1.15rem;
     background: #241812dd; border-radius: 6px;
   }
   .board h1 span { display: inline; }
@@ -193,7 +195,7 @@ button.plaque svg { animation: swing 0.24s ease-in-out infinite alternate; }
 }
 
 @media (orientation: portrait) {
-  .house:has(.daybook) { grid-template: "stage" minmax(0, 1fr) "daybook" minmax(0, 1fr) "board" auto / minmax(0, 1fr); }
+  .house:has(.daybook) { grid-template: "stage" minmax(75px, 1fr) "daybook" minmax(75px, 1fr) "board" auto / minmax(0, 1fr); }
   .daybook { width: auto; border-left: none; border-top: 3px solid #b88c34; }
 }
 
@@ -226,6 +228,13 @@ button.plaque svg { animation: swing 0.24s ease-in-out infinite alternate; }
   .mischief svg { display: none; }
   .plaque .name { font-size: 0.55rem; }
   .plaque strong { font-size: 1rem; }
+}
+
+/* The page scrolls here anyway, so the daybook goes at its end, and no words lie over the small picture. */
+@media (max-width: 600px) and (max-height: 332px) {
+  .house:has(.daybook) { grid-template: "stage" 150px "board" max-content "daybook" max-content / minmax(0, 1fr); }
+  .daybook { width: auto; border-left: none; border-top: 3px solid #b88c34; }
+  .board h1, .hint { display: none; }
 }
 
 /* The followed mouse is in the middle, so on a small stage the card has to end above it or beside it. */

@@ -77,8 +77,9 @@ test "any window has a picture, and scrolls to all of the board and the daybook 
     // Nothing that lay over the picture comes down over the board.
     tab.scroll_by(css(".board"), 0, 1000)
     expect [css(".mischief"), css(".management")].all(row => is_in_view(tab, row, width, height))
-    board = tab.bounding_box(css(".board"))
-    expect tab.bounding_boxes(css("h1, .toolbar")).all(box => not box.overlaps(board))
+    rows = tab.bounding_boxes(css(".board > :not(h1)"))
+    expect tab.bounding_boxes(css("h1, .toolbar"))
+      .all(box => not rows.any(row => box.overlaps(row)))
 
     tab.click("Daybook")
     expect is_in_view(tab, css(".daybook header"), width, height)

@@ -13,7 +13,12 @@ import ./wording
 
 pub var is_open = false
 
-pub fn toggle() { @is_open = not @is_open }
+pub fn toggle() {
+  @is_open = not @is_open
+
+  // In a window that scrolls, it may open out of sight.
+  if @is_open { Window.scroll_into_view("daybook") }
+}
 
 pub view Opener() {
   <button id="daybook-opener" aria-expanded={@is_open} on.click={toggle()}>
@@ -27,7 +32,7 @@ fn close() {
 }
 
 pub view Panel() {
-  <aside class="daybook" aria-label="The daybook" tabindex="0">
+  <aside id="daybook" class="daybook" aria-label="The daybook" tabindex="0">
     <header>
       <h2>"Daybook " <small>{wording.clock(running.book.now)}</small></h2>
       <button class="ghost icon small" aria-label="Close the daybook" on.click={close()}>
