@@ -91,6 +91,7 @@ test "a keyboard picks a room by its initial or by the arrows, and sets off none
 
   tab.press("?")
   expect tab.has_text(css(".help"), "ties a cloth round one room's bells")
+  expect tab.has_text(css(".help"), "counts after a second without a key")
 }
 
 test "after a click on the list, the page's keys still work, and don't move the cloth" {

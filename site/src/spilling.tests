@@ -230,7 +230,7 @@ test "any gesture of several fingers moves the view as it does with no soot, and
   expect not has_spilled(tab)
 }
 
-test "one finger spills all along a drag, quick or slow" {
+test "one finger spills all along a drag, quick or slow, even while a mouse hovers" {
   set_time_limit(5m)
   tab = open_with_soot()
   rooms = [Room.west_garret, :rose_bedroom, :guest_room]
@@ -243,6 +243,7 @@ test "one finger spills all along a drag, quick or slow" {
       tab.finger_move(canvas, pixel.x, pixel.y)
     }
 
+    point_in(tab, :kitchen)
     if is_slow { wait(250ms) }
   }
 

@@ -82,8 +82,9 @@ fn press(event: PointerEvent) {
   spill(@soot.press(event, under(event), @pointers.count() == 1))
 }
 
-// A finger or a pen that's touching counts as the main button.
+// Only a mouse or a pen can move without pressing. Not every browser gives a mouse a pressure.
 fn is_pressed(event: PointerEvent) -> Bool {
+  if event.touch { return true }
   browser.event_of(event.handle)?.as<MouseEvent>() is some(own) and (own.buttons & 1) == 1
 }
 
@@ -95,7 +96,8 @@ fn move(event: PointerEvent) {
 
 fn lift(event: PointerEvent) {
   was_tap = @pointers.lift(event)
-  if @soot.pointer() == event.id { spill(@soot.stop()) } else if was_tap { follow_mouse_at(under(event)) }
+  if @soot.pointer() == event.id { return spill(@soot.stop()) }
+  if was_tap { follow_mouse_at(under(event)) }
 }
 
 fn cancel(event: PointerEvent) {
