@@ -9,8 +9,8 @@ import ./life/portrait { portrait_of }
 import ./life/world { World }
 import ./looking {
   canvas, color_at, colors_above, colors_in, colors_on_floor, draw, is_flame, is_green, is_greenish,
-  is_pale, is_red, is_sooty, is_threadbare, is_white, number_in, open_house, point_at, trade_by_hue,
-  trade_of_style, whole_house,
+  is_pale, is_red, is_sooty, is_threadbare, is_white, marks, number_in, open_house, point_at,
+  trade_by_hue, trade_of_style, whole_house,
 }
 import ./rules/trades { Trade }
 
@@ -326,6 +326,23 @@ test "a click on a mouse follows it, with a marker and a card" {
   expect tab.count(css(".mouse-card")) == 0
 }
 
+test "Escape stops following a mouse, and lets none go" {
+  set_time_limit(5m)
+  tab = open_house()
+  tab.click("Daybook")
+  tab.click("Pause")
+  point_at(tab, whole_house(tab), Room.long_garret.on_floor(270, 0.6))
+  tab.pointer_down()
+  tab.pointer_up()
+  wait(300ms)
+  expect tab.texts(css(".mouse-card .doing")) == ["Asleep in the attic"]
+
+  tab.press("escape")
+  wait(300ms)
+  expect tab.count(css(".mouse-card")) == 0
+  expect tab.value("Staff") == "2400" and marks(tab).is_empty()
+}
+
 // Only a mouse with a job ever stands at the sinks.
 fn follow_dishwasher(tab: BrowserTab) {
   tab.click("Pause")
@@ -388,6 +405,22 @@ test "the house can be paused and hurried, by a button or a key" {
   wait(2500ms)
   expect tab.attribute("Fast forward", "aria-pressed") == "true"
   expect tab.has_text(css(".vacation"), "cooks are off for 81 s")
+}
+
+test "V sends the cooks on vacation, or else the trade that's picked out, and each just once" {
+  set_time_limit(5m)
+  tab = open_house()
+  tab.click("Daybook")
+  tab.click("Pause")
+  tab.press("v")
+  tab.click("Stokers")
+  for _ in 0..2 {
+    tab.press("v")
+    wait(300ms)
+  }
+
+  expect marks(tab) == ["Cooks' vacation", "Stokers' vacation"]
+  expect tab.has_text(css(".vacation"), "stokers are off for 90 s")
 }
 
 test "a viewer with only a keyboard can learn the picture's keys, aim and follow a mouse" {

@@ -170,6 +170,37 @@ test "a pinch zooms with the soot in hand just as without, and then a tap spills
   expect is_sooty(tab.color_at(canvas, 100, 270))
 }
 
+type Ending = lift | cancel | put_down
+
+test "a resting finger spills when it lifts, unless it's canceled or the soot is put down first" {
+  set_time_limit(5m)
+  ending = each(Ending.all)
+  tab = open_phone()
+  tab.tap("Spill soot")
+
+  // There are sleepers here, so a tap would follow one.
+  pixel = whole_house(tab).to_window(Room.long_garret.on_floor(100, 0.6)).to_f64()
+  tab.finger_down(canvas, pixel.x, pixel.y)
+  wait(2s)
+  expect not has_spilled(tab)
+
+  if ending == :put_down { tab.press("s") }
+  if ending == :cancel { tab.cancel_touch() } else { tab.finger_up() }
+  tab.press("d")
+  wait(300ms)
+  expect tab.count(css(".emergencies li")) == if ending == :lift { 1 } else { 0 }
+  expect tab.count(css(".mouse-card")) == 0
+
+  // That shows that the finger was on a mouse.
+  tab.press("d")
+  if ending != :put_down { tab.press("s") }
+  wait(300ms)
+  tab.finger_down(canvas, pixel.x, pixel.y)
+  tab.finger_up()
+  wait(300ms)
+  expect tab.count(css(".mouse-card")) == 1
+}
+
 type Point = (F64, F64)
 
 // This is within the house, however far out a phone is zoomed.

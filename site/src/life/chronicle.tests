@@ -1,8 +1,9 @@
 import shading { vec2 }
+import ./census { take_census }
 import ./managing { run, settled }
 import ./plan { Room }
 import ./whims { Whims }
-import ./world { World }
+import ./world { Order, World }
 
 const in_library = Room.library.on_floor(100, 0)
 
@@ -129,4 +130,32 @@ test "the dolls' doings are noted too, but nothing that changes nothing, and mar
   expect events(house).size == 3
   house.run_for(0.1)
   expect events(house).is_empty() and house.chronicle.emergencies.size == 2
+}
+
+test "an order that comes to nothing leaves no trace in the house" {
+  var house = settled()
+  for order in [Order.banquet, :vacation(:cooking)] { expect house.obey(order) }
+  var twin = copy house
+  (sky, west_stairs) = (vec2(1400, 0), vec2(330, 300))
+  for order in [Order.banquet, :vacation(:cooking), :soot(sky), :soot(west_stairs)] {
+    expect not house.obey(order)
+  }
+
+  run(edit house, 60)
+  run(edit twin, 60)
+  expect house == twin and house.chronicle.marks.size == 2
+}
+
+test "a spill counts only if it finds a bare patch, and forty in one place make one entry" {
+  var house = settled(), counted = List<Int>()
+  for turn in 1..=40 {
+    if house.obey(:soot(Room.library.on_floor(135, 0))) { counted.push(turn) }
+  }
+
+  expect counted == [1, 2, 3, 6, 8, 9]
+  run(edit house, 60)
+  expect events(house) == [Event.emergency(:soot)]
+  expect house.chronicle.emergencies.map(entry => (entry.began, entry.ended))
+    == [(2400, some(2548))]
+  expect house.waits.mean(none) == 66 and take_census(house).reserve == 1505
 }

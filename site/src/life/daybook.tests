@@ -1,5 +1,8 @@
 // Keeps a daybook of its own from outside, by comparing the house with how it was a frame before.
+import ./census { take_census }
+import ./chronicle { Cause }
 import ./luck { Luck }
+import ./managing { run, settled }
 
 data Chore { trade: Trade, room: Room, first_rang: Int }
 data Answer { trade: Trade, waited: Int, tick: Int }
@@ -80,4 +83,31 @@ test "the waits are still those that an onlooker notes while the cloth is moved 
   }
 
   expect onlooker.answers.size > 2000
+}
+
+test "after every kind of order and setting, the census and the daybook have their known figures" {
+  var house = settled()
+  house.muffle(:banquet_hall)
+  house.obey(:banquet)
+  house.obey(:vacation(:cooking))
+  run(edit house, 30)
+  house.set_staff(900)
+  house.obey(:soot(Room.library.on_floor(135, 0)))
+  run(edit house, 30)
+  house.set_practice(false)
+  house.muffle(:nursery)
+  run(edit house, 30)
+  house.set_practice(true)
+  house.set_staff(1500)
+  house.muffle(none)
+  run(edit house, 150)
+
+  (census, book) = (take_census(house), read_daybook(house))
+  expect census.trades.map(count => count.specialists) == [125, 164, 96, 148, 169, 198]
+  expect census.learners == 58 and census.reserve == 542
+  expect book.house.mean == 72
+  expect book.house.longest == LongestWait { ticks: 134, room: :rose_bedroom }
+  expect book.marks.size == 10 and book.emergencies.all(entry => entry.ended is not none)
+  expect book.emergencies.map(entry => (entry.cause, entry.length(book.now), entry.novices.size))
+    == [(Cause.soot, 182, 0), (:banquet, 1679, 429)]
 }

@@ -72,6 +72,18 @@ test "half the staff can go without losing a specialist, and the keenest of them
   expect those_let_go(house) == ranked[..900].sorted() and counted(house) == 1500
 }
 
+// By the last change the tolerances have moved on, so ranking the mice afresh would pick others.
+test "the last to go are the first recalled, however long ago the staff was changed" {
+  var house = settled()
+  house.set_staff(600)
+  first_to_go = those_let_go(house)
+  run(edit house, 60)
+  house.set_staff(300)
+  run(edit house, 120)
+  house.set_staff(600)
+  expect first_to_go.size == 1800 and those_let_go(house) == first_to_go
+}
+
 test "a cook that's let go with a plate in its paws serves it, and only then leaves" {
   var house = settled()
   house.set_staff(300)

@@ -2,7 +2,7 @@
 import ../rules/trades { Trade }
 import ./census { take_census }
 import ./chronicle { Event }
-import ./daybook { read_daybook }
+import ./daybook { LongestWait, read_daybook }
 import ./managing { run, settled }
 import ./plan { Room }
 import ./portrait { portrait_of }
@@ -32,6 +32,17 @@ test "soot rings half as hard in the muffled garret as in the other" {
   expect all_ring_at(house, :west_garret, 600) and all_ring_at(house, :east_garret, 1200)
   run(edit house, 1)
   expect all_ring_at(house, :west_garret, 1200) and all_ring_at(house, :east_garret, 2400)
+}
+
+test "the cloth halves a bell, and leaves the daybook's wait as it is" {
+  (is_muffled, loudness) = each((false, 2400), (true, 1200))
+  var house = World(1)
+  if is_muffled { house.muffle(:west_garret) }
+  spill_in(edit house, :west_garret)
+  run(edit house, 2)
+  expect house.bells.loudness(:west_garret, :sweeping) == loudness
+  expect read_daybook(house).trades[Int(Trade.sweeping)].longest
+    == LongestWait { ticks: 19, room: :west_garret }
 }
 
 test "a muffled garret is swept later, and each patch's wait runs from its first ring" {
