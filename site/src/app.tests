@@ -302,7 +302,7 @@ test "a click on a mouse follows it, with a marker and a card" {
 
   // This one sleeps on the floor at the front, and will for some time.
   sleeper = List.filled_by(20, k => Size(1109 + k * 10)).first_where(k => {
-    twin.house.servants[k].tolerances.all(tolerance => tolerance.level > 7800)
+    twin.household.servants[k].tolerances.all(tolerance => tolerance.level > 7800)
   }) else panic("no heavy sleeper")
 
   bunk = twin.mice[sleeper].walker.at
@@ -312,7 +312,7 @@ test "a click on a mouse follows it, with a marker and a card" {
   wait(4s)
   expect tab.texts(css(".mouse-card h2")) == [portrait_of(twin, sleeper).name]
   expect tab.texts(css(".mouse-card p")) == ["No trade yet", "Asleep in the attic"]
-  coal = twin.house.servants[sleeper].tolerance(:stoking)
+  coal = twin.household.servants[sleeper].tolerance(:stoking)
   expect tab.name_of(css(".gauge", text: "Coal")).ends_with("can bear {coal}")
   (track, notch) = (tab.bounding_boxes(css(".track"))[4], tab.bounding_boxes(css(".notch"))[4])
   expect ((notch.x - track.x) / track.width).is_near(F64(coal) / 10_000.0, 0.015)

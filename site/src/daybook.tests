@@ -22,7 +22,7 @@ test "the daybook has the waits of the same house, and no emergencies at first" 
   expect tab.count(css(".daybook")) == 0
   tab.click("Daybook")
   expect tab.texts(css(".waits th")) == ["Trade", "Mean", "Longest now", "Its room"]
-  expect tab.texts(css(".waits td")) == ([book.house] + book.trades).flat_map(count => {
+  expect tab.texts(css(".waits td")) == ([book.whole_house] + book.trades).flat_map(count => {
     longest = count.longest else panic("nothing is waiting")
     name: Text = count.trade?.workers else "Whole house"
     [name, in_seconds(count.mean), in_seconds(longest.ticks), "{longest.room.title}"]

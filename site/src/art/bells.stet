@@ -46,22 +46,24 @@ pub fn sprites(world: World) -> List<Sprite> {
 }
 
 // The dark boards that they hang in front of.
-pub fn add_boards(edit sketch: Sketch, house: Layout) {
+pub fn add_boards(edit sketch: Sketch, layout: Layout) {
   for room in Room.all {
     sketch.origin = vec2(room.middle(), plan.ceiling_y(room.storey))
-    width = board_width(house, room)
+    width = board_width(layout, room)
     sketch.box(0, -19, width + 2, 22, paint.brass, rounding: 4)
     sketch.box(0, -18, width, 21, 0x2c1c18, rounding: 3)
   }
 }
 
-fn board_width(house: Layout, room: Room) -> F32 { F32(trades_in(house, room).size) * spacing + 2 }
+fn board_width(layout: Layout, room: Room) -> F32 {
+  F32(trades_in(layout, room).size) * spacing + 2
+}
 
 // A spotted cloth that's slung round the mouths of a room's bells, and knotted at each end. Their
 // tops still show, with their colors and their swing.
-pub fn add_cloth(edit sketch: Sketch, house: Layout, room: Room) {
+pub fn add_cloth(edit sketch: Sketch, layout: Layout, room: Room) {
   sketch.origin = vec2(room.middle(), plan.ceiling_y(room.storey))
-  half = board_width(house, room) / 2 + 5
+  half = board_width(layout, room) / 2 + 5
   sketch.box(0, -27, half * 2, 18, paint.linen, rounding: 7)
   for k in 1..(half * 2 / 6).to_int_clamped() {
     sketch.oval(F32(k) * 6 - half + 1, -14.5 - F32(k % 2) * 7, 3, 3, paint.velvet, finish: :flat)
@@ -78,8 +80,8 @@ pub fn add_cloth(edit sketch: Sketch, house: Layout, room: Room) {
 }
 
 // A room is only drawn with the bells that it could ever ring.
-fn trades_in(house: Layout, room: Room) -> List<Trade> {
-  goods = house.fixtures.filter(fixture => fixture.room == room).map(fixture => fixture.kind.good)
+fn trades_in(layout: Layout, room: Room) -> List<Trade> {
+  goods = layout.fixtures.filter(fixture => fixture.room == room).map(fixture => fixture.kind.good)
   Trade.all.filter(trade => goods.any(good => good.brought_by == trade or good.cleared_by == trade))
 }
 

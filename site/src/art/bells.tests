@@ -24,7 +24,7 @@ test "each bell has its trade's color, and swings as hard as its room's loudest 
     color = Sprite { ..bell, clamor: 0 }.color_at(bell.hook + vec2(1.2, 10), Look(72, 0.1))
     trade = trade_by_hue(color.r, color.g, color.b) else panic("it has no color")
     room = plan.room_at(bell.hook + vec2(0, 1)) else panic("it's in no room")
-    chores = world.house.spots.filter(
+    chores = world.household.spots.filter(
       spot => spot.is_neglected() and spot.bell == room.bell() and spot.trade() == trade
     )
     loudest = chores.map(spot => spot.loudness).max() else 0

@@ -14,25 +14,30 @@ pub fn add_all(edit sketch: Sketch, world: World, time: F32) {
   for fixture in world.layout.fixtures {
     match fixture.kind {
       :dining_table => add_diners(edit sketch, world, fixture, time)
-      :banquet_table if world.feast.gaiety > 0 => add_diners(edit sketch, world, fixture, time)
+      :banquet_table if world.banquet.gaiety > 0 => add_diners(edit sketch, world, fixture, time)
       :bed => add_sleeper(edit sketch, world, fixture, time)
       else => {}
     }
   }
 }
 
-fn add_diners(edit sketch: Sketch, world: World, board: Fixture, time: F32) {
-  seats = (board.width / seat_spacing).to_int_clamped(1, 99)
-  is_fed = world.count_in(board, :fresh) >= seats * 2
-  top = table_height + F32(board.kind.rows) * table_row_height
-  present = if board.kind == :banquet_table { world.feast.gaiety * F32(seats) } else { F32(seats) }
+fn add_diners(edit sketch: Sketch, world: World, table: Fixture, time: F32) {
+  seats = (table.width / seat_spacing).to_int_clamped(1, 99)
+  is_fed = world.count_in(table, :fresh) >= seats * 2
+  top = table_height + F32(table.kind.rows) * table_row_height
+  present = if table.kind == :banquet_table {
+    world.banquet.gaiety * F32(seats)
+  } else {
+    F32(seats)
+  }
+
   for seat in 0..present.to_int_clamped() {
-    who = board.first + seat
+    who = table.first + seat
 
     // A fed doll nods over its dinner, and a hungry one bounces in its seat.
     beat = time * (if is_fed { 3 } else { 9 }) + random(who) * 9
-    x = ((F32(seat) + 0.5) / F32(seats) - 0.5) * (board.width - 8)
-    sketch.origin = board.foot + vec2(x, -top)
+    x = ((F32(seat) + 0.5) / F32(seats) - 0.5) * (table.width - 8)
+    sketch.origin = table.foot + vec2(x, -top)
     sketch.box(0, -4, 15, 17, paint.walnut, rounding: 3)
     sketch.origin += vec2(0, if is_fed { beat.sin() * 0.5 } else { -beat.sin().abs() * 2 })
     sketch.box(0, -5, 13, 14, clothes[who * 3 % clothes.size], rounding: 3.5, taper: 0.7)

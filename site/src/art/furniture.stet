@@ -11,8 +11,8 @@ import ./sketch { Sketch }
 const book_paints: [Paint; 6] = [0x9a2c3c, 0x2c5470, 0xd8a840, 0x3c7050, 0xe8dcc0, 0x6a4080]
 
 // What stands against the walls, behind the dolls.
-pub fn add_backs(edit sketch: Sketch, house: Layout) {
-  for fixture in house.fixtures {
+pub fn add_backs(edit sketch: Sketch, layout: Layout) {
+  for fixture in layout.fixtures {
     sketch.origin = fixture.foot
     match fixture.kind {
       :hearth => add_hearth(edit sketch, fixture.first)
@@ -26,8 +26,8 @@ pub fn add_backs(edit sketch: Sketch, house: Layout) {
 }
 
 // The tables hide the laps of the dolls who sit at them.
-pub fn add_tables(edit sketch: Sketch, house: Layout) {
-  for fixture in house.fixtures {
+pub fn add_tables(edit sketch: Sketch, layout: Layout) {
+  for fixture in layout.fixtures {
     if fixture.kind.good != :plate { continue }
     sketch.origin = fixture.foot
     (width, depth) = (fixture.width, F32(fixture.kind.rows) * table_row_height + 1.5)

@@ -22,14 +22,14 @@ pub fn add_all(edit sketch: Sketch, world: World) {
     }
   }
 
-  add_stacks(edit sketch, :plate, world.house.in_store(:plate), 25)
-  add_stacks(edit sketch, :sheet, world.house.in_store(:sheet), 17)
-  add_coal_heap(edit sketch, world.house.in_store(:coal))
+  add_stacks(edit sketch, :plate, world.household.in_store(:plate), 25)
+  add_stacks(edit sketch, :sheet, world.household.in_store(:sheet), 17)
+  add_coal_heap(edit sketch, world.household.in_store(:coal))
 }
 
 fn add_plates(edit sketch: Sketch, world: World, fixture: Fixture) {
   for at in fixture.first..fixture.end {
-    state = world.house.spots[at].state
+    state = world.household.spots[at].state
     if not state.is_filled { continue }
     sketch.origin = world.layout.sites[at].at
     if state == :fresh {
@@ -47,7 +47,7 @@ fn add_sheets(edit sketch: Sketch, world: World, bed: Fixture) {
   sketch.origin = bed.foot
   var y = bedstead_height
   for at in bed.first..bed.end {
-    match world.house.spots[at].state {
+    match world.household.spots[at].state {
       :fresh => sketch.box(0, y, 37, 1.6, sheet_paints[at % sheet_paints.size], rounding: 0.8)
       :used => {
         sketch.box(random(at) * 10 - 5, y, 37, 1.8, 0xa89c88, rounding: 0.9)

@@ -6,8 +6,8 @@ test "every plate, sheet and lump is drawn once, unless a mouse is carrying it" 
   add_all(edit picture, world)
 
   // A plate on a table takes a second shape, for what's on it.
-  laid = world.house.spots.count(spot => spot.holds(:plate))
-  carried = Good.all.sum(good => world.house.servants.count(servant => servant.carries(good)))
+  laid = world.household.spots.count(spot => spot.holds(:plate))
+  carried = Good.all.sum(good => world.household.servants.count(servant => servant.carries(good)))
   expect carried > 200 and picture.shapes.size - laid + carried == 900 + 600 + 800
 }
 
@@ -17,20 +17,20 @@ test "each room shows just the plates, sheets and lumps that are in it" {
   world.obey(:banquet)
   world.run_for(30)
   add_all(edit picture, world)
-  for at, spot in world.house.spots {
+  for at, spot in world.household.spots {
     if spot.good != :plate { continue }
     is_drawn = picture.shapes.any(shape => shape.center == world.layout.sites[at].at)
     expect is_drawn == spot.holds(:plate)
   }
 
   for room in Room.all {
-    spots = world.house.spots.filter(spot => spot.bell == room.bell())
+    spots = world.household.spots.filter(spot => spot.bell == room.bell())
     laid = spots.count(spot => spot.holds(:plate))
     others = spots.count(spot => spot.holds(:sheet) or spot.holds(:coal))
     stored = match room {
-      :pantry => world.house.in_store(:plate)
-      :linen_room => world.house.in_store(:sheet)
-      :coal_cellar => world.house.in_store(:coal)
+      :pantry => world.household.in_store(:plate)
+      :linen_room => world.household.in_store(:sheet)
+      :coal_cellar => world.household.in_store(:coal)
       else => 0
     }
 

@@ -33,7 +33,7 @@ pub fn all(world: World) -> List<Lighting> {
 fn of_room(world: World, room: Room) -> Lighting {
   lamps: F32 = match room.quarters {
     :attic => 0.3
-    :upstairs if room == :banquet_hall => mix(0.4, 1.5, world.feast.gaiety)
+    :upstairs if room == :banquet_hall => mix(0.4, 1.5, world.banquet.gaiety)
     :upstairs => 0.75
     :downstairs => 0.95
   }

@@ -82,7 +82,7 @@ fn sprite_of(world: World, k: Size, time: F32, spotlight: Trade?) -> Sprite {
     facing: facing_of(body, k),
     phase: phase + F32(k % 61),
     pose,
-    load: if world.house.servants[k].job is some(job) {
+    load: if world.household.servants[k].job is some(job) {
       load_of(job, body)
     } else if body.purpose == :vacationing {
       :sun_hat

@@ -20,11 +20,13 @@ test "each mouse is drawn where it is, holding what the rules say that it holds"
     world.obey(:soot(Room.library.on_floor(100, 0)))
     world.run_for(20)
     world.obey(:vacation(:cooking))
-    expect world.house.servants.any(servant => servant.carries(:soot))
-    expect world.house.servants.any(servant => servant.is_on_vacation and servant.carries(:plate))
+    expect world.household.servants.any(servant => servant.carries(:soot))
+    expect world.household.servants.any(
+      servant => servant.is_on_vacation and servant.carries(:plate)
+    )
   }
 
-  for k, servant in world.house.servants {
+  for k, servant in world.household.servants {
     sprite = sprite_of(world, k, 0, none)
     expect sprite.at == world.mice[k].walker.at
     expect good_in(sprite.load) == Good.all.first_where(good => servant.carries(good))
@@ -34,7 +36,7 @@ test "each mouse is drawn where it is, holding what the rules say that it holds"
 test "a load is changed by its stop at the bench" {
   var world = World(1)
   world.run_for(80)
-  for k, servant in world.house.servants {
+  for k, servant in world.household.servants {
     job = servant.job else continue
     is_at_last_stop = world.mice[k].walker.stops_ahead().is_empty()
     load = load_of(job, world.mice[k])
@@ -56,7 +58,7 @@ fn apron_of(sprite: Sprite) -> Trade? {
 test "a specialist's apron has the color of the trade that it's keenest on, and a novice's has none" {
   var world = World(1), seen = Set<Trade>(), novices = 0
   world.run_for(100)
-  for k, servant in world.house.servants {
+  for k, servant in world.household.servants {
     apron = apron_of(sprite_of(world, k, 0, none))
     [best, second, ..] = Trade.all.sorted_by(trade => servant.tolerance(trade)) else never
     level = servant.tolerance(best)

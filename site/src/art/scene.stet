@@ -35,7 +35,7 @@ pub type Scene {
 }
 
 pub fn Scene.new() -> Scene {
-  house = Layout()
+  layout = Layout()
   Scene {
     outdoors: sketched((edit picture) => {
       exterior.add_shell(edit picture)
@@ -44,10 +44,10 @@ pub fn Scene.new() -> Scene {
     interiors: gpu.Buffer.of(rooms.interiors()),
     backs: sketched((edit picture) => {
       workrooms.add_all(edit picture)
-      furniture.add_backs(edit picture, house)
-      bells.add_boards(edit picture, house)
+      furniture.add_backs(edit picture, layout)
+      bells.add_boards(edit picture, layout)
     }),
-    tables: sketched((edit picture) => furniture.add_tables(edit picture, house)),
+    tables: sketched((edit picture) => furniture.add_tables(edit picture, layout)),
     cut_edges: sketched((edit picture) => exterior.add_cut_edges(edit picture)),
   }
 }
@@ -113,7 +113,7 @@ fn Scene.draw_furnishings(self, edit pass: RenderPass, world: World, look: Look)
   things = sketched((edit picture) => {
     goods.add_all(edit picture, world)
     soot.add_heaps(edit picture, world)
-    festivities.add_all(edit picture, world.feast, look.time)
+    festivities.add_all(edit picture, world.banquet, look.time)
     trimmings.add_steam(edit picture, look)
   })
 
@@ -175,7 +175,7 @@ fn draw_ripples(edit pass: RenderPass, sprites: [bells.Sprite], look: Look) {
 
 fn draw_overlays(edit pass: RenderPass, world: World, look: Look, followed: Size?) {
   overlays = sketched((edit picture) => {
-    for cloud in world.soot.clouds { soot.add_cloud(edit picture, cloud) }
+    for cloud in world.spills.clouds { soot.add_cloud(edit picture, cloud) }
     if followed is some(k) { marker.add(edit picture, world.mice[k], look.time) }
   })
 

@@ -7,7 +7,7 @@ import ./paint { pitch }
 import ./sketch { Sketch }
 
 pub fn add_heaps(edit sketch: Sketch, world: World) {
-  for k, patch in world.house.spots {
+  for k, patch in world.household.spots {
     if not patch.holds(:soot) { continue }
     sketch.origin = world.layout.sites[k].at + vec2(random(k) * 4 - 2, 0)
     width = 9 + random(k + 1) * 5

@@ -10,14 +10,14 @@ data Seat { courses_left: Size = 0, timer: F32 = 0 }
 
 // `gaiety` eases between 0 and 1 as the guests come and go.
 pub type Banquet {
-  pub readonly board: Fixture,
+  pub readonly table: Fixture,
   pub readonly dishes_left: Int = 0,
   pub readonly gaiety: F32 = 0,
   seats: List<Seat>,
 }
 
 pub fn Banquet.new(board: Fixture) -> Banquet {
-  Banquet { board, seats: List.filled(board.end - board.first, Seat {}) }
+  Banquet { table: board, seats: List.filled(board.end - board.first, Seat {}) }
 }
 
 pub fn Banquet.dish_count(self) -> Int { @seats.size * courses }
@@ -31,22 +31,22 @@ pub fn Banquet.throw(edit self, edit luck: Luck) {
   }
 }
 
-pub fn Banquet.go_on_for(edit self, seconds: F32, edit house: Household, edit luck: Luck) {
-  claim house.has_only_more_work_than(old house)
+pub fn Banquet.go_on_for(edit self, seconds: F32, edit household: Household, edit luck: Luck) {
+  claim household.has_only_more_work_than(old household)
 
   @gaiety = (@gaiety + (if @dishes_left > 0 { seconds } else { -seconds }) / 2).clamp(0, 1)
   for k, edit seat in @seats {
-    at = @board.first + k
-    state = house.spots[at].state
+    at = @table.first + k
+    state = household.spots[at].state
     if state.is_chore or seat.courses_left == 0 { continue }
     seat.timer -= seconds
     if seat.timer > 0 { continue }
     if state == :fresh {
-      house.use_up(at)
+      household.use_up(at)
       seat.courses_left -= 1
       @dishes_left -= 1
     } else {
-      house.ask_for(at)
+      household.ask_for(at)
       seat.timer = luck.between(4, 9)
     }
   }

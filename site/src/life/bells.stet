@@ -29,9 +29,9 @@ pub fn Bells.loudness(self, room: Room, trade: Trade) -> Loudness {
   @all[position_of(room, trade)].loudness
 }
 
-pub fn Bells.gather(edit self, house: Household, layout: Layout) {
+pub fn Bells.gather(edit self, household: Household, layout: Layout) {
   for edit bell in @all { bell.chores.clear() }
-  for at, spot in house.spots {
+  for at, spot in household.spots {
     if spot.is_neglected() {
       @all[position_of(layout.sites[at].room, spot.trade())].chores.push(at)
     }
@@ -39,25 +39,25 @@ pub fn Bells.gather(edit self, house: Household, layout: Layout) {
 
   @ringing.clear()
   for k, edit bell in @all {
-    bell.chores.sort_by(at => house.spots[at].loudness)
-    bell.follow_loudest(house)
+    bell.chores.sort_by(at => household.spots[at].loudness)
+    bell.follow_loudest(household)
     if not bell.chores.is_empty() { @ringing.push(k) }
   }
 }
 
-fn Bell.follow_loudest(edit self, house: Household) {
-  @loudness = if @chores.last() is some(at) { house.spots[at].loudness } else { 0 }
+fn Bell.follow_loudest(edit self, household: Household) {
+  @loudness = if @chores.last() is some(at) { household.spots[at].loudness } else { 0 }
 }
 
 // Offers a mouse the loudest chore of whichever bell bothers it most, and returns whether it went.
 // This only proposes, and the household decides.
-pub fn Bells.call(edit self, edit house: Household, mouse: Size, place: Place) -> Bool {
-  worst = @most_bothersome(house.servants[mouse], place) else return false
+pub fn Bells.call(edit self, edit household: Household, mouse: Size, place: Place) -> Bool {
+  worst = @most_bothersome(household.servants[mouse], place) else return false
   edit bell = @all[worst]
   chore = bell.chores.last() else return false
-  if not house.offer(mouse, chore, place) { return false }
+  if not household.offer(mouse, chore, place) { return false }
   _ = bell.chores.pop()
-  bell.follow_loudest(house)
+  bell.follow_loudest(household)
   true
 }
 

@@ -2,7 +2,7 @@ import ../rules/tolerance { Tolerance }
 
 // A house whose one mouse minds the coal bells far more than the others.
 fn house_with_stoker(layout: Layout) -> Household {
-  var house = layout.empty_house(), tolerances = [Tolerance(5000); trade_count]
+  var house = layout.empty_household(), tolerances = [Tolerance(5000); trade_count]
   tolerances[Int(Trade.stoking)] = Tolerance(500)
   house.hire(tolerances)
   house

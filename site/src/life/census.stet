@@ -22,7 +22,7 @@ pub data Census {
   away: Size = 0,
   leaving: Size = 0,
   goods: List<GoodCount> = [],
-  feast: Serving? = none,
+  banquet: Serving? = none,
   absences: List<Absence> = [],
 }
 
@@ -35,10 +35,10 @@ pub fn take_census(world: World) -> Census {
       body => body.purpose is :sleeping | :waiting(_) and not body.is_specialist,
     ),
     away: count_staff(world, body => body.purpose == :vacationing),
-    leaving: world.house.departures.count(k => not world.mice[k].is_out_of_sight()),
+    leaving: world.household.departures.count(k => not world.mice[k].is_out_of_sight()),
     goods: [Good.plate, :sheet, :coal].map(good => count_good(world, good)),
-    feast: count_dishes(world),
-    absences: world.leave.trips.map(trip => Absence {
+    banquet: count_dishes(world),
+    absences: world.vacations.trips.map(trip => Absence {
       trade: trip.trade,
       party_size: trip.party.size,
       seconds_left: trip.seconds_left.ceil().to_int_clamped(),
@@ -49,7 +49,7 @@ pub fn take_census(world: World) -> Census {
 fn count_staff(world: World, is_counted: fn(Mouse) -> Bool) -> Size {
   var count: Size = 0
   for k, body in world.mice {
-    if not world.house.servants[k].is_let_go and is_counted(body) { count += 1 }
+    if not world.household.servants[k].is_let_go and is_counted(body) { count += 1 }
   }
 
   count
@@ -68,15 +68,15 @@ fn count_trade(world: World, trade: Trade) -> TradeCount {
 fn count_good(world: World, good: Good) -> GoodCount {
   GoodCount {
     good,
-    stored: world.house.in_store(good),
-    in_rooms: world.house.spots.count(spot => spot.holds(good)),
-    carried: world.house.servants.count(servant => servant.carries(good)),
+    stored: world.household.in_store(good),
+    in_rooms: world.household.spots.count(spot => spot.holds(good)),
+    carried: world.household.servants.count(servant => servant.carries(good)),
   }
 }
 
 fn count_dishes(world: World) -> Serving? {
-  feast = world.feast
-  if feast.dishes_left == 0 { return none }
-  eaten = feast.dish_count() - feast.dishes_left
-  Serving { served: eaten + world.count_in(feast.board, :fresh), total: feast.dish_count() }
+  banquet = world.banquet
+  if banquet.dishes_left == 0 { return none }
+  eaten = banquet.dish_count() - banquet.dishes_left
+  Serving { served: eaten + world.count_in(banquet.table, :fresh), total: banquet.dish_count() }
 }

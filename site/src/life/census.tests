@@ -11,7 +11,8 @@ test "the census counts every mouse, every waiting chore and every plate once" {
   expect specialists + census.learners + census.reserve + census.away == mouse_count
   expect census.goods.map(count => count.stored + count.in_rooms + count.carried) == [900, 600, 800]
   for count in census.trades {
-    waiting = house.house.spots.filter(spot => spot.is_neglected() and spot.trade() == count.trade)
+    waiting =
+      house.household.spots.filter(spot => spot.is_neglected() and spot.trade() == count.trade)
     expect count.waiting == waiting.size
     expect count.loudness == (waiting.map(spot => spot.loudness).max() else 0)
   }
@@ -22,7 +23,7 @@ test "each of the census's figures is the one that the household bears out" {
   house.run_for(100)
   house.obey(:vacation(:dishes))
   house.run_for(40)
-  (census, servants) = (take_census(house), house.house.servants)
+  (census, servants) = (take_census(house), house.household.servants)
   expect census.away == servants.count(servant => servant.is_on_vacation) and census.away > 50
   expect census.absences.map(away => (away.trade, away.party_size)) == [(Trade.dishes, census.away)]
 
@@ -43,7 +44,7 @@ test "each of the census's figures is the one that the household bears out" {
   expect 0 < surely_learning <= census.learners <= perhaps_learning
 
   for count in census.goods {
-    expect count.stored == house.house.in_store(count.good)
+    expect count.stored == house.household.in_store(count.good)
     expect count.carried == servants.count(servant => servant.carries(count.good))
   }
 }

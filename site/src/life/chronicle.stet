@@ -39,7 +39,7 @@ pub type Chronicle {
 
 pub fn Chronicle.new() -> Chronicle { Chronicle {} }
 
-pub fn Chronicle.note(edit self, event: Event, now: Int, house: Household) {
+pub fn Chronicle.note(edit self, event: Event, now: Int, household: Household) {
   claim @marks == old @marks + [Mark { tick: now, event }]
   claim if event is :emergency(cause) {
     @emergencies.size == min(old @emergencies.size + 1, 10)
@@ -59,7 +59,7 @@ pub fn Chronicle.note(edit self, event: Event, now: Int, house: Household) {
   }
 
   if event is :emergency(cause) {
-    (staff, was_practice_on) = (house.staff(), house.is_practice_on)
+    (staff, was_practice_on) = (household.staff(), household.is_practice_on)
     @emergencies.insert(0, Emergency { cause, began: now, staff, was_practice_on })
     @emergencies.truncate(emergencies_kept)
   }

@@ -16,9 +16,9 @@ fn patches(house: World) -> Int {
 // Runs for a tick, and adds the mice that took one of these chores with no tolerance as low as a
 // specialist's.
 fn watch_novices(edit house: World, edit novices: Set<Size>, is_counted: fn(Size) -> Bool) {
-  before = house.house.servants.map(servant => servant.job)
+  before = house.household.servants.map(servant => servant.job)
   house.run_for(0.1)
-  for k, servant in house.house.servants {
+  for k, servant in house.household.servants {
     job = servant.job else continue
     is_new = job != before[k] and job.stage is :fetching | :collecting
     if is_new and is_counted(job.spot) and servant.tolerances.all(each => each.level > 3200) {
@@ -29,15 +29,15 @@ fn watch_novices(edit house: World, edit novices: Set<Size>, is_counted: fn(Size
 
 // Throws a banquet, and checks its entry on every tick until its last dish is eaten.
 fn banquet_entry(edit house: World) -> Emergency {
-  (began, hall) = (house.ticks, copy house.feast.board)
+  (began, hall) = (house.ticks, copy house.banquet.table)
   var novices = Set<Size>()
 
   // The plates that an earlier banquet left aren't this one's chores.
   var leftovers = Set.of(List.filled_by(hall.end - hall.first, k => hall.first + k))
   house.obey(:banquet)
-  while house.feast.dishes_left > 0 {
+  while house.banquet.dishes_left > 0 {
     expect house.chronicle.emergencies[0].ended is none and house.ticks < began + 20_000
-    leftovers.retain(at => house.house.spots[at].state == :used)
+    leftovers.retain(at => house.household.spots[at].state == :used)
     watch_novices(
       edit house,
       edit novices,
@@ -45,7 +45,7 @@ fn banquet_entry(edit house: World) -> Emergency {
     )
     expect house.chronicle.emergencies[0].novices == novices
     expect house.chronicle.emergencies[0].length(house.ticks) == house.ticks - began
-    if house.feast.dishes_left > 0 and house.ticks % 100 == 0 { expect not house.obey(:banquet) }
+    if house.banquet.dishes_left > 0 and house.ticks % 100 == 0 { expect not house.obey(:banquet) }
   }
 
   expect house.chronicle.emergencies[0].ended == house.ticks
@@ -80,7 +80,7 @@ test "spills join one emergency, which ends when the last patch is picked up" {
     if house.ticks == 2420 { expect house.obey(:soot(Room.nursery.on_floor(100, 0))) }
     if house.ticks == 2450 { house.set_practice(false) }
     expect house.chronicle.emergencies.map(entry => entry.ended) == [none]
-    spots = copy house.house.spots
+    spots = copy house.household.spots
     watch_novices(edit house, edit novices, at => spots[at].good == :soot)
   }
 

@@ -11,7 +11,7 @@ pub data WaitCount { trade: Trade? = none, mean: Int? = none, longest: LongestWa
 
 pub data Daybook {
   now: Int = 0,
-  house: WaitCount = WaitCount {},
+  whole_house: WaitCount = WaitCount {},
   trades: List<WaitCount> = [],
   emergencies: List<Emergency> = [],
   marks: List<Mark> = [],
@@ -23,7 +23,7 @@ pub data Sample { tick: Int, mean_wait: Int?, sizes: List<Size> }
 pub fn read_daybook(world: World) -> Daybook {
   Daybook {
     now: world.ticks,
-    house: count_waits(world, none),
+    whole_house: count_waits(world, none),
     trades: Trade.all.map(trade => count_waits(world, trade)),
     emergencies: world.chronicle.emergencies,
     marks: world.chronicle.marks,
@@ -31,7 +31,7 @@ pub fn read_daybook(world: World) -> Daybook {
 }
 
 fn count_waits(world: World, trade: Trade?) -> WaitCount {
-  longest = world.waits.oldest(trade, world.house).map(((at, since)) => {
+  longest = world.waits.oldest(trade, world.household).map(((at, since)) => {
     LongestWait { ticks: world.ticks - since, room: world.layout.sites[at].room }
   })
 

@@ -10,9 +10,9 @@ data Onlooker { ringing: Map<Int, Chore> = Map(), answers: List<Answer> = [] }
 
 // It goes by the mice's jobs, where the daybook goes by the spots.
 fn Onlooker.watch(edit self, edit house: World, seconds: F32) {
-  before = house.house.servants.map(servant => servant.job)
+  before = house.household.servants.map(servant => servant.job)
   house.run_for(seconds)
-  for k, servant in house.house.servants {
+  for k, servant in house.household.servants {
     job = servant.job else continue
     if job == before[k] or job.stage is not :fetching | :collecting { continue }
     chore = @ringing.swap_remove(job.spot) else panic("a silent chore was taken")
@@ -20,7 +20,7 @@ fn Onlooker.watch(edit self, edit house: World, seconds: F32) {
     @answers.push(Answer { trade: job.trade(), waited, tick: house.ticks })
   }
 
-  for at, spot in house.house.spots {
+  for at, spot in house.household.spots {
     if spot.loudness == 0 or @ringing.has(at) { continue }
     room = plan.room_at(house.layout.sites[at].at) else panic("it's in no room")
     @ringing[at] = Chore { trade: spot.trade(), room, first_rang: house.ticks }
@@ -29,8 +29,9 @@ fn Onlooker.watch(edit self, edit house: World, seconds: F32) {
 
 fn Onlooker.check_waits(self, house: World) {
   book = read_daybook(house)
-  expect book.house.trade is none and book.trades.filter_map(count => count.trade) == Trade.all
-  for count in book.trades + [book.house] {
+  expect book.whole_house.trade is none
+    and book.trades.filter_map(count => count.trade) == Trade.all
+  for count in book.trades + [book.whole_house] {
     trades = Trade.all.filter(trade => count.trade is none or count.trade == trade)
     answers =
       @answers.filter(answer => answer.tick > house.ticks - 600 and trades.has(answer.trade))
@@ -60,7 +61,7 @@ test "the waits are those that an onlooker notes, in a settled house and in one 
   var house = World(1), onlooker = Onlooker {}, chance = Luck(1)
   onlooker.check_waits(house)
   onlooker.watch_until(edit house, 240, edit chance)
-  expect read_daybook(house).house.mean is some(settled_mean) and 50 <= settled_mean <= 110
+  expect read_daybook(house).whole_house.mean is some(settled_mean) and 50 <= settled_mean <= 110
 
   house.set_staff(300)
   house.obey(:banquet)
@@ -105,8 +106,8 @@ test "after every kind of order and setting, the census and the daybook have the
   (census, book) = (take_census(house), read_daybook(house))
   expect census.trades.map(count => count.specialists) == [125, 164, 96, 148, 169, 198]
   expect census.learners == 58 and census.reserve == 542
-  expect book.house.mean == 72
-  expect book.house.longest == LongestWait { ticks: 134, room: :rose_bedroom }
+  expect book.whole_house.mean == 72
+  expect book.whole_house.longest == LongestWait { ticks: 134, room: :rose_bedroom }
   expect book.marks.size == 10 and book.emergencies.all(entry => entry.ended is not none)
   expect book.emergencies.map(entry => (entry.cause, entry.length(book.now), entry.novices.size))
     == [(Cause.soot, 182, 0), (:banquet, 1679, 429)]

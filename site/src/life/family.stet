@@ -17,14 +17,14 @@ pub type Family { timers: List<F32> }
 
 // The house starts mostly in order, with everything at a different point in its round, so that the
 // work comes steadily and not in waves.
-pub fn Family.move_in(edit house: Household, layout: Layout, edit luck: Luck) -> Family {
-  proved require house.servants.is_empty()
+pub fn Family.move_in(edit household: Household, layout: Layout, edit luck: Luck) -> Family {
+  proved require household.servants.is_empty()
 
   var timers: List<F32> = List.filled(layout.sites.size, 0)
   for fixture in layout.fixtures.filter(is_in_daily_use) {
     for at in fixture.first..fixture.end {
       is_laid = luck.next() < 0.75
-      if is_laid { house.lay_out(at) }
+      if is_laid { household.lay_out(at) }
       timers[at] = luck.between(0, if is_laid { 66 } else { 22 })
     }
   }
@@ -38,31 +38,37 @@ pub fn Family.live_for(
   edit self,
   seconds: F32,
   hour: F32,
-  edit house: Household,
+  edit household: Household,
   layout: Layout,
   edit luck: Luck,
 ) {
-  claim house.has_only_more_work_than(old house)
+  claim household.has_only_more_work_than(old household)
 
   for fixture in layout.fixtures {
     if not is_in_daily_use(fixture) { continue }
-    @use(fixture, seconds * day.appetite(fixture.kind.good, hour), edit house, edit luck)
+    @use(fixture, seconds * day.appetite(fixture.kind.good, hour), edit household, edit luck)
   }
 }
 
-fn Family.use(edit self, fixture: Fixture, seconds: F32, edit house: Household, edit luck: Luck) {
-  claim house.has_only_more_work_than(old house)
+fn Family.use(
+  edit self,
+  fixture: Fixture,
+  seconds: F32,
+  edit household: Household,
+  edit luck: Luck,
+) {
+  claim household.has_only_more_work_than(old household)
 
   for at in fixture.first..fixture.end {
-    state = house.spots[at].state
+    state = household.spots[at].state
     if state.is_chore { continue }
     @timers[at] -= seconds
     if @timers[at] > 0 { continue }
     if state == :fresh {
-      house.use_up(at)
+      household.use_up(at)
       @timers[at] = luck.between(0, 2)
     } else {
-      house.ask_for(at)
+      household.ask_for(at)
       @timers[at] = lifetime(fixture.kind.good) * luck.between(0.4, 1.6)
     }
   }

@@ -53,16 +53,16 @@ pub fn Layout.find(self, room: Room, kind: Kind) -> Fixture {
 }
 
 // A household with a bare spot for each site, and no servants yet.
-pub fn Layout.empty_house(self) -> Household {
-  var house = Household()
+pub fn Layout.empty_household(self) -> Household {
+  var household = Household()
   for fixture in @fixtures {
     (good, bell) = (fixture.kind.good, fixture.room.bell())
     for _ in fixture.first..fixture.end {
-      house.add_spot(good, bell, is_urgent: fixture.kind.is_emergency())
+      household.add_spot(good, bell, is_urgent: fixture.kind.is_emergency())
     }
   }
 
-  house
+  household
 }
 
 fn Layout.furnish(edit self, room: Room) {

@@ -14,7 +14,7 @@ test "the house owns enough to fill every table, bed and grate at once" {
 
 // Soot is never lost, so there's some left to spill for as long as any patch of floor is bare.
 test "the house owns enough soot to cover every floor while every mouse is carrying some" {
-  patches = Layout().empty_house().spots.count(spot => spot.good == :soot)
+  patches = Layout().empty_household().spots.count(spot => spot.good == :soot)
   expect patches + world.mouse_count <= Good.soot.supply
 }
 
@@ -30,7 +30,7 @@ test "no two pieces of furniture overlap" {
 
 test "each spot is for its own fixture's good, and rings its own room's bell" {
   rooms = Layout()
-  house = rooms.empty_house()
+  house = rooms.empty_household()
   expect house.spots.size == rooms.sites.size
   expect rooms.fixtures.sum(fixture => fixture.end - fixture.first) == rooms.sites.size
   for fixture in rooms.fixtures {

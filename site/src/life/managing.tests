@@ -28,8 +28,8 @@ test "without practice the trades die out, and with it they come back" {
   expect take_census(house).trades.all(count => count.specialists == 0)
 
   run(edit house, 81)
-  expect house.house.servants.map(servant => servant.tolerances)
-    == World(1).house.servants.map(servant => servant.tolerances)
+  expect house.household.servants.map(servant => servant.tolerances)
+    == World(1).household.servants.map(servant => servant.tolerances)
 
   run(edit house, 59)
   expect 12 <= mean_wait(house) <= 16
@@ -45,14 +45,15 @@ fn counted(house: World) -> Int {
 }
 
 fn those_let_go(house: World) -> List<Int> {
-  List.filled_by(2400, k => k).filter(k => house.house.servants[k].is_let_go)
+  List.filled_by(2400, k => k).filter(k => house.household.servants[k].is_let_go)
 }
 
 fn in_attic(house: World) -> Int { house.mice.count(body => body.walker.at.y < 105) }
 
 test "half the staff can go without losing a specialist, and the keenest of them come back first" {
   var house = settled()
-  lowest = house.house.servants.map(servant => servant.tolerances.map(t => t.level).min() else 0)
+  lowest =
+    house.household.servants.map(servant => servant.tolerances.map(t => t.level).min() else 0)
   ranked = List.filled_by(2400, k => k).sorted_by(k => -lowest[k])
   house.set_staff(1200)
   expect those_let_go(house) == ranked[..1200].sorted()
@@ -88,20 +89,20 @@ test "a cook that's let go with a plate in its paws serves it, and only then lea
   var house = settled()
   house.set_staff(300)
   var serving = those_let_go(house).filter(k => {
-    house.house.servants[k].works_at(:cooking) and house.house.servants[k].carries(:plate)
+    house.household.servants[k].works_at(:cooking) and house.household.servants[k].carries(:plate)
   })
 
   expect serving.size > 10
   for _ in 0..1800 {
-    jobs = serving.map(k => house.house.servants[k].job else panic("it has no job"))
+    jobs = serving.map(k => house.household.servants[k].job else panic("it has no job"))
     house.run_for(0.1)
     for turn, k in serving {
-      is_done = house.house.servants[k].job is none
+      is_done = house.household.servants[k].job is none
       expect (house.mice[k].purpose == :leaving) == is_done
-      expect house.house.spots[jobs[turn].spot].holds(:plate) == is_done
+      expect house.household.spots[jobs[turn].spot].holds(:plate) == is_done
     }
 
-    serving.retain(k => house.house.servants[k].job is not none)
+    serving.retain(k => house.household.servants[k].job is not none)
     goods = take_census(house).goods
     expect goods.map(count => count.stored + count.in_rooms + count.carried) == [900, 600, 800]
   }
@@ -113,13 +114,14 @@ test "mice that are recalled a second after they were let go keep their jobs, or
   var house = settled()
   house.set_staff(300)
   run(edit house, 1)
-  (servants, bodies) = (copy house.house.servants, copy house.mice)
+  (servants, bodies) = (copy house.household.servants, copy house.mice)
   expect bodies.count(body => body.purpose == :leaving) > 1000
 
   house.set_staff(2400)
   expect counted(house) == 2400 and take_census(house).leaving == 0
   for k, body in house.mice {
-    expect house.house.servants[k].job == servants[k].job and body.walker.at == bodies[k].walker.at
+    expect house.household.servants[k].job == servants[k].job
+      and body.walker.at == bodies[k].walker.at
     expect body.walker.last_stop().x < plan.house_width
     if servants[k].job is not none { expect body == bodies[k] }
   }
@@ -131,10 +133,10 @@ test "mice that are recalled a second after they were let go keep their jobs, or
 test "a party that's let go is over at once, and is recalled to the house and not to the seaside" {
   var house = settled()
   house.obey(:vacation(:cooking))
-  party = copy house.leave.trips[0].party
+  party = copy house.vacations.trips[0].party
   run(edit house, 60)
   house.set_staff(300)
-  expect party.size > 50 and party.all(k => house.house.servants[k].is_let_go)
+  expect party.size > 50 and party.all(k => house.household.servants[k].is_let_go)
   expect take_census(house).absences.is_empty() and take_census(house).away == 0
 
   run(edit house, 40)
@@ -153,7 +155,7 @@ test "a recalled mouse answers a bell from the tree, within half a second" {
   gone = those_let_go(house)
   house.set_staff(2400)
   house.run_for(0.5)
-  answering = gone.filter(k => house.house.servants[k].job is not none)
+  answering = gone.filter(k => house.household.servants[k].job is not none)
   expect answering.size > 300
   expect answering.all(k => (house.mice[k].walker.at - haunts.tree_foot).length() < 50)
 }

@@ -15,13 +15,13 @@ fn spill_in(edit house: World, room: Room) {
 // The spots of the chores that are waiting in a room.
 fn waiting_in(house: World, room: Room) -> List<Int> {
   List
-    .filled_by(house.house.spots.size, at => at)
-    .filter(at => house.house.spots[at].is_neglected() and house.layout.sites[at].room == room)
+    .filled_by(house.household.spots.size, at => at)
+    .filter(at => house.household.spots[at].is_neglected() and house.layout.sites[at].room == room)
 }
 
 fn all_ring_at(house: World, room: Room, loudness: Int) -> Bool {
   chores = waiting_in(house, room)
-  not chores.is_empty() and chores.all(at => house.house.spots[at].loudness == loudness)
+  not chores.is_empty() and chores.all(at => house.household.spots[at].loudness == loudness)
 }
 
 test "soot rings half as hard in the muffled garret as in the other" {
@@ -70,7 +70,7 @@ fn after_two_seconds(edit house: World, room: Room) -> Int {
     house.run_for(0.1)
     first_rang = house.ticks - 19
     found = waiting_in(house, room).first_where(at => house.waits.first_rang[at] == first_rang)
-    if found is some(at) and first_rang > start { return house.house.spots[at].loudness }
+    if found is some(at) and first_rang > start { return house.household.spots[at].loudness }
   }
 }
 
@@ -143,7 +143,7 @@ test "each change leaves one mark, and a cloth that's off again before a tick ch
   expect house.chronicle.marks.map(mark => mark.event) == [Event.muffle(room), :muffle(none)]
   run(edit house, 60)
   run(edit twin, 60)
-  expect house.mice == twin.mice and house.house == twin.house
+  expect house.mice == twin.mice and house.household == twin.household
 }
 
 test "an emergency's entry says nothing of the cloth" {
@@ -173,7 +173,7 @@ test "a house that's never muffled runs just as it did" {
   house.obey(:soot(Room.library.on_floor(100, 0)))
   house.set_staff(600)
   run(edit house, 60)
-  (spots, servants) = (house.house.spots, house.house.servants)
+  (spots, servants) = (house.household.spots, house.household.servants)
   expect spots.sum(spot => spot.loudness) == 6_436_060
   expect spots.count(spot => spot.loudness == 14_000) == 122
   expect servants.sum(servant => servant.tolerances.sum(kind => kind.level)) == 113_954_783

@@ -32,14 +32,14 @@ pub data Sensitivity { key trade: Trade, heard: Loudness, tolerance: Level }
 pub data Portrait { name: Text, standing: Text, doing: Text, job: Job?, ears: List<Sensitivity> }
 
 // The trade that's picked out comes first, since the other mice can hardly be seen.
-pub fn mouse_near(house: World, at: Vec2, spotlight: Trade?) -> Size? {
-  nearest_of(spotlight, house, at) else nearest_of(none, house, at)
+pub fn mouse_near(world: World, at: Vec2, spotlight: Trade?) -> Size? {
+  nearest_of(spotlight, world, at) else nearest_of(none, world, at)
 }
 
-fn nearest_of(only: Trade?, house: World, at: Vec2) -> Size? {
+fn nearest_of(only: Trade?, world: World, at: Vec2) -> Size? {
   var nearest: Size? = none, least = picking_distance
-  for k, body in house.mice {
-    if body.is_out_of_sight() or (only is some(trade) and not house.is_one_of(k, trade)) {
+  for k, body in world.mice {
+    if body.is_out_of_sight() or (only is some(trade) and not world.is_one_of(k, trade)) {
       continue
     }
 
@@ -50,8 +50,8 @@ fn nearest_of(only: Trade?, house: World, at: Vec2) -> Size? {
   nearest
 }
 
-pub fn portrait_of(house: World, k: Size) -> Portrait {
-  (body, servant) = (house.mice[k], house.house.servants[k])
+pub fn portrait_of(world: World, k: Size) -> Portrait {
+  (body, servant) = (world.mice[k], world.household.servants[k])
   place = plan.place_of(body.walker.at)
   Portrait {
     name: name_of(k),
@@ -62,12 +62,12 @@ pub fn portrait_of(house: World, k: Size) -> Portrait {
     } else {
       "No trade yet"
     },
-    doing: doing(house, k),
+    doing: doing(world, k),
     job: servant.job,
     ears: Trade.all.map(trade => Sensitivity {
       trade,
       heard: Room.all
-          .map(room => ringing.heard(house.bells.loudness(room, trade), room.bell(), place))
+          .map(room => ringing.heard(world.bells.loudness(room, trade), room.bell(), place))
           .max()
         else 0,
       tolerance: servant.tolerance(trade),
@@ -82,13 +82,13 @@ fn name_of(k: Size) -> Text {
   "{first_names[given]} {name_starts[surname % name_starts.size]}{name_ends[surname / name_starts.size]}"
 }
 
-fn doing(house: World, k: Size) -> Text {
-  if house.house.servants[k].job is some(job) {
-    return errand(job, house.layout.sites[job.spot].room)
+fn doing(world: World, k: Size) -> Text {
+  if world.household.servants[k].job is some(job) {
+    return errand(job, world.layout.sites[job.spot].room)
   }
 
-  has_arrived = house.mice[k].walker.has_finished()
-  match house.mice[k].purpose {
+  has_arrived = world.mice[k].walker.has_finished()
+  match world.mice[k].purpose {
     :vacationing => if has_arrived { "At the seaside" } else { "Off to the seaside" }
     :leaving => if has_arrived { "Gone to live in the tree" } else { "Leaving for the tree" }
     :waiting(_) => "Listening for the next bell"

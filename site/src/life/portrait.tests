@@ -14,9 +14,9 @@ test "a portrait has the mouse's own tolerances, and the ringing where it stands
   house.run_for(40)
   place = plan.place_of(house.mice[5].walker.at)
   for ear in portrait_of(house, 5).ears {
-    chores = house.house.spots.filter(spot => spot.is_neglected() and spot.trade() == ear.trade)
+    chores = house.household.spots.filter(spot => spot.is_neglected() and spot.trade() == ear.trade)
     expect chores.map(spot => ringing.heard(spot.loudness, spot.bell, place)).max() == ear.heard
-    expect ear.tolerance == house.house.servants[5].tolerance(ear.trade)
+    expect ear.tolerance == house.household.servants[5].tolerance(ear.trade)
   }
 }
 
@@ -31,7 +31,7 @@ test "a portrait tells of that mouse's own trade and job" {
   var house = World(1), errands = 0
   house.run_for(80)
   for k, body in house.mice {
-    (portrait, job) = (portrait_of(house, k), house.house.servants[k].job)
+    (portrait, job) = (portrait_of(house, k), house.household.servants[k].job)
     expect portrait.job == job
     expect (portrait.standing == "No trade yet") == not body.is_specialist
     expect portrait.standing.ends_with(body.trade.workers.lower_ascii()) == body.is_specialist
@@ -49,14 +49,16 @@ test "a mouse's card says that it was let go, and it can't be clicked once it's 
   var house = World(1)
   house.run_for(80)
   house.set_staff(300)
-  for k, servant in house.house.servants {
+  for k, servant in house.household.servants {
     portrait = portrait_of(house, k)
     expect (portrait.standing == "Was let go") == servant.is_let_go
     expect (portrait.doing == "Leaving for the tree") == (servant.is_let_go and servant.job is none)
   }
 
   house.run_for(120)
-  expect house.house.departures.all(k => portrait_of(house, k).doing == "Gone to live in the tree")
+  expect house.household.departures.all(
+    k => portrait_of(house, k).doing == "Gone to live in the tree"
+  )
   expect mouse_near(house, haunts.tree_foot, none) is none
 
   house.set_staff(600)

@@ -16,16 +16,22 @@ pub type Spills { pub readonly clouds: List<Cloud> = [] }
 pub fn Spills.new() -> Spills { Spills {} }
 
 // It lands on the floor below `at`, thickest in the middle, and doesn't go through walls.
-pub fn Spills.spill(edit self, at: Vec2, edit house: Household, layout: Layout, edit luck: Luck) {
+pub fn Spills.spill(
+  edit self,
+  at: Vec2,
+  edit household: Household,
+  layout: Layout,
+  edit luck: Luck,
+) {
   room = plan.room_at(at) else return
   floor = layout.find(room, :floor)
-  left_before = house.in_store(:soot)
+  left_before = household.in_store(:soot)
   for patch in floor.first..floor.end {
     reach = spill_radius * luck.between(0.55, 1)
-    if (layout.sites[patch].at.x - at.x).abs() < reach { house.drop_soot(patch) }
+    if (layout.sites[patch].at.x - at.x).abs() < reach { household.drop_soot(patch) }
   }
 
-  if house.in_store(:soot) < left_before { @clouds.push(Cloud { at }) }
+  if household.in_store(:soot) < left_before { @clouds.push(Cloud { at }) }
 }
 
 pub fn Spills.settle_for(edit self, seconds: F32) {

@@ -3,7 +3,7 @@ import ./plan { Room }
 
 fn sooty_after_spill(at: Vec2) -> List<layout.Site> {
   rooms = Layout()
-  var house = rooms.empty_house(), chance = Luck(1), spills = Spills()
+  var house = rooms.empty_household(), chance = Luck(1), spills = Spills()
   spills.spill(at, edit house, rooms, edit chance)
   sooty = List.filled_by(rooms.sites.size, k => k).filter(k => house.spots[k].holds(:soot))
   expect spills.clouds.is_empty() == sooty.is_empty()

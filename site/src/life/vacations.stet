@@ -22,34 +22,34 @@ pub fn Vacations.towel_of(self, mouse: Size) -> Size {
 }
 
 // Sends the specialists who are keenest on this trade, unless it has a party away already.
-pub fn Vacations.send_best(edit self, trade: Trade, edit house: Household) {
+pub fn Vacations.send_best(edit self, trade: Trade, edit household: Household) {
   if @trips.any(trip => trip.trade == trade) { return }
   var party = List<Size>()
-  for k, servant in house.servants {
+  for k, servant in household.servants {
     if servant.is_on_vacation or servant.is_let_go { continue }
     if servant.tolerance(trade) <= specialist_level { party.push(k) }
   }
 
-  party.sort_by(k => house.servants[k].tolerance(trade))
+  party.sort_by(k => household.servants[k].tolerance(trade))
   party.truncate(largest_party)
-  for k in party { house.set_vacation(k, true) }
+  for k in party { household.set_vacation(k, true) }
   if not party.is_empty() { @trips.push(Trip { trade, party }) }
 }
 
 // Those who've been let go leave their parties for good, and a trip with nobody left is over.
-pub fn Vacations.keep_only_staff(edit self, house: Household) {
-  for edit trip in @trips { trip.party.retain(k => not house.servants[k].is_let_go) }
+pub fn Vacations.keep_only_staff(edit self, household: Household) {
+  for edit trip in @trips { trip.party.retain(k => not household.servants[k].is_let_go) }
   @trips.retain(trip => not trip.party.is_empty())
 }
 
-pub fn Vacations.go_on_for(edit self, seconds: F32, edit house: Household) {
-  claim house.spots == old house.spots and house.has_goods_as_in(old house)
-  claim house.muffled == old house.muffled
+pub fn Vacations.go_on_for(edit self, seconds: F32, edit household: Household) {
+  claim household.spots == old household.spots and household.has_goods_as_in(old household)
+  claim household.muffled == old household.muffled
 
   for edit trip in @trips {
     trip.seconds_left -= seconds
     if trip.seconds_left > 0 { continue }
-    for k in trip.party { house.set_vacation(k, false) }
+    for k in trip.party { household.set_vacation(k, false) }
   }
 
   @trips.retain(trip => trip.seconds_left > 0)

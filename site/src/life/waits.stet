@@ -13,12 +13,12 @@ pub type Waits { pub readonly first_rang: List<Int?>, pub readonly recent: List<
 pub fn Waits.new(spot_count: Size) -> Waits { Waits { first_rang: List.filled(spot_count, none) } }
 
 // Looks the house over at the end of a tick, and returns the chores that were taken in it.
-pub fn Waits.note(edit self, now: Int, house: Household) -> List<Taking> {
-  require house.spots.size == @first_rang.size
-  claim @has_noted(now, house, old self)
+pub fn Waits.note(edit self, now: Int, household: Household) -> List<Taking> {
+  require household.spots.size == @first_rang.size
+  claim @has_noted(now, household, old self)
 
   var taken = List<Taking>()
-  for at, spot in house.spots {
+  for at, spot in household.spots {
     if @first_rang[at] is some(first_rang) and spot.claimant is some(mouse) {
       taken.push(Taking { spot: at, trade: spot.trade(), mouse, first_rang, taken: now })
     }
@@ -33,10 +33,10 @@ pub fn Waits.note(edit self, now: Int, house: Household) -> List<Taking> {
 
 // A chore is timed for just as long as it rings, from its first ring. Each that has been taken is
 // added once, and is dropped when it's 60 seconds old.
-pub spec fn Waits.has_noted(self, now: Int, house: Household, before: Waits) -> Bool {
-  @first_rang.size == house.spots.size
-    and before.first_rang.size == house.spots.size
-    and every at, spot in house.spots {
+pub spec fn Waits.has_noted(self, now: Int, household: Household, before: Waits) -> Bool {
+  @first_rang.size == household.spots.size
+    and before.first_rang.size == household.spots.size
+    and every at, spot in household.spots {
       if spot.loudness == 0 {
         @first_rang[at] is none
       } else {
@@ -45,13 +45,13 @@ pub spec fn Waits.has_noted(self, now: Int, house: Household, before: Waits) -> 
     }
     and @recent
       == before.recent.filter(taking => now - taking.taken < 600)
-        + range_list(0, house.spots.size).filter_map(at => before.taking_at(at, now, house))
+        + range_list(0, household.spots.size).filter_map(at => before.taking_at(at, now, household))
 }
 
-spec fn Waits.taking_at(self, at: Int, now: Int, house: Household) -> Taking? {
-  if not (0 <= at < house.spots.size and at < @first_rang.size) { return none }
-  (first_rang, mouse) = (try @first_rang[at], try house.spots[at].claimant)
-  Taking { spot: at, trade: house.spots[at].trade(), mouse, first_rang, taken: now }
+spec fn Waits.taking_at(self, at: Int, now: Int, household: Household) -> Taking? {
+  if not (0 <= at < household.spots.size and at < @first_rang.size) { return none }
+  (first_rang, mouse) = (try @first_rang[at], try household.spots[at].claimant)
+  Taking { spot: at, trade: household.spots[at].trade(), mouse, first_rang, taken: now }
 }
 
 // Here and below, no trade means the whole house.
@@ -77,13 +77,15 @@ pub fn Waits.mean(self, only: Trade?) -> Int? {
 }
 
 // The spot whose chore has been ringing longest, and when it began.
-pub fn Waits.oldest(self, only: Trade?, house: Household) -> (Size, Int)? {
-  require house.spots.size == @first_rang.size
+pub fn Waits.oldest(self, only: Trade?, household: Household) -> (Size, Int)? {
+  require household.spots.size == @first_rang.size
   claim if result is some((at, since)) {
-    at < house.spots.size and @first_rang[at] == since and includes(only, house.spots[at].trade())
+    at < household.spots.size
+      and @first_rang[at] == since
+      and includes(only, household.spots[at].trade())
   }
 
-  claim every at, spot in house.spots {
+  claim every at, spot in household.spots {
     if @first_rang[at] is some(other) and includes(only, spot.trade()) {
       result is some((_, since)) and since <= other
     }
@@ -92,7 +94,7 @@ pub fn Waits.oldest(self, only: Trade?, house: Household) -> (Size, Int)? {
   var oldest: (Size, Int)? = none
   for at, first_rang in @first_rang {
     since = first_rang else continue
-    if not includes(only, house.spots[at].trade()) { continue }
+    if not includes(only, household.spots[at].trade()) { continue }
     if oldest is some((_, earliest)) and earliest <= since { continue }
     oldest = (at, since)
   }

@@ -35,12 +35,12 @@ data Snapshot {
 fn snapshot(house: World) -> Snapshot {
   Snapshot {
     ticks: house.ticks,
-    spots: house.house.spots,
-    servants: house.house.servants,
+    spots: house.household.spots,
+    servants: house.household.servants,
     places: house.mice.map(body => body.walker.at),
-    stored: [Good.plate, :sheet, :coal].map(good => Int(house.house.in_store(good))),
+    stored: [Good.plate, :sheet, :coal].map(good => Int(house.household.in_store(good))),
     staff: house.staff,
-    is_practice_on: house.house.is_practice_on,
+    is_practice_on: house.household.is_practice_on,
     muffled: house.muffled,
     first_rang: house.waits.first_rang,
   }
@@ -165,9 +165,9 @@ fn watch_until(edit house: World, end: F64, frames: Frames, edit watch: Watch, e
 // Has the house obey, and checks that all it did at once was to drop soot or send mice away, and
 // that it says truly whether anything happened.
 fn give(edit house: World, order: Order) {
-  (was, feast) = (snapshot(house), copy house.feast)
+  (was, feast) = (snapshot(house), copy house.banquet)
   has_obeyed = house.obey(order)
-  expect has_obeyed == (snapshot(house) != was or house.feast != feast)
+  expect has_obeyed == (snapshot(house) != was or house.banquet != feast)
   var unused = Watch {}
   check_frame(was, snapshot(house), 0, house.layout, edit unused)
 }
@@ -288,7 +288,7 @@ fn worst_excess(chores: [Spot], servant: Servant, at: Vec2) -> Int {
 
 // Of the chores that nobody has taken, the loudest for each trade in each room.
 fn loudest_chores(house: World) -> List<Spot> {
-  waiting = house.house.spots.filter(spot => spot.loudness > 0).sorted_by(spot => spot.loudness)
+  waiting = house.household.spots.filter(spot => spot.loudness > 0).sorted_by(spot => spot.loudness)
   Map.of(waiting, spot => ((spot.bell, spot.trade()), spot)).values()
 }
 
@@ -303,7 +303,7 @@ test "every free mouse answers an unbearable bell within half a second, and the 
     was = snapshot(house)
     house.run_for(0.1)
     chores = loudest_chores(house)
-    for k, servant in house.house.servants {
+    for k, servant in house.household.servants {
       if was.servants[k].job is not none { continue }
       excess = worst_excess(chores, servant, house.mice[k].walker.at)
       ticks_ignored[k] = if servant.job is none and excess > 0 { ticks_ignored[k] + 1 } else { 0 }

@@ -13,26 +13,26 @@ pub type Whims { quiet_seconds: F32 = 0, count: Size = 0 }
 pub fn Whims.new() -> Whims { Whims {} }
 
 // Has the house obey the viewer or the dolls. Only an order that makes work ends the quiet.
-pub fn Whims.pass_on(edit self, order: Order, edit house: World) -> ignorable Bool {
+pub fn Whims.pass_on(edit self, order: Order, edit world: World) -> ignorable Bool {
   claim result == World.obey returned true
   claim identical(@quiet_seconds, if result { 0 } else { old @quiet_seconds })
 
-  if not house.obey(order) { return false }
+  if not world.obey(order) { return false }
   @quiet_seconds = 0
   true
 }
 
 // Returns the news of what the dolls have done, if anything. When a whim comes to nothing, as a
 // banquet does while the hall is in use, the next call tries another.
-pub fn Whims.wait_for(edit self, seconds: F32, edit house: World) -> Text? {
+pub fn Whims.wait_for(edit self, seconds: F32, edit world: World) -> Text? {
   claim (result is not none) == World.obey returned true
 
   @quiet_seconds += seconds
   if @quiet_seconds < patience_seconds { return none }
-  whim = @next(house.layout)
+  whim = @next(world.layout)
   var has_made_work = false
   for order in whim.orders {
-    if @pass_on(order, edit house) { has_made_work = true }
+    if @pass_on(order, edit world) { has_made_work = true }
   }
 
   if has_made_work { whim.news } else { none }

@@ -10,16 +10,16 @@ test "the dolls make their own emergencies, but only after a long quiet" {
   house.run_for(60)
   expect dolls.wait_for(139, edit house) is none
   expect dolls.pass_on(:vacation(:beds), edit house)
-  expect dolls.wait_for(139, edit house) is none and house.feast.dishes_left == 0
+  expect dolls.wait_for(139, edit house) is none and house.banquet.dishes_left == 0
   expect dolls.wait_for(1, edit house) == "The dolls have decided to throw a banquet."
-  expect house.feast.dishes_left == 708
+  expect house.banquet.dishes_left == 708
 
   expect dolls.wait_for(139, edit house) is none
   expect dolls.wait_for(1, edit house) == "A pigeon has fallen down the west chimney."
   expect sooty_rooms(house) == [Room.rose_bedroom, :guest_room, :tea_room]
 
   expect dolls.wait_for(140, edit house) == "The best cooks have gone to the seaside."
-  expect house.leave.trips.map(trip => trip.trade) == [Trade.beds, :cooking]
+  expect house.vacations.trips.map(trip => trip.trade) == [Trade.beds, :cooking]
 }
 
 // This house has no cooks to send, and its banquet never ends.

@@ -36,14 +36,14 @@ pub type Order = banquet | soot(Vec2) | vacation(Trade)
 // `mice` are in the same order as the household's servants.
 pub type World {
   pub readonly layout: Layout,
-  pub readonly house: Household,
+  pub readonly household: Household,
   pub readonly mice: List<Mouse>,
-  pub readonly feast: Banquet,
+  pub readonly banquet: Banquet,
   pub readonly waits: Waits,
   pub readonly bells: Bells = Bells(),
   pub readonly carpets: Carpets = Carpets(),
-  pub readonly soot: Spills = Spills(),
-  pub readonly leave: Vacations = Vacations(),
+  pub readonly spills: Spills = Spills(),
+  pub readonly vacations: Vacations = Vacations(),
   pub readonly chronicle: Chronicle = Chronicle(),
   pub readonly staff: Staff = mouse_count,
   pub readonly muffled: Room? = none,
@@ -52,27 +52,31 @@ pub type World {
   luck: Luck,
   since_tick: F32 = 0,
 }
-  claim @mice.size == mouse_count and @house.servants.size == mouse_count
+  claim @mice.size == mouse_count and @household.servants.size == mouse_count
   // The staff is always exactly the number that was chosen.
-  claim @house.servants.count(servant => not servant.is_let_go) == @staff
+  claim @household.servants.count(servant => not servant.is_let_go) == @staff
   // The cloth is on the bells of the room that was chosen.
-  claim @house.muffled == @muffled.map(room => room.bell())
+  claim @household.muffled == @muffled.map(room => room.bell())
   // Every mouse that has a job is on its way to the spot or the store that the job needs next.
-  claim every k, servant in @house.servants { is_headed_right(@mice[k], servant, @layout) }
+  claim every k, servant in @household.servants { is_headed_right(@mice[k], servant, @layout) }
   // A mouse sets off for the tree just when it has been let go and has no job, so it never takes a
   // load or a claim there.
-  claim every k, servant in @house.servants { is_leaving_if_due(@mice[k], servant) }
+  claim every k, servant in @household.servants { is_leaving_if_due(@mice[k], servant) }
   // These hold of all that the dolls and the viewer do, so none of them can get round the rules by
   // swapping the household for another. `run_for` takes turns at `move_mice` and `tick`.
-  claim every method except [run_for] { @house.keeps_ringing_as_in(old @house) }
-  claim every method except [run_for, tick] { @house.has_tolerances_as_in(old @house) }
+  claim every method except [run_for] { @household.keeps_ringing_as_in(old @household) }
+  claim every method except [run_for, tick] { @household.has_tolerances_as_in(old @household) }
   claim every method except [run_for, tick] { @ticks == old @ticks and @waits == old @waits }
   claim every method except [set_staff] {
-    @staff == old @staff and @house.departures == old @house.departures
+    @staff == old @staff and @household.departures == old @household.departures
   }
-  claim every method except [set_practice] { @house.is_practice_on == old @house.is_practice_on }
+  claim every method except [set_practice] {
+    @household.is_practice_on == old @household.is_practice_on
+  }
   claim every method except [muffle] { @muffled == old @muffled }
-  claim every method except [run_for, move_mice, handle_load] { @house.has_goods_as_in(old @house) }
+  claim every method except [run_for, move_mice, handle_load] {
+    @household.has_goods_as_in(old @household)
+  }
   claim every method except [run_for, move_mice] {
     every k, was in old @mice { identical(@mice[k].walker.at, was.walker.at) }
   }
@@ -80,10 +84,10 @@ pub type World {
     every k, was in old @mice { @mice[k].trade == was.trade }
   }
 
-spec fn is_headed_right(body: Mouse, servant: Servant, rooms: Layout) -> Bool {
+spec fn is_headed_right(body: Mouse, servant: Servant, layout: Layout) -> Bool {
   job = servant.job else return true
-  job.spot < rooms.sites.size
-    and is_place_for(job, rooms.sites[job.spot].foothold, body.walker.last_stop())
+  job.spot < layout.sites.size
+    and is_place_for(job, layout.sites[job.spot].foothold, body.walker.last_stop())
 }
 
 spec fn is_leaving_if_due(body: Mouse, servant: Servant) -> Bool {
@@ -93,36 +97,28 @@ spec fn is_leaving_if_due(body: Mouse, servant: Servant) -> Bool {
 
 // Every mouse starts asleep, and with no trade.
 pub fn World.new(seed: u32) -> World {
-  rooms = Layout()
-  var chance = Luck(seed), mice = List<Mouse>(), natures = List<[Tolerance; trade_count]>()
+  layout = Layout()
+  var luck = Luck(seed), mice = List<Mouse>(), natures = List<[Tolerance; trade_count]>()
   for k in 0..mouse_count {
-    natures.push(inborn_tolerances(edit chance))
-    mice.push(Mouse(haunts.bunk(k, mouse_count), edit chance))
+    natures.push(inborn_tolerances(edit luck))
+    mice.push(Mouse(haunts.bunk(k, mouse_count), edit luck))
   }
 
   // The house has to be laid out before anyone is hired.
-  var house = rooms.empty_house()
-  dolls = Family.move_in(edit house, rooms, edit chance)
-  for tolerances in natures { house.hire(tolerances) }
+  var household = layout.empty_household()
+  family = Family.move_in(edit household, layout, edit luck)
+  for tolerances in natures { household.hire(tolerances) }
 
-  feast = Banquet(rooms.find(:banquet_hall, :banquet_table))
-  World {
-    layout: rooms,
-    house,
-    mice,
-    feast,
-    waits: Waits(house.spots.size),
-    family: dolls,
-    luck: chance,
-  }
+  banquet = Banquet(layout.find(:banquet_hall, :banquet_table))
+  World { layout, household, mice, banquet, waits: Waits(household.spots.size), family, luck }
 }
 
 // Few mice are born keen, so a small backlog wakes a handful and it takes an uproar to wake them
 // all.
-fn inborn_tolerances(edit chance: Luck) -> [Tolerance; trade_count] {
+fn inborn_tolerances(edit luck: Luck) -> [Tolerance; trade_count] {
   var tolerances = [Tolerance(dullest); trade_count]
   for edit each_trade in tolerances {
-    level = shading.mix(F32(keenest_inborn), F32(dullest), chance.next().sqrt())
+    level = shading.mix(F32(keenest_inborn), F32(dullest), luck.next().sqrt())
     each_trade = Tolerance(level.to_int_clamped(keenest_inborn, dullest))
   }
 
@@ -133,11 +129,11 @@ pub fn World.seconds(self) -> F64 { F64(@ticks) * F64(tick_seconds) + F64(@since
 
 // A mouse that's been let go is of no trade, however keen it still is.
 pub fn World.is_one_of(self, k: Size, trade: Trade) -> Bool {
-  @mice[k].is_one_of(trade) and not @house.servants[k].is_let_go
+  @mice[k].is_one_of(trade) and not @household.servants[k].is_let_go
 }
 
 pub fn World.count_in(self, fixture: Fixture, state: State) -> Size {
-  @house.spots[fixture.first..fixture.end].count(place => place.state == state)
+  @household.spots[fixture.first..fixture.end].count(spot => spot.state == state)
 }
 
 // Returns whether anything came of it. Nothing does of a second banquet, say, or of soot in the
@@ -147,67 +143,67 @@ pub fn World.obey(edit self, order: Order) -> ignorable Bool {
 
   (before, was_sooty) = (@emergencies(), @is_sooty())
   match order {
-    :banquet => @feast.throw(edit @luck)
-    :soot(at) => @soot.spill(at, edit @house, @layout, edit @luck)
-    :vacation(trade) => @leave.send_best(trade, edit @house)
+    :banquet => @banquet.throw(edit @luck)
+    :soot(at) => @spills.spill(at, edit @household, @layout, edit @luck)
+    :vacation(trade) => @vacations.send_best(trade, edit @household)
   }
 
   if @emergencies() == before { return false }
   match order {
-    :banquet => @chronicle.note(:emergency(:banquet), @ticks, @house)
-    :soot(_) => if not was_sooty { @chronicle.note(:emergency(:soot), @ticks, @house) }
-    :vacation(trade) => @chronicle.note(:vacation(trade), @ticks, @house)
+    :banquet => @chronicle.note(:emergency(:banquet), @ticks, @household)
+    :soot(_) => if not was_sooty { @chronicle.note(:emergency(:soot), @ticks, @household) }
+    :vacation(trade) => @chronicle.note(:vacation(trade), @ticks, @household)
   }
 
   true
 }
 
-fn World.is_sooty(self) -> Bool { @house.spots.any(place => place.holds(:soot)) }
+fn World.is_sooty(self) -> Bool { @household.spots.any(spot => spot.holds(:soot)) }
 
 fn World.emergencies(self) -> (Int, Size, Size) {
-  (@feast.dishes_left, @house.in_store(:soot), @leave.trips.size)
+  (@banquet.dishes_left, @household.in_store(:soot), @vacations.trips.size)
 }
 
 pub fn World.set_staff(edit self, size: Staff) {
   claim @staff == size
-  claim every k, was in old @house.servants { @house.servants[k].job == was.job }
+  claim every k, was in old @household.servants { @household.servants[k].job == was.job }
   claim if size == old @staff { identical(self, old self) }
 
   if size == @staff { return }
   @staff = size
-  @house.set_staff(size)
-  @chronicle.note(:staff(size), @ticks, @house)
-  @leave.keep_only_staff(@house)
+  @household.set_staff(size)
+  @chronicle.note(:staff(size), @ticks, @household)
+  @vacations.keep_only_staff(@household)
 
   // Those with no job turn round at once, so the census is right even while the house is paused.
-  for k, servant in @house.servants {
+  for k, servant in @household.servants {
     if servant.job is none {
-      direct(edit @mice[k], k, @house, @layout, @leave, edit @luck)
+      direct(edit @mice[k], k, @household, @layout, @vacations, edit @luck)
     }
   }
 }
 
 pub fn World.set_practice(edit self, is_on: Bool) {
-  claim @house.is_practice_on == is_on
-  claim if is_on == old @house.is_practice_on { identical(self, old self) }
+  claim @household.is_practice_on == is_on
+  claim if is_on == old @household.is_practice_on { identical(self, old self) }
 
-  if is_on == @house.is_practice_on { return }
-  @house.set_practice(is_on)
-  @chronicle.note(:practice(is_on), @ticks, @house)
+  if is_on == @household.is_practice_on { return }
+  @household.set_practice(is_on)
+  @chronicle.note(:practice(is_on), @ticks, @household)
 }
 
 pub fn World.muffle(edit self, room: Room?) {
   claim @muffled == room
   claim if room == old @muffled { identical(self, old self) }
-  claim @house.spots == old @house.spots and @house.servants == old @house.servants
+  claim @household.spots == old @household.spots and @household.servants == old @household.servants
   claim if room != old @muffled {
     @chronicle.marks == old @chronicle.marks + [Mark { tick: @ticks, event: :muffle(room) }]
   }
 
   if room == @muffled { return }
   @muffled = room
-  @house.muffle(room.map(chosen => chosen.bell()))
-  @chronicle.note(:muffle(room), @ticks, @house)
+  @household.muffle(room.map(chosen => chosen.bell()))
+  @chronicle.note(:muffle(room), @ticks, @household)
 }
 
 pub fn World.run_for(edit self, seconds: F32) {
@@ -216,7 +212,7 @@ pub fn World.run_for(edit self, seconds: F32) {
     step = min(left, tick_seconds)
     left -= step
     @move_mice(step)
-    @soot.settle_for(step)
+    @spills.settle_for(step)
     @since_tick += step
     if @since_tick >= tick_seconds {
       @since_tick -= tick_seconds
@@ -227,8 +223,8 @@ pub fn World.run_for(edit self, seconds: F32) {
 
 fn World.move_mice(edit self, seconds: F32) {
   for k in 0..@mice.size {
-    invariant every at, was in old @house.spots {
-      if was.is_neglected() { @house.spots[at] == was }
+    invariant every at, was in old @household.spots {
+      if was.is_neglected() { @household.spots[at] == was }
     }
 
     edit body = @mice[k]
@@ -246,73 +242,74 @@ fn World.handle_load(edit self, k: Size) {
   proved require @is_in_place(k)
   claim before Household.advance(_, handler) { handler == k }
 
-  if @house.advance(k) {
-    direct(edit @mice[k], k, @house, @layout, @leave, edit @luck)
+  if @household.advance(k) {
+    direct(edit @mice[k], k, @household, @layout, @vacations, edit @luck)
   }
 }
 
 spec fn World.is_in_place(self, k: Size) -> Bool {
   require k < @mice.size
 
-  job = @house.servants[k].job else return true
+  job = @household.servants[k].job else return true
   is_place_for(job, @layout.sites[job.spot].foothold, @mice[k].walker.at)
 }
 
 fn World.tick(edit self) {
   // Each neglected chore rings once more, and each mouse has one tick of practice or disuse.
-  claim @house.has_rung_since(old @house)
+  claim @household.has_rung_since(old @household)
 
-  claim every k, was in old @house.servants {
+  claim every k, was in old @household.servants {
     every trade: Trade {
-      @house.servants[k].tolerances[Int(trade)]
-        == was.tolerances[Int(trade)].after_tick(old @house.is_practice_on and was.works_at(trade))
+      @household.servants[k].tolerances[Int(trade)] == was.tolerances[Int(trade)].after_tick(
+        old @household.is_practice_on and was.works_at(trade)
+      )
     }
   }
 
-  claim @waits.has_noted(@ticks, @house, old @waits)
+  claim @waits.has_noted(@ticks, @household, old @waits)
 
   // The mice take turns to have their aprons brought up to date, and each turn comes every 5 ticks.
   claim @ticks == old @ticks + 1
   claim every k, was in old @mice {
     if k % 5 == @ticks % 5 {
-      @mice[k].has_keenest_trade_of(@house.servants[k])
+      @mice[k].has_keenest_trade_of(@household.servants[k])
     } else {
       @mice[k].trade == was.trade
     }
   }
 
   @ticks += 1
-  @family.live_for(tick_seconds, day.hour_at(@seconds()), edit @house, @layout, edit @luck)
-  @feast.go_on_for(tick_seconds, edit @house, edit @luck)
-  @leave.go_on_for(tick_seconds, edit @house)
+  @family.live_for(tick_seconds, day.hour_at(@seconds()), edit @household, @layout, edit @luck)
+  @banquet.go_on_for(tick_seconds, edit @household, edit @luck)
+  @vacations.go_on_for(tick_seconds, edit @household)
 
   // Nothing so far has touched a chore that was already waiting.
-  prove every at, was in old @house.spots {
-    if was.is_neglected() { @house.spots[at] == was }
+  prove every at, was in old @household.spots {
+    if was.is_neglected() { @household.spots[at] == was }
   }
 
-  @house.ring()
-  @house.learn()
+  @household.ring()
+  @household.learn()
   @wear_carpets()
-  @bells.gather(@house, @layout)
+  @bells.gather(@household, @layout)
   for k in 0..@mice.size {
     // Listening stops a chore's ringing only by claiming it.
-    invariant @house.has_rung_since(old @house)
+    invariant @household.has_rung_since(old @household)
 
     invariant every j, was in old @mice {
       if j < k and j % 5 == @ticks % 5 {
-        @mice[j].has_keenest_trade_of(@house.servants[j])
+        @mice[j].has_keenest_trade_of(@household.servants[j])
       } else {
         @mice[j].trade == was.trade
       }
     }
 
     if k % listening_interval != @ticks % listening_interval { continue }
-    @mice[k].take_stock(@house.servants[k])
-    if @house.servants[k].job is none { @listen(k) }
+    @mice[k].take_stock(@household.servants[k])
+    if @household.servants[k].job is none { @listen(k) }
   }
 
-  @keep_chronicle(@waits.note(@ticks, @house))
+  @keep_chronicle(@waits.note(@ticks, @household))
 }
 
 // A mouse takes stock just before it listens, so it's known whether it took a chore as a
@@ -320,14 +317,14 @@ fn World.tick(edit self) {
 fn World.keep_chronicle(edit self, takings: [Taking]) {
   for taking in takings {
     if @mice[taking.mouse].is_specialist { continue }
-    if @house.spots[taking.spot].good == :soot {
+    if @household.spots[taking.spot].good == :soot {
       @chronicle.note_novice(:soot, taking)
-    } else if @feast.board.first <= taking.spot < @feast.board.end {
+    } else if @banquet.table.first <= taking.spot < @banquet.table.end {
       @chronicle.note_novice(:banquet, taking)
     }
   }
 
-  if @feast.dishes_left == 0 { @chronicle.end(:banquet, @ticks) }
+  if @banquet.dishes_left == 0 { @chronicle.end(:banquet, @ticks) }
   @chronicle.forget_old_marks(@ticks)
 }
 
@@ -339,14 +336,14 @@ fn World.listen(edit self, k: Size) {
   }
 
   // The only spot that can change is one that this mouse claims.
-  claim @house.spots.size == old @house.spots.size
-  claim every at, was in old @house.spots {
-    @house.spots[at] == was
-      or (@house.spots[at].state == was.state and @house.spots[at].claimant == k)
+  claim @household.spots.size == old @household.spots.size
+  claim every at, was in old @household.spots {
+    @household.spots[at] == was
+      or (@household.spots[at].state == was.state and @household.spots[at].claimant == k)
   }
 
-  _ = @bells.call(edit @house, k, plan.place_of(@mice[k].walker.at))
-  direct(edit @mice[k], k, @house, @layout, @leave, edit @luck)
+  _ = @bells.call(edit @household, k, plan.place_of(@mice[k].walker.at))
+  direct(edit @mice[k], k, @household, @layout, @vacations, edit @luck)
 }
 
 fn World.wear_carpets(edit self) {
@@ -362,23 +359,23 @@ fn World.wear_carpets(edit self) {
 fn direct(
   edit body: Mouse,
   k: Size,
-  house: Household,
-  rooms: Layout,
-  leave: Vacations,
-  edit chance: Luck,
+  household: Household,
+  layout: Layout,
+  vacations: Vacations,
+  edit luck: Luck,
 ) {
-  require k < house.servants.size
-  claim is_headed_right(body, house.servants[k], rooms)
+  require k < household.servants.size
+  claim is_headed_right(body, household.servants[k], layout)
 
-  servant = house.servants[k]
+  servant = household.servants[k]
   if servant.job is some(job) {
-    (site, chore) = (rooms.sites[job.spot], house.spots[job.spot])
-    body.set_off(job, site.foothold, chore.is_urgent, edit chance)
+    (site, chore) = (layout.sites[job.spot], household.spots[job.spot])
+    body.set_off(job, site.foothold, chore.is_urgent, edit luck)
   } else if servant.is_let_go {
-    body.rest(:let_go, edit chance)
+    body.rest(:let_go, edit luck)
   } else if servant.is_on_vacation {
-    body.rest(:on_vacation(leave.towel_of(k)), edit chance)
+    body.rest(:on_vacation(vacations.towel_of(k)), edit luck)
   } else {
-    body.rest(:on_call, edit chance)
+    body.rest(:on_call, edit luck)
   }
 }

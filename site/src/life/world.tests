@@ -26,7 +26,7 @@ test "trades emerge from mice that had none, and a reserve stays in bed" {
   // They do nearly all of the work, and hardly any has two trades.
   working = world.mice.filter(body => body.purpose == :working)
   expect working.count(body => body.is_specialist) * 10 > working.size * 8
-  expect world.house.servants.count(
+  expect world.household.servants.count(
     servant => Trade.all.count(trade => servant.tolerance(trade) <= mouse.specialist_level) > 1
   ) < 30
 }
@@ -35,9 +35,9 @@ test "a job is taken for just the ringing that reaches the mouse where it stands
   var world = World(3), taken = 0
   world.run_for(30)
   for _ in 0..100 {
-    before = copy world.house
+    before = copy world.household
     world.tick()
-    for k, servant in world.house.servants {
+    for k, servant in world.household.servants {
       job = servant.job else continue
       if before.servants[k].job is not none { continue }
       bell = world.layout.sites[job.spot].room.bell()
@@ -58,11 +58,11 @@ test "things change hands only where the mouse is standing" {
   world.run_for(60)
   for _ in 0..100 {
     world.tick()
-    before = copy world.house.servants
+    before = copy world.household.servants
     world.move_mice(tick_seconds)
     for k, servant in before {
       job = servant.job else continue
-      if world.house.servants[k].job == job { continue }
+      if world.household.servants[k].job == job { continue }
       at = world.mice[k].walker.at
       match job.stage {
         :fetching | :returning => expect plan.room_at(at) == haunts.store_of(job.good)
@@ -81,7 +81,7 @@ test "a banquet wakes the reserve, is all eaten and cleared, and then the reserv
   world.run_for(150)
   (cooks, asleep) = (specialists(world, :cooking), sleepers(world))
   world.obey(:banquet)
-  expect world.feast.dishes_left == 708
+  expect world.banquet.dishes_left == 708
 
   world.run_for(30)
   expect sleepers(world) < asleep - 150
@@ -91,12 +91,12 @@ test "a banquet wakes the reserve, is all eaten and cleared, and then the reserv
   expect specialists(world, :cooking) > cooks + 40
 
   // Another banquet can't be thrown on top of this one.
-  left = world.feast.dishes_left
+  left = world.banquet.dishes_left
   world.obey(:banquet)
-  expect world.feast.dishes_left == left and 0 < left < 708
+  expect world.banquet.dishes_left == left and 0 < left < 708
 
   world.run_for(140)
-  expect world.feast.dishes_left == 0 and world.count_in(world.feast.board, :bare) == 236
+  expect world.banquet.dishes_left == 0 and world.count_in(world.banquet.table, :bare) == 236
   expect sleepers(world) > asleep - 150
 }
 
@@ -104,32 +104,32 @@ test "every guest is brought three dinners, and the page counts each as it's put
   var world = World(5)
   world.run_for(100)
   world.obey(:banquet)
-  hall = copy world.feast.board
+  hall = copy world.banquet.table
   var dinners: List<Int> = List.filled(hall.end - hall.first, 0)
-  while world.feast.dishes_left > 0 {
-    expect take_census(world).feast?.served == dinners.sum() and world.seconds() < 340
-    before = copy world.house.servants
+  while world.banquet.dishes_left > 0 {
+    expect take_census(world).banquet?.served == dinners.sum() and world.seconds() < 340
+    before = copy world.household.servants
     world.run_for(0.1)
     for k, servant in before {
       job = servant.job else continue
-      has_put_down = job.stage == :delivering and world.house.servants[k].job != job
+      has_put_down = job.stage == :delivering and world.household.servants[k].job != job
       if has_put_down and hall.first <= job.spot < hall.end { dinners[job.spot - hall.first] += 1 }
     }
   }
 
-  expect dinners == List.filled(236, 3) and take_census(world).feast is none
+  expect dinners == List.filled(236, 3) and take_census(world).banquet is none
 }
 
 // Runs for half a day, and returns how many seconds a fresh plate and a fresh lump of coal lasted.
 fn lifetimes_over_half_day(edit world: World, edit used: Set<Size>) -> (F64, F64) {
   var ticks_fresh = [0.0; 4], uses = [0.0; 4]
   for _ in 0..1200 {
-    before = copy world.house.spots
+    before = copy world.household.spots
     world.run_for(0.1)
     for at, spot in before {
       if spot.state != :fresh { continue }
       ticks_fresh[Int(spot.good)] += 1
-      if world.house.spots[at].state == :fresh { continue }
+      if world.household.spots[at].state == :fresh { continue }
       uses[Int(spot.good)] += 1
       used.add(at)
     }
@@ -147,7 +147,7 @@ test "the dolls use every table, bed and grate, and eat faster by day and burn f
   (plate_by_day, coal_by_day) = lifetimes_over_half_day(edit world, edit used)
   (plate_by_night, coal_by_night) = lifetimes_over_half_day(edit world, edit used)
   expect plate_by_night > plate_by_day * 1.3 and coal_by_day > coal_by_night * 1.3
-  for at, spot in world.house.spots { expect used.has(at) == not spot.is_urgent }
+  for at, spot in world.household.spots { expect used.has(at) == not spot.is_urgent }
 }
 
 test "the mice run to a banquet and to soot, and walk to everyday chores" {
@@ -159,10 +159,10 @@ test "the mice run to a banquet and to soot, and walk to everyday chores" {
   before = copy world.mice
   world.move_mice(0.1)
   for k, body in world.mice {
-    job = world.house.servants[k].job else continue
+    job = world.household.servants[k].job else continue
     if not before[k].walker.is_walking() or not body.walker.is_walking() { continue }
     speed = (body.walker.distance_walked - before[k].walker.distance_walked) * 10
-    if job.good == :soot or world.feast.board.first <= job.spot < world.feast.board.end {
+    if job.good == :soot or world.banquet.table.first <= job.spot < world.banquet.table.end {
       expect speed > 87.5
       runners += 1
     } else {
@@ -211,7 +211,7 @@ test "every spill leaves soot under it, however much is on the floors and in paw
     floor = world.layout.find(room, :floor)
     for patch in floor.first..floor.end {
       is_under = (world.layout.sites[patch].at.x - at.x).abs() < 30
-      if is_under { expect world.house.spots[patch].holds(:soot) }
+      if is_under { expect world.household.spots[patch].holds(:soot) }
     }
 
     world.run_for(seconds_between)
@@ -222,36 +222,39 @@ test "a cloud of soot settles in a little over two seconds" {
   var world = World(5)
   world.obey(:soot(plan.Room.library.on_floor(100, 0)))
   world.run_for(2)
-  expect world.soot.clouds.size == 1
+  expect world.spills.clouds.size == 1
   world.run_for(0.3)
-  expect world.soot.clouds.is_empty()
+  expect world.spills.clouds.is_empty()
 }
 
 test "the best cooks go to the seaside, others take their place, and they come back rusty" {
   var world = World(6)
   world.run_for(120)
   world.obey(:vacation(:cooking))
-  party = copy world.leave.trips[0].party
+  party = copy world.vacations.trips[0].party
   expect party.size == 110
-  dullest_sent = party.map(k => world.house.servants[k].tolerance(:cooking)).max() else 0
-  expect world.house.servants.all(s => s.is_on_vacation or s.tolerance(:cooking) >= dullest_sent)
+  dullest_sent = party.map(k => world.household.servants[k].tolerance(:cooking)).max() else 0
+  expect world.household.servants.all(
+    s => s.is_on_vacation or s.tolerance(:cooking) >= dullest_sent
+  )
 
   // A second party can't go while the first is away.
   world.run_for(60)
   world.obey(:vacation(:cooking))
-  expect world.house.servants.count(servant => servant.is_on_vacation) == 110
+  expect world.household.servants.count(servant => servant.is_on_vacation) == 110
   expect party.all(k => world.mice[k].walker.at.x > plan.house_width)
   expect party.map(k => world.mice[k].walker.last_stop()) == haunts.towels[..110]
 
   world.run_for(31)
-  expect world.leave.trips.is_empty() and world.house.servants.all(s => not s.is_on_vacation)
+  expect world.vacations.trips.is_empty()
+    and world.household.servants.all(s => not s.is_on_vacation)
   expect party.count(k => world.mice[k].is_specialist) < 10 and specialists(world, :cooking) > 70
 }
 
 test "nobody goes on vacation from a trade that has no specialists" {
   var world = World(7)
   world.obey(:vacation(:beds))
-  expect world.leave.trips.is_empty()
+  expect world.vacations.trips.is_empty()
 }
 
 // The viewer may do anything at any time, and the house has to catch up afterward.
@@ -269,6 +272,6 @@ test "no chore is left undone after any run of emergencies" {
   }
 
   play_for(edit world, 240, frame_rate)
-  expect world.feast.dishes_left == 0 and world.house.in_store(:soot) == Good.soot.supply
+  expect world.banquet.dishes_left == 0 and world.household.in_store(:soot) == Good.soot.supply
   expect world.bells.all.all(bell => bell.loudness < 9000) and sleepers(world) > 1000
 }

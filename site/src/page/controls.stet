@@ -23,10 +23,10 @@ pub fn step_staff(steps: Int) {
 
 pub view Mischief() {
   <div class="mischief" role="group" aria-label="Make work">
-    <button disabled={running.latest.feast is not none} on.click={running.give(:banquet)}>
+    <button disabled={running.latest.banquet is not none} on.click={running.give(:banquet)}>
       <Icon name={icons.party_popper}/>
-      if running.latest.feast is some(feast) {
-        "{feast.served} of {feast.total} dishes served"
+      if running.latest.banquet is some(serving) {
+        "{serving.served} of {serving.total} dishes served"
       } else {
         "Throw a banquet"
       }
@@ -90,7 +90,7 @@ pub view Management() {
       }
     </p>
     <p class="mean-wait">
-      "Mean wait " <strong>{wording.seconds(running.book.house.mean)}</strong>
+      "Mean wait " <strong>{wording.seconds(running.book.whole_house.mean)}</strong>
     </p>
     <daybook.Opener/>
   </div>

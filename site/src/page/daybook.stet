@@ -74,7 +74,7 @@ view Waits() {
     data_table.column("room", "Its room", sortable: false),
   ]
 
-  live rows = ([running.book.house] + running.book.trades).map(row_of)
+  live rows = ([running.book.whole_house] + running.book.trades).map(row_of)
   live table = data_table.table(@rows, row => row.work, @columns)
 
   <data_table.Table table={@table} label="Waits" class="waits" cards={false}>

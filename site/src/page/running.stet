@@ -9,7 +9,7 @@ import ../life/daybook { Daybook, Sample, read_daybook }
 import ../life/plan { Room }
 import ../life/portrait { Portrait, mouse_near, portrait_of }
 import ../life/whims { Whims }
-import ../life/world { Order, Staff, World, mouse_count, staff_step }
+import ../life/world { Order, Staff, World, mouse_count, staff_step, tick_seconds }
 import ../rules/trades { Trade }
 import ./chimes
 import ./stage
@@ -50,7 +50,7 @@ pub var likeness: Portrait? = none
 // What the viewer has asked for since the last frame, and where they've clicked for a mouse.
 var orders: List<Order> = []
 var click: Vec2? = none
-var dolls = Whims()
+var whims = Whims()
 
 // What's on the GPU. The world itself is on the CPU, and so outlasts it.
 var scenery: Scene? = none
@@ -72,8 +72,8 @@ task find_gpu {
 task play {
   run while stage.screen is some(canvas) and @has_gpu is not none
 
-  var house = World(1)
-  advance(edit house, head_start)
+  var world = World(1)
+  advance(edit world, head_start)
   var last_frame = await Window.next_frame()
   loop {
     now = await Window.next_frame()
@@ -81,19 +81,19 @@ task play {
     // A hidden tab gets no frames, so the gap is limited.
     seconds = F32(min(now - last_frame, 250.0) / 1000.0)
     last_frame = now
-    follow_controls(edit house)
+    follow_controls(edit world)
     if @scenery is some(ready) {
-      carry_out_orders(edit house)
-      advance(edit house, seconds * @pace.speed)
+      carry_out_orders(edit world)
+      advance(edit world, seconds * @pace.speed)
 
       // A pause can come between two censuses, and its figures are the ones that get studied.
-      if @pace == :paused and @book.now != house.ticks { describe(house) }
+      if @pace == :paused and @book.now != world.ticks { describe(world) }
       stage.fit_to(canvas)
       if @followed is some(k) {
-        stage.track(house.mice[k].walker.at, seconds * max(@pace.speed, 1))
+        stage.track(world.mice[k].walker.at, seconds * max(@pace.speed, 1))
       }
 
-      ready.draw(canvas, stage.lens.camera(), house, @spotlight, @followed)
+      ready.draw(canvas, stage.lens.camera(), world, @spotlight, @followed)
     }
   }
 }
@@ -114,49 +114,49 @@ pub fn follow_mouse_at(at: Vec2) { @click = at }
 pub fn stop_following() { (@followed, @likeness) = (none, none) }
 
 // These make no work, so the dolls aren't told.
-fn follow_controls(edit house: World) {
+fn follow_controls(edit world: World) {
   claim never uses Whims.pass_on
 
-  settings = (house.staff, house.house.is_practice_on, house.muffled)
+  settings = (world.staff, world.household.is_practice_on, world.muffled)
   if settings == (@staff, @is_practice_on, @muffled) { return }
-  house.set_staff(@staff)
-  house.set_practice(@is_practice_on)
-  house.muffle(@muffled)
-  describe(house)
+  world.set_staff(@staff)
+  world.set_practice(@is_practice_on)
+  world.muffle(@muffled)
+  describe(world)
 }
 
-fn carry_out_orders(edit house: World) {
+fn carry_out_orders(edit world: World) {
   if @orders.is_empty() and @click is none { return }
-  if @click.take() is some(at) { @followed = mouse_near(house, at, @spotlight) }
-  for order in replace(edit @orders, []) { @dolls.pass_on(order, edit house) }
-  describe(house)
+  if @click.take() is some(at) { @followed = mouse_near(world, at, @spotlight) }
+  for order in replace(edit @orders, []) { @whims.pass_on(order, edit world) }
+  describe(world)
 }
 
-fn describe(house: World) {
-  @latest = take_census(house)
-  @book = read_daybook(house)
-  @likeness = @followed.map(k => portrait_of(house, k))
+fn describe(world: World) {
+  @latest = take_census(world)
+  @book = read_daybook(world)
+  @likeness = @followed.map(k => portrait_of(world, k))
 }
 
 // It stops at each tick to see whether a census is due.
-fn advance(edit house: World, seconds: F32) {
+fn advance(edit world: World, seconds: F32) {
   var left = seconds
   while left > 0 {
-    ticks_before = house.ticks
-    house.run_for(min(left, world.tick_seconds))
-    left -= world.tick_seconds
-    if house.ticks > ticks_before {
-      publish(house)
-      indulge_dolls(edit house)
+    ticks_before = world.ticks
+    world.run_for(min(left, tick_seconds))
+    left -= tick_seconds
+    if world.ticks > ticks_before {
+      publish(world)
+      indulge_dolls(edit world)
     }
   }
 }
 
-fn publish(house: World) {
-  if house.ticks % census_ticks == 0 { describe(house) }
-  if house.ticks % history_ticks == 0 {
+fn publish(world: World) {
+  if world.ticks % census_ticks == 0 { describe(world) }
+  if world.ticks % history_ticks == 0 {
     sizes = @latest.trades.map(count => count.specialists)
-    @history.push(Sample { tick: house.ticks, mean_wait: @book.house.mean, sizes })
+    @history.push(Sample { tick: world.ticks, mean_wait: @book.whole_house.mean, sizes })
     if @history.size > history_length { _ = @history.remove(0) }
   }
 }
@@ -172,12 +172,12 @@ task ring_chimes {
   }
 }
 
-fn indulge_dolls(edit house: World) {
+fn indulge_dolls(edit world: World) {
   // The viewer is only told of what has really happened.
   claim before toasts.show { World.obey returned true }
 
-  news = @dolls.wait_for(world.tick_seconds, edit house) else return
-  describe(house)
+  news = @whims.wait_for(tick_seconds, edit world) else return
+  describe(world)
   toasts.show(news, duration: 8s)
 }
 

@@ -149,24 +149,27 @@ pub spec fn is_only_change<T>(now: [T], before: [T], changed: Int) -> Bool {
     and every k in 0..now.size { k == changed or identical(now[k], before[k]) }
 }
 
-pub proof fn no_chore_is_shared(house: Household, chore: Int, one: Size, other: Size) {
-  require one < house.servants.size and other < house.servants.size and one != other
-  claim not (house.servants[one].has_claimed(chore) and house.servants[other].has_claimed(chore))
+pub proof fn no_chore_is_shared(household: Household, chore: Int, one: Size, other: Size) {
+  require one < household.servants.size and other < household.servants.size and one != other
+  claim not (household.servants[one].has_claimed(chore)
+    and household.servants[other].has_claimed(chore))
 }
 
-pub proof fn nothing_is_lost_or_duplicated(house: Household) {
-  claim house.total(:plate) == 900 and house.total(:sheet) == 600 and house.total(:coal) == 800
+pub proof fn nothing_is_lost_or_duplicated(household: Household) {
+  claim household.total(:plate) == 900
+    and household.total(:sheet) == 600
+    and household.total(:coal) == 800
 }
 
 // However the cloth has been moved about, a chore that has waited 62.3 seconds is unbearable.
 pub proof fn no_cloth_silences_a_chore(
-  house: Household,
+  household: Household,
   at: Size,
   listener: Place,
   bearable: Level,
 ) {
-  require at < house.spots.size and house.spots[at].age >= 623
-  claim ringing.heard(house.spots[at].loudness, house.spots[at].bell, listener) > bearable
+  require at < household.spots.size and household.spots[at].age >= 623
+  claim ringing.heard(household.spots[at].loudness, household.spots[at].bell, listener) > bearable
 }
 
 spec fn Household.total(self, good: Good) -> Int {
