@@ -1,10 +1,10 @@
 import ../looking { trade_by_hue }
 
 test "every chore in the house has a bell that's drawn" {
-  house = Layout()
-  expect trades_in(house, :nursery) == [Trade.beds, :laundry, :stoking, :sweeping]
-  expect trades_in(house, :library) == [Trade.cooking, :dishes, :stoking, :sweeping]
-  expect trades_in(house, :kitchen) == [Trade.sweeping]
+  layout = Layout()
+  expect trades_in(layout, :nursery) == [Trade.beds, :laundry, :stoking, :sweeping]
+  expect trades_in(layout, :library) == [Trade.cooking, :dishes, :stoking, :sweeping]
+  expect trades_in(layout, :kitchen) == [Trade.sweeping]
 }
 
 test "a bell is drawn ringing only if it has chores waiting" {

@@ -104,11 +104,11 @@ test "mice that are let go aren't picked out with their trade, and are drawn unt
 }
 
 test "a click anywhere on a mouse picks one nearby, which isn't faded unless that mouse is" {
-  var world = World(1), chance = Luck(1)
+  var world = World(1), luck = Luck(1)
   world.run_for(100)
   spotlight: Trade? = Trade.all.get(each(0..=6))
   for sprite in sprites(world, 0, spotlight) {
-    at = sprite.at + vec2(chance.between(-3, 3), chance.between(-12, 0))
+    at = sprite.at + vec2(luck.between(-3, 3), luck.between(-12, 0))
     k = mouse_near(world, at, spotlight) else panic("it picked nobody")
     picked = sprite_of(world, k, 0, spotlight)
     expect picked.opacity >= sprite.opacity and (picked.at - at).length() < 18

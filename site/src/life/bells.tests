@@ -1,44 +1,44 @@
 import ../rules/tolerance { Tolerance }
 
 // A house whose one mouse minds the coal bells far more than the others.
-fn house_with_stoker(layout: Layout) -> Household {
-  var house = layout.empty_household(), tolerances = [Tolerance(5000); trade_count]
+fn household_with_stoker(layout: Layout) -> Household {
+  var household = layout.empty_household(), tolerances = [Tolerance(5000); trade_count]
   tolerances[Int(Trade.stoking)] = Tolerance(500)
-  house.hire(tolerances)
-  house
+  household.hire(tolerances)
+  household
 }
 
-fn ring_for(edit house: Household, ticks: Size) {
-  for _ in 0..ticks { house.ring() }
+fn ring_for(edit household: Household, ticks: Size) {
+  for _ in 0..ticks { household.ring() }
 }
 
 test "a bell rings as hard as its oldest chore, and then as hard as the next" {
-  rooms = Layout()
-  var house = house_with_stoker(rooms), bells = Bells()
-  grate = rooms.find(:library, :hearth).first
-  house.ask_for(grate)
-  ring_for(edit house, 20)
-  house.ask_for(grate + 1)
-  ring_for(edit house, 10)
-  bells.gather(house, rooms)
+  layout = Layout()
+  var household = household_with_stoker(layout), bells = Bells()
+  grate = layout.find(:library, :hearth).first
+  household.ask_for(grate)
+  ring_for(edit household, 20)
+  household.ask_for(grate + 1)
+  ring_for(edit household, 10)
+  bells.gather(household, layout)
   expect bells.loudness(:library, :stoking) == 1350
   expect bells.all.count(bell => bell.loudness > 0) == 1
 
-  expect bells.call(edit house, 0, Room.library.bell())
-  expect house.servants[0].has_claimed(grate) and bells.loudness(:library, :stoking) == 450
+  expect bells.call(edit household, 0, Room.library.bell())
+  expect household.servants[0].has_claimed(grate) and bells.loudness(:library, :stoking) == 450
 }
 
 test "a mouse answers the bell that bothers it most, which needn't be the loudest" {
-  rooms = Layout()
-  var house = house_with_stoker(rooms), bells = Bells()
-  near_grate = rooms.find(:nursery, :hearth).first
-  house.ask_for(rooms.find(:nursery, :bed).first)
-  ring_for(edit house, 70)
-  house.ask_for(rooms.find(:front_parlor, :hearth).first)
-  house.ask_for(near_grate)
-  ring_for(edit house, 60)
-  bells.gather(house, rooms)
+  layout = Layout()
+  var household = household_with_stoker(layout), bells = Bells()
+  near_grate = layout.find(:nursery, :hearth).first
+  household.ask_for(layout.find(:nursery, :bed).first)
+  ring_for(edit household, 70)
+  household.ask_for(layout.find(:front_parlor, :hearth).first)
+  household.ask_for(near_grate)
+  ring_for(edit household, 60)
+  bells.gather(household, layout)
   expect bells.loudness(:nursery, :beds) == 5850
-  expect bells.call(edit house, 0, Room.nursery.bell())
-    and house.servants[0].has_claimed(near_grate)
+  expect bells.call(edit household, 0, Room.nursery.bell())
+    and household.servants[0].has_claimed(near_grate)
 }

@@ -2,28 +2,28 @@ import ../rules/servant { Servant }
 import ./world { mouse_count }
 
 test "the census counts every mouse, every waiting chore and every plate once" {
-  var house = World(1)
-  house.run_for(F32(each(0, 30, 100)))
-  house.obey(:vacation(:dishes))
-  house.run_for(10)
-  census = take_census(house)
+  var world = World(1)
+  world.run_for(F32(each(0, 30, 100)))
+  world.obey(:vacation(:dishes))
+  world.run_for(10)
+  census = take_census(world)
   specialists = census.trades.sum(count => count.specialists)
   expect specialists + census.learners + census.reserve + census.away == mouse_count
   expect census.goods.map(count => count.stored + count.in_rooms + count.carried) == [900, 600, 800]
   for count in census.trades {
     waiting =
-      house.household.spots.filter(spot => spot.is_neglected() and spot.trade() == count.trade)
+      world.household.spots.filter(spot => spot.is_neglected() and spot.trade() == count.trade)
     expect count.waiting == waiting.size
     expect count.loudness == (waiting.map(spot => spot.loudness).max() else 0)
   }
 }
 
 test "each of the census's figures is the one that the household bears out" {
-  var house = World(1)
-  house.run_for(100)
-  house.obey(:vacation(:dishes))
-  house.run_for(40)
-  (census, servants) = (take_census(house), house.household.servants)
+  var world = World(1)
+  world.run_for(100)
+  world.obey(:vacation(:dishes))
+  world.run_for(40)
+  (census, servants) = (take_census(world), world.household.servants)
   expect census.away == servants.count(servant => servant.is_on_vacation) and census.away > 50
   expect census.absences.map(away => (away.trade, away.party_size)) == [(Trade.dishes, census.away)]
 
@@ -44,7 +44,7 @@ test "each of the census's figures is the one that the household bears out" {
   expect 0 < surely_learning <= census.learners <= perhaps_learning
 
   for count in census.goods {
-    expect count.stored == house.household.in_store(count.good)
+    expect count.stored == world.household.in_store(count.good)
     expect count.carried == servants.count(servant => servant.carries(count.good))
   }
 }

@@ -29,13 +29,13 @@ test "no two pieces of furniture overlap" {
 }
 
 test "each spot is for its own fixture's good, and rings its own room's bell" {
-  rooms = Layout()
-  house = rooms.empty_household()
-  expect house.spots.size == rooms.sites.size
-  expect rooms.fixtures.sum(fixture => fixture.end - fixture.first) == rooms.sites.size
-  for fixture in rooms.fixtures {
+  layout = Layout()
+  household = layout.empty_household()
+  expect household.spots.size == layout.sites.size
+  expect layout.fixtures.sum(fixture => fixture.end - fixture.first) == layout.sites.size
+  for fixture in layout.fixtures {
     for at in fixture.first..fixture.end {
-      (spot, room) = (house.spots[at], rooms.sites[at].room)
+      (spot, room) = (household.spots[at], layout.sites[at].room)
       expect room == fixture.room and spot.good == fixture.kind.good
       expect spot.bell.storey == room.storey and F32(spot.bell.x) == (room.left + room.right) / 2
       expect spot.is_urgent

@@ -12,8 +12,8 @@ fn job_for(good: Good, stage: Stage) -> Job {
 
 // The rooms in which a mouse stops to work, on its way through one stage of a job.
 fn stops_for(good: Good, stage: Stage) -> List<Room> {
-  var chance = Luck(1), body = Mouse(bed, edit chance), rooms = List<Room>()
-  body.set_off(job_for(good, stage), foothold, false, edit chance)
+  var luck = Luck(1), body = Mouse(bed, edit luck), rooms = List<Room>()
+  body.set_off(job_for(good, stage), foothold, false, edit luck)
   for _ in 0..1000 {
     body.walk(0.1)
     if body.walker.pauses_made > rooms.size {
@@ -40,13 +40,13 @@ test stops_for {
 
 // Where a mouse that can bear `level` of one trade's bell ends up, after a job in the tea room.
 fn resting_place(trade: Trade, level: tolerance.Level, is_on_vacation: Bool) -> Room? {
-  var chance = Luck(1), body = Mouse(bed, edit chance)
+  var luck = Luck(1), body = Mouse(bed, edit luck)
   var tolerances = [Tolerance(9000); trade_count]
   tolerances[Int(trade)] = Tolerance(level)
-  body.set_off(job_for(:plate, :collecting), foothold, false, edit chance)
+  body.set_off(job_for(:plate, :collecting), foothold, false, edit luck)
   for _ in 0..300 { body.walk(0.1) }
   body.take_stock(Servant { tolerances })
-  body.rest(if is_on_vacation { :on_vacation(0) } else { :on_call }, edit chance)
+  body.rest(if is_on_vacation { :on_vacation(0) } else { :on_call }, edit luck)
   for _ in 0..1000 { body.walk(0.1) }
   plan.room_at(body.walker.at)
 }

@@ -2,12 +2,12 @@ import shading { vec2 }
 import ./plan { Room }
 
 fn sooty_after_spill(at: Vec2) -> List<layout.Site> {
-  rooms = Layout()
-  var house = rooms.empty_household(), chance = Luck(1), spills = Spills()
-  spills.spill(at, edit house, rooms, edit chance)
-  sooty = List.filled_by(rooms.sites.size, k => k).filter(k => house.spots[k].holds(:soot))
+  layout = Layout()
+  var household = layout.empty_household(), luck = Luck(1), spills = Spills()
+  spills.spill(at, edit household, layout, edit luck)
+  sooty = List.filled_by(layout.sites.size, k => k).filter(k => household.spots[k].holds(:soot))
   expect spills.clouds.is_empty() == sooty.is_empty()
-  sooty.map(k => rooms.sites[k])
+  sooty.map(k => layout.sites[k])
 }
 
 test "soot falls below where it's spilled, and stays in that room" {

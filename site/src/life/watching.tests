@@ -7,7 +7,7 @@ import ../rules/trades { Good, Trade }
 import ./layout { Layout }
 import ./luck { Luck }
 import ./plan { Room }
-import ./world { Order, Staff, World }
+import ./world { Order, Staff, World, mouse_count }
 
 // A brisk mouse in a hurry covers this much in a second.
 const top_speed: F32 = 112
@@ -32,34 +32,34 @@ data Snapshot {
   first_rang: List<Int?>,
 }
 
-fn snapshot(house: World) -> Snapshot {
+fn snapshot(world: World) -> Snapshot {
   Snapshot {
-    ticks: house.ticks,
-    spots: house.household.spots,
-    servants: house.household.servants,
-    places: house.mice.map(body => body.walker.at),
-    stored: [Good.plate, :sheet, :coal].map(good => Int(house.household.in_store(good))),
-    staff: house.staff,
-    is_practice_on: house.household.is_practice_on,
-    muffled: house.muffled,
-    first_rang: house.waits.first_rang,
+    ticks: world.ticks,
+    spots: world.household.spots,
+    servants: world.household.servants,
+    places: world.mice.map(body => body.walker.at),
+    stored: [Good.plate, :sheet, :coal].map(good => Int(world.household.in_store(good))),
+    staff: world.staff,
+    is_practice_on: world.household.is_practice_on,
+    muffled: world.muffled,
+    first_rang: world.waits.first_rang,
   }
 }
 
 // `on_job` has the seconds that each mouse has spent on its job. The counts let a test tell that it
 // had something to judge.
 data Watch {
-  on_job: List<F32> = List.filled(world.mouse_count, 0),
+  on_job: List<F32> = List.filled(mouse_count, 0),
   taken: Int = 0,
   urgent_steps: Int = 0,
   soot_steps: Int = 0,
-  steps_on_leave: Int = 0,
+  steps_on_vacation: Int = 0,
   steps_after_notice: Int = 0,
   departures: Int = 0,
   taken_muffled: Int = 0,
 }
 
-fn check_frame(was: Snapshot, now: Snapshot, seconds: F32, rooms: Layout, edit watch: Watch) {
+fn check_frame(was: Snapshot, now: Snapshot, seconds: F32, layout: Layout, edit watch: Watch) {
   has_ticked = now.ticks > was.ticks
   var stored = copy was.stored, handled = Set<Size>()
   for k, servant in now.servants {
@@ -90,19 +90,19 @@ fn check_frame(was: Snapshot, now: Snapshot, seconds: F32, rooms: Layout, edit w
           stored[Int(job.good)] += if job.stage == :fetching { -1 } else { 1 }
         }
       } else {
-        expect at == rooms.sites[job.spot].foothold
+        expect at == layout.sites[job.spot].foothold
         handled.add(job.spot)
       }
 
       if now.spots[job.spot].is_urgent { watch.urgent_steps += 1 }
       if job.good == :soot { watch.soot_steps += 1 }
-      if servant.is_on_vacation { watch.steps_on_leave += 1 }
+      if servant.is_on_vacation { watch.steps_on_vacation += 1 }
       if servant.is_let_go { watch.steps_after_notice += 1 }
     }
 
     if servant.job is some(job) and job.stage is :fetching | :collecting {
       expect has_ticked and not servant.is_on_vacation and not servant.is_let_go
-      room = rooms.sites[job.spot].room
+      room = layout.sites[job.spot].room
       check_ringing(job, servant, at, louder(was, job.spot, room), room)
       if room == was.muffled { watch.taken_muffled += 1 }
       watch.taken += 1
@@ -121,7 +121,7 @@ fn check_frame(was: Snapshot, now: Snapshot, seconds: F32, rooms: Layout, edit w
 
     if earlier.state is :wanting | :used and earlier.claimant is none and spot.claimant is none {
       expect spot.loudness
-        == if has_ticked { louder(was, at, rooms.sites[at].room) } else { earlier.loudness }
+        == if has_ticked { louder(was, at, layout.sites[at].room) } else { earlier.loudness }
     }
   }
 }
@@ -150,80 +150,74 @@ table Frames  | shortest: F32 | longest: F32 {
   whole_ticks | 0.1           | 0.1
 }
 
-fn watch_until(edit house: World, end: F64, frames: Frames, edit watch: Watch, edit chance: Luck) {
-  var was = snapshot(house)
-  while house.seconds() < end {
-    (start, seconds) = (house.seconds(), chance.between(frames.shortest, frames.longest))
-    house.run_for(seconds)
-    expect (house.seconds() - start).is_near(F64(seconds), 0.000_001)
-    now = snapshot(house)
-    check_frame(was, now, seconds, house.layout, edit watch)
+fn watch_until(edit world: World, end: F64, frames: Frames, edit watch: Watch, edit luck: Luck) {
+  var was = snapshot(world)
+  while world.seconds() < end {
+    (start, seconds) = (world.seconds(), luck.between(frames.shortest, frames.longest))
+    world.run_for(seconds)
+    expect (world.seconds() - start).is_near(F64(seconds), 0.000_001)
+    now = snapshot(world)
+    check_frame(was, now, seconds, world.layout, edit watch)
     was = now
   }
 }
 
 // Has the house obey, and checks that all it did at once was to drop soot or send mice away, and
 // that it says truly whether anything happened.
-fn give(edit house: World, order: Order) {
-  (was, feast) = (snapshot(house), copy house.banquet)
-  has_obeyed = house.obey(order)
-  expect has_obeyed == (snapshot(house) != was or house.banquet != feast)
+fn give(edit world: World, order: Order) {
+  (was, banquet) = (snapshot(world), copy world.banquet)
+  has_obeyed = world.obey(order)
+  expect has_obeyed == (snapshot(world) != was or world.banquet != banquet)
   var unused = Watch {}
-  check_frame(was, snapshot(house), 0, house.layout, edit unused)
+  check_frame(was, snapshot(world), 0, world.layout, edit unused)
 }
 
 // Sets both controls, and checks that nobody moved or lost a job by it.
-fn manage(edit house: World, staff: Staff, is_practice_on: Bool) {
-  was = snapshot(house)
-  house.set_staff(staff)
-  house.set_practice(is_practice_on)
-  now = snapshot(house)
+fn manage(edit world: World, staff: Staff, is_practice_on: Bool) {
+  was = snapshot(world)
+  world.set_staff(staff)
+  world.set_practice(is_practice_on)
+  now = snapshot(world)
   expect now.staff == staff and now.is_practice_on == is_practice_on
   expect now.servants.map(servant => servant.job) == was.servants.map(servant => servant.job)
   var unused = Watch {}
-  check_frame(was, now, 0, house.layout, edit unused)
+  check_frame(was, now, 0, world.layout, edit unused)
 }
 
 // Moves the cloth, and checks that nothing else changes at once.
-fn muffle(edit house: World, room: Room?) {
-  was = snapshot(house)
-  house.muffle(room)
-  expect snapshot(house) == Snapshot { ..was, muffled: room }
+fn muffle(edit world: World, room: Room?) {
+  was = snapshot(world)
+  world.muffle(room)
+  expect snapshot(world) == Snapshot { ..was, muffled: room }
 }
 
 test "the rules hold in every frame of an uproar, at any frame rate" {
   set_time_limit(5m)
   frames = each(Frames.steady, Frames.uneven, Frames.whole_ticks)
-  var house = World(9), chance = Luck(1), watch = Watch {}
-  house.run_for(60)
+  var world = World(9), luck = Luck(1), watch = Watch {}
+  world.run_for(60)
   for second in 60..170 {
-    give(edit house, :banquet)
-    give(edit house, :soot(vec2(chance.between(0, 1280), chance.between(0, 630))))
-    if second % 6 == 5 { give(edit house, :vacation(Trade.all[second / 6 % 6])) }
-    watch_until(edit house, F64(second + 1), frames, edit watch, edit chance)
+    give(edit world, :banquet)
+    give(edit world, :soot(vec2(luck.between(0, 1280), luck.between(0, 630))))
+    if second % 6 == 5 { give(edit world, :vacation(Trade.all[second / 6 % 6])) }
+    watch_until(edit world, F64(second + 1), frames, edit watch, edit luck)
   }
 
-  expect house.ticks == 1700 and watch.taken > 3000
-  expect watch.urgent_steps > 2000 and watch.soot_steps > 1000 and watch.steps_on_leave > 200
+  expect world.ticks == 1700 and watch.taken > 3000
+  expect watch.urgent_steps > 2000 and watch.soot_steps > 1000 and watch.steps_on_vacation > 200
 }
 
 test "the rules hold in every frame while the staff and practice keep changing" {
   set_time_limit(5m)
   frames = each(Frames.uneven, Frames.whole_ticks)
-  var house = World(9), chance = Luck(1), watch = Watch {}
-  house.run_for(100)
+  var world = World(9), luck = Luck(1), watch = Watch {}
+  world.run_for(100)
   for round, staff in [300, 2400, 900, 600, 600, 300, 300, 1500, 1200, 2400, 300, 2100] {
-    give(edit house, :banquet)
-    give(edit house, :soot(Room.library.on_floor(100, 0)))
-    give(edit house, :vacation(Trade.all[round % 6]))
-    manage(edit house, staff, round % 4 != 2)
-    watch_until(
-      edit house,
-      house.seconds() + F64(1 + round % 3 * 9),
-      frames,
-      edit watch,
-      edit chance,
-    )
+    give(edit world, :banquet)
+    give(edit world, :soot(Room.library.on_floor(100, 0)))
+    give(edit world, :vacation(Trade.all[round % 6]))
+    manage(edit world, staff, round % 4 != 2)
+    watch_until(edit world, world.seconds() + F64(1 + round % 3 * 9), frames, edit watch, edit luck)
   }
 
   expect watch.taken > 3000 and watch.steps_after_notice > 1000 and watch.departures > 1000
@@ -231,20 +225,20 @@ test "the rules hold in every frame while the staff and practice keep changing" 
 
 test "the rules hold in every frame while the cloth is moved about a busy house" {
   set_time_limit(5m)
-  var house = World(9), chance = Luck(1), watch = Watch {}
-  house.run_for(100)
-  house.set_staff(each(2400, 600))
+  var world = World(9), luck = Luck(1), watch = Watch {}
+  world.run_for(100)
+  world.set_staff(each(2400, 600))
   rooms: List<Room?> = [:banquet_hall, :library, :banquet_hall, none, :nursery, :library]
   for round, room in rooms {
-    give(edit house, :banquet)
-    give(edit house, :soot(Room.library.on_floor(100, 0)))
-    muffle(edit house, room)
+    give(edit world, :banquet)
+    give(edit world, :soot(Room.library.on_floor(100, 0)))
+    muffle(edit world, room)
     watch_until(
-      edit house,
-      house.seconds() + F64(3 + round % 3 * 16),
+      edit world,
+      world.seconds() + F64(3 + round % 3 * 16),
       :uneven,
       edit watch,
-      edit chance,
+      edit luck,
     )
   }
 
@@ -257,20 +251,20 @@ type Deeds = List<Deed> where it.size <= 6
 
 test "the rules hold whatever the viewer does, in any house" (seed: u32, deeds: Deeds) {
   set_time_limit(5m)
-  var house = World(seed), chance = Luck(seed), watch = Watch {}
-  house.run_for(42)
+  var world = World(seed), luck = Luck(seed), watch = Watch {}
+  world.run_for(42)
   for deed in deeds {
     match deed {
-      :order(order) => give(edit house, order)
-      :spill_indoors(room, along) => give(edit house, :soot(room.on_floor(F32(along), 0)))
-      :set_controls(steps, is_on) => manage(edit house, (Int(steps) % 8 + 1) * 300, is_on)
-      :move_cloth(room) => muffle(edit house, room)
+      :order(order) => give(edit world, order)
+      :spill_indoors(room, along) => give(edit world, :soot(room.on_floor(F32(along), 0)))
+      :set_controls(steps, is_on) => manage(edit world, (Int(steps) % 8 + 1) * 300, is_on)
+      :move_cloth(room) => muffle(edit world, room)
     }
 
-    watch_until(edit house, house.seconds() + 3, :uneven, edit watch, edit chance)
+    watch_until(edit world, world.seconds() + 3, :uneven, edit watch, edit luck)
   }
 
-  watch_until(edit house, house.seconds() + 10, :uneven, edit watch, edit chance)
+  watch_until(edit world, world.seconds() + 10, :uneven, edit watch, edit luck)
   expect watch.taken > 100
 }
 
@@ -279,33 +273,33 @@ fn worst_excess(chores: [Spot], servant: Servant, at: Vec2) -> Int {
   place = plan.place_of(at)
   chores
       .map(chore => {
-        muffling = (chore.bell.x - place.x).abs() + (chore.bell.storey - place.storey).abs() * 260
-        chore.loudness - muffling - servant.tolerance(chore.trade())
+        toll = (chore.bell.x - place.x).abs() + (chore.bell.storey - place.storey).abs() * 260
+        chore.loudness - toll - servant.tolerance(chore.trade())
       })
       .max()
     else 0
 }
 
 // Of the chores that nobody has taken, the loudest for each trade in each room.
-fn loudest_chores(house: World) -> List<Spot> {
-  waiting = house.household.spots.filter(spot => spot.loudness > 0).sorted_by(spot => spot.loudness)
+fn loudest_chores(world: World) -> List<Spot> {
+  waiting = world.household.spots.filter(spot => spot.loudness > 0).sorted_by(spot => spot.loudness)
   Map.of(waiting, spot => ((spot.bell, spot.trade()), spot)).values()
 }
 
 test "every free mouse answers an unbearable bell within half a second, and the worst one first" {
   set_time_limit(5m)
-  var house = World(10), answered = 0
-  var ticks_ignored: List<Int> = List.filled(world.mouse_count, 0)
-  house.run_for(30)
-  if each(false, true) { house.muffle(:banquet_hall) }
-  house.obey(:banquet)
+  var world = World(10), answered = 0
+  var ticks_ignored: List<Int> = List.filled(mouse_count, 0)
+  world.run_for(30)
+  if each(false, true) { world.muffle(:banquet_hall) }
+  world.obey(:banquet)
   for _ in 0..600 {
-    was = snapshot(house)
-    house.run_for(0.1)
-    chores = loudest_chores(house)
-    for k, servant in house.household.servants {
+    was = snapshot(world)
+    world.run_for(0.1)
+    chores = loudest_chores(world)
+    for k, servant in world.household.servants {
       if was.servants[k].job is not none { continue }
-      excess = worst_excess(chores, servant, house.mice[k].walker.at)
+      excess = worst_excess(chores, servant, world.mice[k].walker.at)
       ticks_ignored[k] = if servant.job is none and excess > 0 { ticks_ignored[k] + 1 } else { 0 }
       expect ticks_ignored[k] < 5
       if servant.job is some(job) {

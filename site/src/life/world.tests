@@ -202,11 +202,11 @@ test "soot can be dragged through every room, before any has been swept" {
 }
 
 test "every spill leaves soot under it, however much is on the floors and in paws already" {
-  var world = World(5), chance = Luck(each(1, 2))
+  var world = World(5), luck = Luck(each(1, 2))
   seconds_between: F32 = each(0, 0.02, 0.2)
   for _ in 0..600 {
-    room = plan.Room.all[chance.between(0, F32(plan.Room.all.size)).to_int_clamped()]
-    at = room.on_floor(chance.between(0, room.width() - 1), 0)
+    room = plan.Room.all[luck.between(0, F32(plan.Room.all.size)).to_int_clamped()]
+    at = room.on_floor(luck.between(0, room.width() - 1), 0)
     world.obey(:soot(at))
     floor = world.layout.find(room, :floor)
     for patch in floor.first..floor.end {
@@ -259,13 +259,13 @@ test "nobody goes on vacation from a trade that has no specialists" {
 
 // The viewer may do anything at any time, and the house has to catch up afterward.
 test "no chore is left undone after any run of emergencies" {
-  var world = World(8), chance = Luck(each(1, 2))
+  var world = World(8), luck = Luck(each(1, 2))
   frame_rate = each(10, 60)
   for round in 0..40 {
     world.obey(:banquet)
     world.obey(:vacation(Trade.all[round % trade_count]))
     for _ in 0..6 {
-      world.obey(:soot(shading.vec2(chance.between(0, 1280), chance.between(0, 630))))
+      world.obey(:soot(shading.vec2(luck.between(0, 1280), luck.between(0, 630))))
     }
 
     play_for(edit world, 3, frame_rate)

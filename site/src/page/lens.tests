@@ -1,36 +1,36 @@
 test "what's under the pointer stays there through a zoom and a drag" {
-  var view_of = Lens()
-  view_of.resize(1280, 640)
-  held = view_of.to_house(vec2(500, 300))
-  view_of.follow(Motion { x: 500, y: 300, scale: 4 })
-  view_of.follow(Motion { x: 560, y: 280, dx: 60, dy: -20 })
-  expect view_of.zoom == 4 and (view_of.to_window(held) - vec2(560, 280)).length() < 0.01
+  var lens = Lens()
+  lens.resize(1280, 640)
+  held = lens.to_house(vec2(500, 300))
+  lens.follow(Motion { x: 500, y: 300, scale: 4 })
+  lens.follow(Motion { x: 560, y: 280, dx: 60, dy: -20 })
+  expect lens.zoom == 4 and (lens.to_window(held) - vec2(560, 280)).length() < 0.01
 }
 
 test "the house can't be dragged or zoomed out of sight" (moves: List<(i16, i16, u8)>) {
-  var view_of = Lens()
-  view_of.resize(1280, 640)
+  var lens = Lens()
+  lens.resize(1280, 640)
   for (dx, dy, scale) in moves {
-    view_of.follow(Motion { x: 100, y: 100, dx: F64(dx), dy: F64(dy), scale: F64(scale) / 64 })
-    off_center = (view_of.center - scene_center).abs()
-    expect 1 <= view_of.zoom <= closest_zoom
+    lens.follow(Motion { x: 100, y: 100, dx: F64(dx), dy: F64(dy), scale: F64(scale) / 64 })
+    off_center = (lens.center - scene_center).abs()
+    expect 1 <= lens.zoom <= closest_zoom
     expect off_center.x < scene_size.x / 2 and off_center.y < scene_size.y / 2
   }
 }
 
 test "an upright window starts with the house filling its height" {
-  var view_of = Lens()
-  view_of.resize(390, 600)
-  expect view_of.camera().size.y.is_near(scene_size.y, 0.1)
+  var lens = Lens()
+  lens.resize(390, 600)
+  expect lens.camera().size.y.is_near(scene_size.y, 0.1)
 }
 
 // Enter acts on the middle of the window, so that has to go wherever a pointer can.
 test "the middle of an upright window can be moved down to the cellar's floor" {
-  var view_of = Lens()
-  view_of.resize(600, 900)
-  view_of.follow(Motion { x: 300, y: 450, scale: 100 })
-  view_of.follow(Motion { x: 300, y: 450, dy: -10_000 })
-  expect view_of.to_house(vec2(300, 450)).y > plan.floor_y(5, 1)
+  var lens = Lens()
+  lens.resize(600, 900)
+  lens.follow(Motion { x: 300, y: 450, scale: 100 })
+  lens.follow(Motion { x: 300, y: 450, dy: -10_000 })
+  expect lens.to_house(vec2(300, 450)).y > plan.floor_y(5, 1)
 }
 
 // Mice go anywhere from the attic's rafters to the cellar's floor, and to the end of the garden.
