@@ -17,12 +17,12 @@ test "the daybook has the waits of the same house, and no emergencies at first" 
   set_time_limit(5m)
   var twin = World(1)
   while twin.ticks < 420 { twin.run_for(0.1) }
-  book = read_daybook(twin)
+  daybook = read_daybook(twin)
   tab = open_tab("/")
   expect tab.count(css(".daybook")) == 0
   tab.click("Daybook")
   expect tab.texts(css(".waits th")) == ["Trade", "Mean", "Longest now", "Its room"]
-  expect tab.texts(css(".waits td")) == ([book.whole_house] + book.trades).flat_map(count => {
+  expect tab.texts(css(".waits td")) == ([daybook.whole_house] + daybook.trades).flat_map(count => {
     longest = count.longest else panic("nothing is waiting")
     name: Text = count.trade?.workers else "Whole house"
     [name, in_seconds(count.mean), in_seconds(longest.ticks), "{longest.room.title}"]

@@ -28,10 +28,10 @@ fn Onlooker.watch(edit self, edit world: World, seconds: F32) {
 }
 
 fn Onlooker.check_waits(self, world: World) {
-  book = read_daybook(world)
-  expect book.whole_house.trade is none
-    and book.trades.filter_map(count => count.trade) == Trade.all
-  for count in book.trades + [book.whole_house] {
+  daybook = read_daybook(world)
+  expect daybook.whole_house.trade is none
+    and daybook.trades.filter_map(count => count.trade) == Trade.all
+  for count in daybook.trades + [daybook.whole_house] {
     trades = Trade.all.filter(trade => count.trade is none or count.trade == trade)
     answers =
       @answers.filter(answer => answer.tick > world.ticks - 600 and trades.has(answer.trade))
@@ -103,12 +103,13 @@ test "after every kind of order and setting, the census and the daybook have the
   world.muffle(none)
   run(edit world, 150)
 
-  (census, book) = (take_census(world), read_daybook(world))
+  (census, daybook) = (take_census(world), read_daybook(world))
   expect census.trades.map(count => count.specialists) == [125, 164, 96, 148, 169, 198]
   expect census.learners == 58 and census.reserve == 542
-  expect book.whole_house.mean == 72
-  expect book.whole_house.longest == LongestWait { ticks: 134, room: :rose_bedroom }
-  expect book.marks.size == 10 and book.emergencies.all(entry => entry.ended is not none)
-  expect book.emergencies.map(entry => (entry.cause, entry.length(book.now), entry.novices.size))
-    == [(Cause.soot, 182, 0), (:banquet, 1679, 429)]
+  expect daybook.whole_house.mean == 72
+  expect daybook.whole_house.longest == LongestWait { ticks: 134, room: :rose_bedroom }
+  expect daybook.marks.size == 10 and daybook.emergencies.all(entry => entry.ended is not none)
+  expect daybook.emergencies.map(
+    entry => (entry.cause, entry.length(daybook.now), entry.novices.size)
+  ) == [(Cause.soot, 182, 0), (:banquet, 1679, 429)]
 }

@@ -19,7 +19,7 @@ pub view Plaques() {
   live doing = if running.is_practice_on { "learning" } else { "at work" }
 
   <div class="plaques" role="group" aria-label="Trades">
-    for count in running.latest.trades { <Plaque count={count}/> }
+    for count in running.census.trades { <Plaque count={count}/> }
     <div
       class="plaque reserve"
       role="group"
@@ -28,8 +28,8 @@ pub view Plaques() {
       data-tip="Mice with no trade. They sleep until a bell gets too loud."
     >
       <span class="name"><Icon name={icons.moon}/>"Reserve"</span>
-      <strong>{running.latest.reserve.with_commas()}</strong>
-      <small>"{running.latest.learners.with_commas()} {@doing}"</small>
+      <strong>{running.census.reserve.with_commas()}</strong>
+      <small>"{running.census.learners.with_commas()} {@doing}"</small>
     </div>
   </div>
 }

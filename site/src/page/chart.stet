@@ -7,7 +7,7 @@ import ./running
 import ./wording
 
 pub view Chart() {
-  live start = first_charted(running.book.now)
+  live start = first_charted(running.daybook.now)
   live longest = running.history.filter_map(sample => sample.mean_wait).max() else 0
   live largest = running.history.flat_map(sample => sample.sizes).max() else 0
 
@@ -54,14 +54,14 @@ view Plot(title: Str, start: Int, top: Int, unit: Int, children: view()) {
     >
       <path class="grid" d="M{start},{-top / 2}h{charted_ticks}"/>
       for tick in minutes_from(start) { <path class="grid" d="M{tick},0V{-top}"/> }
-      for k, mark in running.book.marks key k { <path class="mark" d="M{mark.tick},0V{-top}"/> }
+      for k, mark in running.daybook.marks key k { <path class="mark" d="M{mark.tick},0V{-top}"/> }
       children()
     </svg>
   </div>
 }
 
 view Flags(start: Int) {
-  live flags = plotting.flags_for(running.book.marks, start)
+  live flags = plotting.flags_for(running.daybook.marks, start)
 
   <ol
     class="flags"

@@ -23,9 +23,9 @@ pub fn step_staff(steps: Int) {
 
 pub view Mischief() {
   <div class="mischief" role="group" aria-label="Make work">
-    <button disabled={running.latest.banquet is not none} on.click={running.give(:banquet)}>
+    <button disabled={running.census.banquet is not none} on.click={running.give(:banquet)}>
       <Icon name={icons.party_popper}/>
-      if running.latest.banquet is some(serving) {
+      if running.census.banquet is some(serving) {
         "{serving.served} of {serving.total} dishes served"
       } else {
         "Throw a banquet"
@@ -41,9 +41,9 @@ pub view Mischief() {
 // It's for the cooks, unless the viewer has picked out another trade.
 view VacationButton(trade: Trade) {
   live workers = trade.workers.lower_ascii()
-  live absence = running.latest.absences.first_where(away => away.trade == trade)
+  live absence = running.census.absences.first_where(away => away.trade == trade)
   live has_specialists =
-    running.latest.trades.any(count => count.trade == trade and count.specialists > 0)
+    running.census.trades.any(count => count.trade == trade and count.specialists > 0)
 
   <button
     class="vacation"
@@ -84,13 +84,13 @@ pub view Management() {
     </label>
     <MuffleList/>
     <p class="absent">
-      if running.latest.away > 0 { <span>"{running.latest.away} on vacation"</span> }
-      if running.latest.leaving > 0 {
-        <span>"{running.latest.leaving.with_commas()} leaving"</span>
+      if running.census.away > 0 { <span>"{running.census.away} on vacation"</span> }
+      if running.census.leaving > 0 {
+        <span>"{running.census.leaving.with_commas()} leaving"</span>
       }
     </p>
     <p class="mean-wait">
-      "Mean wait " <strong>{wording.seconds(running.book.whole_house.mean)}</strong>
+      "Mean wait " <strong>{wording.seconds(running.daybook.whole_house.mean)}</strong>
     </p>
     <daybook.Opener/>
   </div>

@@ -34,7 +34,7 @@ fn close() {
 pub view Panel() {
   <aside id="daybook" class="daybook" aria-label="The daybook" tabindex="0">
     <header>
-      <h2>"Daybook " <small>{wording.clock(running.book.now)}</small></h2>
+      <h2>"Daybook " <small>{wording.clock(running.daybook.now)}</small></h2>
       <button class="ghost icon small" aria-label="Close the daybook" on.click={close()}>
         <Icon name={icons.x}/>
       </button>
@@ -43,11 +43,11 @@ pub view Panel() {
     <Waits/>
     <Chart/>
     <h3>"Latest emergencies"</h3>
-    if running.book.emergencies.is_empty() {
+    if running.daybook.emergencies.is_empty() {
       <p>"There have been none yet. Throw a banquet, or spill some soot."</p>
     }
     <ol class="emergencies">
-      for k, entry in running.book.emergencies key k { <Entry entry={entry}/> }
+      for k, entry in running.daybook.emergencies key k { <Entry entry={entry}/> }
     </ol>
   </aside>
 }
@@ -74,7 +74,7 @@ view Waits() {
     data_table.column("room", "Its room", sortable: false),
   ]
 
-  live rows = ([running.book.whole_house] + running.book.trades).map(row_of)
+  live rows = ([running.daybook.whole_house] + running.daybook.trades).map(row_of)
   live table = data_table.table(@rows, row => row.work, @columns)
 
   <data_table.Table table={@table} label="Waits" class="waits" cards={false}>
@@ -97,7 +97,7 @@ table changes(has_staff_changed: Bool, has_practice_changed: Bool) -> Str {
 }
 
 view Entry(entry: Emergency) {
-  length = wording.seconds(entry.length(running.book.now))
+  length = wording.seconds(entry.length(running.daybook.now))
 
   <li>
     <h4>

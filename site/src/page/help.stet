@@ -42,7 +42,7 @@ pub view Help<T: Copy + Equal + Owned>(commands: [Command<T>], on.close) {
     </p>
     <p>"Nothing is ever lost. Even the cinders are blacked, and go back on the heap."</p>
     <ul class="ledger">
-      for count in running.latest.goods {
+      for count in running.census.goods {
         <li>
           <strong>"{count.stored + count.in_rooms + count.carried} {plural(count.good)}"</strong>
           ": {count.stored} in store, {count.in_rooms} in use and {count.carried} being carried"

@@ -59,7 +59,7 @@ pub fn flags_for(marks: [Mark], start: Int) -> List<Flag> {
     width = (label.size * ten_letters / 10 + flag_padding) * charted_ticks / narrowest_chart
     from = if mark.tick + width <= start + charted_ticks { mark.tick } else { mark.tick - width }
 
-    // There may be hundreds, since each room that an arrow key passes in the list leaves a mark.
+    // A viewer can leave any number of marks, so the earlier flags are gone through just once.
     var is_taken = List.filled(flags.size + 1, false)
     for other in flags {
       if other.from < from + width and from < other.to { is_taken[other.row] = true }

@@ -29,8 +29,8 @@ pub table Pace | speed: F32 {
 
 pub var has_gpu: Bool? = none
 pub var pace = Pace.usual
-pub var latest = Census {}
-pub var book = Daybook {}
+pub var census = Census {}
+pub var daybook = Daybook {}
 
 // The three controls, which the house follows on the next frame.
 pub var staff: Staff = mouse_count
@@ -45,7 +45,7 @@ pub var spotlight: Trade? = none
 
 // The mouse that the viewer is following, and how it was at the last census.
 var followed: Size? = none
-pub var likeness: Portrait? = none
+pub var portrait: Portrait? = none
 
 // What the viewer has asked for since the last frame, and where they've clicked for a mouse.
 var orders: List<Order> = []
@@ -87,7 +87,7 @@ task play {
       advance(edit world, seconds * @pace.speed)
 
       // A pause can come between two censuses, and its figures are the ones that get studied.
-      if @pace == :paused and @book.now != world.ticks { describe(world) }
+      if @pace == :paused and @daybook.now != world.ticks { describe(world) }
       stage.fit_to(canvas)
       if @followed is some(k) {
         stage.track(world.mice[k].walker.at, seconds * max(@pace.speed, 1))
@@ -111,7 +111,7 @@ pub fn choose_muffled(room: Room?) { @muffled = room }
 
 pub fn follow_mouse_at(at: Vec2) { @click = at }
 
-pub fn stop_following() { (@followed, @likeness) = (none, none) }
+pub fn stop_following() { (@followed, @portrait) = (none, none) }
 
 // These make no work, so the dolls aren't told.
 fn follow_controls(edit world: World) {
@@ -133,9 +133,9 @@ fn carry_out_orders(edit world: World) {
 }
 
 fn describe(world: World) {
-  @latest = take_census(world)
-  @book = read_daybook(world)
-  @likeness = @followed.map(k => portrait_of(world, k))
+  @census = take_census(world)
+  @daybook = read_daybook(world)
+  @portrait = @followed.map(k => portrait_of(world, k))
 }
 
 // It stops at each tick to see whether a census is due.
@@ -155,8 +155,8 @@ fn advance(edit world: World, seconds: F32) {
 fn publish(world: World) {
   if world.ticks % census_ticks == 0 { describe(world) }
   if world.ticks % history_ticks == 0 {
-    sizes = @latest.trades.map(count => count.specialists)
-    @history.push(Sample { tick: world.ticks, mean_wait: @book.whole_house.mean, sizes })
+    sizes = @census.trades.map(count => count.specialists)
+    @history.push(Sample { tick: world.ticks, mean_wait: @daybook.whole_house.mean, sizes })
     if @history.size > history_length { _ = @history.remove(0) }
   }
 }
@@ -167,7 +167,7 @@ task ring_chimes {
   loop {
     // Waiting for a frame keeps a hidden tab quiet.
     _ = await Window.next_frame()
-    chimes.ring(@latest.trades)
+    chimes.ring(@census.trades)
     await sleep(500ms)
   }
 }

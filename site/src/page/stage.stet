@@ -20,8 +20,8 @@ var tracking = Tracking.off
 var is_welcoming = true
 
 // While the viewer holds the soot scuttle, a lone pointer spills and doesn't pan.
-var soot = Scuttle()
-pub live has_scuttle = @soot.is_held
+var scuttle = Scuttle()
+pub live has_scuttle = @scuttle.is_held
 
 task end_welcome {
   await sleep(20s)
@@ -37,14 +37,14 @@ task end_drags_on_leaving {
 }
 
 fn end_drags() {
-  _ = @soot.stop()
+  _ = @scuttle.stop()
   @pointers = gestures.Pointers.new()
 }
 
 pub fn toggle_scuttle() {
   // What's left of a press that was spilling mustn't pan, or count as a click on a mouse.
-  if @soot.pointer() is not none { end_drags() }
-  @soot.toggle()
+  if @scuttle.pointer() is not none { end_drags() }
+  @scuttle.toggle()
 }
 
 pub fn fit_to(canvas: HTMLCanvasElement) {
@@ -79,7 +79,7 @@ fn under(event: PointerEvent) -> Vec2 { @lens.to_house(vec2(F32(event.x), F32(ev
 fn press(event: PointerEvent) {
   if event.button != 0 { return }
   @pointers.press(event)
-  spill(@soot.press(event, under(event), @pointers.count() == 1))
+  spill(@scuttle.press(event, under(event), @pointers.count() == 1))
 }
 
 // Only a mouse or a pen can move without pressing. Not every browser gives a mouse a pressure.
@@ -90,18 +90,18 @@ fn is_pressed(event: PointerEvent) -> Bool {
 
 fn move(event: PointerEvent) {
   if not is_pressed(event) { return cancel(event) }
-  spill(@soot.drag(event, under(event)))
-  if @pointers.move(event) is some(motion) and @soot.pointer() is none { steer(motion) }
+  spill(@scuttle.drag(event, under(event)))
+  if @pointers.move(event) is some(motion) and @scuttle.pointer() is none { steer(motion) }
 }
 
 fn lift(event: PointerEvent) {
   was_tap = @pointers.lift(event)
-  if @soot.pointer() == event.id { return spill(@soot.stop()) }
+  if @scuttle.pointer() == event.id { return spill(@scuttle.stop()) }
   if was_tap { follow_mouse_at(under(event)) }
 }
 
 fn cancel(event: PointerEvent) {
-  if @soot.pointer() == event.id { _ = @soot.stop() }
+  if @scuttle.pointer() == event.id { _ = @scuttle.stop() }
   @pointers.cancel(event)
 }
 
@@ -138,7 +138,7 @@ pub view Stage() {
     ></canvas>
     if running.has_gpu == true { <RoomNames/> }
     <div class="aim"></div>
-    if running.likeness is some(mouse) {
+    if running.portrait is some(mouse) {
       <Card mouse={mouse} on.close={running.stop_following()}/>
     }
     if running.has_gpu == true { <Hint/> }

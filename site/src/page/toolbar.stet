@@ -21,7 +21,7 @@ type Action =
   | hurry
   | sound
   | explain
-  | let_go
+  | stop_following
 
 const commands: List<Command<Action>> = [
   Command { id: :banquet, label: "Throw a banquet", keys: "b" },
@@ -35,7 +35,7 @@ const commands: List<Command<Action>> = [
   Command { id: :hurry, label: "Fast forward", keys: "f" },
   Command { id: :sound, label: "Hear the bells", keys: "h" },
   Command { id: :explain, label: "How the house works", keys: "?" },
-  Command { id: :let_go, label: "Stop following a mouse", keys: "escape" },
+  Command { id: :stop_following, label: "Stop following a mouse", keys: "escape" },
 ]
 
 var listener = shortcuts.Listener()
@@ -62,7 +62,7 @@ fn perform(chosen: Action) {
     :hurry => running.toggle_pace(:hurried)
     :sound => chimes.toggle()
     :explain => @is_explaining = true
-    :let_go => running.stop_following()
+    :stop_following => running.stop_following()
   }
 }
 
