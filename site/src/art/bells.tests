@@ -1,3 +1,4 @@
+import ../life/helpers { middle_of, run }
 import ../looking { trade_by_hue }
 
 test "every chore in the house has a bell that's drawn" {
@@ -37,8 +38,8 @@ test "each bell has its trade's color, and swings as hard as its room's loudest 
 test "a muffled bell swings and ripples by its muffled ringing" {
   var world = World(1)
   world.muffle(:west_garret)
-  for room in [Room.west_garret, :east_garret] { world.obey(:soot(room.on_floor(145, 0))) }
-  while world.ticks < 20 { world.run_for(0.1) }
+  for room in [Room.west_garret, :east_garret] { world.obey(:soot(middle_of(room))) }
+  run(edit world, 2)
   [west, _, east, ..] = sprites(world) else panic("the garrets have no bells")
   expect west.clamor == 1200 / uproar and east.clamor == 2400 / uproar
   expect west.reach() < east.reach() and sprites(world).filter(bell => bell.is_muffled) == [west]

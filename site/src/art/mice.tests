@@ -1,6 +1,6 @@
 import ../life/haunts
+import ../life/helpers { in_library }
 import ../life/luck { Luck }
-import ../life/plan { Room }
 import ../life/portrait { mouse_near }
 import ../looking { trade_by_hue }
 import ../rules/trades { Good }
@@ -17,7 +17,7 @@ test "each mouse is drawn where it is, holding what the rules say that it holds"
   var world = World(1)
   world.run_for(80)
   if each(false, true) {
-    world.obey(:soot(Room.library.on_floor(100, 0)))
+    world.obey(:soot(in_library))
     world.run_for(20)
     world.obey(:vacation(:cooking))
     expect world.household.servants.any(servant => servant.carries(:soot))

@@ -1,3 +1,4 @@
+import ../rules/helpers { ring_for }
 import ../rules/tolerance { Tolerance }
 
 // A house whose one mouse minds the coal bells far more than the others.
@@ -6,10 +7,6 @@ fn household_with_stoker(layout: Layout) -> Household {
   tolerances[Int(Trade.stoking)] = Tolerance(500)
   household.hire(tolerances)
   household
-}
-
-fn ring_for(edit household: Household, ticks: Size) {
-  for _ in 0..ticks { household.ring() }
 }
 
 test "a bell rings as hard as its oldest chore, and then as hard as the next" {

@@ -1,17 +1,9 @@
 import shading { vec2 }
 import ./census { take_census }
-import ./managing { run, settled }
+import ./helpers { events, in_library, middle_of, run, settled, sooty_rooms }
 import ./plan { Room }
 import ./whims { Whims }
 import ./world { Order, World }
-
-const in_library = Room.library.on_floor(100, 0)
-
-fn events(world: World) -> List<Event> { world.chronicle.marks.map(mark => mark.event) }
-
-fn patches(world: World) -> Int {
-  Room.all.sum(room => world.count_in(world.layout.find(room, :floor), :used))
-}
 
 // Runs for a tick, and adds the mice that took one of these chores with no tolerance as low as a
 // specialist's.
@@ -76,7 +68,7 @@ test "spills join one emergency, which ends when the last patch is picked up" {
   expect world.chronicle == Chronicle()
 
   world.obey(:soot(in_library))
-  while patches(world) > 0 {
+  while not sooty_rooms(world).is_empty() {
     if world.ticks == 2420 { expect world.obey(:soot(Room.nursery.on_floor(100, 0))) }
     if world.ticks == 2450 { world.set_practice(false) }
     expect world.chronicle.emergencies.map(entry => entry.ended) == [none]
@@ -110,7 +102,7 @@ test "a spill in the very frame that the house is clean starts a new entry, and 
   for _ in 0..12 {
     starts.insert(0, world.ticks)
     world.obey(:soot(in_library))
-    while patches(world) > 0 { world.run_for(0.03) }
+    while not sooty_rooms(world).is_empty() { world.run_for(0.03) }
   }
 
   expect world.chronicle.emergencies.map(entry => entry.began) == starts[..10]
@@ -149,7 +141,7 @@ test "an order that comes to nothing leaves no trace in the house" {
 test "a spill counts only if it finds a bare patch, and forty in one place make one entry" {
   var world = settled(), counted = List<Int>()
   for turn in 1..=40 {
-    if world.obey(:soot(Room.library.on_floor(135, 0))) { counted.push(turn) }
+    if world.obey(:soot(middle_of(:library))) { counted.push(turn) }
   }
 
   expect counted == [1, 2, 3, 6, 8, 9]

@@ -1,8 +1,8 @@
 // Keeps a daybook of its own from outside, by comparing the house with how it was a frame before.
 import ./census { take_census }
 import ./chronicle { Cause }
+import ./helpers { in_library, middle_of, run, settled }
 import ./luck { Luck }
-import ./managing { run, settled }
 
 data Chore { trade: Trade, room: Room, first_rang: Int }
 data Answer { trade: Trade, waited: Int, tick: Int }
@@ -65,7 +65,7 @@ test "the waits are those that an onlooker notes, in a settled house and in one 
 
   world.set_staff(300)
   world.obey(:banquet)
-  world.obey(:soot(Room.library.on_floor(100, 0)))
+  world.obey(:soot(in_library))
   onlooker.watch_until(edit world, 360, edit luck)
   world.set_staff(2400)
   onlooker.watch_until(edit world, 380, edit luck)
@@ -79,7 +79,7 @@ test "the waits are still those that an onlooker notes while the cloth is moved 
   for round, room in rooms {
     world.muffle(room)
     world.obey(:banquet)
-    world.obey(:soot(Room.library.on_floor(100, 0)))
+    world.obey(:soot(in_library))
     onlooker.watch_until(edit world, 25 * (round + 1), edit luck)
   }
 
@@ -93,7 +93,7 @@ test "after every kind of order and setting, the census and the daybook have the
   world.obey(:vacation(:cooking))
   run(edit world, 30)
   world.set_staff(900)
-  world.obey(:soot(Room.library.on_floor(135, 0)))
+  world.obey(:soot(middle_of(:library)))
   run(edit world, 30)
   world.set_practice(false)
   world.muffle(:nursery)

@@ -2,20 +2,9 @@
 import ./census { take_census }
 import ./chronicle { Event }
 import ./haunts
+import ./helpers { run, settled }
 import ./plan
 import ./world { World }
-
-// It's four minutes into the first day, and nothing has been touched.
-pub fn settled() -> World {
-  var world = World(1)
-  run(edit world, 240)
-  world
-}
-
-// Goes by whole ticks, so that no rounding builds up.
-pub fn run(edit world: World, seconds: Int) {
-  for _ in 0..seconds * 10 { world.run_for(0.1) }
-}
 
 fn mean_wait(world: World) -> F64 {
   F64(world.waits.mean(none) else panic("no chore was taken")) / 10

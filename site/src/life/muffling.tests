@@ -3,14 +3,12 @@ import ../rules/trades { Trade }
 import ./census { take_census }
 import ./chronicle { Event }
 import ./daybook { LongestWait, read_daybook }
-import ./managing { run, settled }
+import ./helpers { events, in_library, middle_of, run, settled }
 import ./plan { Room }
 import ./portrait { portrait_of }
 import ./world { World }
 
-fn spill_in(edit world: World, room: Room) {
-  expect world.obey(:soot(room.on_floor(room.width() / 2, 0)))
-}
+fn spill_in(edit world: World, room: Room) { expect world.obey(:soot(middle_of(room))) }
 
 // The spots of the chores that are waiting in a room.
 fn waiting_in(world: World, room: Room) -> List<Int> {
@@ -140,7 +138,7 @@ test "each change leaves one mark, and a cloth that's off again before a tick ch
     == [(2400, Event.muffle(room))]
 
   world.muffle(none)
-  expect world.chronicle.marks.map(mark => mark.event) == [Event.muffle(room), :muffle(none)]
+  expect events(world) == [Event.muffle(room), :muffle(none)]
   run(edit world, 60)
   run(edit twin, 60)
   expect world.mice == twin.mice and world.household == twin.household
@@ -170,7 +168,7 @@ test "a muffled room is still served when it's been waiting a long time" {
 test "a house that's never muffled runs just as it did" {
   var world = settled()
   world.obey(:banquet)
-  world.obey(:soot(Room.library.on_floor(100, 0)))
+  world.obey(:soot(in_library))
   world.set_staff(600)
   run(edit world, 60)
   (spots, servants) = (world.household.spots, world.household.servants)

@@ -1,8 +1,7 @@
-import ../rules/ringing { Place, loudest }
+import ../rules/helpers { hall }
+import ../rules/ringing { loudest }
 import ../rules/tolerance { Tolerance }
 import ../rules/trades { trade_count }
-
-const hall = Place { storey: 3, x: 600 }
 
 test "a wait of 50 seconds counts in full, long after its bell is loudest, and for a minute" {
   var household = Household(), waits = Waits(2)

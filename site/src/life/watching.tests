@@ -4,6 +4,7 @@ import shading { Vec2, vec2 }
 import ../rules/servant { Job, Servant }
 import ../rules/spot { Spot }
 import ../rules/trades { Good, Trade }
+import ./helpers { in_library }
 import ./layout { Layout }
 import ./luck { Luck }
 import ./plan { Room }
@@ -214,7 +215,7 @@ test "the rules hold in every frame while the staff and practice keep changing" 
   world.run_for(100)
   for round, staff in [300, 2400, 900, 600, 600, 300, 300, 1500, 1200, 2400, 300, 2100] {
     give(edit world, :banquet)
-    give(edit world, :soot(Room.library.on_floor(100, 0)))
+    give(edit world, :soot(in_library))
     give(edit world, :vacation(Trade.all[round % 6]))
     manage(edit world, staff, round % 4 != 2)
     watch_until(edit world, world.seconds() + F64(1 + round % 3 * 9), frames, edit watch, edit luck)
@@ -231,7 +232,7 @@ test "the rules hold in every frame while the cloth is moved about a busy house"
   rooms: List<Room?> = [:banquet_hall, :library, :banquet_hall, none, :nursery, :library]
   for round, room in rooms {
     give(edit world, :banquet)
-    give(edit world, :soot(Room.library.on_floor(100, 0)))
+    give(edit world, :soot(in_library))
     muffle(edit world, room)
     watch_until(
       edit world,

@@ -1,9 +1,6 @@
-import ./plan { Room }
 import ../rules/trades { Trade }
-
-fn sooty_rooms(world: World) -> List<Room> {
-  Room.all.filter(room => world.count_in(world.layout.find(room, :floor), :used) > 0)
-}
+import ./helpers { sooty_rooms }
+import ./plan { Room }
 
 test "the dolls make their own emergencies, but only after a long quiet" {
   var whims = Whims(), world = World(1)

@@ -1,6 +1,7 @@
 import ../rules/ringing
 import ../rules/trades { Good, Trade }
 import ./census { take_census }
+import ./helpers { in_library, run, sooty_rooms }
 
 fn specialists(world: World, trade: Trade) -> Int {
   world.mice.count(body => body.is_specialist and body.trade == trade)
@@ -8,18 +9,13 @@ fn specialists(world: World, trade: Trade) -> Int {
 
 fn sleepers(world: World) -> Int { world.mice.count(body => body.purpose == :sleeping) }
 
-// The page goes by frames, which are much shorter than a tick.
-fn play_for(edit world: World, seconds: Int, frame_rate: Int) {
-  for _ in 0..seconds * frame_rate { world.run_for(1 / F32(frame_rate)) }
-}
-
 test "trades emerge from mice that had none, and a reserve stays in bed" {
   var world = World(each(1, 2))
   frame_rate = each(10, 60)
-  play_for(edit world, 5, frame_rate)
+  run(edit world, 5, frame_rate: frame_rate)
   expect Trade.all.all(trade => specialists(world, trade) == 0)
 
-  play_for(edit world, 175, frame_rate)
+  run(edit world, 175, frame_rate: frame_rate)
   expect Trade.all.all(trade => 50 < specialists(world, trade) < 300)
   expect sleepers(world) > 1000
 
@@ -154,7 +150,7 @@ test "the mice run to a banquet and to soot, and walk to everyday chores" {
   var world = World(5), runners = 0, walkers = 0
   world.run_for(60)
   world.obey(:banquet)
-  world.obey(:soot(plan.Room.library.on_floor(100, 0)))
+  world.obey(:soot(in_library))
   world.run_for(20)
   before = copy world.mice
   world.move_mice(0.1)
@@ -197,8 +193,7 @@ test "soot can be dragged through every room, before any has been swept" {
     for x in 15..room.width().to_int_clamped() by 30 { world.obey(:soot(room.on_floor(F32(x), 0))) }
   }
 
-  clean = plan.Room.all.filter(room => world.count_in(world.layout.find(room, :floor), :used) == 0)
-  expect clean == []
+  expect sooty_rooms(world) == plan.Room.all
 }
 
 test "every spill leaves soot under it, however much is on the floors and in paws already" {
@@ -220,7 +215,7 @@ test "every spill leaves soot under it, however much is on the floors and in paw
 
 test "a cloud of soot settles in a little over two seconds" {
   var world = World(5)
-  world.obey(:soot(plan.Room.library.on_floor(100, 0)))
+  world.obey(:soot(in_library))
   world.run_for(2)
   expect world.spills.clouds.size == 1
   world.run_for(0.3)
@@ -268,10 +263,10 @@ test "no chore is left undone after any run of emergencies" {
       world.obey(:soot(shading.vec2(luck.between(0, 1280), luck.between(0, 630))))
     }
 
-    play_for(edit world, 3, frame_rate)
+    run(edit world, 3, frame_rate: frame_rate)
   }
 
-  play_for(edit world, 240, frame_rate)
+  run(edit world, 240, frame_rate: frame_rate)
   expect world.banquet.dishes_left == 0 and world.household.in_store(:soot) == Good.soot.supply
   expect world.bells.all.all(bell => bell.loudness < 9000) and sleepers(world) > 1000
 }

@@ -1,6 +1,5 @@
+import ./helpers { hall, ring_for }
 import ./spot { State }
-
-const hall = Place { storey: 3, x: 600 }
 
 // A house with a spot for each good, and mice that can all bear a ringing of 900.
 fn small_household(mouse_count: Size) -> Household {
@@ -8,10 +7,6 @@ fn small_household(mouse_count: Size) -> Household {
   for good in Good.all { household.add_spot(good, hall) }
   for _ in 0..mouse_count { household.hire([Tolerance(900); trade_count]) }
   household
-}
-
-fn ring_for(edit household: Household, ticks: Size) {
-  for _ in 0..ticks { household.ring() }
 }
 
 test "a mouse bears ringing up to its tolerance, and takes the chore just past it" {
