@@ -1,5 +1,5 @@
 import shading { vec2 }
-import test_tabs { BoundingBox, BrowserTab, css, open_tab, role, wait }
+import test_tabs { BoundingBox, css, open_tab, role, wait }
 import extra/gestures { Motion }
 import ./life/carpets
 import ./life/census { take_census }
@@ -8,11 +8,14 @@ import ./life/plan { Room }
 import ./life/portrait { portrait_of }
 import ./life/world { World }
 import ./looking {
-  canvas, color_at, colors_above, colors_in, colors_on_floor, draw, is_flame, is_green, is_greenish,
-  is_pale, is_red, is_sooty, is_threadbare, is_white, marks, number_in, open_house, point_at,
-  trade_by_hue, trade_of_style, whole_house,
+  color_at, colors_above, colors_in, colors_on_floor, draw, is_flame, is_green, is_greenish,
+  is_pale, is_red, is_sooty, is_threadbare, is_white, trade_by_hue, trade_of_style,
 }
 import ./rules/trades { Trade }
+import ./visiting {
+  canvas, click_at, follow_dishwasher, is_paused, marks, number_in, open_house, opening_twin,
+  point_at, tab_through, whole_house,
+}
 
 with test_tabs
 
@@ -193,9 +196,7 @@ test "an order that makes no work doesn't put the dolls off" {
   set_time_limit(5m)
   tab = open_house()
   tab.click("Spill soot")
-  point_at(tab, whole_house(tab), vec2(1400, 100))
-  tab.pointer_down()
-  tab.pointer_up()
+  click_at(tab, vec2(1400, 100))
   tab.click("Fast forward")
 
   // With the head start, that's 142 seconds in the house.
@@ -236,16 +237,16 @@ test "soot lands where it's dragged, and the sweeps clear it" {
   whole = whole_house(tab)
   tab.click("Spill soot")
   expect tab.is_visible("Press or drag in any room to spill soot.")
-  point_at(tab, whole, Room.blue_bedroom.on_floor(60, 0))
+  point_at(tab, Room.blue_bedroom.on_floor(60, 0))
   tab.pointer_down()
   for step in 1..=3 {
-    point_at(tab, whole, Room.blue_bedroom.on_floor(60 + F32(step) * 50, 0))
+    point_at(tab, Room.blue_bedroom.on_floor(60 + F32(step) * 50, 0))
   }
 
   tab.pointer_up()
 
   // Once the button is up, a move spills nothing, and nor does the other button.
-  point_at(tab, whole, Room.nursery.on_floor(100, 0))
+  point_at(tab, Room.nursery.on_floor(100, 0))
   tab.right_click(canvas)
   wait(2500ms)
   draw(tab)
@@ -306,9 +307,7 @@ test "a click on a mouse follows it, with a marker and a card" {
   }) else panic("no heavy sleeper")
 
   bunk = twin.mice[sleeper].walker.at
-  point_at(tab, whole_house(tab), bunk - vec2(0, 4))
-  tab.pointer_down()
-  tab.pointer_up()
+  click_at(tab, bunk - vec2(0, 4))
   wait(4s)
   expect tab.texts(css(".mouse-card h2")) == [portrait_of(twin, sleeper).name]
   expect tab.texts(css(".mouse-card p")) == ["No trade yet", "Asleep in the attic"]
@@ -331,9 +330,7 @@ test "Escape stops following a mouse, and lets none go" {
   tab = open_house()
   tab.click("Daybook")
   tab.click("Pause")
-  point_at(tab, whole_house(tab), Room.long_garret.on_floor(270, 0.6))
-  tab.pointer_down()
-  tab.pointer_up()
+  click_at(tab, Room.long_garret.on_floor(270, 0.6))
   wait(300ms)
   expect tab.texts(css(".mouse-card .doing")) == ["Asleep in the attic"]
 
@@ -341,15 +338,6 @@ test "Escape stops following a mouse, and lets none go" {
   wait(300ms)
   expect tab.count(css(".mouse-card")) == 0
   expect tab.value("Staff") == "2400" and marks(tab).is_empty()
-}
-
-// Only a mouse with a job ever stands at the sinks.
-fn follow_dishwasher(tab: BrowserTab) {
-  tab.click("Pause")
-  point_at(tab, whole_house(tab), haunts.at_bench(:dishes, 0.5) - vec2(0, 4))
-  tab.pointer_down()
-  tab.pointer_up()
-  wait(600ms)
 }
 
 test "a working mouse's card says why it went, and has a gauge in each trade's color" {
@@ -382,9 +370,7 @@ test "with a trade picked out, a click on one of its mice doesn't follow a faded
     .filter(at => is_green(color_at(tab, whole, at)))
   expect aprons.size > 2
   for apron in aprons {
-    point_at(tab, whole, apron - vec2(0, 5))
-    tab.pointer_down()
-    tab.pointer_up()
+    click_at(tab, apron - vec2(0, 5))
     wait(300ms)
     expect tab.texts(css(".mouse-card hgroup p")) == ["One of the sweeps"]
     tab.click("Stop following")
@@ -454,11 +440,10 @@ test "Tab brings up every tip that a pointer can" {
   tab = open_tab("/")
   tab.resize(1440, 860)
   var tips = List<Text>()
-  while not tab.is_focused(css(".vacation")) {
-    tab.press("tab")
+  tab_through(tab, css(".vacation"), () => {
     wait(1s)
     tips.extend(tab.texts(role(:tooltip)))
-  }
+  })
 
   expect tips.size == tab.count(css("[data-tip]"))
   expect tips.has("The size of each trade, over up to six minutes")
@@ -479,7 +464,7 @@ test "holding any key down does just what one press does" {
   }
 
   // Those are F, H and S, since P takes over from F.
-  expect switched == 3 and tab.attribute("Pause", "aria-pressed") == "true"
+  expect switched == 3 and is_paused(tab)
 }
 
 test "the bells are silent until they're asked for, and then ring without a fault" {
@@ -491,22 +476,14 @@ test "the bells are silent until they're asked for, and then ring without a faul
   expect tab.attribute("Hear the bells", "aria-pressed") == "true"
 }
 
-// With no GPU, the house stands still after its head start, so the figures can be compared exactly.
 test "the board and the ledger show the census of the same house" {
   set_time_limit(5m)
-  var twin = World(1), history = List<List<Size>>()
-  while twin.ticks < 420 {
-    twin.run_for(0.1)
-    if twin.ticks % 20 == 0 {
-      history.push(take_census(twin).trades.map(count => count.specialists))
-    }
-  }
-
-  counts = take_census(twin)
-  expected = counts.trades.map(
+  (twin, readings) = opening_twin()
+  census = take_census(twin)
+  expected = census.trades.map(
     count => "{count.trade.workers} {count.specialists} {count.waiting} to do"
-  ) + ["Reserve {counts.reserve.with_commas()} {counts.learners} learning"]
-  expect counts.trades.all(count => count.specialists > 20 and count.waiting > 20)
+  ) + ["Reserve {census.reserve.with_commas()} {census.learners} learning"]
+  expect census.trades.all(count => count.specialists > 20 and count.waiting > 20)
   tab = open_tab("/")
   expect tab.texts(css(".plaque")) == expected
 
@@ -516,13 +493,15 @@ test "the board and the ledger show the census of the same house" {
     expect trade_of_style(tab.attribute(band, "fill") else "") == trade
     corners = (tab.attribute(band, "points") else "").words().list()
     expect corners.size == 23
-    for k, sizes in history { expect corners[k + 1] == "{k},{-sizes[..=Int(trade)].sum()}" }
+    for k, reading in readings {
+      expect corners[k + 1] == "{k},{-reading.sizes[..=Int(trade)].sum()}"
+    }
   }
 
   tab.click("How the house works")
   ledger = tab.texts(css(".ledger li"))
   expect ledger.map(line => line.cut(':').0) == ["900 plates", "600 sheets", "800 lumps of coal"]
-  for k, count in counts.goods {
+  for k, count in census.goods {
     expect ledger[k].ends_with(
       ": {count.stored} in store, {count.in_rooms} in use and {count.carried} being carried"
     )
@@ -587,14 +566,9 @@ test "in any window, every figure can be read, and nothing hides the followed mo
   tab = open_house()
 
   // Soot in every room gives the board its longest figures.
-  whole = whole_house(tab)
   tab.click("Spill soot")
   for room in Room.all {
-    for x in [50, 140, 230] {
-      point_at(tab, whole, room.on_floor(F32(x) * room.width() / 280, 0))
-      tab.pointer_down()
-      tab.pointer_up()
-    }
+    for x in [50, 140, 230] { click_at(tab, room.on_floor(F32(x) * room.width() / 280, 0)) }
   }
 
   tab.click("Spill soot")
@@ -624,10 +598,10 @@ test "in any window, every figure can be read, and nothing hides the followed mo
     // The daybook takes its room from the picture, and covers nothing.
     tab.press("d")
     expect not tab.overflows_horizontally(css(".daybook, .waits, .waits td, .waits th"))
-    (smaller, book) = (tab.bounding_box(canvas), tab.bounding_box(css(".daybook")))
+    (smaller, daybook) = (tab.bounding_box(canvas), tab.bounding_box(css(".daybook")))
     expect smaller.width * smaller.height > stage.width * stage.height * 0.4
-    expect book.width > 260 and book.height > 180 and book.x + book.width <= F64(width)
-    expect tab.bounding_boxes(css("canvas, .board, .toolbar")).all(box => not book.overlaps(box))
+    expect daybook.width > 260 and daybook.height > 180 and daybook.x + daybook.width <= F64(width)
+    expect tab.bounding_boxes(css("canvas, .board, .toolbar")).all(box => not daybook.overlaps(box))
     middle = BoundingBox { ..mouse, x: smaller.width / 2 - 8, y: smaller.height / 2 - 12 }
     expect not tab.bounding_box(css(".mouse-card")).overlaps(middle)
     tab.press("d")

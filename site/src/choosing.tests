@@ -1,7 +1,9 @@
 // Choosing from the Staff and Muffle lists by keyboard.
 import random
 import test_tabs { BrowserTab, css, open_tab, wait }
-import ./looking { marks, open_house, use_real_list, visit_another_tab }
+import ./visiting {
+  click_in, is_paused, marks, open_house, tab_to, tap_in, use_real_list, visit_another_tab,
+}
 
 with test_tabs
 
@@ -13,11 +15,6 @@ fn open_board() -> BrowserTab {
   use_real_list(tab)
   tab.press("d")
   tab
-}
-
-fn tab_to(tab: BrowserTab, list: Str) {
-  tab.press_in(if list == "Staff" { css(".vacation") } else { "Practice" }, "tab")
-  expect tab.is_focused(list)
 }
 
 fn press_each(tab: BrowserTab, keys: [Text]) {
@@ -34,6 +31,15 @@ fn keys_for(words: Str) -> List<Text> {
   }
 
   keys
+}
+
+test "Tab comes to Staff straight from the vacation's button, and to Muffle from Practice" {
+  set_time_limit(5m)
+  tab = open_board()
+  for (control, list) in [(css(".vacation"), "Staff"), ("Practice", "Muffle")] {
+    tab.press_in(control, "tab")
+    expect tab.is_focused(list)
+  }
 }
 
 test "typing the staff that's already chosen changes nothing, even in a banquet's entry" {
@@ -172,15 +178,9 @@ test "by any route through either list, the house gets just the choice where the
   }
 }
 
-fn click_the_word(tab: BrowserTab) {
-  tab.point_at(css(".muffle"), 8, 8)
-  tab.pointer_down()
-  tab.pointer_up()
-}
+fn click_the_word(tab: BrowserTab) { click_in(tab, css(".muffle"), 8, 8) }
 
 fn read_the_help(tab: BrowserTab) { press_each(tab, ["?", "escape"]) }
-
-fn is_paused(tab: BrowserTab) -> Bool { tab.attribute("Pause", "aria-pressed") == "true" }
 
 test "after a room is chosen by pointer, P pauses, even once the focus has been away" {
   set_time_limit(5m)
@@ -208,17 +208,14 @@ type Arrival = tab | shift_tab | click | click_on_word | tap_on_word
 
 fn arrive(tab: BrowserTab, way: Arrival) {
   match way {
-    :tab => tab_to(tab, "Muffle")
+    :tab => tab.press_in("Practice", "tab")
     :shift_tab => tab.press_in("Daybook", "shift+tab")
     :click => {
       tab.click("Muffle")
       tab.press("escape")
     }
     :click_on_word => click_the_word(tab)
-    :tap_on_word => {
-      tab.finger_down(css(".muffle"), 8, 8)
-      tab.finger_up()
-    }
+    :tap_on_word => tap_in(tab, css(".muffle"), 8, 8)
   }
 }
 

@@ -1,23 +1,18 @@
 // Reads the daybook back from the page.
-import shading { Vec2, vec2 }
+import shading { vec2 }
 import test_tabs { BrowserTab, css, open_tab, wait }
-import ./life/census { Census, take_census }
 import ./life/daybook { read_daybook }
+import ./life/helpers { in_library }
 import ./life/plan { Room }
-import ./life/world { World }
-import ./looking { open_house, point_at, trade_of_style, whole_house }
+import ./looking { trade_of_style }
 import ./rules/trades { Trade }
+import ./visiting { click_at, in_seconds, mark_labels, marks, open_house, opening_twin, tab_to }
 
 with test_tabs
 
-fn in_seconds(ticks: Int?) -> Text { ticks.map(n => "{(F64(n) / 10).to_fixed(1)} s") else "–" }
-
-// With no GPU, the house stands still after its head start, so the figures can be compared exactly.
 test "the daybook has the waits of the same house, and no emergencies at first" {
   set_time_limit(5m)
-  var twin = World(1)
-  while twin.ticks < 420 { twin.run_for(0.1) }
-  daybook = read_daybook(twin)
+  daybook = read_daybook(opening_twin().0)
   tab = open_tab("/")
   expect tab.count(css(".daybook")) == 0
   tab.click("Daybook")
@@ -47,14 +42,8 @@ fn corners(tab: BrowserTab, line: Str) -> List<(Int, Int)> {
 
 test "the chart has the same house's mean waits and trades, on scales that are true" {
   set_time_limit(5m)
-  var twin = World(1), means = List<(Int, Int)>(), censuses = List<(Int, Census)>()
-  while twin.ticks < 420 {
-    twin.run_for(0.1)
-    if twin.ticks % 20 != 0 { continue }
-    if twin.waits.mean(none) is some(mean) { means.push((twin.ticks, mean)) }
-    censuses.push((twin.ticks, take_census(twin)))
-  }
-
+  (_, readings) = opening_twin()
+  means = readings.filter_map(reading => (reading.tick, try reading.mean_wait))
   tab = open_tab("/")
   tab.click("Daybook")
   expect corners(tab, css(".plot .wait")) == means and means.size > 10
@@ -62,7 +51,7 @@ test "the chart has the same house's mean waits and trades, on scales that are t
     line = css(".plot .{trade.name}")
     expect trade_of_style(tab.attribute(line, "stroke") else "") == trade
     expect corners(tab, line)
-      == censuses.map(((tick, census)) => (tick, Int(census.trades[Int(trade)].specialists)))
+      == readings.map(reading => (reading.tick, Int(reading.sizes[Int(trade)])))
   }
 
   expect tab.texts(css(".scale span")) == ["20", "10", "0", "100", "50", "0"]
@@ -75,7 +64,7 @@ test "each mark on the chart says what it was, can be read on a phone, and scrol
   set_time_limit(8m)
   tab = open_house()
   tab.click("Spill soot")
-  spill(tab, Room.library.on_floor(100, 0))
+  click_at(tab, in_library)
   tab.click("Daybook")
   for key in ["b", "v", "t"] {
     wait(1s)
@@ -88,13 +77,12 @@ test "each mark on the chart says what it was, can be read on a phone, and scrol
   }
 
   wait(300ms)
-  labels = css(".flags li > :first-child")
-  expect tab.texts(labels)
+  expect marks(tab)
     == ["Soot", "Banquet", "Cooks' vacation", "Practice off", "Staff 300", "Staff 2,400"]
   expect tab.count(css(".plot .mark")) == 12
 
   tab.resize(320, 568)
-  (plot, boxes) = (tab.bounding_boxes(css(".plot svg"))[0], tab.bounding_boxes(labels))
+  (plot, boxes) = (tab.bounding_boxes(css(".plot svg"))[0], tab.bounding_boxes(mark_labels))
   for k, box in boxes {
     expect ((box.x - plot.x) / plot.width * 360).is_near(42.5 + F64(k), 0.5)
     expect boxes[..k].all(other => not box.overlaps(other))
@@ -103,7 +91,7 @@ test "each mark on the chart says what it was, can be read on a phone, and scrol
   // That's until 6:45.5 in the house, when the practice switch's mark is just six minutes old.
   tab.click("Fast forward")
   wait(89500ms)
-  expect tab.texts(labels)[..3] == ["Practice off", "Staff 300", "Staff 2,400"]
+  expect marks(tab)[..3] == ["Practice off", "Staff 300", "Staff 2,400"]
   expect tab.texts(css(".minutes span")) == List.filled_by(6, minute => "{minute + 1}:00")
   waits = corners(tab, css(".plot .wait"))
   expect waits[0].0 == 460 and waits.last()?.0 == 4040
@@ -125,27 +113,21 @@ test "a mark's stem passes behind the words of other marks, whichever way its fl
   wait(250ms * 29)
   for key in ["p", "t", "d"] { tab.press(key) }
   wait(250ms)
-  (flags, labels) = (tab.bounding_box(css(".flags")), css(".flags li > :first-child"))
-  own = tab.bounding_boxes(labels).last() else panic("there's no flag")
+  flags = tab.bounding_box(css(".flags"))
+  own = tab.bounding_boxes(mark_labels).last() else panic("there's no flag")
   stem = own.x + (if is_flipped { own.width - 0.5 } else { 0.5 })
   expect ((stem - flags.x) / flags.width * 360).is_near(F64(lowered + 35), 2)
 
   // What the pointer is on is what's drawn on top.
   var crossed = 0
-  for k, box in tab.bounding_boxes(labels) {
+  for k, box in tab.bounding_boxes(mark_labels) {
     if not (box.y < own.y and box.x < stem < box.x + box.width) { continue }
     tab.point_at(css(".flags"), stem - flags.x, box.y + box.height / 2 - flags.y)
-    expect tab.texts(css(".flags span:hover")) == [tab.texts(labels)[k]]
+    expect tab.texts(css(".flags span:hover")) == [marks(tab)[k]]
     crossed += 1
   }
 
   expect crossed >= 2
-}
-
-fn spill(tab: BrowserTab, at: Vec2) {
-  point_at(tab, whole_house(tab), at)
-  tab.pointer_down()
-  tab.pointer_up()
 }
 
 fn entries(tab: BrowserTab) -> List<Text> { tab.texts(css(".emergencies :is(span, p)")) }
@@ -157,11 +139,11 @@ test "an entry counts up in the house's time, says what changed, and ends below 
   tab.click("Pause")
   tab.click("Spill soot")
   wait(300ms)
-  spill(tab, vec2(1400, 100))
+  click_at(tab, vec2(1400, 100))
   wait(300ms)
   expect entries(tab).is_empty()
 
-  spill(tab, Room.library.on_floor(100, 0))
+  click_at(tab, in_library)
   wait(250ms)
   expect entries(tab) == [
     "Soot at 0:42",
@@ -173,7 +155,7 @@ test "an entry counts up in the house's time, says what changed, and ends below 
   tab.click("Fast forward")
   wait(500ms)
   tab.click("Pause")
-  spill(tab, Room.nursery.on_floor(100, 0))
+  click_at(tab, Room.nursery.on_floor(100, 0))
   wait(10s)
   tab.click("Practice")
   wait(250ms)
@@ -227,7 +209,7 @@ test "opening the daybook changes nothing in the house" {
 test "a keyboard opens the daybook, goes into it, and is put back when it's closed" {
   set_time_limit(5m)
   tab = open_tab("/")
-  while not tab.is_focused("Daybook") { tab.press("tab") }
+  tab_to(tab, "Daybook")
   tab.press("enter")
   expect tab.attribute("Daybook", "aria-expanded") == "true"
   tab.press("tab")

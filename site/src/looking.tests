@@ -1,24 +1,11 @@
-// Helpers for tests that open the page and look at its picture.
+// Helpers for tests that look at the page's picture and its colors.
 import shading { Vec2, vec2 }
-import test_tabs { BrowserTab, TestColor, css, open_blank_tab, wait }
+import test_tabs { BrowserTab, TestColor, wait }
 import ./life/layout { Kind, Layout }
 import ./life/plan { Room }
 import ./page/lens { Lens }
 import ./rules/trades { Trade }
-
-pub const canvas = css("canvas")
-
-// The GPU is a slow one in software, so it draws only when a test is about to look.
-pub fn open_house() -> BrowserTab {
-  tab = open_blank_tab()
-  tab.add_gpu()
-  tab.resize(1100, 692)
-  tab.set_frame_rate(4)
-  tab.set_gpu_drawing(false)
-  tab.visit("/")
-  wait(600ms)
-  tab
-}
+import ./visiting { canvas, whole_house }
 
 pub fn draw(tab: BrowserTab) {
   tab.set_gpu_drawing(true)
@@ -26,34 +13,9 @@ pub fn draw(tab: BrowserTab) {
   tab.set_gpu_drawing(false)
 }
 
-// Asking for the layout moves a test to Chromium, whose lists answer to keys.
-pub fn use_real_list(tab: BrowserTab) { expect tab.bounding_box("Muffle").width > 0 }
-
-pub fn visit_another_tab(tab: BrowserTab) {
-  tab.hide()
-  wait(250ms)
-  tab.show()
-}
-
-// The words on the chart's flags, once the daybook is open.
-pub fn marks(tab: BrowserTab) -> List<Text> { tab.texts(css(".flags li > :first-child")) }
-
-// The lens that the page starts with.
-pub fn whole_house(tab: BrowserTab) -> Lens {
-  var whole = Lens()
-  box = tab.bounding_box(canvas)
-  whole.resize(F32(box.width), F32(box.height))
-  whole
-}
-
 pub fn color_at(tab: BrowserTab, through: Lens, at: Vec2) -> TestColor {
   pixel = through.to_window(at)
   tab.color_at(canvas, F64(pixel.x), F64(pixel.y))
-}
-
-pub fn point_at(tab: BrowserTab, through: Lens, at: Vec2) {
-  pixel = through.to_window(at)
-  tab.point_at(canvas, F64(pixel.x), F64(pixel.y))
 }
 
 // A grid of colors from a rectangle of the house.
@@ -66,11 +28,6 @@ pub fn colors_in(tab: BrowserTab, through: Lens, from: Vec2, to: Vec2) -> List<T
 
 pub fn colors_on_floor(tab: BrowserTab, through: Lens, room: Room) -> List<TestColor> {
   colors_in(tab, through, room.on_floor(14, 0.25), room.on_floor(room.width() - 14, 0.85))
-}
-
-// The first word of an element's text, as a number.
-pub fn number_in(tab: BrowserTab, target: Str) -> Int {
-  tab.texts(target)[0].cut(' ').0.replace(",", "").to_int() else panic("it isn't a number")
 }
 
 pub fn colors_above(

@@ -1,9 +1,11 @@
 // The page's controls for the staff and practice.
-import shading
+import shading { vec2 }
 import test_tabs { BrowserTab, css, open_tab, wait }
 import ./life/haunts
-import ./life/world { World }
-import ./looking { colors_on_floor, draw, open_house, whole_house }
+import ./looking { colors_on_floor, draw }
+import ./visiting {
+  click_at, in_seconds, leading_number, number_in, open_house, opening_twin, whole_house,
+}
 
 with test_tabs
 
@@ -11,7 +13,7 @@ with test_tabs
 fn on_the_board(tab: BrowserTab) -> Int {
   figures = tab.texts(css(".plaque strong, .reserve small"))
     + tab.texts(css(".absent span")).filter(line => line.ends_with("on vacation"))
-  figures.sum(figure => figure.cut(' ').0.replace(",", "").to_int() else panic("it's {figure}"))
+  figures.sum(figure => leading_number(figure))
 }
 
 test "the board counts just the staff that's chosen, at once, even while the house is paused" {
@@ -48,9 +50,7 @@ test "the attic is seen to empty, and a followed mouse's card says that it was l
     < 10
 
   tab.click("Pause")
-  looking.point_at(tab, whole, haunts.tree_foot + shading.vec2(0, 30))
-  tab.pointer_down()
-  tab.pointer_up()
+  click_at(tab, haunts.tree_foot + vec2(0, 30))
   wait(300ms)
   expect tab.texts(css(".mouse-card p")) == ["Was let go", "Leaving for the tree"]
 
@@ -76,7 +76,7 @@ test "the practice switch ends the trades, and neither control puts the dolls of
 test "the board says that mice are at work, and not learning, while practice is off" {
   set_time_limit(5m)
   tab = open_tab("/")
-  count = looking.number_in(tab, css(".reserve small"))
+  count = number_in(tab, css(".reserve small"))
   tab.click("Practice")
   expect tab.texts(css(".reserve small")) == ["{count} at work"]
   tab.click("Practice")
@@ -103,11 +103,8 @@ test "keys work both controls, one step for each press, and stop at the ends" {
   expect tab.value("Staff") == "600" and on_the_board(tab) == 600
 }
 
-// With no GPU, the house stands still after its head start.
 test "the board has the house's mean wait" {
   set_time_limit(5m)
-  var twin = World(1)
-  while twin.ticks < 420 { twin.run_for(0.1) }
-  mean = F64(twin.waits.mean(none) else panic("no chore was taken")) / 10
-  expect open_tab("/").texts(css(".mean-wait")) == ["Mean wait {mean.to_fixed(1)} s"]
+  mean = opening_twin().0.waits.mean(none) else panic("no chore was taken")
+  expect open_tab("/").texts(css(".mean-wait")) == ["Mean wait {in_seconds(mean)}"]
 }

@@ -2,7 +2,8 @@
 import shading { vec2 }
 import test_tabs { BrowserTab, css, open_tab, wait }
 import ./life/plan { Room }
-import ./looking { draw, is_white, marks, open_house, use_real_list, whole_house }
+import ./looking { color_at, draw, is_white }
+import ./visiting { is_paused, marks, open_house, tab_to, use_real_list, whole_house }
 
 with test_tabs
 
@@ -36,7 +37,7 @@ fn with_cloth(tab: BrowserTab) -> List<Room> {
   Room.all.filter(room => {
     hook = vec2(room.middle(), plan.ceiling_y(room.storey))
     colors = List.filled_by(12, k => {
-      looking.color_at(tab, whole, hook + vec2(F32(k % 6) * 4 - 10, 18 + F32(k / 6) * 7))
+      color_at(tab, whole, hook + vec2(F32(k % 6) * 4 - 10, 18 + F32(k / 6) * 7))
     })
 
     colors.count(is_white) >= 7
@@ -81,7 +82,7 @@ test "a keyboard picks a room by its initial or by the arrows, and sets off none
   tab = open_house()
   use_real_list(tab)
   tab.press("d")
-  while not tab.is_focused("Muffle") { tab.press("tab") }
+  tab_to(tab, "Muffle")
   for key in ["l", "l", "down"] {
     tab.press(key)
     wait(1250ms)
@@ -103,8 +104,8 @@ test "after a click on the list, the page's keys still work, and don't move the 
   tab.type("Muffle", "Nursery")
   tab.press("p")
   expect tab.is_focused("Muffle") and tab.value("Muffle") == "nursery"
-  expect tab.attribute("Pause", "aria-pressed") == "true"
+  expect is_paused(tab)
 
   for key in ["tab", "shift+tab", "p"] { tab.press(key) }
-  expect tab.value("Muffle") == "pantry" and tab.attribute("Pause", "aria-pressed") == "true"
+  expect tab.value("Muffle") == "pantry" and is_paused(tab)
 }

@@ -1,6 +1,6 @@
 // Windows that are too small for the picture and the board together, as at a high browser zoom.
 import test_tabs { BrowserTab, becomes_true, css, open_tab, wait }
-import ./looking { canvas, marks, open_house }
+import ./visiting { canvas, marks, open_house, tab_to }
 
 with test_tabs
 
@@ -10,10 +10,6 @@ fn is_in_view(tab: BrowserTab, target: Str, width: Int, height: Int) -> Bool {
     and box.x + box.width < F64(width + 1)
     and box.y > -1
     and box.y + box.height < F64(height + 1)
-}
-
-fn tab_to(tab: BrowserTab, target: Str) {
-  while not tab.is_focused(target) { tab.press("tab") }
 }
 
 test "in a tiny window there's a picture, and a pointer or the keys can work the house" {

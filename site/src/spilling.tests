@@ -1,16 +1,14 @@
 // When the pointer spills soot, and when it doesn't.
 import random
-import test_tabs { BrowserTab, css, open_blank_tab, wait }
+import test_tabs { BrowserTab, css, wait }
+import ./life/helpers { middle_of }
 import ./life/plan { Room }
-import ./looking {
-  canvas, colors_in, draw, is_sooty, open_house, point_at, visit_another_tab, whole_house,
+import ./looking { colors_in, draw, is_sooty }
+import ./visiting {
+  canvas, click_at, open_house, pixel_of, point_at, tap_in, view_of, visit_another_tab, whole_house,
 }
 
 with test_tabs
-
-fn point_in(tab: BrowserTab, room: Room) {
-  point_at(tab, whole_house(tab), room.on_floor(room.width() / 2, 0))
-}
 
 // The house is paused, so that nothing is swept up before it's seen.
 fn open_with_soot() -> BrowserTab {
@@ -20,7 +18,7 @@ fn open_with_soot() -> BrowserTab {
 }
 
 // The rooms with soot in the middle of their floors. Even under a crowd, a third of that is black.
-fn sooty_rooms(tab: BrowserTab) -> List<Room> {
+fn rooms_seen_sooty(tab: BrowserTab) -> List<Room> {
   draw(tab)
   whole = whole_house(tab)
   Room.all.filter(room => {
@@ -33,24 +31,19 @@ fn sooty_rooms(tab: BrowserTab) -> List<Room> {
 test "after a drag whose release went to another tab, moving the pointer spills nothing" {
   set_time_limit(5m)
   tab = open_with_soot()
-  point_in(tab, :west_garret)
+  point_at(tab, middle_of(:west_garret))
   tab.pointer_down()
   visit_another_tab(tab)
   is_put_down = each(true, false)
   if is_put_down { tab.press("s") }
-  for room in [Room.rose_bedroom, :blue_bedroom, :fern_bedroom] { point_in(tab, room) }
+  for room in [Room.rose_bedroom, :blue_bedroom, :fern_bedroom] { point_at(tab, middle_of(room)) }
 
   // A test can't press again until it has let go.
   tab.pointer_up()
   if is_put_down { tab.press("s") }
-  point_in(tab, :nursery)
-  tab.pointer_down()
-  tab.pointer_up()
-  expect sooty_rooms(tab) == [:west_garret, :nursery]
+  click_at(tab, middle_of(:nursery))
+  expect rooms_seen_sooty(tab) == [:west_garret, :nursery]
 }
-
-// The part of the house that's shown.
-fn view_of(tab: BrowserTab) -> Text? { tab.attribute(css(".room-names"), "viewBox") }
 
 // A test can't lose a release, but it can send the move with no button down that would follow.
 fn release_unheard(tab: BrowserTab) { tab.fire_event(canvas, "pointermove") }
@@ -86,7 +79,7 @@ test "whatever the viewer does, soot falls just where they press or drag while t
   var luck = random.new(each(1..=4)), expected = List<Room>()
   var has_soot = true, is_button_down = false, is_dragging_soot = false
   for room in Room.all {
-    point_in(tab, room)
+    point_at(tab, middle_of(room))
     steps = steps_for(has_soot, is_button_down, is_dragging_soot)
     step = steps[luck.below(steps.size)]
     if is_dragging_soot or (step == :press and has_soot) { expected.push(room) }
@@ -104,7 +97,7 @@ test "whatever the viewer does, soot falls just where they press or drag while t
     is_dragging_soot = step == :press and has_soot
   }
 
-  expect sooty_rooms(tab) == expected and 5 < expected.size < 17
+  expect rooms_seen_sooty(tab) == expected and 5 < expected.size < 17
 }
 
 test "Enter spills in the ring, and only with the soot in hand" {
@@ -118,15 +111,8 @@ test "Enter spills in the ring, and only with the soot in hand" {
   expect tab.count(css(".emergencies li", showing: "Soot")) == if has_soot { 1 } else { 0 }
 }
 
-fn open_phone() -> BrowserTab {
-  tab = open_blank_tab()
-  tab.add_gpu()
-  tab.add_touch_screen()
-  tab.resize(390, 800)
-  tab.set_frame_rate(4)
-  tab.set_gpu_drawing(false)
-  tab.visit("/")
-  wait(600ms)
+fn open_paused_phone() -> BrowserTab {
+  tab = open_house(is_on_phone: true)
   tab.tap("Pause")
   tab
 }
@@ -151,20 +137,19 @@ fn spread_fingers(tab: BrowserTab) {
 
 test "a pinch zooms with the soot in hand just as without, and then a tap spills" {
   set_time_limit(5m)
-  plain = open_phone()
+  plain = open_paused_phone()
   before = view_of(plain)
   spread_fingers(plain)
   zoomed = view_of(plain)
   plain.close()
 
-  tab = open_phone()
+  tab = open_paused_phone()
   tab.tap("Spill soot")
   spread_fingers(tab)
   expect view_of(tab) == zoomed and zoomed != before
   expect not has_spilled(tab) and tab.attribute("Spill soot", "aria-pressed") == "true"
 
-  tab.finger_down(canvas, 100, 270)
-  tab.finger_up()
+  tap_in(tab, canvas, 100, 270)
   expect has_spilled(tab)
   draw(tab)
   expect is_sooty(tab.color_at(canvas, 100, 270))
@@ -175,12 +160,12 @@ type Ending = lift | cancel | put_down
 test "a resting finger spills when it lifts, unless it's canceled or the soot is put down first" {
   set_time_limit(5m)
   ending = each(Ending.all)
-  tab = open_phone()
+  tab = open_paused_phone()
   tab.tap("Spill soot")
 
   // There are sleepers here, so a tap would follow one.
-  pixel = whole_house(tab).to_window(Room.long_garret.on_floor(100, 0.6)).to_f64()
-  tab.finger_down(canvas, pixel.x, pixel.y)
+  (x, y) = pixel_of(tab, Room.long_garret.on_floor(100, 0.6))
+  tab.finger_down(canvas, x, y)
   wait(2s)
   expect not has_spilled(tab)
 
@@ -195,8 +180,7 @@ test "a resting finger spills when it lifts, unless it's canceled or the soot is
   tab.press("d")
   if ending != :put_down { tab.press("s") }
   wait(300ms)
-  tab.finger_down(canvas, pixel.x, pixel.y)
-  tab.finger_up()
+  tap_in(tab, canvas, x, y)
   wait(300ms)
   expect tab.count(css(".mouse-card")) == 1
 }
@@ -252,11 +236,11 @@ fn views_after_pinches(tab: BrowserTab, has_soot: Bool) -> List<Text?> {
 
 test "any gesture of several fingers moves the view as it does with no soot, and spills nothing" {
   set_time_limit(5m)
-  plain = open_phone()
+  plain = open_paused_phone()
   expected = views_after_pinches(plain, false)
   plain.close()
 
-  tab = open_phone()
+  tab = open_paused_phone()
   expect views_after_pinches(tab, true) == expected and Set.of(expected).size > 6
   expect not has_spilled(tab)
 }
@@ -267,18 +251,14 @@ test "one finger spills all along a drag, quick or slow, even while a mouse hove
   rooms = [Room.west_garret, :rose_bedroom, :guest_room]
   is_slow = each(true, false)
   for k, room in rooms {
-    pixel = whole_house(tab).to_window(room.on_floor(room.width() / 2, 0)).to_f64()
-    if k == 0 {
-      tab.finger_down(canvas, pixel.x, pixel.y)
-    } else {
-      tab.finger_move(canvas, pixel.x, pixel.y)
-    }
+    (x, y) = pixel_of(tab, middle_of(room))
+    if k == 0 { tab.finger_down(canvas, x, y) } else { tab.finger_move(canvas, x, y) }
 
-    point_in(tab, :kitchen)
+    point_at(tab, middle_of(:kitchen))
     if is_slow { wait(250ms) }
   }
 
   // A slow drag's soot doesn't wait for the finger to lift.
   if not is_slow { tab.finger_up() }
-  expect sooty_rooms(tab) == rooms
+  expect rooms_seen_sooty(tab) == rooms
 }
