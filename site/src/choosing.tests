@@ -81,6 +81,24 @@ test "only the room where the viewer stops is muffled and marked" {
   expect marks(tab) == ["Long garret", "Nursery"] and tab.value("Muffle") == "nursery"
 }
 
+test "a keyboard picks a room by its initial or by the arrows, and sets off none of the page's keys" {
+  set_time_limit(5m)
+  tab = open_house()
+  use_real_list(tab)
+  tab.press("d")
+  tab_to(tab, "Muffle")
+  for key in ["l", "l", "down"] {
+    tab.press(key)
+    wait(1250ms)
+  }
+
+  expect marks(tab) == ["Long garret", "Library", "Breakfast room"] and tab.value("Staff") == "2400"
+
+  tab.press("?")
+  expect tab.has_text(css(".help"), "ties a cloth round one room's bells")
+  expect tab.has_text(css(".help"), "counts after a second without a key")
+}
+
 test "a pointer's choice, Enter, L and R count at once, in place of what was being passed" {
   set_time_limit(5m)
   tab = open_board()
@@ -181,6 +199,21 @@ test "by any route through either list, the house gets just the choice where the
 fn click_the_word(tab: BrowserTab) { click_in(tab, css(".muffle"), 8, 8) }
 
 fn read_the_help(tab: BrowserTab) { press_each(tab, ["?", "escape"]) }
+
+test "after a click on the list, the page's keys still work, and don't move the cloth" {
+  set_time_limit(5m)
+  tab = open_tab("/")
+  use_real_list(tab)
+  tab.click("Muffle")
+  tab.press("escape")
+  tab.type("Muffle", "Nursery")
+  tab.press("p")
+  expect tab.is_focused("Muffle") and tab.value("Muffle") == "nursery"
+  expect is_paused(tab)
+
+  for key in ["tab", "shift+tab", "p"] { tab.press(key) }
+  expect tab.value("Muffle") == "pantry" and is_paused(tab)
+}
 
 test "after a room is chosen by pointer, P pauses, even once the focus has been away" {
   set_time_limit(5m)

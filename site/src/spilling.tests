@@ -3,7 +3,7 @@ import random
 import test_tabs { BrowserTab, css, wait }
 import ./life/helpers { middle_of }
 import ./life/plan { Room }
-import ./looking { colors_in, draw, is_sooty }
+import ./looking { colors_in, colors_on_floor, draw, is_sooty }
 import ./visiting {
   canvas, click_at, open_house, pixel_of, point_at, tap_in, view_of, visit_another_tab, whole_house,
 }
@@ -26,6 +26,33 @@ fn rooms_seen_sooty(tab: BrowserTab) -> List<Room> {
     floor = colors_in(tab, whole, room.on_floor(middle - 22, 0.3), room.on_floor(middle + 22, 0.8))
     floor.count(is_sooty) > floor.size / 6
   })
+}
+
+test "soot lands where it's dragged, and the sweeps clear it" {
+  set_time_limit(5m)
+  tab = open_house()
+  whole = whole_house(tab)
+  tab.click("Spill soot")
+  expect tab.is_visible("Press or drag in any room to spill soot.")
+  point_at(tab, Room.blue_bedroom.on_floor(60, 0))
+  tab.pointer_down()
+  for step in 1..=3 {
+    point_at(tab, Room.blue_bedroom.on_floor(60 + F32(step) * 50, 0))
+  }
+
+  tab.pointer_up()
+
+  // Once the button is up, a move spills nothing, and nor does the other button.
+  point_at(tab, Room.nursery.on_floor(100, 0))
+  tab.right_click(canvas)
+  wait(2500ms)
+  draw(tab)
+  expect colors_on_floor(tab, whole, :blue_bedroom).count(is_sooty) > 140
+  expect colors_on_floor(tab, whole, :nursery).count(is_sooty) < 15
+
+  wait(30s)
+  draw(tab)
+  expect colors_on_floor(tab, whole, :blue_bedroom).count(is_sooty) < 15
 }
 
 test "after a drag whose release went to another tab, moving the pointer spills nothing" {

@@ -127,8 +127,15 @@ pub fn marks(tab: BrowserTab) -> List<Text> { tab.texts(mark_labels) }
 
 pub fn number_in(tab: BrowserTab, target: Str) -> Int { leading_number(tab.texts(target)[0]) }
 
-pub fn leading_number(words: Str) -> Int {
+fn leading_number(words: Str) -> Int {
   words.cut(' ').0.replace(",", "").to_int() else panic("{words} doesn't start with a number")
+}
+
+// What the board's trades, reserve, learners and vacationers add up to.
+pub fn staff_on_board(tab: BrowserTab) -> Int {
+  figures = tab.texts(css(".plaque strong, .reserve small"))
+    + tab.texts(css(".absent span")).filter(line => line.ends_with("on vacation"))
+  figures.sum(figure => leading_number(figure))
 }
 
 // A number of ticks, as the page should write it.
