@@ -22,13 +22,15 @@ pub fn Banquet.new(board: Fixture) -> Banquet {
 
 pub fn Banquet.dish_count(self) -> Int { @seats.size * courses }
 
-// There's only one hall, so this does nothing while a banquet is going on.
-pub fn Banquet.throw(edit self, edit luck: Luck) {
-  if @dishes_left > 0 { return }
+// Returns whether it began. There's only one hall, so none can while another is going on.
+pub fn Banquet.throw(edit self, edit luck: Luck) -> Bool {
+  if @dishes_left > 0 { return false }
   @dishes_left = @dish_count()
   for edit seat in @seats {
     seat = Seat { courses_left: courses, timer: luck.between(0.5, 5) }
   }
+
+  true
 }
 
 pub fn Banquet.go_on_for(edit self, seconds: F32, edit household: Household, edit luck: Luck) {

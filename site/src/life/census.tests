@@ -1,5 +1,5 @@
 import ../rules/servant { Servant }
-import ./world { mouse_count }
+import ./staff { mouse_count }
 
 test "the census counts every mouse, every waiting chore and every plate once" {
   var world = World(1)

@@ -1,9 +1,15 @@
 // What has happened in the house lately, and how each emergency went. Times are in ticks.
+//
+// The methods are in the order of an entry's life. `begin` makes it, `note` and `note_novices` add
+// to it while it's going on, and `end_if_over` finishes it.
 import ../rules/household { Household }
 import ../rules/trades { Trade }
+import ./banquet { Banquet }
+import ./mouse { Mouse }
 import ./plan { Room }
+import ./spills
+import ./staff { Staff }
 import ./waits { Taking }
-import ./world { Staff }
 
 pub const charted_ticks = 3600
 const emergencies_kept = 10
@@ -31,25 +37,30 @@ pub type Chronicle {
   pub readonly marks: List<Mark> = [],
 }
   claim @emergencies.size <= 10
-  // Only `note` adds an entry, and an entry that's finished never changes.
-  claim every method except [note] {
+  // Only `begin` adds an entry, and an entry that's finished never changes.
+  claim every method except [begin] {
     @emergencies.size == old @emergencies.size
       and every k, was in old @emergencies { was.ended is none or identical(@emergencies[k], was) }
   }
 
 pub fn Chronicle.new() -> Chronicle { Chronicle {} }
 
-pub fn Chronicle.note(edit self, event: Event, now: Int, household: Household) {
+pub fn Chronicle.begin(edit self, cause: Cause, now: Int, household: Household) {
+  claim @marks == old @marks + [Mark { tick: now, event: :emergency(cause) }]
+  claim @emergencies.size == min(old @emergencies.size + 1, 10)
+  claim @emergencies[0].is_going_on(cause) and @emergencies[0].began == now
+  claim every k in 1..@emergencies.size { identical(@emergencies[k], (old @emergencies)[k - 1]) }
+
+  @marks.push(Mark { tick: now, event: :emergency(cause) })
+  (staff, was_practice_on) = (household.staff(), household.is_practice_on)
+  @emergencies.insert(0, Emergency { cause, began: now, staff, was_practice_on })
+  @emergencies.truncate(emergencies_kept)
+}
+
+// Marks a vacation or a change of a control.
+pub fn Chronicle.note(edit self, event: Event, now: Int) {
+  proved require event is not :emergency(_)
   claim @marks == old @marks + [Mark { tick: now, event }]
-  claim if event is :emergency(cause) {
-    @emergencies.size == min(old @emergencies.size + 1, 10)
-      and @emergencies[0].is_going_on(cause)
-      and @emergencies[0].began == now
-      and every k in 1..@emergencies.size { identical(@emergencies[k], (old @emergencies)[k - 1]) }
-  } else {
-    @emergencies.size == old @emergencies.size
-      and every k, was in old @emergencies { was.ended is none or identical(@emergencies[k], was) }
-  }
 
   @marks.push(Mark { tick: now, event })
   for edit entry in @emergencies {
@@ -57,29 +68,57 @@ pub fn Chronicle.note(edit self, event: Event, now: Int, household: Household) {
     if event is :staff(_) { entry.has_staff_changed = true }
     if event is :practice(_) { entry.has_practice_changed = true }
   }
-
-  if event is :emergency(cause) {
-    (staff, was_practice_on) = (household.staff(), household.is_practice_on)
-    @emergencies.insert(0, Emergency { cause, began: now, staff, was_practice_on })
-    @emergencies.truncate(emergencies_kept)
-  }
 }
 
 // A chore that was ringing before the emergency began, such as an earlier banquet's dirty plate,
 // isn't one of its own.
-pub fn Chronicle.note_novice(edit self, cause: Cause, taking: Taking) {
-  for edit entry in @emergencies {
-    if entry.is_going_on(cause) and taking.first_rang > entry.began {
-      entry.novices.add(taking.mouse)
+pub fn Chronicle.note_novices(
+  edit self,
+  takings: [Taking],
+  mice: [Mouse],
+  household: Household,
+  banquet: Banquet,
+) {
+  for taking in takings {
+    if mice[taking.mouse].is_specialist { continue }
+    cause = cause_of(taking.spot, household, banquet) else continue
+    for edit entry in @emergencies {
+      if entry.is_going_on(cause) and taking.first_rang > entry.began {
+        entry.novices.add(taking.mouse)
+      }
     }
   }
 }
 
-pub fn Chronicle.end(edit self, cause: Cause, now: Int) {
-  claim not @is_going_on(cause)
+// It's none for an everyday chore.
+fn cause_of(spot: Size, household: Household, banquet: Banquet) -> Cause? {
+  if household.spots[spot].good == :soot { return :soot }
+  if banquet.table.first <= spot < banquet.table.end { :banquet } else { none }
+}
 
+pub fn Chronicle.end_if_over(
+  edit self,
+  cause: Cause,
+  now: Int,
+  household: Household,
+  banquet: Banquet,
+) {
+  claim if is_over(cause, household, banquet) {
+    not @is_going_on(cause)
+  } else {
+    identical(self, old self)
+  }
+
+  if not (@is_going_on(cause) and is_over(cause, household, banquet)) { return }
   for edit entry in @emergencies {
     if entry.is_going_on(cause) { entry.ended = now }
+  }
+}
+
+fn is_over(cause: Cause, household: Household, banquet: Banquet) -> Bool {
+  match cause {
+    :banquet => banquet.dishes_left == 0
+    :soot => spills.is_clean(household)
   }
 }
 

@@ -151,3 +151,16 @@ test "a spill counts only if it finds a bare patch, and forty in one place make 
     == [(2400, some(2548))]
   expect world.waits.mean(none) == 66 and take_census(world).reserve == 1505
 }
+
+test "a spill joins the soot that's still there, even once its entry has dropped off the list" {
+  set_time_limit(5m)
+  var world = settled(), banquets = 0
+  while banquets < 10 {
+    world.obey(:soot(middle_of(:west_garret)))
+    if world.obey(:banquet) { banquets += 1 }
+    world.run_for(0.1)
+  }
+
+  expect world.obey(:soot(in_library)) and not events(world).has(:emergency(:soot))
+  expect world.chronicle.emergencies.map(entry => entry.cause) == List.filled(10, Cause.banquet)
+}

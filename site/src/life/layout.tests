@@ -1,4 +1,4 @@
-import ./world
+import ./staff { mouse_count }
 
 test "every spot is inside its own room" {
   expect Layout().sites.all(site => plan.room_at(site.at) == site.room)
@@ -15,7 +15,7 @@ test "the house owns enough to fill every table, bed and grate at once" {
 // Soot is never lost, so there's some left to spill for as long as any patch of floor is bare.
 test "the house owns enough soot to cover every floor while every mouse is carrying some" {
   patches = Layout().empty_household().spots.count(spot => spot.good == :soot)
-  expect patches + world.mouse_count <= Good.soot.supply
+  expect patches + mouse_count <= Good.soot.supply
 }
 
 test "no two pieces of furniture overlap" {

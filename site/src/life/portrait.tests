@@ -1,4 +1,4 @@
-import ./world { mouse_count }
+import ./staff { mouse_count }
 
 expect Set.of(List.filled_by(mouse_count, k => name_of(k))).size == mouse_count
 

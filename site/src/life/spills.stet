@@ -15,15 +15,19 @@ pub type Spills { pub readonly clouds: List<Cloud> = [] }
 
 pub fn Spills.new() -> Spills { Spills {} }
 
-// It lands on the floor below `at`, thickest in the middle, and doesn't go through walls.
+// No floor has any soot on it.
+pub fn is_clean(household: Household) -> Bool { not household.spots.any(spot => spot.holds(:soot)) }
+
+// Returns whether any fell. It lands on the floor below `at`, thickest in the middle, and doesn't
+// go through walls.
 pub fn Spills.spill(
   edit self,
   at: Vec2,
   edit household: Household,
   layout: Layout,
   edit luck: Luck,
-) {
-  room = plan.room_at(at) else return
+) -> Bool {
+  room = plan.room_at(at) else return false
   floor = layout.find(room, :floor)
   left_before = household.in_store(:soot)
   for patch in floor.first..floor.end {
@@ -31,7 +35,9 @@ pub fn Spills.spill(
     if (layout.sites[patch].at.x - at.x).abs() < reach { household.drop_soot(patch) }
   }
 
-  if household.in_store(:soot) < left_before { @clouds.push(Cloud { at }) }
+  if household.in_store(:soot) == left_before { return false }
+  @clouds.push(Cloud { at })
+  true
 }
 
 pub fn Spills.settle_for(edit self, seconds: F32) {

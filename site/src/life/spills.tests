@@ -4,9 +4,9 @@ import ./plan { Room }
 fn sooty_after_spill(at: Vec2) -> List<layout.Site> {
   layout = Layout()
   var household = layout.empty_household(), luck = Luck(1), spills = Spills()
-  spills.spill(at, edit household, layout, edit luck)
+  has_fallen = spills.spill(at, edit household, layout, edit luck)
   sooty = List.filled_by(layout.sites.size, k => k).filter(k => household.spots[k].holds(:soot))
-  expect spills.clouds.is_empty() == sooty.is_empty()
+  expect spills.clouds.is_empty() == sooty.is_empty() and has_fallen != sooty.is_empty()
   sooty.map(k => layout.sites[k])
 }
 

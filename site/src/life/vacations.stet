@@ -22,18 +22,21 @@ pub fn Vacations.towel_of(self, mouse: Size) -> Size {
 }
 
 // Sends the specialists who are keenest on this trade, unless it has a party away already.
-pub fn Vacations.send_best(edit self, trade: Trade, edit household: Household) {
-  if @trips.any(trip => trip.trade == trade) { return }
+// Returns whether any went.
+pub fn Vacations.send_best(edit self, trade: Trade, edit household: Household) -> Bool {
+  if @trips.any(trip => trip.trade == trade) { return false }
   var party = List<Size>()
   for k, servant in household.servants {
     if servant.is_on_vacation or servant.is_let_go { continue }
     if servant.tolerance(trade) <= specialist_level { party.push(k) }
   }
 
+  if party.is_empty() { return false }
   party.sort_by(k => household.servants[k].tolerance(trade))
   party.truncate(largest_party)
   for k in party { household.set_vacation(k, true) }
-  if not party.is_empty() { @trips.push(Trip { trade, party }) }
+  @trips.push(Trip { trade, party })
+  true
 }
 
 // Those who've been let go leave their parties for good, and a trip with nobody left is over.

@@ -18,7 +18,7 @@ test "the 110 keenest of a trade go, however they were hired" {
   trade = Trade.all[each(0..trade_count)]
   var household = Household(), vacations = Vacations()
   for k in 0..120 { hire(edit household, [trade], 3000 - k) }
-  vacations.send_best(trade, edit household)
+  expect vacations.send_best(trade, edit household)
   expect away(household) == List.filled_by(110, k => k + 10)
 }
 
@@ -27,7 +27,7 @@ test "only specialists go, and only those of that trade" {
   hire(edit household, [:beds], 3201)
   hire(edit household, [:beds], 3200)
   hire(edit household, [:laundry], 400)
-  vacations.send_best(:beds, edit household)
+  expect vacations.send_best(:beds, edit household)
   expect away(household) == [1]
 }
 
@@ -36,9 +36,9 @@ test "two parties each stay 90 seconds, and a mouse with both trades goes only w
   hire(edit household, [:dishes], 500)
   hire(edit household, [:dishes, :beds], 500)
   hire(edit household, [:beds], 500)
-  vacations.send_best(:dishes, edit household)
+  expect vacations.send_best(:dishes, edit household)
   vacations.go_on_for(30, edit household)
-  vacations.send_best(:beds, edit household)
+  expect vacations.send_best(:beds, edit household)
   expect vacations.trips.map(trip => trip.party) == [[0, 1], [2]]
 
   vacations.go_on_for(59, edit household)
@@ -56,10 +56,10 @@ test "a mouse that's let go leaves its party for good, and isn't picked for anot
   hire(edit household, [:dishes], 500)
   hire(edit household, [:dishes, :beds], 600)
   hire(edit household, [:beds], 400)
-  vacations.send_best(:dishes, edit household)
+  expect vacations.send_best(:dishes, edit household)
   household.set_staff(2)
   vacations.keep_only_staff(household)
-  vacations.send_best(:beds, edit household)
+  expect vacations.send_best(:beds, edit household)
   expect vacations.trips.map(trip => trip.party) == [[0], [2]] and away(household) == [0, 2]
 
   household.set_staff(1)

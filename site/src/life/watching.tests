@@ -8,7 +8,8 @@ import ./helpers { in_library }
 import ./layout { Layout }
 import ./luck { Luck }
 import ./plan { Room }
-import ./world { Order, Staff, World, mouse_count }
+import ./staff { Staff, mouse_count }
+import ./world { Order, World }
 
 // A brisk mouse in a hurry covers this much in a second.
 const top_speed: F32 = 112

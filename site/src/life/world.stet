@@ -17,18 +17,15 @@ import ./luck { Luck }
 import ./mouse { Mouse, is_place_for }
 import ./plan { Room }
 import ./spills { Spills }
+import ./staff { Staff, mouse_count }
 import ./vacations { Vacations }
-import ./waits { Taking, Waits }
+import ./waits { Waits }
 
-pub const mouse_count = 2400
-pub const staff_step = 300
 pub const tick_seconds: F32 = 0.1
 
 // Each mouse listens on one tick in this many.
 const listening_interval = 5
 const keenest_inborn = 4500
-
-pub type Staff = Int where staff_step <= it <= mouse_count and it % staff_step == 0
 
 // The work that the viewer or the dolls can make.
 pub type Order = banquet | soot(Vec2) | vacation(Trade)
@@ -141,27 +138,23 @@ pub fn World.count_in(self, fixture: Fixture, state: State) -> Size {
 pub fn World.obey(edit self, order: Order) -> ignorable Bool {
   claim if not result { identical(@chronicle, old @chronicle) }
 
-  (before, was_sooty) = (@emergencies(), @is_sooty())
   match order {
-    :banquet => @banquet.throw(edit @luck)
-    :soot(at) => @spills.spill(at, edit @household, @layout, edit @luck)
-    :vacation(trade) => @vacations.send_best(trade, edit @household)
-  }
-
-  if @emergencies() == before { return false }
-  match order {
-    :banquet => @chronicle.note(:emergency(:banquet), @ticks, @household)
-    :soot(_) => if not was_sooty { @chronicle.note(:emergency(:soot), @ticks, @household) }
-    :vacation(trade) => @chronicle.note(:vacation(trade), @ticks, @household)
+    :banquet => {
+      if not @banquet.throw(edit @luck) { return false }
+      @chronicle.begin(:banquet, @ticks, @household)
+    }
+    :soot(at) => {
+      was_clean = spills.is_clean(@household)
+      if not @spills.spill(at, edit @household, @layout, edit @luck) { return false }
+      if was_clean { @chronicle.begin(:soot, @ticks, @household) }
+    }
+    :vacation(trade) => {
+      if not @vacations.send_best(trade, edit @household) { return false }
+      @chronicle.note(:vacation(trade), @ticks)
+    }
   }
 
   true
-}
-
-fn World.is_sooty(self) -> Bool { @household.spots.any(spot => spot.holds(:soot)) }
-
-fn World.emergencies(self) -> (Int, Size, Size) {
-  (@banquet.dishes_left, @household.in_store(:soot), @vacations.trips.size)
 }
 
 pub fn World.set_staff(edit self, size: Staff) {
@@ -172,7 +165,7 @@ pub fn World.set_staff(edit self, size: Staff) {
   if size == @staff { return }
   @staff = size
   @household.set_staff(size)
-  @chronicle.note(:staff(size), @ticks, @household)
+  @chronicle.note(:staff(size), @ticks)
   @vacations.keep_only_staff(@household)
 
   // Those with no job turn round at once, so the census is right even while the house is paused.
@@ -189,7 +182,7 @@ pub fn World.set_practice(edit self, is_on: Bool) {
 
   if is_on == @household.is_practice_on { return }
   @household.set_practice(is_on)
-  @chronicle.note(:practice(is_on), @ticks, @household)
+  @chronicle.note(:practice(is_on), @ticks)
 }
 
 pub fn World.muffle(edit self, room: Room?) {
@@ -203,20 +196,24 @@ pub fn World.muffle(edit self, room: Room?) {
   if room == @muffled { return }
   @muffled = room
   @household.muffle(room.map(chosen => chosen.bell()))
-  @chronicle.note(:muffle(room), @ticks, @household)
+  @chronicle.note(:muffle(room), @ticks)
 }
 
+// Soot is picked up as the mice move, and dishes are eaten in a tick. An entry ends straight after
+// that, since the next order may begin another.
 pub fn World.run_for(edit self, seconds: F32) {
   var left = seconds
   while left > 0 {
     step = min(left, tick_seconds)
     left -= step
     @move_mice(step)
+    @chronicle.end_if_over(:soot, @ticks, @household, @banquet)
     @spills.settle_for(step)
     @since_tick += step
     if @since_tick >= tick_seconds {
       @since_tick -= tick_seconds
       @tick()
+      @chronicle.end_if_over(:banquet, @ticks, @household, @banquet)
     }
   }
 }
@@ -231,9 +228,6 @@ fn World.move_mice(edit self, seconds: F32) {
     body.walk(seconds)
     if body.purpose == :working and body.walker.has_finished() { @handle_load(k) }
   }
-
-  // This can't wait for a tick, since a spill before then would join an emergency that's over.
-  if @chronicle.is_going_on(:soot) and not @is_sooty() { @chronicle.end(:soot, @ticks) }
 }
 
 // Has a mouse pick up or put down where it stands. No other code moves a job on (see app.stet).
@@ -309,22 +303,10 @@ fn World.tick(edit self) {
     if @household.servants[k].job is none { @listen(k) }
   }
 
-  @keep_chronicle(@waits.note(@ticks, @household))
-}
-
-// A mouse takes stock just before it listens, so it's known whether it took a chore as a
-// specialist.
-fn World.keep_chronicle(edit self, takings: [Taking]) {
-  for taking in takings {
-    if @mice[taking.mouse].is_specialist { continue }
-    if @household.spots[taking.spot].good == :soot {
-      @chronicle.note_novice(:soot, taking)
-    } else if @banquet.table.first <= taking.spot < @banquet.table.end {
-      @chronicle.note_novice(:banquet, taking)
-    }
-  }
-
-  if @banquet.dishes_left == 0 { @chronicle.end(:banquet, @ticks) }
+  // A mouse takes stock just before it listens, so it's known whether it took a chore as a
+  // specialist.
+  takings = @waits.note(@ticks, @household)
+  @chronicle.note_novices(takings, @mice, @household, @banquet)
   @chronicle.forget_old_marks(@ticks)
 }
 

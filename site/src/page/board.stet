@@ -3,7 +3,7 @@ import icons { Icon }
 import ../art/bells { uproar }
 import ../art/mice { dye_of }
 import ../life/census { TradeCount }
-import ../life/world { mouse_count }
+import ../life/staff { mouse_count }
 import ../rules/trades { Trade }
 import ./running
 

@@ -1,7 +1,7 @@
 // What the viewer can do to the house.
 import icons { Icon }
 import ../life/plan { Room }
-import ../life/world { Staff, mouse_count, staff_step }
+import ../life/staff { Staff, mouse_count, staff_step }
 import ../rules/trades { Trade }
 import ./browsing { browse }
 import ./daybook

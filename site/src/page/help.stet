@@ -1,7 +1,7 @@
 // The page that explains the house, with a running count of its goods.
 import widgets/dialog
 import widgets/shortcuts { Command }
-import ../life/world { mouse_count }
+import ../life/staff { mouse_count }
 import ../rules/trades { Good }
 import ./running
 

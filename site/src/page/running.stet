@@ -8,8 +8,9 @@ import ../life/census { Census, take_census }
 import ../life/daybook { Daybook, Sample, read_daybook }
 import ../life/plan { Room }
 import ../life/portrait { Portrait, mouse_near, portrait_of }
+import ../life/staff { Staff, mouse_count, staff_step }
 import ../life/whims { Whims }
-import ../life/world { Order, Staff, World, mouse_count, staff_step, tick_seconds }
+import ../life/world { Order, World, tick_seconds }
 import ../rules/trades { Trade }
 import ./chimes
 import ./stage

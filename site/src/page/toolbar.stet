@@ -1,7 +1,7 @@
 // The small buttons in the corner, and the keys for everything.
 import icons { Icon }
 import widgets/shortcuts { Command }
-import ../life/world { staff_step }
+import ../life/staff { staff_step }
 import ./chimes
 import ./controls
 import ./daybook
