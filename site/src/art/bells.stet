@@ -23,6 +23,7 @@ const most_at_full_spread: F32 = 4
 pub data Sprite { hook: Vec2, dye: Paint, clamor: F32, is_muffled: Bool, spread: F32 = 1 }
 
 pub fn sprites(world: World) -> List<Sprite> {
+  muffled = world.muffled_room()
   var all = List<Sprite>()
   for room in Room.all {
     hung = trades_in(world.layout, room)
@@ -32,7 +33,7 @@ pub fn sprites(world: World) -> List<Sprite> {
         hook: vec2(x, plan.ceiling_y(room.storey)),
         dye: mice.dye_of(trade),
         clamor: min(F32(world.bells.loudness(room, trade)) / uproar, 1.25),
-        is_muffled: world.muffled == room,
+        is_muffled: muffled == room,
       })
     }
   }

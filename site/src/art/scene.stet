@@ -158,7 +158,7 @@ fn draw_bells(edit pass: RenderPass, world: World, look: Look) {
   )
 
   // The muffled ripples go over the cloth, which would hide most of them.
-  room = world.muffled else return
+  room = world.muffled_room() else return
   cloth = sketched((edit picture) => bells.add_cloth(edit picture, world.layout, room))
   sketch.draw(edit pass, cloth, look)
   draw_ripples(edit pass, sprites.filter(bell => bell.is_muffled), look)

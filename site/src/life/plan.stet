@@ -88,3 +88,14 @@ pub fn Room.on_floor(self, x: F32, depth: F32) -> Vec2 { vec2(@left + x, floor_y
 
 // Its bells hang in a row from the middle of its ceiling.
 pub fn Room.bell(self) -> Place { place_of(@on_floor(@width() / 2, 0)) }
+
+proof fn bells_hang_apart() {
+  claim Room.all.all(one => Room.all.all(other => one == other or one.bell() != other.bell()))
+}
+
+pub fn room_with_bell(place: Place) -> Room? {
+  claim every room: Room { (result == room) == (room.bell() == place) }
+
+  proof bells_hang_apart()
+  Room.all.first_where(room => room.bell() == place)
+}

@@ -7,10 +7,20 @@ const recent_ticks = 600
 
 pub data Taking { spot: Size, trade: Trade, mouse: Size, first_rang: Int, taken: Int }
 
-// For each spot, `first_rang` has when its chore began to ring, if it's ringing.
+// For each spot, `first_rang` has when its chore began to ring, if it's ringing. The spot's `age`
+// can't stand in for that, since the rules clear it as the chore is taken, before `note` sees it.
 pub type Waits { pub readonly first_rang: List<Int?>, pub readonly recent: List<Taking> = [] }
 
 pub fn Waits.new(spot_count: Size) -> Waits { Waits { first_rang: List.filled(spot_count, none) } }
+
+// An age counts rings, and a wait counts the ticks between them. So at its first ring a chore's age
+// is 1, and it has waited for 0.
+pub spec fn Waits.agrees_with(self, household: Household, now: Int) -> Bool {
+  @first_rang.size == household.spots.size and every at, spot in household.spots {
+    spot.age == if @first_rang[at] is some(first_rang) { now - first_rang + 1 } else { 0 }
+      and (@first_rang[at] is none) == (spot.age == 0)
+  }
+}
 
 // Looks the house over at the end of a tick, and returns the chores that were taken in it.
 pub fn Waits.note(edit self, now: Int, household: Household) -> List<Taking> {

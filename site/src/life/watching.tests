@@ -43,7 +43,7 @@ fn snapshot(world: World) -> Snapshot {
     stored: [Good.plate, :sheet, :coal].map(good => Int(world.household.in_store(good))),
     staff: world.staff,
     is_practice_on: world.household.is_practice_on,
-    muffled: world.muffled,
+    muffled: world.muffled_room(),
     first_rang: world.waits.first_rang,
   }
 }

@@ -43,7 +43,6 @@ pub type World {
   pub readonly vacations: Vacations = Vacations(),
   pub readonly chronicle: Chronicle = Chronicle(),
   pub readonly staff: Staff = mouse_count,
-  pub readonly muffled: Room? = none,
   pub readonly ticks: Int = 0,
   family: Family,
   luck: Luck,
@@ -52,8 +51,8 @@ pub type World {
   claim @mice.size == mouse_count and @household.servants.size == mouse_count
   // The staff is always exactly the number that was chosen.
   claim @household.servants.count(servant => not servant.is_let_go) == @staff
-  // The cloth is on the bells of the room that was chosen.
-  claim @household.muffled == @muffled.map(room => room.bell())
+  // The cloth is on some room's bells, if it's anywhere.
+  claim @household.muffled is none or any room: Room { @household.muffled == room.bell() }
   // Every mouse that has a job is on its way to the spot or the store that the job needs next.
   claim every k, servant in @household.servants { is_headed_right(@mice[k], servant, @layout) }
   // A mouse sets off for the tree just when it has been let go and has no job, so it never takes a
@@ -70,7 +69,7 @@ pub type World {
   claim every method except [set_practice] {
     @household.is_practice_on == old @household.is_practice_on
   }
-  claim every method except [muffle] { @muffled == old @muffled }
+  claim every method except [muffle] { @household.muffled == old @household.muffled }
   claim every method except [run_for, move_mice, handle_load] {
     @household.has_goods_as_in(old @household)
   }
@@ -123,6 +122,9 @@ fn inborn_tolerances(edit luck: Luck) -> [Tolerance; trade_count] {
 }
 
 pub fn World.seconds(self) -> F64 { F64(@ticks) * F64(tick_seconds) + F64(@since_tick) }
+
+// The household knows the muffled room only by where its bells hang.
+pub fn World.muffled_room(self) -> Room? { plan.room_with_bell(try @household.muffled) }
 
 // A mouse that's been let go is of no trade, however keen it still is.
 pub fn World.is_one_of(self, k: Size, trade: Trade) -> Bool {
@@ -186,15 +188,14 @@ pub fn World.set_practice(edit self, is_on: Bool) {
 }
 
 pub fn World.muffle(edit self, room: Room?) {
-  claim @muffled == room
-  claim if room == old @muffled { identical(self, old self) }
+  claim @muffled_room() == room and @household.muffled == room.map(chosen => chosen.bell())
+  claim if room == old @muffled_room() { identical(self, old self) }
   claim @household.spots == old @household.spots and @household.servants == old @household.servants
-  claim if room != old @muffled {
+  claim if room != old @muffled_room() {
     @chronicle.marks == old @chronicle.marks + [Mark { tick: @ticks, event: :muffle(room) }]
   }
 
-  if room == @muffled { return }
-  @muffled = room
+  if room == @muffled_room() { return }
   @household.muffle(room.map(chosen => chosen.bell()))
   @chronicle.note(:muffle(room), @ticks)
 }
@@ -261,6 +262,9 @@ fn World.tick(edit self) {
   }
 
   claim @waits.has_noted(@ticks, @household, old @waits)
+  claim if old @waits.agrees_with(old @household, old @ticks) {
+    @waits.agrees_with(@household, @ticks)
+  }
 
   // The mice take turns to have their aprons brought up to date, and each turn comes every 5 ticks.
   claim @ticks == old @ticks + 1
@@ -289,6 +293,9 @@ fn World.tick(edit self) {
   for k in 0..@mice.size {
     // Listening stops a chore's ringing only by claiming it.
     invariant @household.has_rung_since(old @household)
+    invariant every at, was in old @household.spots {
+      @household.spots[at].age == 0 or @household.spots[at].age == was.age + 1
+    }
 
     invariant every j, was in old @mice {
       if j < k and j % 5 == @ticks % 5 {

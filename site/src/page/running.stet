@@ -118,7 +118,7 @@ pub fn stop_following() { (@followed, @portrait) = (none, none) }
 fn follow_controls(edit world: World) {
   claim never uses Whims.pass_on
 
-  settings = (world.staff, world.household.is_practice_on, world.muffled)
+  settings = (world.staff, world.household.is_practice_on, world.muffled_room())
   if settings == (@staff, @is_practice_on, @muffled) { return }
   world.set_staff(@staff)
   world.set_practice(@is_practice_on)

@@ -12,8 +12,9 @@ pub table State | is_filled: Bool | is_chore: Bool {
   used          | true            | true
 }
 
-// `bell` is where its room's bells hang, `age` is how many ticks its chore has rung for, and
-// `claimant` is the mouse who's seeing to it.
+// `bell` is where its room's bells hang, `age` is how many times its chore has rung, and
+// `claimant` is the mouse who's seeing to it. The rules have no clock, so life/waits.stet does the
+// timing for the daybook.
 pub data Spot {
   good: Good,
   bell: Place,
