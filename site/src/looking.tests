@@ -1,4 +1,5 @@
 // Helpers for tests that look at the page's picture and its colors.
+import colors
 import shading { Vec2, vec2 }
 import test_tabs { BrowserTab, TestColor, wait }
 import ./life/layout { Kind, Layout }
@@ -76,9 +77,9 @@ pub fn trade_by_hue(red: F32, green: F32, blue: F32) -> Trade? {
   none
 }
 
-// The same, for a style such as "color: rgb(255, 82, 48);".
+// The same, for a style such as "color: rgb(255, 82, 48);", or an attribute that's just a color.
 pub fn trade_of_style(style: Str) -> Trade? {
-  inside = (try style.cut('(').1).cut(')').0.replace(",", " ")
-  [red, green, blue] = inside.words().list().filter_map(word => word.to_int()) else return none
-  trade_by_hue(F32(red), F32(green), F32(blue))
+  written = style.cut_text("color:").1 else style
+  color = try colors.parse(written.cut(';').0.trim())
+  trade_by_hue(F32(color.red()), F32(color.green()), F32(color.blue()))
 }

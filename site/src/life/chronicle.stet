@@ -11,6 +11,7 @@ import ./spills
 import ./staff { Staff }
 import ./waits { Taking }
 
+// The chart goes back six minutes, so marks and samples are kept for that long.
 pub const charted_ticks = 3600
 const emergencies_kept = 10
 

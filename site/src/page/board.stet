@@ -1,19 +1,13 @@
 // The bell board along the bottom: how many mice follow each trade, and how that has changed.
 import icons { Icon }
 import ../art/bells { uproar }
-import ../art/mice { dye_of }
 import ../life/census { TradeCount }
 import ../life/staff { mouse_count }
 import ../rules/trades { Trade }
+import ./dyes
 import ./running
 
 const history_label = "The size of each trade, over up to six minutes"
-
-// A trade's color, as its red, green and blue from 0 to 255.
-pub fn channels(trade: Trade) -> (u32, u32, u32) {
-  dye = dye_of(trade)
-  (dye >> 16, (dye >> 8) & 255, dye & 255)
-}
 
 pub view Plaques() {
   live doing = if running.is_practice_on { "learning" } else { "at work" }
@@ -35,11 +29,9 @@ pub view Plaques() {
 }
 
 view Plaque(count: TradeCount) {
-  (red, green, blue) = channels(count.trade)
-
   <button
     class="plaque plain {count.trade.name}"
-    style.color="rgb({red} {green} {blue})"
+    style.color="{dyes.color_of(count.trade)}"
     aria-label={count.trade.workers}
     aria-pressed={running.spotlight == count.trade}
     data-tip="Pick them out in the house"
@@ -68,8 +60,7 @@ pub view History() {
     preserveAspectRatio="none"
   >
     for trade in Trade.all.reversed() {
-      (red, green, blue) = channels(trade)
-      <polygon points={outline(@history, trade)} fill="rgb({red} {green} {blue})"/>
+      <polygon points={outline(@history, trade)} fill="{dyes.color_of(trade)}"/>
     }
   </svg>
 }

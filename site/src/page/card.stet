@@ -2,7 +2,7 @@
 import icons { Icon }
 import ../life/portrait { Portrait, Sensitivity }
 import ../rules/tolerance { dullest }
-import ./board
+import ./dyes
 
 pub view Card(mouse: Portrait, on.close) {
   <aside class="mouse-card" aria-label="The mouse you're following">
@@ -26,13 +26,11 @@ pub view Card(mouse: Portrait, on.close) {
 }
 
 view Gauge(ear: Sensitivity) {
-  (red, green, blue) = board.channels(ear.trade)
-
   <div
     class="gauge"
     role="img"
     aria-label="{ear.trade.work}: hears {ear.heard}, and can bear {ear.tolerance}"
-    style.color="rgb({red} {green} {blue})"
+    style.color="{dyes.color_of(ear.trade)}"
   >
     {ear.trade.work}
     <span class="track">

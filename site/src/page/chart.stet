@@ -1,7 +1,7 @@
 // The daybook's chart: the mean wait above the trades' sizes, with a flag for each mark below them.
 import ../life/chronicle { charted_ticks }
 import ../rules/trades { Trade }
-import ./board
+import ./dyes
 import ./plotting { first_charted, line_through, minutes_from, percent_across, scale_top }
 import ./running
 import ./wording
@@ -25,9 +25,8 @@ pub view Chart() {
     </Plot>
     <Plot title="Specialists in each trade" start={@start} top={scale_top(@largest)} unit={1}>
       for trade in Trade.all {
-        (red, green, blue) = board.channels(trade)
         sizes = running.history.map(sample => (sample.tick, some(Int(sample.sizes[Int(trade)]))))
-        <path class={trade.name} d={line_through(sizes)} stroke="rgb({red} {green} {blue})"/>
+        <path class={trade.name} d={line_through(sizes)} stroke="{dyes.color_of(trade)}"/>
       }
     </Plot>
     <div class="minutes" aria-hidden="true">

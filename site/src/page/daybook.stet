@@ -5,8 +5,8 @@ import extra/data_table
 import ../life/chronicle { Emergency }
 import ../life/daybook { WaitCount }
 import ../rules/trades { Trade }
-import ./board
 import ./chart { Chart }
+import ./dyes
 import ./plotting
 import ./running
 import ./wording
@@ -80,8 +80,7 @@ view Waits() {
   <data_table.Table table={@table} label="Waits" class="waits" cards={false}>
     view cell(row, field) {
       if field == "work" and row.trade is some(trade) {
-        (red, green, blue) = board.channels(trade)
-        <span style.color="rgb({red} {green} {blue})">{row.work}</span>
+        <span style.color="{dyes.color_of(trade)}">{row.work}</span>
       } else {
         "{@table.cell_text(row, field)}"
       }

@@ -16,7 +16,7 @@ pub fn percent_across(tick: Int, start: Int) -> F64 { F64(tick - start) * 100 / 
 // The whole minutes that are on the chart.
 pub fn minutes_from(start: Int) -> List<Int> {
   List
-    .filled_by(7, k => (start.ceil_div(600) + k) * 600)
+    .filled_by(charted_ticks / 600 + 1, k => (start.ceil_div(600) + k) * 600)
     .filter(tick => tick <= start + charted_ticks)
 }
 

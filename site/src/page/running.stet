@@ -5,6 +5,7 @@ import shading { Vec2 }
 import widgets/toasts
 import ../art/scene { Scene }
 import ../life/census { Census, take_census }
+import ../life/chronicle { charted_ticks }
 import ../life/daybook { Daybook, Sample, read_daybook }
 import ../life/plan { Room }
 import ../life/portrait { Portrait, mouse_near, portrait_of }
@@ -20,7 +21,7 @@ const head_start: F32 = 42
 
 const census_ticks = 5
 const history_ticks = 20
-const history_length = 180
+const history_length = charted_ticks / history_ticks
 
 pub table Pace | speed: F32 {
   paused       | 0
@@ -38,7 +39,7 @@ pub var staff: Staff = mouse_count
 pub var is_practice_on = true
 pub var muffled: Room? = none
 
-// There's one for every two seconds, with the oldest first.
+// There's one for every two seconds of the chart's time, with the oldest first.
 pub var history: List<Sample> = []
 
 // The trade that the viewer has picked out, which the other mice fade behind.
