@@ -7,6 +7,9 @@ import ./life/world { World }
 import ./page/board
 import ./page/controls
 import ./page/daybook
+import ./page/help
+import ./page/keys
+import ./page/lists
 import ./page/running
 import ./page/stage { Stage }
 import ./page/toolbar
@@ -29,9 +32,15 @@ claim never uses Waits.note except [World.tick]
 claim never uses Household.new except [World.new]
 
 view Page() {
-  <main class="house dark" on.keydown={toolbar.press_key(event)}>
+  fn press_key(event: KeyEvent) {
+    lists.notice_tab(event)
+    keys.press(event)
+  }
+
+  <main class="house dark" on.keydown={press_key(event)}>
     <Stage/>
     <toolbar.Toolbar/>
+    if help.is_open { <help.Help commands={keys.commands}/> }
     <footer class="board">
       <h1>"The House " <span>"of Bells"</span></h1>
       <board.Plaques/>

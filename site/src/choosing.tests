@@ -163,7 +163,11 @@ fn route_to(names: [Text], goal: Size, edit luck: random.Rng) -> List<Text> {
 
 test "by any route through either list, the house gets just the choice where the viewer stops" {
   set_time_limit(5m)
-  (list, options) = each(("Staff", "label:not(.muffle) option"), ("Muffle", ".muffle option"))
+  (list, options, neighbor) = each(
+    ("Staff", "label:not(.muffle) option", ".vacation"),
+    ("Muffle", ".muffle option", "[role=switch]"),
+  )
+
   tab = open_board()
   tab.set_frame_rate(4)
   names = tab.texts(css(options))
@@ -171,6 +175,7 @@ test "by any route through either list, the house gets just the choice where the
   var chosen = if list == "Staff" { names.size - 1 } else { 0 }
   for _ in 0..16 {
     goal: Size = if luck.chance(0.25) { chosen } else { luck.below(names.size) }
+    tab.focus(css(neighbor))
     tab_to(tab, list)
     for key in route_to(names, goal, edit luck) {
       wait(if luck.chance(0.1) { 900ms } else { 250ms })

@@ -5,6 +5,10 @@ import ../life/staff { mouse_count }
 import ../rules/trades { Good }
 import ./running
 
+pub var is_open = false
+
+pub fn open() { @is_open = true }
+
 table plural(good: Good) -> Str {
   :plate => "plates"
   :sheet => "sheets"
@@ -12,8 +16,8 @@ table plural(good: Good) -> Str {
   :soot  => "heaps of soot"
 }
 
-pub view Help<T: Copy + Equal + Owned>(commands: [Command<T>], on.close) {
-  <dialog.Dialog class="help" aria-label="How the house works" on.close={on.close()}>
+pub view Help<T: Copy + Equal + Owned>(commands: [Command<T>]) {
+  <dialog.Dialog class="help" aria-label="How the house works" on.close={@is_open = false}>
     // Otherwise the button would get the focus, and the help would open scrolled to its end.
     <h2 tabindex="-1" autofocus>"How the house works"</h2>
     <p>
@@ -53,6 +57,8 @@ pub view Help<T: Copy + Equal + Owned>(commands: [Command<T>], on.close) {
     <p>
       "Tab to the picture, and then + and − zoom it, the arrow keys move it and 0 shows it all. Enter follows the mouse in the ring, or spills soot there."
     </p>
-    <footer><button class="primary" on.click={on.close()}>"Back to the house"</button></footer>
+    <footer>
+      <button class="primary" on.click={@is_open = false}>"Back to the house"</button>
+    </footer>
   </dialog.Dialog>
 }

@@ -9,7 +9,7 @@ import ../life/chronicle { charted_ticks }
 import ../life/daybook { Daybook, Sample, read_daybook }
 import ../life/plan { Room }
 import ../life/portrait { Portrait, mouse_near, portrait_of }
-import ../life/staff { Staff, mouse_count, staff_step }
+import ../life/staff { Staff, mouse_count }
 import ../life/whims { Whims }
 import ../life/world { Order, World, tick_seconds }
 import ../rules/trades { Trade }
@@ -44,6 +44,9 @@ pub var history: List<Sample> = []
 
 // The trade that the viewer has picked out, which the other mice fade behind.
 pub var spotlight: Trade? = none
+
+// A vacation is for the cooks, unless the viewer has picked out another trade.
+pub live vacation_trade = @spotlight else Trade.cooking
 
 // The mouse that the viewer is following, and how it was at the last census.
 var followed: Size? = none
@@ -103,9 +106,6 @@ task play {
 pub fn give(order: Order) { @orders.push(order) }
 
 pub fn choose_staff(size: Staff) { @staff = size }
-
-// A step past either end does nothing.
-pub fn step_staff(steps: Int) { @staff = Staff.of(@staff + steps * staff_step) else @staff }
 
 pub fn toggle_practice() { @is_practice_on = not @is_practice_on }
 
