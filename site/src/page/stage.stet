@@ -6,22 +6,20 @@ import extra/gestures { Motion }
 import extra/zoomable/buttons
 import ../life/plan { Room }
 import ./card { Card }
+import ./hand { Gesture, Hand }
 import ./lens { Lens, closest_zoom, following_zoom }
 import ./running
-import ./scuttle { Scuttle }
 
 // The lens closes in on a mouse that's picked, until the viewer zooms or drags it for themselves.
 type Tracking = closing_in | keeping_up | off
 
 pub var screen: HTMLCanvasElement? = none
 pub var lens = Lens()
-var pointers = gestures.Pointers.new()
+var hand = Hand()
 var tracking = Tracking.off
 var is_welcoming = true
 
-// While the viewer holds the soot scuttle, a lone pointer spills and doesn't pan.
-var scuttle = Scuttle()
-pub live has_scuttle = @scuttle.is_held
+pub live has_scuttle = @hand.has_scuttle()
 
 task end_welcome {
   await sleep(20s)
@@ -32,20 +30,11 @@ task end_welcome {
 task end_drags_on_leaving {
   loop {
     await Window.wait_for(["blur"])
-    end_drags()
+    @hand.cancel_all()
   }
 }
 
-fn end_drags() {
-  _ = @scuttle.stop()
-  @pointers = gestures.Pointers.new()
-}
-
-pub fn toggle_scuttle() {
-  // What's left of a press that was spilling mustn't pan, or count as a click on a mouse.
-  if @scuttle.pointer() is not none { end_drags() }
-  @scuttle.toggle()
-}
+pub fn toggle_scuttle() { @hand.toggle_scuttle() }
 
 pub fn fit_to(canvas: HTMLCanvasElement) {
   graphics.resize_to_display(canvas)
@@ -68,53 +57,23 @@ fn zoom_by(factor: F64) {
   steer(Motion { x: middle.x, y: middle.y, scale: factor })
 }
 
-fn follow_mouse_at(at: Vec2) {
-  running.follow_mouse_at(at)
-  @tracking = :closing_in
-}
-
 fn under(event: PointerEvent) -> Vec2 { @lens.to_house(vec2(F32(event.x), F32(event.y))) }
 
-// Another button may open a menu, and then its release is never heard.
-fn press(event: PointerEvent) {
-  if event.button != 0 { return }
-  @pointers.press(event)
-  spill(@scuttle.press(event, under(event), @pointers.count() == 1))
-}
-
-// Only a mouse or a pen can move without pressing. Not every browser gives a mouse a pressure.
-fn is_pressed(event: PointerEvent) -> Bool {
-  if event.touch { return true }
-  browser.event_of(event.handle)?.as<MouseEvent>() is some(own) and (own.buttons & 1) == 1
-}
-
-fn move(event: PointerEvent) {
-  if not is_pressed(event) { return cancel(event) }
-  spill(@scuttle.drag(event, under(event)))
-  if @pointers.move(event) is some(motion) and @scuttle.pointer() is none { steer(motion) }
-}
-
-fn lift(event: PointerEvent) {
-  was_tap = @pointers.lift(event)
-  if @scuttle.pointer() == event.id { return spill(@scuttle.stop()) }
-  if was_tap { follow_mouse_at(under(event)) }
-}
-
-fn cancel(event: PointerEvent) {
-  if @scuttle.pointer() == event.id { _ = @scuttle.stop() }
-  @pointers.cancel(event)
-}
-
-fn spill(places: [Vec2]) {
-  for at in places { running.give(:soot(at)) }
+fn carry_out(gesture: Gesture) {
+  match gesture {
+    :nothing => {}
+    :spill(places) => for at in places { running.give(:soot(at)) }
+    :steer(motion) => steer(motion)
+    :pick(at) => {
+      running.follow_mouse_at(at)
+      @tracking = :closing_in
+    }
+  }
 }
 
 // Enter is a click in the middle of the window.
 fn press_key(event: KeyEvent) {
-  if event.key == "Enter" {
-    middle = @lens.to_house(@lens.window / 2)
-    if @has_scuttle { spill([middle]) } else { follow_mouse_at(middle) }
-  }
+  if event.key == "Enter" { carry_out(@hand.click(@lens.to_house(@lens.window / 2))) }
 
   canvas = @screen else return
   motion = gestures.key(event, F64(canvas.client_width), F64(canvas.client_height)) else return
@@ -130,10 +89,10 @@ pub view Stage() {
       tabindex="0"
       on.mount={@screen = element}
       on.keydown={press_key(event)}
-      on.pointerdown={press(event)}
-      on.pointermove={move(event)}
-      on.pointerup={lift(event)}
-      on.pointercancel={cancel(event)}
+      on.pointerdown={carry_out(@hand.press(event, under(event)))}
+      on.pointermove={carry_out(@hand.move(event, under(event)))}
+      on.pointerup={carry_out(@hand.lift(event, under(event)))}
+      on.pointercancel={@hand.cancel(event)}
       on.wheel.prevent={steer(gestures.wheel(event, always_zooms: true))}
     ></canvas>
     if running.has_gpu == true { <RoomNames/> }
