@@ -1,3 +1,4 @@
+/* Each part's rules are followed by its limits, from the roomiest window down. */
 @import "stet/look";
 @palette { color: #e6b84a; gray: warm }
 
@@ -16,6 +17,8 @@ html { overflow: hidden auto; scrollbar-width: thin; }
 }
 .no-gpu { grid-area: stage; position: absolute; inset: 40% 0 auto; text-align: center; font-size: 1.3rem; }
 
+/* ## The picture */
+
 .stage { grid-area: stage; container-type: size; position: relative; overflow: hidden; }
 .stage canvas, .room-names { position: absolute; inset: 0; width: 100%; height: 100%; }
 .stage canvas { touch-action: none; cursor: grab; outline: none; }
@@ -29,13 +32,48 @@ html { overflow: hidden auto; scrollbar-width: thin; }
   font-size: 7px; font-weight: 700; letter-spacing: 1px; text-anchor: middle; text-transform: uppercase;
   fill: #5e3a24; text-rendering: geometricPrecision;
 }
+.spilling canvas { cursor: crosshair; }
+
+.toolbar { grid-area: stage; position: absolute; top: 0.5rem; right: 0.5rem; display: flex; gap: 0.25rem; }
+.toolbar button { color: #f6eedc; background: #241812dd; }
+.toolbar button[aria-pressed=true] { color: #241812; background: #f0cc70; }
+
+.hint {
+  position: absolute; bottom: 0.5rem; left: 50%; translate: -50%; width: max-content; max-width: 60%; margin: 0;
+  padding: 0.15rem 0.9rem; font-size: 0.9rem; text-align: center; pointer-events: none;
+  color: #f6eedc; background: #1c110cdd; border-radius: 1rem;
+}
+
+/* In the middle, the hint would run into the zoom buttons. */
+@media (max-width: 860px) {
+  .hint { left: 0.5rem; translate: none; font-size: 0.8rem; }
+}
+
+/* ## The title */
+
+.board h1 { align-self: center; margin: 0; font-size: 1.3rem; line-height: 1.1; color: #f0cc70; white-space: nowrap; }
+.board h1 span { display: block; }
+
+/* It would leave the history no room on the board, so it moves to the picture's corner. */
+@media (max-width: 1360px) {
+  .board h1 {
+    position: absolute; top: 0.5rem; left: 0.5rem; padding: 0.35rem 0.7rem; font-size: 1.15rem;
+    background: #241812dd; border-radius: 6px;
+  }
+  .board h1 span { display: inline; }
+}
+
+/* Beside the daybook, the picture is too narrow for both the title and the toolbar. */
+@media (max-width: 740px) {
+  .house:has(.daybook) h1 { display: none; }
+}
+
+/* ## The board */
 
 .board {
   grid-area: board; display: flex; flex-wrap: wrap; align-items: stretch; gap: 0.4rem 0.9rem; padding: 0.5rem 1rem 0.4rem;
   color: #f6eedc; background: linear-gradient(#3c2618, #281810); border-top: 3px solid #b88c34;
 }
-.board h1 { align-self: center; margin: 0; font-size: 1.3rem; line-height: 1.1; color: #f0cc70; white-space: nowrap; }
-.board h1 span { display: block; }
 
 .plaques { display: grid; grid-template-columns: repeat(7, minmax(min-content, 6.6rem)); gap: 0.3rem; }
 .plaque {
@@ -76,12 +114,66 @@ button.plaque svg { animation: swing 0.24s ease-in-out infinite alternate; }
 .absent { flex: 1; display: flex; gap: 0 1.2rem; }
 .mean-wait strong { font-size: 1.15em; color: #fffaf0; }
 
-.spilling canvas { cursor: crosshair; }
-.hint {
-  position: absolute; bottom: 0.5rem; left: 50%; translate: -50%; width: max-content; max-width: 60%; margin: 0;
-  padding: 0.15rem 0.9rem; font-size: 0.9rem; text-align: center; pointer-events: none;
-  color: #f6eedc; background: #1c110cdd; border-radius: 1rem;
+/* The history gets what's left of the first row, and that's running out. */
+@media (max-width: 1360px) {
+  .board { column-gap: 0.5rem; padding-inline: 0.6rem; }
 }
+
+/* The plaques and the buttons fill the first row, so the history goes and the plaques shrink. */
+@media (max-width: 1150px) {
+  .history { display: none; }
+  .plaques { flex: 1; grid-template-columns: repeat(7, minmax(min-content, 1fr)); }
+  .plaque .name { font-size: 0.72rem; }
+}
+
+/* The plaques fit beside the buttons only with each bell above its name. */
+@media (max-width: 980px) {
+  .plaque .name { flex-direction: column; gap: 0; }
+  .plaque strong { font-size: 1.15rem; }
+  .plaque small { font-size: 0.65rem; }
+  .absent { flex-direction: column; font-size: 0.75rem; line-height: 1.15; }
+}
+
+/* Even then the longest figures don't fit, so the plaques and the buttons get a row each. */
+@media (max-width: 860px) {
+  .board { flex-flow: column; gap: 0.3rem; padding-inline: 0.3rem; }
+  .plaques { gap: 2px; grid-template-columns: repeat(7, auto); }
+  .plaque .name, .plaque small { font-size: 0.6rem; }
+  .plaque small { white-space: normal; text-align: center; }
+  .mischief { flex: none; grid-template-columns: 4fr 3fr 6fr; }
+  .mischief .vacation { grid-column: auto; }
+  .management { flex: none; gap: 0.7rem; }
+}
+
+/* The buttons and the controls each keep to one row only if their words are small and may wrap. */
+@media (max-width: 740px) {
+  .mischief button { height: 2.2rem; gap: 0.25rem; padding: 0 0.25rem; font-size: 0.75rem; line-height: 1.1; white-space: normal; }
+  .management { gap: 0.5rem; font-size: 0.75rem; line-height: 1.15; }
+  .management button { padding-inline: 0.4rem; }
+  .management button svg { display: none; }
+  .management select { padding-inline: 0.3rem 1.5rem; }
+  .absent { font-size: 0.65rem; }
+  .mean-wait strong { display: block; text-align: center; }
+}
+
+/* The controls no longer fit in one row. The second starts with the list of rooms. */
+@media (max-width: 600px) {
+  .management { display: grid; grid-template-columns: auto auto 1fr auto; gap: 0.2rem 0.5rem; }
+  .management select, .management button { height: 1.5rem; }
+  .muffle { grid-area: 2 / span 2; }
+  .absent { grid-area: 1 / 3 / auto / span 2; text-align: right; }
+  .mean-wait { justify-self: end; line-height: 1; }
+}
+
+/* On the narrowest phones, seven plaques fit only in smaller type, and the buttons without icons. */
+@media (max-width: 380px) {
+  .management { column-gap: 0.3rem; }
+  .mischief svg { display: none; }
+  .plaque .name { font-size: 0.55rem; }
+  .plaque strong { font-size: 1rem; }
+}
+
+/* ## The mouse's card */
 
 .mouse-card {
   position: absolute; top: 0.7rem; left: 0.7rem; width: 17.5rem; padding: 0.6rem 0.8rem; font-size: 0.9rem;
@@ -100,9 +192,44 @@ button.plaque svg { animation: swing 0.24s ease-in-out infinite alternate; }
 .heard { inset-block: 0; background: currentColor; border-radius: 3px; }
 .notch { inset-block: -3px; width: 3px; background: #fffaf0; box-shadow: 0 0 0 1px #241812; }
 
-.toolbar { grid-area: stage; position: absolute; top: 0.5rem; right: 0.5rem; display: flex; gap: 0.25rem; }
-.toolbar button { color: #f6eedc; background: #241812dd; }
-.toolbar button[aria-pressed=true] { color: #241812; background: #f0cc70; }
+/* The title is in the picture's corner, so the card goes below it. */
+@media (max-width: 1360px) {
+  .mouse-card { top: 3rem; left: 0.5rem; }
+}
+
+/* The full card would cover a third of the picture's width. */
+@media (max-width: 860px) {
+  .mouse-card { width: 14rem; font-size: 0.75rem; }
+  .mouse-card small { display: none; }
+}
+
+/* The rest go by the picture's size and not the window's, since the daybook takes some of that. The
+   followed mouse is in the middle, so on a small picture the card has to end before there. */
+@container (max-width: 600px) or (max-height: 360px) {
+  .mouse-card {
+    display: grid; grid-template-columns: 1fr 1fr; column-gap: 0.6rem; overflow-y: auto;
+    top: 3rem; width: min(19rem, 50% - 1.2rem); max-height: calc(100% - 3.2rem);
+    padding: 0.1rem 0.5rem 0.3rem; font-size: 0.75rem;
+  }
+  .mouse-card > :not(.gauge) { grid-column: span 2; }
+  .mouse-card header { align-items: center; }
+  .mouse-card hgroup { display: flex; flex-flow: row wrap; align-items: baseline; gap: 0 0.5rem; }
+  .mouse-card h2 { font-size: 0.85rem; }
+  .mouse-card .doing, .mouse-card p + .gauge { margin-top: 0; }
+  .mouse-card small, .mouse-card ~ .hint { display: none; }
+  .gauge { grid-template-columns: 3.6rem 1fr; }
+}
+
+/* Half of this width is too little for two columns of gauges. So the card goes right across above
+   the mouse if there's the height, and otherwise it has one column. */
+@container (max-width: 480px) and (orientation: portrait) {
+  .mouse-card { width: calc(100% - 1rem); max-height: calc(50% - 3.8rem); }
+}
+@container (max-width: 480px) and (orientation: landscape) {
+  .mouse-card .gauge { grid-column: span 2; }
+}
+
+/* ## The daybook */
 
 .daybook {
   grid-area: daybook; position: relative; width: min(26rem, 50vw); padding: 0.4rem 0.8rem 0.8rem; overflow-y: auto; outline-offset: -2px;
@@ -148,6 +275,23 @@ button.plaque svg { animation: swing 0.24s ease-in-out infinite alternate; }
 .emergencies h4 { display: flex; justify-content: space-between; gap: 0.5rem; margin: 0; font-size: 1em; }
 .unfinished { color: #f0cc70; }
 
+/* Across a phone, or in half of a window this wide, the table of waits needs smaller type. */
+@media (max-width: 480px), (max-width: 860px) and (orientation: landscape) {
+  .daybook { padding-inline: 0.5rem; font-size: 0.72rem; }
+}
+
+/* In an upright window it shares the picture's height, and not its width. */
+@media (orientation: portrait) {
+  .house:has(.daybook) { grid-template: "stage" minmax(75px, 1fr) "daybook" minmax(75px, 1fr) "board" auto / minmax(0, 1fr); }
+}
+
+/* This is its look wherever it's below: in an upright window, or in a tiny one (see the end). */
+@media (orientation: portrait), (max-width: 600px) and (max-height: 332px) {
+  .daybook { width: auto; border-left: none; border-top: 3px solid #b88c34; }
+}
+
+/* ## The help and the dolls' news */
+
 .help { width: 38rem; color: #f6eedc; background: #281810; border: 2px solid #b88c34; }
 .help h2 { outline: none; }
 .help p { color: inherit; }
@@ -158,105 +302,11 @@ button.plaque svg { animation: swing 0.24s ease-in-out infinite alternate; }
 .house:has(.daybook) .toasts { --toasts-inset: 3.2rem auto auto 0.5rem; }
 .toast { color: #f6eedc; background: #281810; border: 2px solid #b88c34; }
 
-@media (max-width: 1360px) {
-  .board { column-gap: 0.5rem; padding-inline: 0.6rem; }
-  .board h1 {
-    position: absolute; top: 0.5rem; left: 0.5rem; padding: 0.35rem 0.7rem; font-size: 1.15rem;
-    background: #241812dd; border-radius: 6px;
-  }
-  .board h1 span { display: inline; }
-  .mouse-card { top: 3rem; left: 0.5rem; }
-}
+/* ## Tiny windows */
 
-@media (max-width: 1150px) {
-  .history { display: none; }
-  .plaques { flex: 1; grid-template-columns: repeat(7, minmax(min-content, 1fr)); }
-  .plaque .name { font-size: 0.72rem; }
-}
-
-@media (max-width: 980px) {
-  .plaque .name { flex-direction: column; gap: 0; }
-  .plaque strong { font-size: 1.15rem; }
-  .plaque small { font-size: 0.65rem; }
-  .absent { flex-direction: column; font-size: 0.75rem; line-height: 1.15; }
-}
-
-@media (max-width: 860px) {
-  .board { flex-flow: column; gap: 0.3rem; padding-inline: 0.3rem; }
-  .plaques { gap: 2px; grid-template-columns: repeat(7, auto); }
-  .plaque .name, .plaque small { font-size: 0.6rem; }
-  .plaque small { white-space: normal; text-align: center; }
-  .mischief { flex: none; grid-template-columns: 4fr 3fr 6fr; }
-  .mischief .vacation { grid-column: auto; }
-  .management { flex: none; gap: 0.7rem; }
-  .hint { left: 0.5rem; translate: none; font-size: 0.8rem; }
-  .mouse-card { width: 14rem; font-size: 0.75rem; }
-  .mouse-card small { display: none; }
-}
-
-@media (orientation: portrait) {
-  .house:has(.daybook) { grid-template: "stage" minmax(75px, 1fr) "daybook" minmax(75px, 1fr) "board" auto / minmax(0, 1fr); }
-  .daybook { width: auto; border-left: none; border-top: 3px solid #b88c34; }
-}
-
-@media (max-width: 480px), (max-width: 860px) and (orientation: landscape) {
-  .daybook { padding-inline: 0.5rem; font-size: 0.72rem; }
-}
-
-@media (max-width: 740px) {
-  .mischief button { height: 2.2rem; gap: 0.25rem; padding: 0 0.25rem; font-size: 0.75rem; line-height: 1.1; white-space: normal; }
-  .house:has(.daybook) h1 { display: none; }
-  .management { gap: 0.5rem; font-size: 0.75rem; line-height: 1.15; }
-  .management button { padding-inline: 0.4rem; }
-  .management button svg { display: none; }
-  .management select { padding-inline: 0.3rem 1.5rem; }
-  .absent { font-size: 0.65rem; }
-  .mean-wait strong { display: block; text-align: center; }
-}
-
-/* The controls take two rows, and the second starts with the list of rooms. */
-@media (max-width: 600px) {
-  .management { display: grid; grid-template-columns: auto auto 1fr auto; gap: 0.2rem 0.5rem; }
-  .management select, .management button { height: 1.5rem; }
-  .muffle { grid-area: 2 / span 2; }
-  .absent { grid-area: 1 / 3 / auto / span 2; text-align: right; }
-  .mean-wait { justify-self: end; line-height: 1; }
-}
-
-@media (max-width: 380px) {
-  .management { column-gap: 0.3rem; }
-  .mischief svg { display: none; }
-  .plaque .name { font-size: 0.55rem; }
-  .plaque strong { font-size: 1rem; }
-}
-
-/* The page scrolls here anyway, so the daybook goes at its end, and no words lie over the small picture. */
+/* With its controls in two rows the board is over 180px tall, and the picture needs 150px. The page
+   scrolls here anyway, so the daybook goes at its end, and no words lie over the small picture. */
 @media (max-width: 600px) and (max-height: 332px) {
   .house:has(.daybook) { grid-template: "stage" 150px "board" max-content "daybook" max-content / minmax(0, 1fr); }
-  .daybook { width: auto; border-left: none; border-top: 3px solid #b88c34; }
   .board h1, .hint { display: none; }
-}
-
-/* The followed mouse is in the middle, so on a small stage the card has to end above it or beside it. */
-@container (max-width: 600px) or (max-height: 360px) {
-  .mouse-card {
-    display: grid; grid-template-columns: 1fr 1fr; column-gap: 0.6rem; overflow-y: auto;
-    top: 3rem; width: min(19rem, 50% - 1.2rem); max-height: calc(100% - 3.2rem);
-    padding: 0.1rem 0.5rem 0.3rem; font-size: 0.75rem;
-  }
-  .mouse-card > :not(.gauge) { grid-column: span 2; }
-  .mouse-card header { align-items: center; }
-  .mouse-card hgroup { display: flex; flex-flow: row wrap; align-items: baseline; gap: 0 0.5rem; }
-  .mouse-card h2 { font-size: 0.85rem; }
-  .mouse-card .doing, .mouse-card p + .gauge { margin-top: 0; }
-  .mouse-card small, .mouse-card ~ .hint { display: none; }
-  .gauge { grid-template-columns: 3.6rem 1fr; }
-}
-
-@container (max-width: 480px) and (orientation: portrait) {
-  .mouse-card { width: calc(100% - 1rem); max-height: calc(50% - 3.8rem); }
-}
-
-@container (max-width: 480px) and (orientation: landscape) {
-  .mouse-card .gauge { grid-column: span 2; }
 }
