@@ -1,10 +1,48 @@
 // The page as a whole. Each of its parts has a file of its own beside this one.
 import shading { vec2 }
 import test_tabs { css, open_tab, wait }
+import ./life/haunts
+import ./life/helpers { in_library }
 import ./looking { color_at, draw }
-import ./visiting { open_house, whole_house }
+import ./visiting { click_at, marks, number_in, open_house, whole_house }
 
 with test_tabs
+
+test "a first visit goes as README.md shows, whether the viewer pauses at once or after a minute" {
+  set_time_limit(5m)
+  tab = open_house()
+  wait(each(0s, 1m))
+  tab.click("Pause")
+  tab.click("Daybook")
+  expect tab.is_visible("There have been none yet. Throw a banquet, or spill some soot.")
+
+  tab.click("Throw a banquet")
+  wait(300ms)
+  expect tab.is_visible("0 of 708 dishes served")
+
+  tab.click("Spill soot")
+  click_at(tab, in_library)
+  tab.click("Spill soot")
+  wait(300ms)
+  expect marks(tab) == ["Banquet", "Soot"]
+
+  reserve = number_in(tab, css(".reserve strong"))
+  tab.click("Pause")
+  wait(20s)
+  expect number_in(tab, css(".reserve strong")) < reserve - 100
+  wait(40s)
+  expect tab.texts(css(".emergencies h4 span"))[1].starts_with("Lasted ")
+
+  tab.type("Staff", "1200")
+  wait(300ms)
+  expect tab.texts(css(".absent span")) == ["1,200 leaving"]
+
+  click_at(tab, haunts.at_bench(:dishes, 0.5) - vec2(0, 4))
+  wait(300ms)
+  expect tab.count(css(".mouse-card .gauge")) == 6
+  tab.press("escape")
+  expect tab.count(css(".mouse-card")) == 0
+}
 
 test "the bells are silent until they're asked for, and then ring without a fault" {
   set_time_limit(5m)
