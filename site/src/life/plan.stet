@@ -89,6 +89,9 @@ pub fn Room.on_floor(self, x: F32, depth: F32) -> Vec2 { vec2(@left + x, floor_y
 // Its bells hang in a row from the middle of its ceiling.
 pub fn Room.bell(self) -> Place { place_of(@on_floor(@width() / 2, 0)) }
 
+// The muffled room is looked up on every frame, so these are worked out once.
+const bell_places: List<Place> = Room.all.map(room => room.bell())
+
 proof fn bells_hang_apart() {
   claim Room.all.all(one => Room.all.all(other => one == other or one.bell() != other.bell()))
 }
@@ -97,5 +100,5 @@ pub fn room_with_bell(place: Place) -> Room? {
   claim every room: Room { (result == room) == (room.bell() == place) }
 
   proof bells_hang_apart()
-  Room.all.first_where(room => room.bell() == place)
+  Room.all[try bell_places.find(place)]
 }
